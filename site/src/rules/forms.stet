@@ -1,0 +1,157 @@
+// The forms that a part can take, and how one is chosen when several fit.
+
+// A form comes before any that it's a kind of. Where two unrelated forms fit, the earlier wins.
+pub table Form  | title: Str {
+  gatehouse     | "Gatehouse"
+  wizards_tower | "Wizard’s tower"
+  lighthouse    | "Lighthouse"
+  tower         | "Tower"
+  cloister      | "Cloister"
+  palace        | "Palace"
+  keep          | "Keep"
+  great_hall    | "Great hall"
+  stables       | "Stables"
+  bastion       | "Bastion"
+  chapel        | "Chapel"
+  windmill      | "Windmill"
+  turret        | "Turret"
+  rampart       | "Rampart"
+  stone_circle  | "Stone circle"
+  well          | "Well"
+  waystone      | "Waystone"
+  moat          | "Moat"
+  secret_garden | "Secret garden"
+  herb_garden   | "Herb garden"
+  tiltyard      | "Tiltyard"
+  orchard       | "Orchard"
+  courtyard     | "Courtyard"
+  market        | "Market"
+  bailey        | "Bailey"
+}
+
+// What the survey found at one cell. A block is thick if it's in a two-by-two square of stone, lone
+// if no block shares a side with it, and otherwise thin.
+pub type Reading = open_country | gateway | thick(Mass) | thin(Run) | lone(Lone) | yard(Yard)
+
+// A mass is all the thick blocks that are joined by their sides.
+pub data Mass {
+  oblong_length: Int?,  // If the mass is a rectangle that's two blocks wide, this is its length.
+  has_core: Bool,       // A core is a three-by-three square.
+  is_ring: Bool,
+  flanks_gate: Bool,
+  stands_free: Bool,
+  is_sheltered: Bool,
+  is_on_shore: Bool,
+}
+
+pub data Run {
+  is_corner: Bool,
+  // If the block is in a cross with three short arms, this is the fourth's length.
+  cross_stem: Int?,
+}
+
+pub data Lone { is_in_circle: Bool, is_sheltered: Bool }
+
+pub data Yard {
+  is_walled: Bool,  // Stone alone shuts it in, without the help of a gate.
+  is_cloistered: Bool,
+  is_sheltered: Bool,
+  is_channel: Bool,
+  gate_count: Int,
+  has_stables: Bool,
+  has_chapel: Bool,
+}
+
+pub fn Form.fits(self, reading: Reading) -> Bool {
+  match reading {
+    :open_country => false
+    :gateway => self == :gatehouse
+    :thick(mass) => fits_mass(self, mass)
+    :thin(run) => fits_run(self, run)
+    :lone(lone) => fits_lone(self, lone)
+    :yard(yard) if yard.is_walled => fits_walled_yard(self, yard)
+    :yard(yard) => self == :bailey or (self == :market and yard.gate_count >= 2)
+  }
+}
+
+fn fits_mass(form: Form, mass: Mass) -> Bool {
+  length = mass.oblong_length else 0
+  match form {
+    :gatehouse => length == 2 and mass.flanks_gate
+    :wizards_tower => length == 2 and mass.stands_free and mass.is_sheltered
+    :lighthouse => length == 2 and mass.stands_free and mass.is_on_shore
+    :tower => length == 2
+    :cloister => mass.is_ring
+    :palace => mass.has_core and mass.is_sheltered
+    :keep => mass.has_core
+    :great_hall => length >= 4
+    :stables => length == 3
+    else => form == :bastion
+  }
+}
+
+fn fits_run(form: Form, run: Run) -> Bool {
+  stem = run.cross_stem else 0
+  match form {
+    :chapel => stem >= 2
+    :windmill => stem == 1
+    :turret => run.is_corner
+    else => form == :rampart
+  }
+}
+
+fn fits_lone(form: Form, lone: Lone) -> Bool {
+  match form {
+    :stone_circle => lone.is_in_circle
+    :well => lone.is_sheltered
+    else => form == :waystone
+  }
+}
+
+fn fits_walled_yard(form: Form, yard: Yard) -> Bool {
+  match form {
+    :moat => yard.is_channel and yard.gate_count == 0
+    :secret_garden => yard.is_sheltered and yard.gate_count == 0
+    :herb_garden => yard.is_cloistered
+    :tiltyard => yard.has_stables
+    :orchard => yard.has_chapel
+    else => form == :courtyard
+  }
+}
+
+// The more general form that this one is a special case of.
+pub fn Form.kind(self) -> Form? {
+  match self {
+    :gatehouse | :wizards_tower | :lighthouse => :tower
+    :palace => :keep
+    :tower | :cloister | :keep | :great_hall | :stables => :bastion
+    :chapel | :windmill | :turret => :rampart
+    :stone_circle | :well => :waystone
+    :moat | :secret_garden | :herb_garden | :tiltyard | :orchard => :courtyard
+    :market => :bailey
+    :bastion | :rampart | :waystone | :courtyard | :bailey => none
+  }
+}
+
+pub fn Form.is_kind_of(self, other: Form) -> Bool { @kind() == other or @kind()?.kind() == other }
+
+pub fn Form.is_courtyard(self) -> Bool { self == :courtyard or @is_kind_of(:courtyard) }
+
+pub fn Form.is_yard(self) -> Bool { @is_courtyard() or self is :bailey | :market }
+
+pub fn best_form(reading: Reading) -> Form? {
+  claim (result is none) == (reading is :open_country)
+  claim if result is some(best) { best.fits(reading) }
+
+  // A form never wins while a more specific kind of it fits too.
+  claim if result is some(best) {
+    every other: Form {
+      if other.fits(reading) { not other.is_kind_of(best) }
+    }
+  }
+
+  claim (result is some(best) and best.is_courtyard())
+    == (reading is :yard(yard) and yard.is_walled)
+
+  Form.all.first_where(form => form.fits(reading))
+}
