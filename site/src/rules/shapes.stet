@@ -1,0 +1,67 @@
+// Finds the shapes that forms are made of: squares, gates, corners, crosses and circles.
+import ./grid { Cell, CellSet, beside, directions }
+import ./groups { Area, square_from }
+
+// The blocks that are in some two-by-two square of stone.
+pub fn thick_blocks(stones: CellSet) -> CellSet {
+  squares = stones.cells().map(cell => square_from(cell, 2))
+  CellSet.of(squares.filter(square => square.is_within(stones)).flat_map(square => square.cells()))
+}
+
+pub fn oblong_length(mass: [Cell]) -> Int? {
+  area = Area.around(mass)
+  if min(area.width, area.depth) != 2 or area.width * area.depth != mass.size { return none }
+  max(area.width, area.depth)
+}
+
+// An opening between two towers. The road through it runs north, or else east.
+pub data Gate { opening: Area, runs_north: Bool, towers: (Area, Area) }
+
+pub fn gates_between(towers: [Area], stones: CellSet) -> List<Gate> {
+  towers
+    .flat_map(first => towers.filter_map(second => gap_between(first, second)))
+    .filter(gate => not gate.opening.cells().any(cell => stones.has(cell)))
+}
+
+// The second tower has to be level with the first, and one or two cells to its east or south.
+fn gap_between(first: Area, second: Area) -> Gate? {
+  towers = (first, second)
+  (dx, dy) = (second.x - first.x, second.y - first.y)
+  if dy == 0 and 3 <= dx <= 4 {
+    Gate { opening: Area { ..first, x: first.x + 2, width: dx - 2 }, runs_north: true, towers }
+  } else if dx == 0 and 3 <= dy <= 4 {
+    Gate { opening: Area { ..first, y: first.y + 2, depth: dy - 2 }, runs_north: false, towers }
+  } else {
+    none
+  }
+}
+
+pub fn is_lone(cell: Cell, stones: CellSet) -> Bool {
+  stones.has(cell) and not beside(cell).any(other => stones.has(other))
+}
+
+// How far the stone runs from this cell to the north, east, south and west.
+pub fn arms(cell: Cell, stones: CellSet) -> List<Int> {
+  directions.map(((dx, dy)) => {
+    var length = 0
+    while stones.has_step(cell, dx * (length + 1), dy * (length + 1)) { length += 1 }
+    length
+  })
+}
+
+// Both arms need two blocks, or else every step of a slanting wall would be a corner.
+pub fn is_corner(cell: Cell, stones: CellSet) -> Bool {
+  lengths = arms(cell, stones)
+  max(lengths[0], lengths[2]) >= 2 and max(lengths[1], lengths[3]) >= 2
+}
+
+// If these blocks are a cross with three arms of one block, this is the length of the fourth.
+pub fn cross_stem(blocks: [Cell], stones: CellSet) -> Int? {
+  stem = blocks.size - 4
+  if blocks.any(cell => arms(cell, stones).sorted() == [1, 1, 1, stem]) { stem } else { none }
+}
+
+// A circle is four lone blocks round one empty cell.
+pub fn is_in_circle(cell: Cell, stones: CellSet) -> Bool {
+  beside(cell).any(middle => beside(middle).count(other => is_lone(other, stones)) == 4)
+}
