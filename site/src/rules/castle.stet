@@ -1,0 +1,120 @@
+// Turns stones into named parts. The three rules of SPEC.md are claimed here.
+import ./enclosure { enclosed_by }
+import ./forms { Form, best_form }
+import ./grid { Cell, CellSet, cell_count, is_on_shore, same_cells_make_same_set, touches }
+import ./groups { Joint, groups }
+import ./shapes { Gate }
+import ./survey { survey }
+
+// A yard's cells are empty ground, and a gatehouse has its opening as well as its blocks.
+pub data Part { form: Form, cells: List<Cell> }
+
+pub type Castle {
+  pub readonly stones: CellSet,
+  pub readonly parts: List<Part>,
+  pub readonly gates: List<Gate>,
+  forms: List<Form?>,
+}
+  claim @forms.size == cell_count
+
+  // Each block belongs to exactly one part.
+  claim every cell: Cell {
+    if @stones.has(cell) { @parts.count(part => part.cells.has(cell)) == 1 }
+  }
+
+  // A part has the form that won at every one of its cells.
+  claim every part in @parts {
+    every cell in part.cells { @forms[cell] == part.form }
+  }
+
+pub fn Castle.of(stones: CellSet) -> Castle {
+  claim result.stones == stones
+  claim every cell: Cell {
+    result.form_at(cell) == best_form(survey(stones).readings[cell])
+  }
+
+  // A courtyard of any kind is always enclosed. Enclosed ground is always a courtyard, except for
+  // the opening of a gatehouse.
+  claim every cell: Cell {
+    if result.is_courtyard(cell) { enclosed_by(stones).has(cell) }
+  }
+
+  claim every cell: Cell {
+    if enclosed_by(stones).has(cell) {
+      result.is_courtyard(cell) or result.form_at(cell) == Form.gatehouse
+    }
+  }
+
+  found = survey(stones)
+  forms = found.readings.map(best_form)
+  Castle { stones, parts: parts_of(forms), gates: found.gates, forms }
+}
+
+pub fn Castle.form_at(self, cell: Cell) -> Form? { @forms[cell] }
+
+pub fn Castle.is_courtyard(self, cell: Cell) -> Bool {
+  @form_at(cell) is some(form) and form.is_courtyard()
+}
+
+pub fn Castle.part_at(self, cell: Cell) -> Int? { @parts.find_where(part => part.cells.has(cell)) }
+
+fn parts_of(forms: [Form?]) -> List<Part> {
+  require forms.size == cell_count
+
+  claim every cell: Cell {
+    result.count(part => part.cells.has(cell)) == if forms[cell] is none { 0 } else { 1 }
+  }
+
+  claim every part in result {
+    every cell in part.cells { forms[cell] == part.form }
+  }
+
+  var parts = List<Part>()
+  for done, form in Form.all {
+    invariant every cell: Cell {
+      parts.count(part => part.cells.has(cell))
+        == if forms[cell] is some(won) and Int(won) < done { 1 } else { 0 }
+    }
+
+    invariant every part in parts {
+      every cell in part.cells { forms[cell] == part.form }
+    }
+
+    parts += parts_with(form, CellSet.matching(cell => forms[cell] == form))
+  }
+
+  parts
+}
+
+fn parts_with(form: Form, cells: CellSet) -> List<Part> {
+  claim every cell: Cell {
+    result.count(part => part.cells.has(cell)) == if cells.has(cell) { 1 } else { 0 }
+  }
+
+  claim every part in result {
+    part.form == form and every cell in part.cells { cells.has(cell) }
+  }
+
+  joint: Joint = if form.is_yard() or form == :stone_circle { :corners_too } else { :sides }
+  groups(cells, joint).map(group => Part { form, cells: group })
+}
+
+pub proof fn order_does_not_matter(placed: [Cell], reordered: [Cell]) {
+  require every cell: Cell { placed.has(cell) == reordered.has(cell) }
+
+  claim identical(Castle.of(CellSet.of(placed)), Castle.of(CellSet.of(reordered)))
+
+  same_cells_make_same_set(CellSet.of(placed), CellSet.of(reordered))
+}
+
+// If someone can walk in from the shore without crossing stone, they never reach a courtyard.
+pub proof fn open_ground_is_no_courtyard(stones: CellSet, walk: [Cell]) {
+  require walk.size > 0 and is_on_shore(walk[0])
+  require every cell in walk { not stones.has(cell) }
+  require every i in 1..walk.size { touches(walk[i - 1], walk[i]) }
+
+  claim not enclosed_by(stones).has(walk[walk.size - 1])
+  claim if Castle.of(stones) returns castle { not castle.is_courtyard(walk[walk.size - 1]) }
+
+  if walk.size > 1 { open_ground_is_no_courtyard(stones, walk[..walk.size - 1]) }
+}

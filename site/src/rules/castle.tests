@@ -1,0 +1,74 @@
+import random
+import ./grid { column, row, side, step, touching }
+
+// Lists each part's form and its number of cells, for a drawing that's clear of the shore.
+fn read(rows: [Text]) -> Text {
+  castle = Castle.of(CellSet.drawn(rows, left: 2, top: 2))
+  castle.parts.map(part => "{part.form.name} {part.cells.size}").join(", ")
+}
+
+test "blocks change their name as they gather" {
+  expect read([]) == ""
+  expect read(["#"]) == "waystone 1"
+  expect read(["#####"]) == "rampart 5"
+  expect read(["##", "##"]) == "tower 4"
+  expect read(["###", "###"]) == "stables 6"
+  expect read(["####", "####"]) == "great_hall 8"
+  expect read(["###", "###", "##."]) == "bastion 8"
+  expect read(["###", "###", "###"]) == "keep 9"
+  expect read(["#####", "##..."]) == "tower 4, rampart 3"
+  expect read([".#.", "###", ".#."]) == "windmill 5"
+  expect read([".#.", "###", ".#.", ".#."]) == "chapel 6"
+  expect read([".#.", "#.#", ".#."]) == "stone_circle 4"
+}
+
+test "two towers that flank an opening are one gatehouse" {
+  expect read(["##.##", "##.##"]) == "gatehouse 10"
+  expect read(["##", "##", "..", "..", "##", "##"]) == "gatehouse 12"
+  expect read(["##...##", "##...##"]) == "tower 4, tower 4"
+  expect read(["#####", "##.##"]) == "tower 4, tower 4, rampart 1"
+}
+
+test "a courtyard loses its name even if the opening makes a gatehouse" {
+  walls = "turret 1, turret 1, rampart 3, rampart 2, rampart 2"
+  expect read(["#####", "#...#", "#...#", "##.##", "#####"])
+    == "tower 4, tower 4, {walls}, rampart 1, courtyard 7"
+  expect read(["#####", "#...#", "#...#", "##.##", "##.##"]) == "gatehouse 10, {walls}, bailey 6"
+}
+
+test "a garden within a courtyard loses its name when its own wall is opened" {
+  var rows: List<Text> = [
+    "#########", "#.......#", "#.###...#", "#.#.#...#", "#.###...#", "#.......#", "#########",
+  ]
+  expect read(rows).ends_with("secret_garden 1, courtyard 26")
+  rows[2] = "#..##...#"
+  expect read(rows).ends_with("rampart 7, courtyard 28")
+}
+
+fn scattered(seed: u32) -> List<Cell> {
+  var rng = random.new(seed)
+  density = 25 + rng.below(50)
+  var cells = List<Cell>()
+  for cell in 0..cell_count {
+    if rng.below(100) < density { cells.push(cell) }
+  }
+
+  cells
+}
+
+test "a castle's forms don't depend on which way it faces" {
+  cells = scattered(u32(each(0..30)))
+  castle = Castle.of(CellSet.of(cells))
+  turned = Castle.of(CellSet.of(cells.map(quarter_turn)))
+  for cell in 0..cell_count {
+    expect castle.form_at(cell) == turned.form_at(quarter_turn(cell))
+  }
+
+  expect castle.parts.size == turned.parts.size
+}
+
+fn quarter_turn(cell: Cell) -> Cell { column(cell) * side + side - 1 - row(cell) }
+
+test "a full island is one keep" {
+  expect Castle.of(CellSet.matching(_ => true)).parts.map(part => part.form) == [Form.keep]
+}

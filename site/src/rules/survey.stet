@@ -1,0 +1,142 @@
+// Studies the stones, and reports what it finds at each cell. It sees nothing but the stones.
+import ./enclosure { enclosed_by, is_sealed }
+import ./forms { Form, Lone, Mass, Reading, Run, Yard, best_form }
+import ./grid { Cell, CellSet, cell_count, is_on_shore, touching }
+import ./groups { Area, groups, square_from }
+import ./shapes { Gate }
+
+const shortest_moat = 6
+
+pub data Survey { readings: List<Reading>, gates: List<Gate> }
+
+// A block can only be read in these ways, so it can never be mistaken for ground.
+type Block = thick(Mass) | thin(Run) | lone(Lone)
+
+// The facts about the whole island, from which those about each cell follow.
+type Layout {
+  stones: CellSet,
+  thick: CellSet,
+  gates: List<Gate>,
+  gateways: CellSet,
+  inside: CellSet,  // This is the ground that would be enclosed if every gate were shut.
+}
+
+pub fn survey(stones: CellSet) -> Survey {
+  claim result.readings.size == cell_count
+  claim every cell: Cell {
+    is_faithful(result.readings[cell], stones.has(cell), enclosed_by(stones).has(cell))
+  }
+
+  layout = Layout.of(stones)
+  walled = enclosed_by(stones)
+  blocks = layout.blocks()
+  yards = layout.yards(blocks)
+  readings = List.filled_by(cell_count, cell => {
+    if stones.has(cell) {
+      return (blocks.get(cell) else panic("a block was missed")).reading()
+    }
+
+    if layout.gateways.has(cell) { return Reading.gateway }
+    if not walled.has(cell) and not layout.inside.has(cell) { return Reading.open_country }
+    yard = yards.get(cell) else panic("a yard was missed")
+    Reading.yard(Yard { ..yard, is_walled: walled.has(cell) })
+  })
+
+  Survey { readings, gates: layout.gates }
+}
+
+// Stone is read as stone, and walled ground as a walled yard, unless a gatehouse stands over it.
+pub spec fn is_faithful(reading: Reading, is_stone: Bool, is_walled: Bool) -> Bool {
+  match reading {
+    :thick(_) | :thin(_) | :lone(_) => is_stone
+    :gateway => not is_stone
+    :yard(yard) => not is_stone and yard.is_walled == is_walled
+    :open_country => not is_stone and not is_walled
+  }
+}
+
+fn Block.reading(self) -> Reading {
+  match self {
+    :thick(mass) => :thick(mass)
+    :thin(run) => :thin(run)
+    :lone(lone) => :lone(lone)
+  }
+}
+
+fn Layout.of(stones: CellSet) -> Layout {
+  thick = shapes.thick_blocks(stones)
+  towers = groups(thick, :sides).filter(mass => mass.size == 4).map(mass => Area.around(mass))
+  gates = shapes.gates_between(towers, stones)
+  gateways = CellSet.of(gates.flat_map(gate => gate.opening.cells()))
+  inside = enclosed_by(CellSet.matching(cell => stones.has(cell) or gateways.has(cell)))
+  Layout { stones, thick, gates, gateways, inside }
+}
+
+// A building is all the blocks that are joined by their sides.
+fn Layout.blocks(self) -> Map<Cell, Block> {
+  var blocks = Map<Cell, Block>()
+  for building in groups(@stones, :sides) {
+    is_sheltered = @shelters(building)
+    cross_stem = shapes.cross_stem(building, @stones)
+    for cell in building {
+      blocks[cell] = if building.size == 1 {
+        :lone(Lone { is_in_circle: shapes.is_in_circle(cell, @stones), is_sheltered })
+      } else {
+        :thin(Run { is_corner: shapes.is_corner(cell, @stones), cross_stem })
+      }
+    }
+
+    for cells in groups(CellSet.of(building.filter(cell => @thick.has(cell))), :sides) {
+      mass = @mass(cells, stands_free: cells.size == building.size, is_sheltered: is_sheltered)
+      for cell in cells { blocks[cell] = :thick(mass) }
+    }
+  }
+
+  blocks
+}
+
+// A building is sheltered if no part of it can be reached from the open country.
+fn Layout.shelters(self, building: [Cell]) -> Bool {
+  building.all(
+    cell => not is_on_shore(cell)
+      and touching(cell)
+        .all(other => @stones.has(other) or @gateways.has(other) or @inside.has(other))
+  )
+}
+
+fn Layout.mass(self, cells: [Cell], stands_free: Bool, is_sheltered: Bool) -> Mass {
+  area = Area.around(cells)
+  Mass {
+    oblong_length: shapes.oblong_length(cells),
+    has_core: cells.any(cell => square_from(cell, 3).is_within(@stones)),
+    is_ring: area.width * area.depth > cells.size and not enclosed_by(CellSet.of(cells)).is_empty(),
+    flanks_gate: @gates.any(gate => gate.towers.0 == area or gate.towers.1 == area),
+    stands_free,
+    is_sheltered,
+    is_on_shore: cells.any(is_on_shore),
+  }
+}
+
+fn Layout.yards(self, blocks: Map<Cell, Block>) -> Map<Cell, Yard> {
+  cloistered = enclosed_by(@thick)
+  sheltered =
+    CellSet.of(groups(@stones, :sides).filter(cells => @shelters(cells)).flat_map(cells => cells))
+  var yards = Map<Cell, Yard>()
+  for cells in groups(@inside, :corners_too) {
+    border = CellSet.of(cells.flat_map(touching))
+    walls = border.cells().filter(cell => @stones.has(cell))
+    neighbors = walls.filter_map(cell => best_form((try blocks.get(cell)).reading()))
+    yard = Yard {
+      is_cloistered: cloistered.has(cells[0]),
+      is_sheltered: walls.all(cell => sheltered.has(cell)),
+      is_channel: cells.size >= shortest_moat and shapes.thick_blocks(CellSet.of(cells)).is_empty(),
+      gate_count: @gates.count(gate => gate.opening.cells().any(cell => border.has(cell))),
+      has_stables: neighbors.has(Form.stables),
+      has_chapel: neighbors.has(Form.chapel),
+    }
+
+    for cell in cells { yards[cell] = yard }
+  }
+
+  yards
+}
