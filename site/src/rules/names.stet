@@ -1,0 +1,81 @@
+// Gives the castle and its parts their names, which depend on nothing but where the stones are.
+import ./castle { Castle, Part }
+import ./chance { one_of }
+import ./forms { Form }
+import ./groups { Area }
+
+const epithets: List<Text> = [
+  "Magpie", "Heron", "Raven", "Falcon", "Badger", "Otter", "Lantern", "Ivy", "Bramble", "Amber",
+  "Griffin", "Wyvern", "Harvest", "Midsummer", "Pilgrim", "Thistle", "Juniper", "Whistling",
+]
+
+const beginnings: List<Text> = [
+  "Thorn", "Raven", "Ash", "Elder", "Gull", "Hart", "Briar", "Alder", "Stag", "Wren", "Fern",
+  "Salt",
+]
+
+const endings: List<Text> = [
+  "wick", "mere", "holm", "cliff", "bury", "ford", "march", "dale", "combe",
+]
+
+// The first of these that stands gives the castle its rank, and its place gives the rest of the
+// name.
+const ranks: List<(Form, Text)> = [
+  (:palace, "Palace"), (:keep, "Castle"), (:cloister, "Abbey"), (:market, "Town"),
+  (:gatehouse, "Fort"), (:great_hall, "Manor"), (:chapel, "Priory"), (:courtyard, "Court"),
+  (:bastion, "Redoubt"), (:tower, "Watch"), (:lighthouse, "Point"), (:windmill, "Grange"),
+  (:stables, "Farm"), (:rampart, "Wall"),
+]
+
+pub fn castle_name(castle: Castle) -> Text {
+  first = castle.parts.first() else return "An Empty Island"
+  for (form, rank) in ranks {
+    if castle.parts.first_where(part => part.form == form) is some(seat) {
+      return "{place_name(seat)} {rank}"
+    }
+  }
+
+  "{place_name(first)} Stones"
+}
+
+fn place_name(seat: Part) -> Text {
+  one_of(beginnings, seat.cells[0], 1) + one_of(endings, seat.cells[0], 2)
+}
+
+// There's a name for each part, and a numeral tells apart any that would be the same.
+pub fn part_names(castle: Castle) -> List<Text> {
+  whole = Area.around(castle.stones.cells())
+  var counts = Map<Text, Int>()
+  var names = List<Text>()
+  for part in castle.parts {
+    name = "{epithet(part, whole)} {part.form.title.lower_ascii()}"
+    count = (counts.get(name) else 0) + 1
+    counts[name] = count
+    names.push(if count == 1 { name } else { "{name} {roman(count)}" })
+  }
+
+  names
+}
+
+fn epithet(part: Part, whole: Area) -> Text {
+  if part.form is :rampart | :turret | :gatehouse { return bearing(Area.around(part.cells), whole) }
+  one_of(epithets, part.cells[0], Int(part.form))
+}
+
+fn bearing(part: Area, whole: Area) -> Text {
+  east = 2 * (part.x - whole.x) + part.width - whole.width
+  south = 2 * (part.y - whole.y) + part.depth - whole.depth
+  if east == 0 and south == 0 { return "Middle" }
+  if east.abs() > 2 * south.abs() {
+    return if east > 0 { "East" } else { "West" }
+  }
+
+  pole = if south > 0 { "South" } else { "North" }
+  if south.abs() > 2 * east.abs() { return pole }
+  if east > 0 { "{pole}-east" } else { "{pole}-west" }
+}
+
+fn roman(number: Int) -> Text {
+  "X".repeat(number / 10)
+    + ["", "I", "II", "III", "IV", "V", "VI", "VII", "VIII", "IX"][number % 10]
+}
