@@ -16,6 +16,11 @@ pub fn cell_at(x: Int, y: Int) -> Cell? {
   if 0 <= x < side and 0 <= y < side { y * side + x } else { none }
 }
 
+// The cell that has this point in it, or for a point off the grid, the closest on the shore.
+pub fn nearest_cell(x: F64, y: F64) -> Cell {
+  y.floor().to_int_clamped(0, side - 1) * side + x.floor().to_int_clamped(0, side - 1)
+}
+
 pub fn step(cell: Cell, dx: Int, dy: Int) -> Cell? { cell_at(column(cell) + dx, row(cell) + dy) }
 
 pub fn is_on_shore(cell: Cell) -> Bool {

@@ -95,3 +95,25 @@ pub fn Area.is_within(self, cells: CellSet) -> Bool {
 pub fn square_from(corner: Cell, size: Int) -> Area {
   Area { x: column(corner), y: row(corner), width: size, depth: size }
 }
+
+// The largest rectangle among these cells, of those whose sides are long enough.
+pub fn largest_area(cells: [Cell], least_side: Int = 1) -> Area? {
+  within = CellSet.of(cells)
+  var best: Area? = none
+  var most = 0
+  for corner in cells {
+    var width = grid.side, depth = 0
+    while within.has_step(corner, 0, depth) {
+      var run = 1
+      while run < width and within.has_step(corner, run, depth) { run += 1 }
+      width = run
+      depth += 1
+      if width * depth > most and min(width, depth) >= least_side {
+        most = width * depth
+        best = Area { x: column(corner), y: row(corner), width, depth }
+      }
+    }
+  }
+
+  best
+}

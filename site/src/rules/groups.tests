@@ -15,3 +15,10 @@ test "an area that hangs over the shore isn't within anything" {
 test "the area round some cells is as tight as it can be" {
   expect Area.around([side + 4, 3 * side + 1]) == Area { x: 1, y: 1, width: 4, depth: 3 }
 }
+
+test "the largest area of an L is its longer arm, unless that's too narrow" {
+  cells = CellSet.drawn(["#######", "##", "##"]).cells()
+  expect largest_area(cells) == Area { x: 0, y: 0, width: 7, depth: 1 }
+  expect largest_area(cells, least_side: 2) == Area { x: 0, y: 0, width: 2, depth: 3 }
+  expect largest_area(cells, least_side: 3) is none
+}

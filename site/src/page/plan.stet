@@ -1,0 +1,127 @@
+// The guidebook's plan and its key. Stone can be laid on the plan too.
+import ../rules/castle { Part }
+import ../rules/forms { Form }
+import ../rules/grid { Cell, column, nearest_cell, row, side }
+import ../rules/groups { largest_area }
+import ../rules/legend { Entry, outline_path, squares_path }
+import ./building
+
+// About this many letters of a label fit across one cell.
+const letters_per_cell = 2.3
+
+live entries = legend.entries(building.castle, building.part_names)
+live pointed_form = building.cursor.map(cell => building.castle.form_at(cell)) else none
+
+// The form whose line in the key the pointer is on.
+var consulted: Form? = none
+
+fn cell_under(event: PointerEvent) -> Cell {
+  nearest_cell(event.x / event.width * F64(side), event.y / event.height * F64(side))
+}
+
+pub view Plan() {
+  // Only the pointer that began a stroke can go on with it.
+  var drawer: Int? = none
+
+  fn press(event: PointerEvent) {
+    if event.button != 0 or building.is_drawing { return }
+    @drawer = event.id
+    building.begin_stroke(cell_under(event))
+  }
+
+  fn move(event: PointerEvent) {
+    if not building.is_drawing {
+      building.point_at(cell_under(event))
+    } else if @drawer == event.id {
+      building.extend_stroke(cell_under(event))
+    }
+  }
+
+  fn lift(event: PointerEvent) {
+    if @drawer != event.id { return }
+    @drawer = none
+    building.finish_stroke()
+  }
+
+  <figure class="plan">
+    <svg
+      viewBox="0 0 {side} {side}"
+      role="img"
+      aria-label="Ground plan"
+      on.pointerdown={press(event)}
+      on.pointermove={move(event)}
+      on.pointerup={lift(event)}
+      on.pointercancel={building.cancel_stroke()}
+      on.pointerleave={building.point_at(none)}
+    >
+      <Paper/>
+      for i, part in building.castle.parts.reversed() key i { <Footprint part={part}/> }
+      for i, part in building.castle.parts key i { <Label part={part}/> }
+      if building.cursor is some(cell) {
+        <rect class="cursor" x={column(cell)} y={row(cell)} width="1" height="1"/>
+      }
+    </svg>
+  </figure>
+  <Key/>
+}
+
+view Paper() {
+  <path
+    class="squares"
+    d={List.filled_by(side - 1, i => "M{i + 1} 0v{side}M0 {i + 1}h{side}").join("")}
+  />
+  <g class="compass" transform="translate({F64(side) - 1.3} 2.3)">
+    <path d="M0 -1L.2 -.2L.8 0L.2 .2L0 1L-.2 .2L-.8 0L-.2 -.2z"/>
+    <text y="-1.15">"N"</text>
+  </g>
+}
+
+view Footprint(part: Part) {
+  <g
+    class="part {part.form.name}"
+    class.yard={part.form.is_yard()}
+    class.consulted={@consulted == part.form}
+  >
+    <path class="fill" d={squares_path(part.cells)}/>
+    <path class="outline" d={outline_path(part.cells)}/>
+  </g>
+}
+
+// Every part has its number in the key, and its title too where there's room.
+view Label(part: Part) {
+  room = largest_area(part.cells) else return
+  entry = @entries.first_where(it => it.form == part.form) else return
+  has_room = F64(room.width) * letters_per_cell >= F64(part.form.title.char_count() + 2)
+
+  <text
+    class="label {part.form.name}"
+    class.yard={part.form.is_yard()}
+    x={F64(room.x) + F64(room.width) / 2.0}
+    y={F64(room.y) + F64(room.depth) / 2.0}
+    dy="0.26"
+  >
+    if has_room { "{entry.number} {part.form.title}" } else { "{entry.number}" }
+  </text>
+}
+
+view Key() {
+  if @entries.is_empty() {
+    <p class="note">"Nothing stands here yet. Lay a block, on the island or on this plan."</p>
+  }
+  <ol class="key" aria-label="Key to the plan">
+    for entry in @entries {
+      <li
+        class.pointed={@pointed_form == entry.form}
+        on.pointerenter={@consulted = entry.form}
+        on.pointerleave={@consulted = none}
+      >
+        <span class="numeral {entry.form.name}" class.yard={entry.form.is_yard()}>
+          "{entry.number}"
+        </span>
+        <strong>{entry.form.title}</strong>
+        <span class="size">{entry.size}</span>
+        <small>{entry.names.join(", ")}</small>
+      </li>
+    }
+  </ol>
+}
