@@ -1,11 +1,13 @@
 // The page: the island on one side, and its guidebook on the other.
 import ./page/building
 import ./page/plan { Plan }
+import ./page/stage { Stage }
 import ./rules/names { castle_name }
 
 view Page() {
   <main class="light">
     <section class="island">
+      <Stage/>
       <Title/>
     </section>
     <aside class="guidebook" aria-label="Guidebook"><Plan/></aside>

@@ -1,0 +1,81 @@
+// Puts marks on a canvas.
+import browser
+import math { tau }
+import extra/gestures { Placement }
+import ../picture/camera { Point }
+import ../picture/color
+import ../picture/scene { Scene }
+import ../picture/sketch { Mark }
+
+pub type Pen = CanvasRenderingContext2D
+
+const edge_width = 0.025
+
+// Clears the canvas and sizes it for this screen. The pen then measures in the picture's units.
+pub fn start_picture(pen: Pen, size: Point, placement: Placement) {
+  ratio = min(window.device_pixel_ratio, 2.0)
+  (width, height) = ((size.x * ratio).to_int_clamped(), (size.y * ratio).to_int_clamped())
+  if pen.canvas.width != width { pen.canvas.width = width }
+  if pen.canvas.height != height { pen.canvas.height = height }
+  pen.reset_transform()
+  pen.clear_rect(0, 0, width, height)
+  scale = placement.scale * ratio
+  pen.set_transform(scale, 0.0, 0.0, scale, placement.x * ratio, placement.y * ratio)
+  pen.line_join = :round
+  pen.line_cap = :round
+}
+
+pub fn paint_scene(pen: Pen, scene: Scene) {
+  pen.fill_style = scene.camera.ink(color.water)
+  pen.fill_rect(-500, -500, 1000, 1000)
+  paint_marks(pen, scene.ground.marks)
+
+  // The shadows are filled all at once, so that they're no darker where they overlap.
+  pen.begin_path()
+  for layer in scene.layers {
+    for shadow in layer.drawing.shadows { trace_way(pen, shadow) }
+  }
+
+  pen.fill_style = "rgba(24,48,72,0.24)"
+  pen.fill()
+  for layer in scene.layers { paint_marks(pen, layer.drawing.marks) }
+}
+
+pub fn paint_marks(pen: Pen, marks: [Mark]) {
+  for mark in marks {
+    pen.begin_path()
+    match mark {
+      :polygon(corners, ink, edge) => {
+        trace_way(pen, corners)
+        pen.close_path()
+        fill(pen, ink)
+        if edge is some(edge_ink) { stroke(pen, edge_ink, edge_width) }
+      }
+      :line(points, ink, width) => {
+        trace_way(pen, points)
+        stroke(pen, ink, width)
+      }
+      :oval(center, radii, ink) => {
+        pen.ellipse(center.x, center.y, radii.x, radii.y, 0, 0, tau)
+        fill(pen, ink)
+      }
+    }
+  }
+}
+
+fn trace_way(pen: Pen, points: [Point]) {
+  for i, it in points {
+    if i == 0 { pen.move_to(it.x, it.y) } else { pen.line_to(it.x, it.y) }
+  }
+}
+
+fn fill(pen: Pen, ink: Str) {
+  pen.fill_style = ink
+  pen.fill()
+}
+
+fn stroke(pen: Pen, ink: Str, width: F64) {
+  pen.stroke_style = ink
+  pen.line_width = width
+  pen.stroke()
+}

@@ -1,0 +1,49 @@
+// Everything in the picture that stands still, ready to be painted.
+import ../rules/castle { Castle }
+import ../rules/grid { cell_count, side }
+import ./art/buildings { draw_piece }
+import ./art/island
+import ./camera { Camera, Point, middle }
+import ./pieces { Piece, back_to_front }
+import ./sketch { Drawing, Sketch }
+
+// A layer with no piece is scenery.
+pub data Layer { piece: Piece?, drawing: Drawing }
+
+pub data Scene { camera: Camera = Camera(), ground: Drawing = Drawing {}, layers: List<Layer> = [] }
+
+pub fn Scene.of(castle: Castle, pieces: [Piece], camera: Camera) -> Scene {
+  var scene = Scene { camera, ground: ground(camera), layers: [trees(camera, are_in_front: false)] }
+  by_area = Map.of(pieces, piece => (piece.area, piece))
+  for area in back_to_front(pieces, camera) {
+    if by_area.get(area) is some(piece) {
+      var sketch = Sketch(camera, center: piece.center())
+      draw_piece(edit sketch, piece, castle)
+      scene.layers.push(Layer { piece, drawing: sketch.finish() })
+    }
+  }
+
+  scene.layers.push(trees(camera, are_in_front: true))
+  scene
+}
+
+fn ground(camera: Camera) -> Drawing {
+  var sketch = Sketch(camera)
+  island.land(edit sketch)
+  sketch.finish()
+}
+
+fn trees(camera: Camera, are_in_front: Bool) -> Layer {
+  var sketch = Sketch(camera)
+  for place in island.tree_places {
+    if is_in_front(place, camera) == are_in_front { island.wild_tree(edit sketch, place) }
+  }
+
+  Layer { piece: none, drawing: sketch.finish() }
+}
+
+// Whether a place is beyond one of the two sides of the grid that face the viewer.
+fn is_in_front(place: Point, camera: Camera) -> Bool {
+  offset = place - middle
+  max(offset.x * camera.nearer().x.sign(), offset.y * camera.nearer().y.sign()) > F64(side) / 2.0
+}
