@@ -25,6 +25,18 @@ main { display: grid; grid-template-columns: minmax(0, 1fr) clamp(20rem, 30vw, 2
 .title h2 { margin: 0; font-size: clamp(1.5rem, 2.8vw, 2.6rem); line-height: 1.15 }
 .title p { margin: 0; font-style: italic }
 
+.toolbar {
+  position: absolute;
+  inset: auto auto 0.75rem 0.75rem;
+  display: flex;
+  padding: 0.2rem;
+  border-radius: 8px;
+  background: var(--parchment);
+  box-shadow: 0 2px 10px #0d2f3b60;
+}
+
+.toolbar hr { height: auto; margin: 0.3rem 0.2rem; border: 0; border-left: 1px solid #cdbb92 }
+
 .guidebook {
   overflow-y: auto;
   scrollbar-gutter: stable;

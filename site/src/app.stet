@@ -1,16 +1,21 @@
 // The page: the island on one side, and its guidebook on the other.
+import widgets/tooltips
 import ./page/building
+import ./page/commands
+import ./page/toolbar { Toolbar }
 import ./page/plan { Plan }
 import ./page/stage { Stage }
 import ./rules/names { castle_name }
 
 view Page() {
-  <main class="light">
+  <main class="light" on.keydown={commands.hear(event)}>
     <section class="island">
       <Stage/>
       <Title/>
+      <Toolbar/>
     </section>
     <aside class="guidebook" aria-label="Guidebook"><Plan/></aside>
+    <tooltips.Tooltips/>
   </main>
 }
 

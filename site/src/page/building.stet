@@ -1,11 +1,17 @@
 // The stones that stand on the island, and every way of changing them.
+import storage
+import extra/undo
 import ../rules/castle { Castle }
-import ../rules/grid { Cell }
+import ../rules/code
+import ../rules/grid { Cell, CellSet }
 import ../rules/names
 import ../rules/samples
 import ../rules/stroke { Stroke }
 
-var settled = samples.starter
+live saved = storage.slot("stones", "", on.outside_change: forget_history())
+live settled = code.decode(@saved.value) else samples.starter
+
+var history = undo.History<CellSet>.new()
 var stroke: Stroke? = none
 
 // The cell that the pointer or the keyboard is on, in either the picture or the plan.
@@ -16,6 +22,8 @@ pub live stones = @stroke?.stones else @settled
 pub live castle = Castle.of(@stones)
 pub live part_names = names.part_names(@castle)
 pub live is_drawing = @stroke is not none
+pub live can_undo = @history.can_undo()
+pub live can_redo = @history.can_redo()
 
 pub fn point_at(cell: Cell?) { @cursor = cell }
 
@@ -32,7 +40,34 @@ pub fn extend_stroke(cell: Cell) {
 
 pub fn finish_stroke() {
   drawn = @stroke.take() else return
-  @settled = drawn.stones
+  replace_stones(drawn.stones)
 }
 
 pub fn cancel_stroke() { @stroke = none }
+
+// This is one step for Undo.
+pub fn replace_stones(next: CellSet) {
+  cancel_stroke()
+  if next == @settled { return }
+  @history.record(@settled)
+  @saved.set(code.encode(next))
+}
+
+// In the middle of a stroke, this takes back just that stroke.
+pub fn step_back() {
+  if @stroke.take() is not none { return }
+  var earlier = copy @settled
+  if @history.undo(edit earlier) { @saved.set(code.encode(earlier)) }
+}
+
+pub fn step_forward() {
+  if @is_drawing { return }
+  var later = copy @settled
+  if @history.redo(edit later) { @saved.set(code.encode(later)) }
+}
+
+// Once another tab has built something, this tab's stroke or its Undo would erase that.
+fn forget_history() {
+  cancel_stroke()
+  @history.clear()
+}

@@ -1,0 +1,26 @@
+// What the toolbar's buttons and the shortcuts do.
+import widgets/shortcuts
+import ./building
+
+pub table Command | label: Str       | keys: Str {
+  undo            | "Undo"           | "mod+z"
+  redo            | "Redo"           | "mod+shift+z"
+  cancel          | "Give up a drag" | "escape"
+}
+
+pub const listed =
+  Command.all.map(it => shortcuts.Command { id: it, label: it.label, keys: it.keys })
+
+var listener = shortcuts.Listener()
+
+pub fn hear(event: KeyEvent) {
+  if @listener.press(event, listed) is some(command) { run(command) }
+}
+
+pub fn run(command: Command) {
+  match command {
+    :undo => building.step_back()
+    :redo => building.step_forward()
+    :cancel => building.cancel_stroke()
+  }
+}
