@@ -1,4 +1,6 @@
 // The page: the island on one side, and its guidebook on the other.
+import widgets/dialog
+import widgets/toasts
 import widgets/tooltips
 import ./page/building
 import ./page/commands
@@ -16,6 +18,8 @@ view Page() {
     </section>
     <aside class="guidebook" aria-label="Guidebook"><Plan/></aside>
     <tooltips.Tooltips/>
+    <toasts.ToastList/>
+    <dialog.ConfirmDialog/>
   </main>
 }
 

@@ -17,3 +17,88 @@ pub const starter = CellSet.drawn(
   left: 5,
   top: 6,
 )
+
+pub table Sample | title: Str {
+  stronghold     | "a border stronghold"
+  abbey          | "an island abbey"
+  royal_seat     | "a royal seat"
+}
+
+pub fn Sample.stones(self) -> CellSet {
+  match self {
+    :stronghold => stronghold
+    :abbey => abbey
+    :royal_seat => royal_seat
+  }
+}
+
+const stronghold = CellSet.drawn(
+  [
+    "..##...####.....##....",
+    "..################....",
+    "...#...####.....#.....",
+    "...#...####.....#..#..",
+    "...#......#..#..#.###.",
+    "..##......#.....#..#..",
+    "..##......#.....#.....",
+    "..##......#######.....",
+    "..##............#.....",
+    "..##............#.....",
+    "...#...#........##....",
+    "...#............##....",
+    "...#............##....",
+    "...#............#.....",
+    "..########.#######....",
+    "..##....##.##...##....",
+  ],
+  top: 2,
+)
+
+const abbey = CellSet.drawn(
+  [
+    "...........########...",
+    "..#################...",
+    "..#........##....##...",
+    "..#....#...##....##...",
+    "..#.#####..##....##...",
+    "..#....#...##....##...",
+    "..#........########...",
+    "..#........########...",
+    "..#........#..........",
+    "..##########..........",
+    "...............#####..",
+    "...............#####..",
+    "......................",
+    ".....#................",
+    "....#.#.....#.........",
+    ".....#.....###......##",
+    "............#.......##",
+  ],
+  top: 3,
+)
+
+const royal_seat = CellSet.drawn(
+  [
+    "..##..............##..",
+    "..##################..",
+    "...#..............#...",
+    "...#.##..#####....#...",
+    "...#.##..#####....#...",
+    "...#.....#####....#...",
+    "...#..............#...",
+    "...#........#####.#...",
+    "...#........#...#.#...",
+    "...#........#...#.#...",
+    "...#........#####.#...",
+    "...#..............#...",
+    "...################...",
+    "...#.......#......##..",
+    "..##.......#......##..",
+    "..##.......#..........",
+    "..##.......#......##..",
+    "...#.......#......##..",
+    "...###########.####...",
+    "............##.##.....",
+  ],
+  top: 1,
+)

@@ -1,0 +1,51 @@
+import test_tabs { css, open_tab }
+import ../helpers { click_plan, closed_key, key_of, open_page, starter_key, tally }
+
+with test_tabs
+
+test "a link shows the same castle, with the same names, in a friend's browser" {
+  tab = open_page()
+  click_plan(tab, 10, 13)
+  tab.click("Castles")
+  tab.click("Copy a link to this castle")
+  link = tab.copied() else ""
+  friend = open_tab("/?{link.cut('?').1 else ""}", browser: "friend")
+  expect key_of(friend) == closed_key
+  expect friend.texts(css(".title h2, .key small")) == tab.texts(css(".title h2, .key small"))
+  expect not friend.address().contains("castle")
+}
+
+test "a link asks before it replaces someone's work" {
+  tab = open_page()
+  click_plan(tab, 10, 13)
+  tab.visit("/?castle={code.encode(CellSet.of([0]))}")
+  tab.click("Keep it")
+  expect key_of(tab) == closed_key
+}
+
+test "a damaged link changes nothing" {
+  tab = open_page("/?castle=12ab")
+  expect tab.is_visible("That link is damaged, so its castle can’t be opened.")
+  expect key_of(tab) == starter_key
+}
+
+test "a cleared island can be brought back" {
+  tab = open_page()
+  click_plan(tab, 10, 13)
+  tab.click("Castles")
+  tab.click("Clear the island")
+  tab.click("Take it down")
+  expect tab.is_visible("An Empty Island") and tally(tab) == "0 blocks · 0 named parts"
+  tab.click("Undo")
+  expect key_of(tab) == closed_key
+}
+
+test "the abbey's key lists all that stands there" {
+  tab = open_page()
+  tab.click("Castles")
+  tab.click("Visit an island abbey")
+  expect key_of(tab)
+    == "Lighthouse: 4 blocks, Cloister: 48 blocks, Great hall: 10 blocks, "
+      + "Chapel: 7 blocks, Windmill: 5 blocks, Turret: 3 blocks, Rampart: 24 blocks, "
+      + "Stone circle: 4 blocks, Herb garden: 16 squares, Orchard: 49 squares"
+}
