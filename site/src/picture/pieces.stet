@@ -2,7 +2,7 @@
 // front.
 import ../rules/castle { Castle, Part }
 import ../rules/forms { Form }
-import ../rules/grid { Cell, CellSet, cell_at, cell_count }
+import ../rules/grid { Cell, CellSet, beside, cell_at, cell_count, step }
 import ../rules/groups { Area, groups, largest_area, square_from }
 import ../rules/shapes { arms }
 import ./camera { Camera, Point, point }
@@ -20,6 +20,25 @@ pub fn Piece.center(self) -> Point { center_of(@area) }
 
 pub fn Piece.corner(self) -> Cell {
   cell_at(@area.x, @area.y) else panic("a piece is off the island")
+}
+
+// For a piece of one cell, these are the directions in which there's stone beside it.
+pub fn Piece.joins(self, castle: Castle) -> List<Point> {
+  beside(@corner())
+    .filter(cell => castle.stones.has(cell))
+    .map(cell => cell_center(cell) - @center())
+}
+
+pub fn Piece.open_sides(self, castle: Castle) -> List<Point> {
+  beside(@corner())
+    .filter(cell => not castle.stones.has(cell))
+    .map(cell => cell_center(cell) - @center())
+}
+
+pub fn Piece.form_toward(self, way: Point, castle: Castle) -> Form? {
+  castle.form_at(
+    try step(@corner(), way.x.round().to_int_clamped(), way.y.round().to_int_clamped())
+  )
 }
 
 pub fn pieces_of(castle: Castle) -> List<Piece> { castle.parts.flat_map(part => cut(part, castle)) }

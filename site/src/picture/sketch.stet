@@ -1,5 +1,5 @@
 // Turns solids into flat marks, in the order that they have to be painted.
-part solids
+part solids, trim
 
 import math { tau }
 import ../rules/chance

@@ -1,13 +1,25 @@
 // Chooses the drawing for each piece.
 import ../../rules/castle { Castle }
 import ../color
+import ./defenses
+import ./towers
 import ../pieces { Piece, cell_center }
 import ../sketch { Sketch, square }
 
 pub const block_height = 0.6
 
 pub fn draw_piece(edit sketch: Sketch, piece: Piece, castle: Castle) {
-  plain_blocks(edit sketch, piece, castle)
+  match piece.form {
+    :rampart => defenses.rampart(edit sketch, piece, castle)
+    :turret => defenses.turret(edit sketch)
+    :bastion => defenses.bastion(edit sketch, piece, castle)
+    :gatehouse if piece.is_wing => defenses.gate_arch(edit sketch, piece, castle)
+    :gatehouse => defenses.gate_tower(edit sketch)
+    :tower => towers.tower(edit sketch, piece, castle)
+    :wizards_tower => towers.wizards_tower(edit sketch)
+    :lighthouse => towers.lighthouse(edit sketch)
+    else => plain_blocks(edit sketch, piece, castle)
+  }
 }
 
 // This is how a piece looks before it takes its form.

@@ -1,0 +1,149 @@
+// Ramparts, turrets, bastions and gatehouses.
+import ../../rules/castle { Castle }
+import ../camera { Point, point, spot }
+import ../color { crimson, gloom, paving, stone, tile, timber }
+import ../pieces { Piece }
+import ../sketch { Sketch, Wall, oblong, spaced, square }
+
+pub const rampart_height = 0.95
+pub const rampart_width = 0.64
+pub const turret_peak = 2.75
+pub const bastion_height = 1.3
+pub const gate_height = 2.2
+
+pub fn rampart(edit sketch: Sketch, piece: Piece, castle: Castle) {
+  joins = piece.joins(castle)
+  if joins.all(way => way.x == 0.0) { sketch.turn_to(point(0.0, 1.0)) }
+  if joins.all(way => way.x == 0.0) or joins.all(way => way.y == 0.0) {
+    straight_rampart(edit sketch)
+  } else {
+    bent_rampart(edit sketch, joins)
+  }
+}
+
+fn straight_rampart(edit sketch: Sketch) {
+  outline = oblong(1.0, rampart_width)
+  sketch.masonry(outline, 0.0, rampart_height)
+  sketch.floor(oblong(1.03, rampart_width - 0.26), paving, z: rampart_height)
+  sketch.go_up()
+  sketch.merlons(outline[0], outline[1], rampart_height)
+  sketch.merlons(outline[2], outline[3], rampart_height)
+}
+
+fn bent_rampart(edit sketch: Sketch, joins: [Point]) {
+  sketch.masonry(square(rampart_width), 0.0, rampart_height)
+  for way in joins {
+    sketch.move_to(way * 0.41)
+    sketch.prism(oblong(0.18, rampart_width).map(it => it.turned(way)), 0.0, rampart_height, stone)
+  }
+
+  sketch.go_up()
+  for way in joins {
+    sketch.floor(
+      oblong(0.7, 0.38).map(it => it.turned(way) + way * 0.16),
+      paving,
+      z: rampart_height,
+    )
+  }
+
+  sketch.go_up()
+  for corner in square(rampart_width - 0.18) {
+    sketch.move_to(corner)
+    sketch.prism(square(0.18), rampart_height, rampart_height + 0.22, stone)
+  }
+}
+
+// An octagon whose long sides are as wide as the ramparts that meet them.
+const turret_outline: List<Point> = [
+  point(1.0, 0.0), point(0.0, 1.0), point(-1.0, 0.0), point(0.0, -1.0),
+].flat_map(way => [point(0.5, -0.3), point(0.5, 0.3)].map(it => it.turned(way)))
+
+pub fn turret(edit sketch: Sketch) {
+  for wall in sketch.masonry(turret_outline, 0.0, 1.75) {
+    if wall.length() > 0.5 { sketch.window(wall, 0.5, 1.08) }
+  }
+
+  sketch.spire(turret_outline.map(it => it * 1.15), 1.72, turret_peak, tile)
+}
+
+pub fn bastion(edit sketch: Sketch, piece: Piece, castle: Castle) {
+  platform(edit sketch, piece, castle, bastion_height)
+  if not has_cannon(piece) { return }
+  sketch.move_to(Point {})
+  way = piece.open_sides(castle).last() else {
+    for x in [-0.09, 0.09] {
+      sketch.ball(spot(x, 0.0, bastion_height + 0.08), 0.085, gloom)
+    }
+
+    sketch.ball(spot(0.0, 0.0, bastion_height + 0.24), 0.085, gloom)
+    return
+  }
+
+  sketch.prism(square(0.32), bastion_height, bastion_height + 0.15, timber)
+  sketch.line(
+    [(way * -0.15).at(bastion_height + 0.22), (way * 0.5).at(bastion_height + 0.36)],
+    gloom,
+    0.16,
+  )
+}
+
+pub fn has_cannon(piece: Piece) -> Bool { (piece.area.x + piece.area.y) % 2 == 0 }
+
+// One cell of a flat roof, which has merlons only where the part ends.
+pub fn platform(edit sketch: Sketch, piece: Piece, castle: Castle, height: F64) {
+  outline = square(1.0)
+  for wall in sketch.masonry(outline, 0.0, height) {
+    sketch.window(wall, 0.5, height - 0.75, size: point(0.1, 0.36))
+  }
+
+  sketch.floor(square(1.02), paving, z: height)
+  sketch.go_up()
+  for i, from in outline {
+    to = outline[(i + 1) % 4]
+    if piece.form_toward(from + to, castle) != piece.form { sketch.merlons(from, to, height) }
+  }
+}
+
+pub fn gate_tower(edit sketch: Sketch) {
+  for wall in sketch.masonry(square(2.0), 0.0, gate_height) {
+    sketch.banner(wall, 0.5, gate_height - 0.28, crimson)
+    for along in [0.2, 0.8] { sketch.window(wall, along, 1.25, size: point(0.11, 0.4)) }
+  }
+
+  sketch.battlements(square(2.1), gate_height)
+  sketch.walls(square(1.0), gate_height, gate_height + 0.35, stone)
+  sketch.spire(square(1.25), gate_height + 0.3, gate_height + 1.25, tile)
+}
+
+// The arch spans the sketch's x axis, with the portcullis half raised.
+pub fn gate_arch(edit sketch: Sketch, piece: Piece, castle: Castle) {
+  runs_north = castle.gates.any(gate => gate.opening == piece.area and gate.runs_north)
+  if not runs_north { sketch.turn_to(point(0.0, 1.0)) }
+  outline = oblong(F64(if runs_north { piece.area.width } else { piece.area.depth }), 1.7)
+  fronts = [0, 2].map(i => Wall { from: outline[i], to: outline[i + 1], bottom: 0.0, top: 1.85 })
+  for wall in fronts { portcullis(edit sketch, wall) }
+  for wall in fronts {
+    curve = [
+      (0.0, 0.7), (0.08, 1.0), (0.25, 1.2), (0.5, 1.3), (0.75, 1.2), (0.92, 1.0), (1.0, 0.7),
+      (1.0, 1.85), (0.0, 1.85),
+    ]
+    if sketch.face(curve.map(((along, z)) => wall.at(along, z)), stone) {
+      sketch.window(wall, 0.5, 1.42, size: point(0.18, 0.28))
+    }
+  }
+
+  sketch.face(outline.map(it => it.at(1.85)), paving)
+  sketch.go_up()
+  for wall in fronts { sketch.merlons(wall.from, wall.to, wall.top) }
+}
+
+fn portcullis(edit sketch: Sketch, wall: Wall) {
+  sketch.panel(wall, 0.0, 1.0, 0.0, 1.35, gloom.faded(0.5))
+  for along in spaced(wall.length() * 6.0) {
+    sketch.line([wall.at(along, 0.72), wall.at(along, 1.35)], gloom, 0.035)
+  }
+
+  for z in [0.86, 1.06] {
+    sketch.line([wall.at(0.03, z), wall.at(0.97, z)], gloom, 0.035)
+  }
+}
