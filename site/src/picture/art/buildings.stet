@@ -2,6 +2,9 @@
 import ../../rules/castle { Castle }
 import ../color
 import ./defenses
+import ./houses
+import ./keeps
+import ./stones
 import ./towers
 import ../pieces { Piece, cell_center }
 import ../sketch { Sketch, square }
@@ -18,6 +21,19 @@ pub fn draw_piece(edit sketch: Sketch, piece: Piece, castle: Castle) {
     :tower => towers.tower(edit sketch, piece, castle)
     :wizards_tower => towers.wizards_tower(edit sketch)
     :lighthouse => towers.lighthouse(edit sketch)
+    :keep | :palace if piece.is_wing => defenses.platform(edit sketch, piece, castle, keeps.wing_height)
+    :keep => keeps.keep(edit sketch, piece)
+    :palace => keeps.palace(edit sketch, piece)
+    :great_hall => houses.great_hall(edit sketch, piece)
+    :stables => houses.stables(edit sketch, piece)
+    :cloister => houses.cloister(edit sketch, piece, castle)
+    :chapel if piece.is_wing => houses.chapel_wing(edit sketch, piece, castle)
+    :chapel => houses.steeple(edit sketch)
+    :windmill if piece.is_wing => houses.mill_shed(edit sketch, piece, castle)
+    :windmill => houses.mill(edit sketch)
+    :waystone => stones.waystone(edit sketch)
+    :stone_circle => stones.standing_stone(edit sketch)
+    :well => stones.well(edit sketch)
     else => plain_blocks(edit sketch, piece, castle)
   }
 }
