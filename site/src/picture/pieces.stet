@@ -22,7 +22,9 @@ pub fn Piece.size(self) -> Point { point(F64(@area.width), F64(@area.depth)) }
 
 pub fn Piece.length(self) -> F64 { F64(max(@area.width, @area.depth)) }
 
-pub fn Piece.long_way(self) -> Point { if @area.width >= @area.depth { point(1.0, 0.0) } else { point(0.0, 1.0) } }
+pub fn Piece.long_way(self) -> Point {
+  if @area.width >= @area.depth { point(1.0, 0.0) } else { point(0.0, 1.0) }
+}
 
 pub fn Piece.corner(self) -> Cell {
   cell_at(@area.x, @area.y) else panic("a piece is off the island")

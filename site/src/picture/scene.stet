@@ -3,6 +3,7 @@ import ../rules/castle { Castle }
 import ../rules/grid { cell_count, side }
 import ./art/buildings { draw_piece }
 import ./art/island
+import ./art/yards
 import ./camera { Camera, Point, middle }
 import ./pieces { Piece, back_to_front }
 import ./sketch { Drawing, Sketch }
@@ -13,7 +14,12 @@ pub data Layer { piece: Piece?, drawing: Drawing }
 pub data Scene { camera: Camera = Camera(), ground: Drawing = Drawing {}, layers: List<Layer> = [] }
 
 pub fn Scene.of(castle: Castle, pieces: [Piece], camera: Camera) -> Scene {
-  var scene = Scene { camera, ground: ground(camera), layers: [trees(camera, are_in_front: false)] }
+  var scene = Scene {
+    camera,
+    ground: ground(pieces, camera),
+    layers: [trees(camera, are_in_front: false)],
+  }
+
   by_area = Map.of(pieces, piece => (piece.area, piece))
   for area in back_to_front(pieces, camera) {
     if by_area.get(area) is some(piece) {
@@ -27,9 +33,10 @@ pub fn Scene.of(castle: Castle, pieces: [Piece], camera: Camera) -> Scene {
   scene
 }
 
-fn ground(camera: Camera) -> Drawing {
+fn ground(pieces: [Piece], camera: Camera) -> Drawing {
   var sketch = Sketch(camera)
   island.land(edit sketch)
+  yards.floors(edit sketch, pieces)
   sketch.finish()
 }
 

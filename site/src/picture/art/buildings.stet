@@ -6,6 +6,7 @@ import ./houses
 import ./keeps
 import ./stones
 import ./towers
+import ./yards
 import ../pieces { Piece, cell_center }
 import ../sketch { Sketch, square }
 
@@ -21,7 +22,8 @@ pub fn draw_piece(edit sketch: Sketch, piece: Piece, castle: Castle) {
     :tower => towers.tower(edit sketch, piece, castle)
     :wizards_tower => towers.wizards_tower(edit sketch)
     :lighthouse => towers.lighthouse(edit sketch)
-    :keep | :palace if piece.is_wing => defenses.platform(edit sketch, piece, castle, keeps.wing_height)
+    :keep | :palace if piece.is_wing =>
+      defenses.platform(edit sketch, piece, castle, keeps.wing_height)
     :keep => keeps.keep(edit sketch, piece)
     :palace => keeps.palace(edit sketch, piece)
     :great_hall => houses.great_hall(edit sketch, piece)
@@ -34,7 +36,10 @@ pub fn draw_piece(edit sketch: Sketch, piece: Piece, castle: Castle) {
     :waystone => stones.waystone(edit sketch)
     :stone_circle => stones.standing_stone(edit sketch)
     :well => stones.well(edit sketch)
-    else => plain_blocks(edit sketch, piece, castle)
+    :moat | :secret_garden | :herb_garden | :tiltyard | :orchard | :courtyard | :market
+        | :bailey => {
+      if yards.ornament(piece, castle) is some(kind) { yards.draw_ornament(edit sketch, kind) }
+    }
   }
 }
 

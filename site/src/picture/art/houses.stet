@@ -10,7 +10,15 @@ pub const axle_height = 2.45
 
 pub fn great_hall(edit sketch: Sketch, piece: Piece) {
   sketch.turn_to(piece.long_way())
-  house = House { length: piece.length(), width: 2.0, eaves: 1.55, ridge: 2.7, walls: stone, roof: tile }
+  house = House {
+    length: piece.length(),
+    width: 2.0,
+    eaves: 1.55,
+    ridge: 2.7,
+    walls: stone,
+    roof: tile,
+  }
+
   for wall in sketch.house_walls(house) {
     if wall.is_gable() {
       sketch.door(wall, 0.6)
@@ -107,9 +115,25 @@ pub fn cloister(edit sketch: Sketch, piece: Piece, castle: Castle) {
   corners = square(1.0).map(corner => roof_corner(corner, piece, castle))
   fold = if corners[0].z == corners[2].z { 1 } else { 0 }
   if corners[0].z + corners[2].z == corners[1].z + corners[3].z {
-    sketch.face(corners, tile)
+    tiled(edit sketch, corners)
   } else {
-    for first in [fold, fold + 2] { sketch.face([0, 1, 2].map(i => corners[(first + i) % 4]), tile) }
+    for first in [fold, fold + 2] {
+      tiled(edit sketch, [0, 1, 2].map(i => corners[(first + i) % 4]))
+    }
+  }
+}
+
+// The courses of tile are level lines, so they carry on from one cell to the next.
+fn tiled(edit sketch: Sketch, corners: [Spot]) {
+  if not sketch.face(corners, tile) { return }
+  for z in [1.01, 1.16, 1.31, 1.46, 1.61] {
+    var course = List<Spot>()
+    for i, from in corners {
+      to = corners[(i + 1) % corners.size]
+      if (from.z < z) != (to.z < z) { course.push(from + (to - from) * ((z - from.z) / (to.z - from.z))) }
+    }
+
+    sketch.line(course, gloom.faded(0.2), 0.03)
   }
 }
 
