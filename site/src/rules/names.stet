@@ -2,7 +2,8 @@
 import ./castle { Castle, Part }
 import ./chance { one_of }
 import ./forms { Form }
-import ./groups { Area }
+import ./grid { Cell, CellSet }
+import ./groups { Area, groups }
 
 const epithets: List<Text> = [
   "Magpie", "Heron", "Raven", "Falcon", "Badger", "Otter", "Lantern", "Ivy", "Bramble", "Amber",
@@ -44,11 +45,11 @@ fn place_name(seat: Part) -> Text {
 
 // There's a name for each part, and a numeral tells apart any that would be the same.
 pub fn part_names(castle: Castle) -> List<Text> {
-  whole = Area.around(castle.stones.cells())
+  buildings = groups(castle.stones, :sides)
   var counts = Map<Text, Int>()
   var names = List<Text>()
   for part in castle.parts {
-    name = "{epithet(part, whole)} {part.form.title.lower_ascii()}"
+    name = "{epithet(part, buildings)} {part.form.title.lower_ascii()}"
     count = (counts.get(name) else 0) + 1
     counts[name] = count
     names.push(if count == 1 { name } else { "{name} {roman(count)}" })
@@ -57,9 +58,21 @@ pub fn part_names(castle: Castle) -> List<Text> {
   names
 }
 
-fn epithet(part: Part, whole: Area) -> Text {
-  if part.form is :rampart | :turret | :gatehouse { return bearing(Area.around(part.cells), whole) }
+fn epithet(part: Part, buildings: [List<Cell>]) -> Text {
+  if part.form is :rampart | :turret | :gatehouse {
+    return bearing(Area.around(part.cells), surroundings(part, buildings))
+  }
+
   one_of(epithets, part.cells[0], Int(part.form))
+}
+
+// A wall is placed within the building that it's joined to, or if it stands alone, the whole
+// castle.
+fn surroundings(part: Part, buildings: [List<Cell>]) -> Area {
+  own = CellSet.of(part.cells)
+  joined = buildings.filter(cells => cells.any(cell => own.has(cell))).flat_map(cells => cells)
+  if joined.all(cell => own.has(cell)) { return Area.around(buildings.flat_map(cells => cells)) }
+  Area.around(joined)
 }
 
 fn bearing(part: Area, whole: Area) -> Text {

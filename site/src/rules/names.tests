@@ -1,4 +1,4 @@
-import ./grid { CellSet, column, row }
+import ./grid { column, row }
 
 fn built(rows: [Text]) -> Castle { Castle.of(CellSet.drawn(rows, left: 2, top: 2)) }
 
@@ -8,6 +8,11 @@ test "walls and turrets are named by the compass" {
     == "North-west turret, North-east turret, South-west turret, South-east turret"
   expect names[4..8].join(", ") == "North rampart, West rampart, East rampart, South rampart"
   expect names[8].ends_with(" courtyard")
+}
+
+test "a distant block doesn't change which wall is the north one" {
+  names = part_names(built(["####..........#", "#..#", "#..#", "####"]))
+  expect names[4..8].join(", ") == "North rampart, West rampart, East rampart, South rampart"
 }
 
 test "no two parts share a name, however many there are" {

@@ -130,7 +130,9 @@ fn tiled(edit sketch: Sketch, corners: [Spot]) {
     var course = List<Spot>()
     for i, from in corners {
       to = corners[(i + 1) % corners.size]
-      if (from.z < z) != (to.z < z) { course.push(from + (to - from) * ((z - from.z) / (to.z - from.z))) }
+      if (from.z < z) != (to.z < z) {
+        course.push(from + (to - from) * ((z - from.z) / (to.z - from.z)))
+      }
     }
 
     sketch.line(course, gloom.faded(0.2), 0.03)
