@@ -20,6 +20,8 @@ main { display: grid; grid-template-columns: minmax(0, 1fr) clamp(20rem, 30vw, 2
 
 .island canvas { position: absolute; inset: 0; width: 100%; height: 100% }
 
+#life { cursor: pointer; touch-action: none; outline-offset: -3px }
+
 .title { position: absolute; inset: 1rem auto auto 1.4rem; color: #fffaf0; text-shadow: 0 1px 6px #0d2f3bb0; pointer-events: none }
 .title h1 { margin: 0; font-size: 0.75rem; letter-spacing: 0.2em; text-transform: uppercase }
 .title h2 { margin: 0; font-size: clamp(1.5rem, 2.8vw, 2.6rem); line-height: 1.15 }

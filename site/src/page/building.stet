@@ -14,6 +14,9 @@ live settled = code.decode(@saved.value) else samples.starter
 var history = undo.History<CellSet>.new()
 var stroke: Stroke? = none
 
+// Only the pointer that began the stroke can go on with it.
+var drawer = 0
+
 // The cell that the pointer or the keyboard is on, in either the picture or the plan.
 pub var cursor: Cell? = none
 
@@ -27,18 +30,25 @@ pub live can_redo = @history.can_redo()
 
 pub fn point_at(cell: Cell?) { @cursor = cell }
 
-pub fn begin_stroke(cell: Cell) {
-  finish_stroke()
+pub fn toggle(cell: Cell) {
+  if not @is_drawing { replace_stones(Stroke(@settled, cell).stones) }
+}
+
+pub fn begin_stroke(pointer: Int, cell: Cell) {
+  if @is_drawing { return }
   @stroke = Stroke(@settled, cell)
+  @drawer = pointer
   @cursor = cell
 }
 
-pub fn extend_stroke(cell: Cell) {
+pub fn extend_stroke(pointer: Int, cell: Cell) {
+  @cursor = cell
+  if pointer != @drawer { return }
   if edit @stroke is some(drawn) { drawn.extend(cell) }
-  @cursor = cell
 }
 
-pub fn finish_stroke() {
+pub fn finish_stroke(pointer: Int) {
+  if pointer != @drawer { return }
   drawn = @stroke.take() else return
   replace_stones(drawn.stones)
 }

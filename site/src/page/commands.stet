@@ -1,11 +1,15 @@
 // What the toolbar's buttons and the shortcuts do.
 import widgets/shortcuts
 import ./building
+import ./viewpoint
 
-pub table Command | label: Str       | keys: Str {
-  undo            | "Undo"           | "mod+z"
-  redo            | "Redo"           | "mod+shift+z"
-  cancel          | "Give up a drag" | "escape"
+pub table Command | label: Str        | keys: Str {
+  undo            | "Undo"            | "mod+z"
+  redo            | "Redo"            | "mod+shift+z"
+  cancel          | "Give up a drag"  | "escape"
+  turn_left       | "Turn left"       | "q"
+  turn_right      | "Turn right"      | "e"
+  overhead        | "Look from above" | "t"
 }
 
 pub const listed =
@@ -22,5 +26,8 @@ pub fn run(command: Command) {
     :undo => building.step_back()
     :redo => building.step_forward()
     :cancel => building.cancel_stroke()
+    :turn_left => viewpoint.turn(-1)
+    :turn_right => viewpoint.turn(1)
+    :overhead => viewpoint.toggle_overhead()
   }
 }

@@ -20,37 +20,14 @@ fn cell_under(event: PointerEvent) -> Cell {
 }
 
 pub view Plan() {
-  // Only the pointer that began a stroke can go on with it.
-  var drawer: Int? = none
-
-  fn press(event: PointerEvent) {
-    if event.button != 0 or building.is_drawing { return }
-    @drawer = event.id
-    building.begin_stroke(cell_under(event))
-  }
-
-  fn move(event: PointerEvent) {
-    if not building.is_drawing {
-      building.point_at(cell_under(event))
-    } else if @drawer == event.id {
-      building.extend_stroke(cell_under(event))
-    }
-  }
-
-  fn lift(event: PointerEvent) {
-    if @drawer != event.id { return }
-    @drawer = none
-    building.finish_stroke()
-  }
-
   <figure class="plan">
     <svg
       viewBox="0 0 {side} {side}"
       role="img"
       aria-label="Ground plan"
-      on.pointerdown={press(event)}
-      on.pointermove={move(event)}
-      on.pointerup={lift(event)}
+      on.pointerdown={if event.button == 0 { building.begin_stroke(event.id, cell_under(event)) }}
+      on.pointermove={building.extend_stroke(event.id, cell_under(event))}
+      on.pointerup={building.finish_stroke(event.id)}
       on.pointercancel={building.cancel_stroke()}
       on.pointerleave={building.point_at(none)}
     >

@@ -1,33 +1,72 @@
-// The canvas that shows the island.
+// The island's two canvases. The lower has all that stands still, and is only painted when that
+// changes. The upper has what moves, and is painted on every frame.
 import browser
+import extra/gestures { Placement }
+import ../picture/art/cursor { cursor }
+import ../picture/camera { Camera }
 import ../picture/pieces { pieces_of }
 import ../picture/scene { Scene }
+import ../rules/grid { CellSet }
 import ./building
-import ./paint { paint_scene, start_picture }
+import ./paint { Pen, paint_marks, paint_scene, start_picture }
+import ./pointing
 import ./viewpoint
 
 live pieces = pieces_of(building.castle)
 live scene = Scene.of(building.castle, @pieces, viewpoint.camera)
 
-// This paints only when something has changed.
-fn show_scene(canvas: HTMLCanvasElement) {
-  pen = canvas.get_context("2d") else return
+// All that the lower canvas depends on.
+live subject = (building.stones, viewpoint.camera, viewpoint.placement)
+
+var painted: (CellSet, Camera, Placement)? = none
+
+fn animate(upper: HTMLCanvasElement) {
+  upper_pen = upper.get_context("2d") else return
+  lower_pen = document.element("canvas#scene").get_context("2d") else return
+  var last_frame = 0.0
   loop {
-    shown = (building.stones, viewpoint.camera, viewpoint.placement)
-    start_picture(pen, viewpoint.size, viewpoint.placement)
-    paint_scene(pen, @scene)
-    while shown == (building.stones, viewpoint.camera, viewpoint.placement) {
-      _ = await Window.next_frame()
-      viewpoint.resize(F64(canvas.client_width), F64(canvas.client_height))
-    }
+    viewpoint.resize(F64(upper.client_width), F64(upper.client_height))
+    if @painted != @subject { paint_lower(lower_pen) }
+    paint_upper(upper_pen)
+    now = await Window.next_frame()
+    advance(min(now - last_frame, 250.0) / 1000.0)
+    last_frame = now
+  }
+}
+
+fn advance(seconds: F64) {
+  is_calm = Window.matches_media("(prefers-reduced-motion: reduce)")
+  viewpoint.glide(if is_calm { 1.0 } else { 1.0 - (-9.0 * seconds).exp() })
+}
+
+fn paint_lower(pen: Pen) {
+  start_picture(pen, viewpoint.size, viewpoint.placement)
+  paint_scene(pen, @scene)
+  @painted = @subject
+}
+
+fn paint_upper(pen: Pen) {
+  start_picture(pen, viewpoint.size, viewpoint.placement)
+  if building.cursor is some(cell) and not building.is_drawing {
+    paint_marks(pen, cursor(viewpoint.camera, cell, is_removing: building.stones.has(cell)))
   }
 }
 
 pub view Stage() {
+  <canvas id="scene" aria-hidden="true"></canvas>
   <canvas
-    class="scene"
-    role="img"
-    aria-label="The island"
-    on.mount={await show_scene(element)}
+    id="life"
+    role="application"
+    tabindex="0"
+    aria-label="The island. Move with the arrow keys, and press Enter to lay or remove a block."
+    on.mount={await animate(element)}
+    on.pointerdown={pointing.press(event, @scene)}
+    on.pointermove={pointing.move(event, @scene)}
+    on.pointerup={pointing.lift(event)}
+    on.pointercancel={pointing.cancel(event)}
+    on.pointerleave={building.point_at(none)}
+    on.contextmenu.prevent={}
+    on.wheel.prevent={viewpoint.follow(gestures.wheel(event, always_zooms: true))}
+    on.keydown={pointing.hear(event)}
   ></canvas>
 }

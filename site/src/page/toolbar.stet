@@ -1,5 +1,7 @@
 import icons { Icon }
+import extra/zoomable/buttons
 import ./building
+import ./viewpoint
 import ./castle_menu { CastleMenu }
 import ./commands { Command }
 
@@ -8,7 +10,18 @@ pub view Toolbar() {
     <Tool command={:undo} disabled={not building.can_undo}><Icon name={icons.undo_2}/></Tool>
     <Tool command={:redo} disabled={not building.can_redo}><Icon name={icons.redo_2}/></Tool>
     <hr/>
+    <Tool command={:turn_left}><Icon name={icons.rotate_ccw_square}/></Tool>
+    <Tool command={:turn_right}><Icon name={icons.rotate_cw_square}/></Tool>
+    <Tool command={:overhead} aria-pressed={viewpoint.is_overhead}><Icon name={icons.bird}/></Tool>
+    <hr/>
     <CastleMenu/>
+  </div>
+  <div class="zoom">
+    <buttons.Buttons
+      can_zoom_in={viewpoint.zoom < viewpoint.most_zoom}
+      can_zoom_out={viewpoint.zoom > viewpoint.least_zoom}
+      on.zoom={viewpoint.zoom_by(value)}
+    />
   </div>
 }
 

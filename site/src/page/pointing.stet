@@ -1,0 +1,79 @@
+// Turns the pointer and the keys on the island's canvas into strokes and changes of view.
+import extra/gestures
+import ../picture/camera { Point }
+import ../picture/pick { cell_of, pick }
+import ../picture/pieces { cell_center }
+import ../picture/scene { Scene }
+import ../rules/grid { nearest_cell }
+import ./building
+import ./viewpoint
+
+var pointers = gestures.Pointers.new()
+
+// A press on a wall is above its cell. This leads from the ground behind the pointer to that cell,
+// so that a drag along the top of the wall follows the wall.
+var grip = Point {}
+
+pub fn press(event: PointerEvent, scene: Scene) {
+  @pointers.press(event)
+
+  // A second finger means that the first was the start of a pinch.
+  if @pointers.count() > 1 { return building.cancel_stroke() }
+  if event.button != 0 { return }
+  cell = pick(scene, viewpoint.point_under(event)) else return
+  ground = ground_under(event)
+  @grip = if cell_of(ground) == cell and not building.stones.has(cell) {
+    Point {}
+  } else {
+    cell_center(cell) - ground
+  }
+
+  building.begin_stroke(event.id, cell)
+}
+
+pub fn move(event: PointerEvent, scene: Scene) {
+  if @pointers.count() == 0 {
+    return building.point_at(pick(scene, viewpoint.point_under(event)))
+  }
+
+  motion = @pointers.move(event) else return
+  if building.is_drawing {
+    place = ground_under(event) + @grip
+    building.extend_stroke(event.id, nearest_cell(place.x, place.y))
+  } else {
+    viewpoint.follow(motion)
+  }
+}
+
+pub fn lift(event: PointerEvent) {
+  @pointers.lift(event)
+  building.finish_stroke(event.id)
+}
+
+pub fn cancel(event: PointerEvent) {
+  @pointers.cancel(event)
+  building.cancel_stroke()
+}
+
+fn ground_under(event: PointerEvent) -> Point {
+  viewpoint.camera.place_under(viewpoint.point_under(event), 0.0)
+}
+
+pub fn hear(event: KeyEvent) {
+  match event.key {
+    "ArrowUp" => nudge(viewpoint.camera.nearer() * -1.0)
+    "ArrowDown" => nudge(viewpoint.camera.nearer())
+    "ArrowLeft" => nudge(viewpoint.camera.right() * -1.0)
+    "ArrowRight" => nudge(viewpoint.camera.right())
+    "Enter" | " " => if building.cursor is some(cell) and not event.repeat { building.toggle(cell) }
+    else => return
+  }
+
+  event.prevent_default()
+}
+
+// The first arrow key shows the cursor in the middle of the island.
+fn nudge(way: Point) {
+  from = building.cursor else return building.point_at(cell_of(camera.middle))
+  building.point_at(cell_of(cell_center(from) + way) else from)
+}

@@ -1,0 +1,85 @@
+import test_tabs { BrowserTab, css, wait }
+import ../helpers { closed_key, key_of, open_page, starter_key, tally }
+import ../picture/camera { Camera, Spot, point, spot }
+
+with test_tabs
+
+const island = css("#life")
+
+// Where a spot is on the canvas, which is 896 by 800 pixels in these tests.
+fn pixel(aim: Spot, seen_by: Camera = Camera()) -> Point {
+  point(448.0, 400.0) + seen_by.project(aim) * (896.0 / 29.5)
+}
+
+fn aim_at(tab: BrowserTab, it: Point) { tab.point_at(island, it.x, it.y) }
+
+fn drag(tab: BrowserTab, from: Point, to: Point) {
+  aim_at(tab, from)
+  tab.pointer_down()
+  aim_at(tab, to)
+  tab.pointer_up()
+}
+
+fn click(tab: BrowserTab, it: Point) { drag(tab, it, it) }
+
+fn is_grass(tab: BrowserTab, it: Point) -> Bool {
+  wait(2s)
+  color = tab.color_at(css("#scene"), it.x, it.y)
+  color.g > color.r + 20 and color.g > color.b + 20
+}
+
+test "the yard is paved while its wall is closed, and is grass once it's opened" {
+  tab = open_page()
+  yard = pixel(spot(9.25, 9.25, 0.0))
+  expect is_grass(tab, yard)
+  click(tab, pixel(spot(10.4, 13.7, 0.0)))
+  expect key_of(tab) == closed_key and not is_grass(tab, yard)
+  click(tab, pixel(spot(10.5, 7.5, 0.95)))
+  expect key_of(tab) == starter_key and is_grass(tab, yard)
+}
+
+test "a drag lays a wall, and a drag along its top takes it down" {
+  tab = open_page()
+  drag(tab, pixel(spot(5.5, 17.5, 0.0)), pixel(spot(11.5, 17.5, 0.0)))
+  expect tally(tab) == "40 blocks · 10 named parts"
+  expect not is_grass(tab, pixel(spot(8.5, 17.5, 0.95)))
+  drag(tab, pixel(spot(11.5, 17.5, 0.95)), pixel(spot(5.5, 17.5, 0.95)))
+  expect key_of(tab) == starter_key
+}
+
+test "a second click in the same place takes the block away again" {
+  tab = open_page()
+  click(tab, pixel(spot(16.5, 16.5, 0.0)))
+  expect tab.attribute(css(".waystone .fill"), "d") == "M16 16h1v1h-1z"
+  click(tab, pixel(spot(16.5, 16.5, 0.0)))
+  expect key_of(tab) == starter_key
+}
+
+test "a click lands where it's aimed after the view has turned and moved" {
+  tab = open_page()
+  tab.click("Turn right")
+  wait(2s)
+  drag(tab, point(800.0, 80.0), point(760.0, 110.0))
+  click(tab, pixel(spot(16.5, 16.5, 0.0), seen_by: Camera(yaw: 2.02)) + point(-40.0, 30.0))
+  expect tab.attribute(css(".waystone .fill"), "d") == "M16 16h1v1h-1z"
+}
+
+test "a pinch, or a touch that the browser takes over, lays no stone" {
+  tab = open_page()
+  tab.finger_down(island, 400.0, 560.0)
+  expect key_of(tab) != starter_key
+  tab.finger_down(island, 500.0, 560.0, finger: 2)
+  tab.finger_move(island, 380.0, 560.0)
+  tab.finger_up(finger: 2)
+  tab.finger_up()
+  expect key_of(tab) == starter_key
+  tab.finger_down(island, 400.0, 560.0)
+  tab.cancel_touch()
+  expect key_of(tab) == starter_key and tab.is_disabled("Undo")
+}
+
+test "the keyboard alone can close the wall" {
+  tab = open_page()
+  for key in ["down", "down", "down", "left", "enter"] { tab.press_in(island, key) }
+  expect key_of(tab) == closed_key
+}
