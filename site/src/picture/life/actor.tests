@@ -1,0 +1,13 @@
+import ../camera { spot }
+
+test "a sentry walks the whole of his beat, and never jumps or leaves it" {
+  sentry = Actor {
+    figure: :person(:sentry),
+    route: [0.0, 1.0, 2.0].map(x => spot(x, 0.0, 1.0)),
+    seed: each(0..4),
+  }
+
+  places = List.filled_by(400, i => sentry.place_at(F64(i) / 10.0).x)
+  expect places.has(0.0) and places.has(2.0) and places.all(x => 0.0 <= x <= 2.0)
+  for i in 1..places.size { expect (places[i] - places[i - 1]).abs() < 0.041 }
+}
