@@ -10,15 +10,23 @@ import ../rules/grid { CellSet }
 import ./building
 import ./paint { Pen, paint_marks, paint_scene, start_picture }
 import ./pointing
+import ./paint_life { Mask, masks_of, paint_actors }
+import ../picture/life/cast { cast_of, wildlife }
 import ./viewpoint
 
 live pieces = pieces_of(building.castle)
 live scene = Scene.of(building.castle, @pieces, viewpoint.camera)
 
+live actors = cast_of(building.castle, @pieces) + wildlife(building.castle)
+
 // All that the lower canvas depends on.
 live subject = (building.stones, viewpoint.camera, viewpoint.placement)
 
 var painted: (CellSet, Camera, Placement)? = none
+var masks = List<Mask>()
+
+// The actors' clock, in seconds. It stands still for someone who has asked for less motion.
+var time = 0.0
 
 fn animate(upper: HTMLCanvasElement) {
   upper_pen = upper.get_context("2d") else return
@@ -36,17 +44,20 @@ fn animate(upper: HTMLCanvasElement) {
 
 fn advance(seconds: F64) {
   is_calm = Window.matches_media("(prefers-reduced-motion: reduce)")
+  if not is_calm { @time += seconds }
   viewpoint.glide(if is_calm { 1.0 } else { 1.0 - (-9.0 * seconds).exp() })
 }
 
 fn paint_lower(pen: Pen) {
   start_picture(pen, viewpoint.size, viewpoint.placement)
   paint_scene(pen, @scene)
+  @masks = masks_of(@scene)
   @painted = @subject
 }
 
 fn paint_upper(pen: Pen) {
   start_picture(pen, viewpoint.size, viewpoint.placement)
+  paint_actors(pen, @actors, @scene, @masks, @time)
   if building.cursor is some(cell) and not building.is_drawing {
     paint_marks(pen, cursor(viewpoint.camera, cell, is_removing: building.stones.has(cell)))
   }

@@ -1,17 +1,23 @@
 // Everything in the picture that stands still, ready to be painted.
 import ../rules/castle { Castle }
-import ../rules/grid { cell_count, side }
+import ../rules/grid { cell_count, nearest_cell, side }
 import ./art/buildings { draw_piece }
 import ./art/island
 import ./art/yards
-import ./camera { Camera, Point, middle }
+import ./camera { Camera, Point, Spot, middle }
 import ./pieces { Piece, back_to_front }
-import ./sketch { Drawing, Sketch }
+import ./sketch { Drawing, Sketch, square }
 
 // A layer with no piece is scenery.
 pub data Layer { piece: Piece?, drawing: Drawing }
 
-pub data Scene { camera: Camera = Camera(), ground: Drawing = Drawing {}, layers: List<Layer> = [] }
+pub data Scene {
+  camera: Camera,
+  ground: Drawing,
+  layers: List<Layer>,
+  // How many layers there are up to each cell's own.
+  depths: List<Int> = List.filled(cell_count, 0),
+}
 
 pub fn Scene.of(castle: Castle, pieces: [Piece], camera: Camera) -> Scene {
   var scene = Scene {
@@ -27,10 +33,19 @@ pub fn Scene.of(castle: Castle, pieces: [Piece], camera: Camera) -> Scene {
       draw_piece(edit sketch, piece, castle)
       scene.layers.push(Layer { piece, drawing: sketch.finish() })
     }
+
+    for cell in area.cells() { scene.depths[cell] = scene.layers.size }
   }
 
   scene.layers.push(trees(camera, are_in_front: true))
   scene
+}
+
+// Someone who stands here is painted over this many layers, and under the rest. They may have a
+// foot in each of two cells, and then the nearer one counts.
+pub fn Scene.layers_behind(self, place: Spot) -> Int {
+  depths = square(0.5).map(it => @depths[nearest_cell(place.x + it.x, place.y + it.y)])
+  if is_in_front(place.ground(), @camera) { @layers.size } else { depths.max() else 0 }
 }
 
 fn ground(pieces: [Piece], camera: Camera) -> Drawing {

@@ -1,5 +1,6 @@
 // Ramparts, turrets, bastions and gatehouses.
 import ../../rules/castle { Castle }
+import ../../rules/grid { Cell, column, row }
 import ../camera { Point, point, spot }
 import ../color { crimson, gloom, paving, stone, tile, timber }
 import ../pieces { Piece }
@@ -68,7 +69,7 @@ pub fn turret(edit sketch: Sketch) {
 
 pub fn bastion(edit sketch: Sketch, piece: Piece, castle: Castle) {
   platform(edit sketch, piece, castle, bastion_height)
-  if not has_cannon(piece) { return }
+  if not has_cannon(piece.corner()) { return }
   sketch.move_to(Point {})
   way = piece.open_sides(castle).last() else {
     for x in [-0.09, 0.09] {
@@ -87,7 +88,7 @@ pub fn bastion(edit sketch: Sketch, piece: Piece, castle: Castle) {
   )
 }
 
-pub fn has_cannon(piece: Piece) -> Bool { (piece.area.x + piece.area.y) % 2 == 0 }
+pub fn has_cannon(cell: Cell) -> Bool { (column(cell) + row(cell)) % 2 == 0 }
 
 // One cell of a flat roof, which has merlons only where the part ends.
 pub fn platform(edit sketch: Sketch, piece: Piece, castle: Castle, height: F64) {

@@ -28,7 +28,11 @@ pub fn swan(edit puppet: Puppet) {
 pub fn dove(edit puppet: Puppet) {
   (x, y) = (55.0 * puppet.time.cos(), 18.0 * puppet.time.sin())
   flap = 7.0 * (puppet.time * 9.0).sin()
-  puppet.line([(x - 12.0, y + flap), (x - 5.0, y + 4.0), (x, y), (x + 5.0, y + 4.0), (x + 12.0, y + flap)], plaster, 3.5)
+  puppet.line(
+    [(x - 12.0, y + flap), (x - 5.0, y + 4.0), (x, y), (x + 5.0, y + 4.0), (x + 12.0, y + flap)],
+    plaster,
+    3.5,
+  )
 }
 
 pub fn horse(edit puppet: Puppet, coat: Color) {

@@ -24,7 +24,12 @@ fn phases(count: Int, time: F64) -> List<F64> {
 
 pub fn smoke(edit puppet: Puppet) {
   for age in phases(5, puppet.time * 0.25) {
-    puppet.dot(50.0 * age * age, 5.0 + 105.0 * age, 7.0 + 17.0 * age, plaster.faded(0.7 * (1.0 - age)))
+    puppet.dot(
+      50.0 * age * age,
+      5.0 + 105.0 * age,
+      7.0 + 17.0 * age,
+      plaster.faded(0.7 * (1.0 - age)),
+    )
   }
 }
 
@@ -39,14 +44,21 @@ pub fn spray(edit puppet: Puppet) {
 pub fn sparks(edit puppet: Puppet) {
   for age in phases(9, puppet.time * 0.15) {
     way = heading(age * tau * 2.0) * (100.0 - 60.0 * age)
-    puppet.dot(way.x, 150.0 * age + way.y * 0.3, 6.0 * (age * tau / 2.0).sin().abs(), hex(0xa8ffe8).glowing())
+    puppet.dot(
+      way.x,
+      150.0 * age + way.y * 0.3,
+      6.0 * (age * tau / 2.0).sin().abs(),
+      hex(0xa8ffe8).glowing(),
+    )
   }
 }
 
 pub fn sails(edit puppet: Puppet) {
   for turn in phases(4, puppet.time * -0.1) {
     way = heading(turn * tau)
-    cloth = [point(26.0, 0.0), point(115.0, 0.0), point(115.0, 32.0), point(26.0, 24.0)].map(it => it.turned(way))
+    cloth = [point(26.0, 0.0), point(115.0, 0.0), point(115.0, 32.0), point(26.0, 24.0)].map(
+      it => it.turned(way)
+    )
     puppet.shape(cloth.map(it => (it.x, it.y)), plaster)
     puppet.line((cloth + [cloth[0]]).map(it => (it.x, it.y)), timber, 2)
     puppet.line([(0.0, 0.0), (way.x * 120.0, way.y * 120.0)], timber, 5)

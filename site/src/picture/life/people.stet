@@ -5,21 +5,21 @@ pub type Hat = hair | helmet | hood | crown | pointed | straw | toque
 pub type Tool = nothing | spear | bow | staff | basket | hammer | lantern
 
 pub table Calling | coat: Int | hat: Hat | tool: Tool {
-  sentry | 0xc5352f | :helmet | :spear
-  gunner | 0x46566e | :helmet | :lantern
-  archer | 0x2f7a48 | :hood | :bow
-  king | 0xb02438 | :crown | :staff
-  queen | 0x7954b3 | :crown | :nothing
-  lady | 0xe5709b | :pointed | :nothing
-  page | 0x3a72c0 | :hair | :lantern
-  wizard | 0x3d3f9e | :pointed | :staff
-  monk | 0x6f4a2f | :hood | :lantern
-  druid | 0xf6f3e6 | :hood | :staff
-  cook | 0xfbf4e4 | :toque | :basket
-  merchant | 0xe08a2c | :hair | :basket
-  farmhand | 0x3f7f9c | :straw | :basket
-  mason | 0xa8552f | :hair | :hammer
-  keeper | 0xf0bb2c | :hood | :lantern
+  sentry          | 0xc5352f  | :helmet  | :spear
+  gunner          | 0x46566e  | :helmet  | :lantern
+  archer          | 0x2f7a48  | :hood    | :bow
+  king            | 0xb02438  | :crown   | :staff
+  queen           | 0x7954b3  | :crown   | :nothing
+  lady            | 0xe5709b  | :pointed | :nothing
+  page            | 0x3a72c0  | :hair    | :lantern
+  wizard          | 0x3d3f9e  | :pointed | :staff
+  monk            | 0x6f4a2f  | :hood    | :lantern
+  druid           | 0xf6f3e6  | :hood    | :staff
+  cook            | 0xfbf4e4  | :toque   | :basket
+  merchant        | 0xe08a2c  | :hair    | :basket
+  farmhand        | 0x3f7f9c  | :straw   | :basket
+  mason           | 0xa8552f  | :hair    | :hammer
+  keeper          | 0xf0bb2c  | :hood    | :lantern
 }
 
 pub fn person(edit puppet: Puppet, calling: Calling) {
@@ -40,7 +40,8 @@ fn head(edit puppet: Puppet, calling: Calling) {
   match calling.hat {
     :hair | :hood => return
     :helmet => puppet.shape([(-11, 44), (10, 44), (6, 53), (0, 58), (-8, 53)], steel)
-    :crown => puppet.shape([(-8, 48), (8, 48), (10, 61), (4, 55), (0, 62), (-4, 55), (-10, 61)], gold)
+    :crown =>
+      puppet.shape([(-8, 48), (8, 48), (10, 61), (4, 55), (0, 62), (-4, 55), (-10, 61)], gold)
     :pointed => puppet.shape([(-12, 46), (11, 48), (-6, 75)], hex(calling.coat))
     :straw => puppet.shape([(-15, 46), (15, 46), (0, 57)], thatch)
     :toque => puppet.oval(0, 54, 10, 7, plaster)

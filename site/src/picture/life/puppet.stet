@@ -19,7 +19,9 @@ pub fn Puppet.oval(edit self, x: F64, y: F64, across: F64, up: F64, paint: Color
   @marks.push(:oval(@place(x, y), point(across, up) / 100.0, @camera.ink(paint)))
 }
 
-pub fn Puppet.dot(edit self, x: F64, y: F64, radius: F64, paint: Color) { @oval(x, y, radius, radius, paint) }
+pub fn Puppet.dot(edit self, x: F64, y: F64, radius: F64, paint: Color) {
+  @oval(x, y, radius, radius, paint)
+}
 
 pub fn Puppet.shape(edit self, corners: [(F64, F64)], paint: Color) {
   @marks.push(:polygon(corners.map(((x, y)) => @place(x, y)), @camera.ink(paint), none))
@@ -29,7 +31,9 @@ pub fn Puppet.line(edit self, way: [(F64, F64)], paint: Color, width: F64) {
   @marks.push(:line(way.map(((x, y)) => @place(x, y)), @camera.ink(paint), width / 100.0))
 }
 
-pub fn Puppet.shadow(edit self, width: F64) { @oval(3, 0, width, width * 0.35, color.gloom.faded(0.22)) }
+pub fn Puppet.shadow(edit self, width: F64) {
+  @oval(3, 0, width, width * 0.35, color.gloom.faded(0.22))
+}
 
 pub fn Puppet.legs(edit self, x: F64, length: F64, paint: Color) {
   swing = 3.0 + @stride * length * 0.4

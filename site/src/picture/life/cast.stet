@@ -1,0 +1,142 @@
+// Decides who lives where. Like the names, that depends on nothing but the stones.
+import ../../rules/castle { Castle, Part }
+import ../../rules/chance { between, one_of, scramble }
+import ../../rules/forms { Form }
+import ../../rules/grid { Cell, CellSet, beside, cell_count }
+import ../art/defenses
+import ../art/houses
+import ../art/island { sea_level }
+import ../art/keeps
+import ../art/towers
+import ../art/yards { ornament }
+import ../camera { Spot, heading, middle, point }
+import ../pieces { Piece, cell_center }
+import ./actor { Actor, Figure }
+
+const longest_route = 6
+
+pub fn cast_of(castle: Castle, pieces: [Piece]) -> List<Actor> {
+  blocked = CellSet.of(
+    pieces
+      .filter(piece => piece.form != :moat and ornament(piece, castle) is not none)
+      .map(piece => piece.corner())
+  )
+  clear =
+    CellSet.matching(cell => (castle.form_at(cell)?.is_yard() else true) and not blocked.has(cell))
+  pieces.flat_map(stationed) + castle.parts.flat_map(part => walkers(part, castle, clear))
+}
+
+// Those who stay on a piece, each with its height and how far forward it stands.
+fn stations(form: Form) -> List<(Figure, F64, F64)> {
+  match form {
+    :tower => [(:person(:archer), towers.gallery_height, 0.66), (:flag, towers.tower_peak, 0.0)]
+    :gatehouse => [(:flag, defenses.gate_height + 1.25, 0.0)]
+    :wizards_tower => [(:person(:wizard), towers.balcony_height, 0.78), (:sparks, 4.4, 0.0)]
+    :lighthouse => [(:person(:keeper), towers.balcony_height, 0.66), (:beam, 3.4, 0.0)]
+    :keep => [(:flag, keeps.lookout_height, -0.35), (:person(:king), keeps.lookout_height, 0.2)]
+    :palace => [(:flag, keeps.palace_peak, 0.0)]
+    :great_hall => [(:smoke, houses.chimney_height, 0.0)]
+    :windmill => [(:sails, houses.axle_height, 0.45)]
+    :courtyard | :secret_garden => [(:spray, 0.6, 0.0)]
+    else => []
+  }
+}
+
+fn stationed(piece: Piece) -> List<Actor> {
+  if piece.is_wing { return [] }
+  stations(piece.form).map(((figure, z, forward)) => Actor {
+    figure,
+    route: [piece.center().at(z)],
+    seed: piece.corner(),
+    forward,
+  })
+}
+
+// Those who go about a part. A small part has only the first few.
+fn household(form: Form) -> List<Figure> {
+  match form {
+    :tower | :wizards_tower | :lighthouse => []
+    :rampart | :gatehouse | :keep => [:person(:sentry)]
+    :turret => [:dove]
+    :bastion => [:person(:gunner)]
+    :palace => [:person(:queen), :person(:page), :person(:lady)]
+    :great_hall => [:person(:cook), :person(:page)]
+    :stables => [:horse, :person(:farmhand)]
+    :cloister | :chapel | :herb_garden => [:person(:monk)]
+    :windmill | :well | :orchard => [:person(:farmhand), :hen]
+    :stone_circle => [:person(:druid)]
+    :waystone => [:person(:mason)]
+    :moat => [:swan]
+    :secret_garden | :courtyard => [:person(:lady), :person(:page), :hen, :person(:cook)]
+    :tiltyard => [:knight, :knight, :person(:page), :person(:lady)]
+    :market => [:person(:merchant), :person(:farmhand), :person(:lady), :hen]
+    :bailey => [:hen, :person(:farmhand), :person(:sentry), :sheep, :person(:archer)]
+  }
+}
+
+fn walkers(part: Part, castle: Castle, clear: CellSet) -> List<Actor> {
+  figures = household(part.form)
+  (cells, z) = haunt(part, castle, clear)
+  if figures.is_empty() or cells.is_empty() { return [] }
+  ground = CellSet.of(cells)
+  List.filled_by(min(1 + part.cells.size / 8, 8), i => {
+    seed = scramble(part.cells[0], i)
+    Actor {
+      figure: figures[i % figures.size],
+      route: route(one_of(cells, seed, 3), ground, seed, z),
+      seed,
+    }
+  })
+}
+
+// The cells that a part's household keeps to, and their height.
+fn haunt(part: Part, castle: Castle, clear: CellSet) -> (List<Cell>, F64) {
+  if part.form.is_yard() { return (part.cells.filter(cell => clear.has(cell)), 0.0) }
+  match part.form {
+    :rampart => (part.cells, defenses.rampart_height)
+    :bastion => (part.cells.filter(cell => not defenses.has_cannon(cell)), defenses.bastion_height)
+    :turret => (part.cells, defenses.turret_peak)
+    else => (
+      part.cells.flat_map(beside)
+        .filter(cell => clear.has(cell) and castle.form_at(cell) != Form.moat),
+      0.0,
+    )
+  }
+}
+
+// A route goes straight on while it can, and never crosses itself.
+fn route(start: Cell, ground: CellSet, seed: Int, z: F64) -> List<Spot> {
+  var cells: List<Cell> = [start]
+  var before = start, here = start
+  while cells.size < longest_route {
+    choices = beside(here).filter(cell => ground.has(cell) and not cells.has(cell))
+    if choices.is_empty() { break }
+    next =
+      choices.first_where(cell => cell - here == here - before) else one_of(choices, seed, here)
+    before = here
+    here = next
+    cells.push(next)
+  }
+
+  cells.map(cell => cell_center(cell).at(z))
+}
+
+// The sheep in the open country, and what moves on the sea.
+pub fn wildlife(castle: Castle) -> List<Actor> {
+  pasture = CellSet.matching(cell => castle.form_at(cell) is none)
+  var actors = List<Actor>()
+  for seed in 0..7 {
+    start = scramble(seed, 9) % cell_count
+    if pasture.has(start) {
+      actors.push(Actor { figure: :sheep, route: route(start, pasture, seed, 0.0), seed })
+    }
+  }
+
+  for seed in 0..36 {
+    place = middle + heading(F64(seed) * 2.4) * between(19.0, 26.0, seed, 9)
+    actors.push(Actor { figure: :ripple, route: [place.at(sea_level)], seed })
+  }
+
+  voyage = List.filled_by(12, i => point(7.0 + F64(i), 27.5).at(sea_level))
+  actors + [Actor { figure: :boat, route: voyage, seed: 1 }]
+}
