@@ -2,7 +2,7 @@
 import browser
 import math { tau }
 import extra/gestures { Placement }
-import ../picture/camera { Point }
+import ../picture/camera { Point, point }
 import ../picture/color
 import ../picture/scene { Scene }
 import ../picture/sketch { Mark }
@@ -78,4 +78,24 @@ fn stroke(pen: Pen, ink: Str, width: F64) {
   pen.stroke_style = ink
   pen.line_width = width
   pen.stroke()
+}
+
+// Writes on a ribbon that points down at a point of the picture. It's the same size at any zoom.
+pub fn paint_ribbon(pen: Pen, text: Str, tip: Point, scale: F64, opacity: F64 = 1.0) {
+  pen.save()
+  pen.translate(tip.x, tip.y)
+  pen.scale(1.0 / scale, 1.0 / scale)
+  pen.global_alpha = opacity
+  pen.font = "italic 700 16px Palatino, Georgia, 'Liberation Serif', serif"
+  half = pen.measure_text(text).width / 2.0 + 20.0
+  right = [point(6.0, -7.0), point(half, -7.0), point(half - 8.0, -20.0), point(half, -33.0)]
+  pen.begin_path()
+  trace_way(pen, right + right.reversed().map(it => point(-it.x, it.y)) + [Point {}])
+  pen.close_path()
+  fill(pen, "#fbf5e4")
+  stroke(pen, "#6d2a21", 1.2)
+  pen.fill_style = "#6d2a21"
+  pen.text_align = :center
+  pen.fill_text(text, 0, -15)
+  pen.restore()
 }

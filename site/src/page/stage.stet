@@ -4,25 +4,34 @@ import browser
 import extra/gestures { Placement }
 import ../picture/art/cursor { cursor }
 import ../picture/camera { Camera }
-import ../picture/pieces { pieces_of }
+import ../picture/pieces { cell_center, pieces_of }
 import ../picture/scene { Scene }
-import ../rules/grid { CellSet }
+import ../rules/grid { CellSet, nearest_cell }
+import ../rules/samples
+import ../picture/growth { Growth, Herald, herald_leaves, rise }
 import ./building
-import ./paint { Pen, paint_marks, paint_scene, start_picture }
+import ./paint { Pen, paint_marks, paint_ribbon, paint_scene, start_picture }
 import ./pointing
 import ./paint_life { Mask, masks_of, paint_actors }
 import ../picture/life/cast { cast_of, wildlife }
 import ./viewpoint
 
+var growth = Growth()
+
 live pieces = pieces_of(building.castle)
-live scene = Scene.of(building.castle, @pieces, viewpoint.camera)
+live ages = @growth.ages
+live scene = Scene.of(building.castle, @pieces, viewpoint.camera, @ages)
 
 live actors = cast_of(building.castle, @pieces) + wildlife(building.castle)
 
-// All that the lower canvas depends on.
-live subject = (building.stones, viewpoint.camera, viewpoint.placement)
+// Nobody moves in until their place is finished.
+live arrived =
+  @actors.filter(actor => actor.route.all(it => rise(@ages[nearest_cell(it.x, it.y)]) == 1.0))
 
-var painted: (CellSet, Camera, Placement)? = none
+// All that the lower canvas depends on.
+live subject = (building.stones, @ages, viewpoint.camera, viewpoint.placement)
+
+var painted: (CellSet, List<F64>, Camera, Placement)? = none
 var masks = List<Mask>()
 
 // The actors' clock, in seconds. It stands still for someone who has asked for less motion.
@@ -31,7 +40,8 @@ var time = 0.0
 fn animate(upper: HTMLCanvasElement) {
   upper_pen = upper.get_context("2d") else return
   lower_pen = document.element("canvas#scene").get_context("2d") else return
-  var last_frame = 0.0
+  var last_frame = await Window.next_frame()
+  advance(0.0)
   loop {
     viewpoint.resize(F64(upper.client_width), F64(upper.client_height))
     if @painted != @subject { paint_lower(lower_pen) }
@@ -44,6 +54,8 @@ fn animate(upper: HTMLCanvasElement) {
 
 fn advance(seconds: F64) {
   is_calm = Window.matches_media("(prefers-reduced-motion: reduce)")
+  @growth.notice(building.castle)
+  @growth.advance(seconds, is_instant: is_calm)
   if not is_calm { @time += seconds }
   viewpoint.glide(if is_calm { 1.0 } else { 1.0 - (-9.0 * seconds).exp() })
 }
@@ -57,10 +69,27 @@ fn paint_lower(pen: Pen) {
 
 fn paint_upper(pen: Pen) {
   start_picture(pen, viewpoint.size, viewpoint.placement)
-  paint_actors(pen, @actors, @scene, @masks, @time)
+  paint_actors(pen, @arrived, @scene, @masks, @time)
   if building.cursor is some(cell) and not building.is_drawing {
     paint_marks(pen, cursor(viewpoint.camera, cell, is_removing: building.stones.has(cell)))
   }
+
+  for herald in @growth.heralds { paint_herald(pen, herald) }
+  if building.stones == samples.starter { paint_invitation(pen) }
+}
+
+fn paint_herald(pen: Pen, herald: Herald) {
+  opacity = (4.0 * min(herald.age - 0.25, herald_leaves - herald.age)).clamp(0.0, 1.0)
+  tip = viewpoint.camera.project(herald.place)
+  paint_ribbon(pen, herald.form.title, tip, viewpoint.placement.scale, opacity: opacity)
+}
+
+fn paint_invitation(pen: Pen) {
+  paint_marks(pen, cursor(viewpoint.camera, samples.starter_gap, is_removing: false))
+  tip = viewpoint.camera.project(
+    cell_center(samples.starter_gap).at(1.4 + 0.12 * (@time * 3.0).sin())
+  )
+  paint_ribbon(pen, "Lay a block in this gap", tip, viewpoint.placement.scale)
 }
 
 pub view Stage() {

@@ -1,12 +1,13 @@
 import ../rules/castle { Castle }
 import ../rules/grid { CellSet }
 import ./camera { Spot, spot }
+import ./growth { Growth }
 import ./pieces { pieces_of }
 
 fn picked(rows: [Text], yaw: F64, aim: Spot) -> Cell? {
   castle = Castle.of(CellSet.drawn(rows, left: 10, top: 10))
   camera = Camera(yaw: yaw)
-  pick(Scene.of(castle, pieces_of(castle), camera), camera.project(aim))
+  pick(Scene.of(castle, pieces_of(castle), camera, Growth().ages), camera.project(aim))
 }
 
 test "the top of a wall picks its own block, and not the ground that it hides" {

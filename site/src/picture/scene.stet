@@ -1,7 +1,8 @@
 // Everything in the picture that stands still, ready to be painted.
 import ../rules/castle { Castle }
 import ../rules/grid { cell_count, nearest_cell, side }
-import ./art/buildings { draw_piece }
+import ./art/buildings { draw_piece, plain_blocks }
+import ./growth
 import ./art/island
 import ./art/yards
 import ./camera { Camera, Point, Spot, middle }
@@ -19,7 +20,7 @@ pub data Scene {
   depths: List<Int> = List.filled(cell_count, 0),
 }
 
-pub fn Scene.of(castle: Castle, pieces: [Piece], camera: Camera) -> Scene {
+pub fn Scene.of(castle: Castle, pieces: [Piece], camera: Camera, ages: [F64]) -> Scene {
   var scene = Scene {
     camera,
     ground: ground(pieces, camera),
@@ -29,9 +30,8 @@ pub fn Scene.of(castle: Castle, pieces: [Piece], camera: Camera) -> Scene {
   by_area = Map.of(pieces, piece => (piece.area, piece))
   for area in back_to_front(pieces, camera) {
     if by_area.get(area) is some(piece) {
-      var sketch = Sketch(camera, center: piece.center())
-      draw_piece(edit sketch, piece, castle)
-      scene.layers.push(Layer { piece, drawing: sketch.finish() })
+      age = area.cells().map(cell => ages[cell]).min() else 0.0
+      scene.layers.push(Layer { piece, drawing: piece_at_age(piece, age, castle, camera) })
     }
 
     for cell in area.cells() { scene.depths[cell] = scene.layers.size }
@@ -46,6 +46,18 @@ pub fn Scene.of(castle: Castle, pieces: [Piece], camera: Camera) -> Scene {
 pub fn Scene.layers_behind(self, place: Spot) -> Int {
   depths = square(0.5).map(it => @depths[nearest_cell(place.x + it.x, place.y + it.y)])
   if is_in_front(place.ground(), @camera) { @layers.size } else { depths.max() else 0 }
+}
+
+fn piece_at_age(piece: Piece, age: F64, castle: Castle, camera: Camera) -> Drawing {
+  rise = growth.rise(age)
+  var sketch = Sketch(camera, center: piece.center(), rise: rise else 1.0)
+  if rise is none {
+    plain_blocks(edit sketch, piece, castle)
+  } else {
+    draw_piece(edit sketch, piece, castle)
+  }
+
+  sketch.finish()
 }
 
 fn ground(pieces: [Piece], camera: Camera) -> Drawing {

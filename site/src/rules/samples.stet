@@ -1,5 +1,5 @@
 // Castles that are ready made.
-import ./grid { CellSet }
+import ./grid { Cell, CellSet, side }
 
 // A first visit begins here. The south wall lacks one block, so the first click can make a
 // courtyard.
@@ -17,6 +17,8 @@ pub const starter = CellSet.drawn(
   left: 5,
   top: 6,
 )
+
+pub const starter_gap: Cell = 13 * side + 10
 
 pub table Sample | title: Str {
   stronghold     | "a border stronghold"
