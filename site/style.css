@@ -7,6 +7,7 @@
   --faded: #6a5a43;
   --crimson: #9c3b2e;
   --parchment: #f4ead0;
+  --book-width: clamp(20rem, 30vw, 29rem);
   --radius: 6px;
   --font-size: 16px;
   --font-sans: "Iowan Old Style", "Palatino Linotype", Palatino, Georgia, "Liberation Serif", serif;
@@ -14,7 +15,7 @@
 }
 
 body { margin: 0; background: var(--parchment); color: var(--ink) }
-main { display: grid; grid-template-columns: minmax(0, 1fr) clamp(20rem, 30vw, 29rem); height: 100dvh }
+main { display: grid; grid-template-columns: minmax(0, 1fr) var(--book-width); height: 100dvh }
 
 .island { position: relative; overflow: hidden; background: #3f8fa3 }
 
@@ -26,6 +27,19 @@ main { display: grid; grid-template-columns: minmax(0, 1fr) clamp(20rem, 30vw, 2
 .title h1 { margin: 0; font-size: 0.75rem; letter-spacing: 0.2em; text-transform: uppercase }
 .title h2 { margin: 0; font-size: clamp(1.5rem, 2.8vw, 2.6rem); line-height: 1.15 }
 .title p { margin: 0; font-style: italic }
+
+.caption {
+  position: absolute;
+  inset: auto 0.75rem 4rem;
+  width: fit-content;
+  margin: 0;
+  padding: 0.3rem 0.75rem;
+  border-radius: 8px;
+  background: #12333fc8;
+  color: #fffaf0;
+  line-height: 1.3;
+  pointer-events: none;
+}
 
 .toolbar {
   position: absolute;
@@ -49,7 +63,22 @@ main { display: grid; grid-template-columns: minmax(0, 1fr) clamp(20rem, 30vw, 2
   color: var(--ink);
 }
 
+.guidebook [role=tabpanel] { margin: 0; padding: 0.7rem 0 0 }
+.guidebook [role=tablist] { justify-content: space-between }
+.help h3 { margin: 0.6rem 0 0.2rem; font-size: 1.1rem }
+.help p { margin: 0 0 0.7rem }
+.zoom button { background: var(--parchment); color: var(--ink) }
+
+/* Toasts show over the sea, and let a click through to the island behind them. */
+.toasts { --toasts-inset: 0.75rem calc(var(--book-width) + 0.75rem) auto auto }
+.toasts, .toast { pointer-events: none }
+.toast { background: var(--parchment); line-height: 1.25 }
+.toast button { pointer-events: auto }
+
 @media (max-width: 800px) {
+  .zoom { display: none }
+  .caption { font-size: 0.85rem }
+  .toasts { --toasts-inset: auto 0.5rem 0.5rem }
   main { display: block; height: auto }
   .island { height: 68dvh; min-height: 22rem }
   .guidebook { border-left: 0; border-top: 6px solid #6d2a21; background: var(--parchment) }

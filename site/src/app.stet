@@ -5,7 +5,8 @@ import widgets/tooltips
 import ./page/building
 import ./page/commands
 import ./page/toolbar { Toolbar }
-import ./page/plan { Plan }
+import ./page/guidebook { Guidebook }
+import ./rules/guide { lore }
 import ./page/stage { Stage }
 import ./rules/names { castle_name }
 
@@ -14,13 +15,26 @@ view Page() {
     <section class="island">
       <Stage/>
       <Title/>
+      <Caption/>
       <Toolbar/>
     </section>
-    <aside class="guidebook" aria-label="Guidebook"><Plan/></aside>
+    <Guidebook/>
     <tooltips.Tooltips/>
     <toasts.ToastList/>
     <dialog.ConfirmDialog/>
   </main>
+}
+
+// Says what's under the cursor.
+view Caption() {
+  <p class="caption" role="status">
+    if building.cursor is some(cell) and building.castle.part_at(cell) is some(i) {
+      <strong>{building.part_names[i]}</strong>
+      " · {lore(building.castle.parts[i].form)}"
+    } else {
+      "Click or drag on the grass to lay stone. Click stone to remove it."
+    }
+  </p>
 }
 
 view Title() {

@@ -5,6 +5,8 @@ import ../rules/castle { Castle }
 import ../rules/code
 import ../rules/grid { Cell, CellSet }
 import ../rules/names
+import ../rules/guide { forms_made }
+import ./discoveries
 import ../rules/samples
 import ../rules/stroke { Stroke }
 
@@ -31,7 +33,7 @@ pub live can_redo = @history.can_redo()
 pub fn point_at(cell: Cell?) { @cursor = cell }
 
 pub fn toggle(cell: Cell) {
-  if not @is_drawing { replace_stones(Stroke(@settled, cell).stones) }
+  if not @is_drawing { build(Stroke(@settled, cell).stones) }
 }
 
 pub fn begin_stroke(pointer: Int, cell: Cell) {
@@ -50,7 +52,12 @@ pub fn extend_stroke(pointer: Int, cell: Cell) {
 pub fn finish_stroke(pointer: Int) {
   if pointer != @drawer { return }
   drawn = @stroke.take() else return
-  replace_stones(drawn.stones)
+  build(drawn.stones)
+}
+
+fn build(next: CellSet) {
+  discoveries.record(forms_made(Castle.of(@settled), Castle.of(next)))
+  replace_stones(next)
 }
 
 pub fn cancel_stroke() { @stroke = none }

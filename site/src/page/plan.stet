@@ -39,7 +39,6 @@ pub view Plan() {
       }
     </svg>
   </figure>
-  <Key/>
 }
 
 view Paper() {
@@ -81,7 +80,7 @@ view Label(part: Part) {
   </text>
 }
 
-view Key() {
+pub view Key() {
   if @entries.is_empty() {
     <p class="note">"Nothing stands here yet. Lay a block, on the island or on this plan."</p>
   }

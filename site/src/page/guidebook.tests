@@ -1,0 +1,48 @@
+import test_tabs { css }
+import ../helpers { click_plan, drag_on_plan, open_page, point_on_plan }
+
+with test_tabs
+
+test "a discovery is announced once, moves the hint on, and outlasts the stone and a reload" {
+  tab = open_page()
+  expect tab.texts(css(".hint")) == ["One block, all by itself."]
+  for _ in 0..4 { click_plan(tab, 1, 1) }
+  expect tab.count(css(".toast")) == 1 and tab.has_text(css(".toast"), "Waystone discovered!")
+  tab.reload()
+  expect tab.texts(css(".hint")) == ["Close a ring of wall, corners and all."]
+  tab.click("Forms found: 1 of 25")
+  expect tab.texts(css(".found h3")) == ["Waystone"] and tab.count(css(".undiscovered")) == 24
+}
+
+test "a drag discovers only what it leaves standing, and a visit discovers nothing" {
+  tab = open_page()
+  tab.click("Castles")
+  tab.click("Visit an island abbey")
+  drag_on_plan(tab, [(1, 1), (4, 1)])
+  tab.click("Forms found: 1 of 25")
+  expect tab.texts(css(".found h3")) == ["Rampart"]
+}
+
+test "a hint shows its pattern when asked, and the next hint is hidden again" {
+  tab = open_page()
+  tab.click(css(".clue"))
+  expect tab.attribute(css(".clue path"), "d") == "M7 7h1v1h-1z"
+  click_plan(tab, 1, 1)
+  expect tab.count(css(".clue path")) == 0
+}
+
+test "the caption and the key name the part that's pointed at" {
+  tab = open_page()
+  point_on_plan(tab, 14, 10)
+  expect tab.texts(css(".caption")) == ["East rampart · Sentries pace it in all weathers."]
+  expect tab.texts(css(".pointed strong")) == ["Rampart"]
+}
+
+test "turning the page in the middle of a drag doesn't leave the drag stuck" {
+  tab = open_page()
+  point_on_plan(tab, 1, 1)
+  tab.pointer_down()
+  tab.press_in("Plan", "right")
+  tab.pointer_up()
+  expect helpers.tally(tab) == "33 blocks · 9 named parts"
+}
