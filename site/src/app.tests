@@ -1,4 +1,4 @@
-import test_tabs { css, role }
+import test_tabs { css, wait }
 import ./helpers {
   click_plan, closed_key, drag_on_plan, key_of, open_page, point_on_plan, starter_key, tally,
 }
@@ -42,4 +42,14 @@ test "a drag that leaves the plan stops at the shore" {
   drag_on_plan(tab, [(3, 20), (-4, 20)])
   point_on_plan(tab, 8, 20)
   expect tally(tab) == "37 blocks · 10 named parts"
+}
+
+test "nightfall darkens the sea, and morning brings it back" {
+  tab = open_page()
+  tab.click("Nightfall")
+  wait(1s)
+  expect tab.color_at(css("#scene"), 880.0, 10.0).g < 70
+  tab.press("n")
+  wait(1s)
+  expect tab.color_at(css("#scene"), 880.0, 10.0).g == 0x93
 }

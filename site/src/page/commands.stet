@@ -10,6 +10,7 @@ pub table Command | label: Str        | keys: Str {
   turn_left       | "Turn left"       | "q"
   turn_right      | "Turn right"      | "e"
   overhead        | "Look from above" | "t"
+  night           | "Nightfall"       | "n"
 }
 
 pub const listed =
@@ -28,6 +29,7 @@ pub fn run(command: Command) {
     :cancel => building.cancel_stroke()
     :turn_left => viewpoint.turn(-1)
     :turn_right => viewpoint.turn(1)
+    :night => viewpoint.toggle_night()
     :overhead => viewpoint.toggle_overhead()
   }
 }

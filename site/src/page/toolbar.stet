@@ -13,6 +13,7 @@ pub view Toolbar() {
     <Tool command={:turn_left}><Icon name={icons.rotate_ccw_square}/></Tool>
     <Tool command={:turn_right}><Icon name={icons.rotate_cw_square}/></Tool>
     <Tool command={:overhead} aria-pressed={viewpoint.is_overhead}><Icon name={icons.bird}/></Tool>
+    <Tool command={:night} aria-pressed={viewpoint.is_night}><Icon name={icons.moon}/></Tool>
     <hr/>
     <CastleMenu/>
   </div>

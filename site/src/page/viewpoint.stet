@@ -11,6 +11,7 @@ const overhead_pitch = 1.35
 pub var size = point(900.0, 800.0)
 pub var zoom = 1.0
 pub var is_overhead = false
+pub var is_night = false
 
 // The point of the picture that's in the middle of the canvas.
 var focus = Point {}
@@ -18,7 +19,7 @@ var quarter_turns = 0
 var yaw = usual_yaw
 var pitch = usual_pitch
 
-pub live camera = Camera(yaw: @yaw, pitch: @pitch)
+pub live camera = Camera(yaw: @yaw, pitch: @pitch, is_night: @is_night)
 
 // A phone starts closer in, or else its cells would be too small to tap.
 live fitted_scale = min(@size.x / (if @size.x < 600.0 { 16.0 } else { 29.5 }), @size.y / 23.0)
@@ -55,6 +56,8 @@ pub fn zoom_by(factor: F64) {
 pub fn turn(quarters: Int) { @quarter_turns += quarters }
 
 pub fn toggle_overhead() { @is_overhead = not @is_overhead }
+
+pub fn toggle_night() { @is_night = not @is_night }
 
 // Moves the camera this share of the way to where it has been asked to be.
 pub fn glide(share: F64) {
