@@ -75,12 +75,12 @@ fn paint_portrait(canvas: HTMLCanvasElement, form: Form) {
   castle = Castle.of(example(form))
   part = castle.parts.first_where(it => it.form == form) else panic("an example lacks its form")
   pieces = pieces_of(castle)
-  start_picture(
+  frame = start_picture(
     pen,
     point(portrait_size, portrait_size),
     framing(Area.around(part.cells), stature(form)),
   )
-  paint_scene(pen, Scene.of(castle, pieces, Camera(), Growth().ages))
+  paint_scene(pen, Scene.of(castle, pieces, Camera(), Growth().ages), frame)
 
   // Those on the ground are left out, since nothing here would hide them behind a wall.
   for actor in cast_of(castle, pieces) {

@@ -4,6 +4,7 @@ import math { tau }
 import extra/gestures { Placement }
 import ../picture/camera { Point, point }
 import ../picture/color
+import ../picture/bounds { Bounds }
 import ../picture/scene { Scene }
 import ../picture/sketch { Mark }
 
@@ -12,7 +13,8 @@ pub type Pen = CanvasRenderingContext2D
 const edge_width = 0.025
 
 // Clears the canvas and sizes it for this screen. The pen then measures in the picture's units.
-pub fn start_picture(pen: Pen, size: Point, placement: Placement) {
+// Returns the part of the picture that's in view.
+pub fn start_picture(pen: Pen, size: Point, placement: Placement) -> ignorable Bounds {
   ratio = min(window.device_pixel_ratio, 2.0)
   (width, height) = ((size.x * ratio).to_int_clamped(), (size.y * ratio).to_int_clamped())
   if pen.canvas.width != width { pen.canvas.width = width }
@@ -23,9 +25,27 @@ pub fn start_picture(pen: Pen, size: Point, placement: Placement) {
   pen.set_transform(scale, 0.0, 0.0, scale, placement.x * ratio, placement.y * ratio)
   pen.line_join = :round
   pen.line_cap = :round
+  low = point(-placement.x, -placement.y) / placement.scale
+  Bounds { low, high: low + size / placement.scale }
 }
 
-pub fn paint_scene(pen: Pen, scene: Scene) {
+// The clip follows whole pixels, since a soft edge would leave a seam.
+pub fn repaint_scene(pen: Pen, scene: Scene, within: Bounds) {
+  view = pen.get_transform()
+  offset = point(view.e, view.f)
+  (low, size) = (within.low * view.a + offset, (within.high - within.low) * view.a)
+  pen.save()
+  pen.reset_transform()
+  pen.begin_path()
+  pen.rect(low.x.round(), low.y.round(), size.x.round(), size.y.round())
+  pen.clip()
+  pen.set_transform(view.a, 0.0, 0.0, view.a, offset.x, offset.y)
+  paint_scene(pen, scene, within)
+  pen.restore()
+}
+
+// This skips the layers that are wholly outside `within`.
+pub fn paint_scene(pen: Pen, scene: Scene, within: Bounds) {
   pen.fill_style = scene.camera.ink(color.water)
   pen.fill_rect(-500, -500, 1000, 1000)
   paint_marks(pen, scene.ground.marks)
@@ -33,12 +53,15 @@ pub fn paint_scene(pen: Pen, scene: Scene) {
   // The shadows are filled all at once, so that they're no darker where they overlap.
   pen.begin_path()
   for layer in scene.layers {
+    if not layer.bounds.overlaps(within) { continue }
     for shadow in layer.drawing.shadows { trace_way(pen, shadow) }
   }
 
   pen.fill_style = "rgba(24,48,72,0.24)"
   pen.fill()
-  for layer in scene.layers { paint_marks(pen, layer.drawing.marks) }
+  for layer in scene.layers {
+    if layer.bounds.overlaps(within) { paint_marks(pen, layer.drawing.marks) }
+  }
 }
 
 pub fn paint_marks(pen: Pen, marks: [Mark]) {

@@ -1,40 +1,34 @@
 // Paints the actors on a canvas of their own. Where a building stands in front of one, its outline
 // is rubbed out of that canvas, so that the building shows through from below.
 import browser
-import ../picture/camera { Point }
+import ../picture/camera { Point, point }
 import ../picture/life/actor { Actor, Pose }
-import ../picture/scene { Scene }
-import ../picture/sketch { Mark }
+import ../picture/scene { Layer, Scene }
+import ../picture/bounds { Bounds }
 import ./paint { Pen, paint_marks }
 
-// The outline of one of the scene's layers, and the corners of a box round it.
-pub type Mask { outline: Path2D, low: Point, high: Point }
+// The outline of one of the scene's layers.
+pub type Mask { outline: Path2D, bounds: Bounds }
 
 // Few actors reach further than this from their feet.
 const actor_reach = 1.2
 
-pub fn masks_of(scene: Scene) -> List<Mask> {
-  scene.layers.map(layer => Mask.of(layer.drawing.marks))
-}
-
-fn Mask.of(marks: [Mark]) -> Mask {
+pub fn Mask.of(layer: Layer) -> Mask {
   outline = Path2D()
-  var low = Point { x: 99.0, y: 99.0 }, high = Point { x: -99.0, y: -99.0 }
-  for mark in marks {
+  for mark in layer.drawing.marks {
     :polygon(corners, _, _) = mark else continue
-    for i, it in corners {
-      if i == 0 { outline.move_to(it.x, it.y) } else { outline.line_to(it.x, it.y) }
-      low = Point { x: min(low.x, it.x), y: min(low.y, it.y) }
-      high = Point { x: max(high.x, it.x), y: max(high.y, it.y) }
-    }
+    outline.move_to(corners[0].x, corners[0].y)
+    for it in corners[1..] { outline.line_to(it.x, it.y) }
   }
 
-  Mask { outline, low, high }
+  Mask { outline, bounds: layer.bounds }
 }
 
 fn Mask.may_hide(self, feet: Point) -> Bool {
-  @low.x - actor_reach < feet.x < @high.x + actor_reach
-    and @low.y - 0.1 < feet.y < @high.y + actor_reach
+  @bounds.overlaps(Bounds {
+    low: feet - point(actor_reach, actor_reach),
+    high: feet + point(actor_reach, 0.0),
+  })
 }
 
 pub fn paint_actors(pen: Pen, actors: [Actor], scene: Scene, masks: [Mask], time: F64) {

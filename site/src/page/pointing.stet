@@ -3,8 +3,8 @@ import extra/gestures
 import ../picture/camera { Point }
 import ../picture/pick { cell_of, pick }
 import ../picture/pieces { cell_center }
-import ../picture/scene { Scene }
 import ../rules/grid { nearest_cell }
+import ./backdrop
 import ./building
 import ./viewpoint
 
@@ -14,13 +14,13 @@ var pointers = gestures.Pointers.new()
 // so that a drag along the top of the wall follows the wall.
 var grip = Point {}
 
-pub fn press(event: PointerEvent, scene: Scene) {
+pub fn press(event: PointerEvent) {
   @pointers.press(event)
 
   // A second finger means that the first was the start of a pinch.
   if @pointers.count() > 1 { return building.cancel_stroke() }
   if event.button != 0 { return }
-  cell = pick(scene, viewpoint.point_under(event)) else return
+  cell = pick(backdrop.scene, viewpoint.point_under(event)) else return
   ground = ground_under(event)
   @grip = if cell_of(ground) == cell and not building.stones.has(cell) {
     Point {}
@@ -31,9 +31,9 @@ pub fn press(event: PointerEvent, scene: Scene) {
   building.begin_stroke(event.id, cell)
 }
 
-pub fn move(event: PointerEvent, scene: Scene) {
+pub fn move(event: PointerEvent) {
   if @pointers.count() == 0 {
-    return building.point_at(pick(scene, viewpoint.point_under(event)))
+    return building.point_at(pick(backdrop.scene, viewpoint.point_under(event)))
   }
 
   motion = @pointers.move(event) else return

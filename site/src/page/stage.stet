@@ -1,38 +1,28 @@
 // The island's two canvases. The lower has all that stands still, and is only painted when that
 // changes. The upper has what moves, and is painted on every frame.
 import browser
-import extra/gestures { Placement }
+import extra/gestures
 import ../picture/art/cursor { cursor }
-import ../picture/camera { Camera }
-import ../picture/pieces { cell_center, pieces_of }
-import ../picture/scene { Scene }
-import ../rules/grid { CellSet, nearest_cell }
+import ../picture/pieces { cell_center }
+import ../rules/grid { nearest_cell }
 import ../rules/samples
-import ../picture/growth { Growth, Herald, herald_leaves, rise }
+import ../picture/growth { Growth, Herald, fully_grown, herald_leaves }
+import ./backdrop
 import ./building
-import ./paint { Pen, paint_marks, paint_ribbon, paint_scene, start_picture }
+import ./paint { Pen, paint_marks, paint_ribbon, start_picture }
 import ./pointing
-import ./paint_life { Mask, masks_of, paint_actors }
+import ./paint_life { paint_actors }
 import ../picture/life/cast { cast_of, wildlife }
 import ./viewpoint
 
 var growth = Growth()
 
-live pieces = pieces_of(building.castle)
 live ages = @growth.ages
-live scene = Scene.of(building.castle, @pieces, viewpoint.camera, @ages)
-
-live actors = cast_of(building.castle, @pieces) + wildlife(building.castle)
+live actors = cast_of(building.castle, backdrop.pieces) + wildlife(building.castle)
 
 // Nobody moves in until their place is finished.
 live arrived =
-  @actors.filter(actor => actor.route.all(it => rise(@ages[nearest_cell(it.x, it.y)]) == 1.0))
-
-// All that the lower canvas depends on.
-live subject = (building.stones, @ages, viewpoint.camera, viewpoint.placement)
-
-var painted: (CellSet, List<F64>, Camera, Placement)? = none
-var masks = List<Mask>()
+  @actors.filter(actor => actor.route.all(it => @ages[nearest_cell(it.x, it.y)] == fully_grown))
 
 // The actors' clock, in seconds. It stands still for someone who has asked for less motion.
 var time = 0.0
@@ -44,7 +34,7 @@ fn animate(upper: HTMLCanvasElement) {
   advance(0.0)
   loop {
     viewpoint.resize(F64(upper.client_width), F64(upper.client_height))
-    if @painted != @subject { paint_lower(lower_pen) }
+    backdrop.refresh(lower_pen, @ages)
     paint_upper(upper_pen)
     now = await Window.next_frame()
     advance(min(now - last_frame, 250.0) / 1000.0)
@@ -60,16 +50,9 @@ fn advance(seconds: F64) {
   viewpoint.glide(if is_calm { 1.0 } else { 1.0 - (-9.0 * seconds).exp() })
 }
 
-fn paint_lower(pen: Pen) {
-  start_picture(pen, viewpoint.size, viewpoint.placement)
-  paint_scene(pen, @scene)
-  @masks = masks_of(@scene)
-  @painted = @subject
-}
-
 fn paint_upper(pen: Pen) {
   start_picture(pen, viewpoint.size, viewpoint.placement)
-  paint_actors(pen, @arrived, @scene, @masks, @time)
+  paint_actors(pen, @arrived, backdrop.scene, backdrop.masks, @time)
   if building.cursor is some(cell) and not building.is_drawing {
     paint_marks(pen, cursor(viewpoint.camera, cell, is_removing: building.stones.has(cell)))
   }
@@ -100,8 +83,8 @@ pub view Stage() {
     tabindex="0"
     aria-label="The island. Move with the arrow keys, and press Enter to lay or remove a block."
     on.mount={await animate(element)}
-    on.pointerdown={pointing.press(event, @scene)}
-    on.pointermove={pointing.move(event, @scene)}
+    on.pointerdown={pointing.press(event)}
+    on.pointermove={pointing.move(event)}
     on.pointerup={pointing.lift(event)}
     on.pointercancel={pointing.cancel(event)}
     on.pointerleave={building.point_at(none)}

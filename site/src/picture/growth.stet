@@ -9,7 +9,7 @@ import ./pieces { center_of }
 
 // These are ages, in seconds.
 const starts_rising = 0.3
-const fully_grown = 0.8
+pub const fully_grown = 0.8
 pub const herald_leaves = 2.4
 
 // When more parts than this appear at once, their titles would only be clutter.

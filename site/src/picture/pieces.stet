@@ -18,6 +18,9 @@ pub fn cell_center(cell: Cell) -> Point { center_of(square_from(cell, 1)) }
 
 pub fn Piece.center(self) -> Point { center_of(@area) }
 
+// A piece is as old as its youngest cell.
+pub fn Piece.age(self, ages: [F64]) -> F64 { @area.cells().map(cell => ages[cell]).min() else 0.0 }
+
 pub fn Piece.size(self) -> Point { point(F64(@area.width), F64(@area.depth)) }
 
 pub fn Piece.length(self) -> F64 { F64(max(@area.width, @area.depth)) }

@@ -5,17 +5,18 @@ import ./art/buildings { draw_piece, plain_blocks }
 import ./growth
 import ./art/island
 import ./art/yards
+import ./bounds { Bounds }
 import ./camera { Camera, Point, Spot, middle }
 import ./pieces { Piece, back_to_front }
 import ./sketch { Drawing, Sketch, square }
 
 // A layer with no piece is scenery.
-pub data Layer { piece: Piece?, drawing: Drawing }
+pub data Layer { piece: Piece?, drawing: Drawing, bounds: Bounds, age: F64 = 0.0 }
 
 pub data Scene {
-  camera: Camera,
-  ground: Drawing,
-  layers: List<Layer>,
+  camera: Camera = Camera(),
+  ground: Drawing = Drawing {},
+  layers: List<Layer> = [],
   // How many layers there are up to each cell's own.
   depths: List<Int> = List.filled(cell_count, 0),
 }
@@ -30,8 +31,7 @@ pub fn Scene.of(castle: Castle, pieces: [Piece], camera: Camera, ages: [F64]) ->
   by_area = Map.of(pieces, piece => (piece.area, piece))
   for area in back_to_front(pieces, camera) {
     if by_area.get(area) is some(piece) {
-      age = area.cells().map(cell => ages[cell]).min() else 0.0
-      scene.layers.push(Layer { piece, drawing: piece_at_age(piece, age, castle, camera) })
+      scene.layers.push(Layer.of(piece, piece.age(ages), castle, camera))
     }
 
     for cell in area.cells() { scene.depths[cell] = scene.layers.size }
@@ -48,7 +48,7 @@ pub fn Scene.layers_behind(self, place: Spot) -> Int {
   if is_in_front(place.ground(), @camera) { @layers.size } else { depths.max() else 0 }
 }
 
-fn piece_at_age(piece: Piece, age: F64, castle: Castle, camera: Camera) -> Drawing {
+pub fn Layer.of(piece: Piece, age: F64, castle: Castle, camera: Camera) -> Layer {
   rise = growth.rise(age)
   var sketch = Sketch(camera, center: piece.center(), rise: rise else 1.0)
   if rise is none {
@@ -57,7 +57,8 @@ fn piece_at_age(piece: Piece, age: F64, castle: Castle, camera: Camera) -> Drawi
     draw_piece(edit sketch, piece, castle)
   }
 
-  sketch.finish()
+  drawing = sketch.finish()
+  Layer { piece, bounds: Bounds.of(drawing), drawing, age }
 }
 
 fn ground(pieces: [Piece], camera: Camera) -> Drawing {
@@ -73,7 +74,8 @@ fn trees(camera: Camera, are_in_front: Bool) -> Layer {
     if is_in_front(place, camera) == are_in_front { island.wild_tree(edit sketch, place) }
   }
 
-  Layer { piece: none, drawing: sketch.finish() }
+  drawing = sketch.finish()
+  Layer { piece: none, bounds: Bounds.of(drawing), drawing }
 }
 
 // Whether a place is beyond one of the two sides of the grid that face the viewer.
