@@ -1,9 +1,11 @@
 // Turns the pointer and the keys on the island's canvas into strokes and changes of view.
 import extra/gestures
 import ../picture/camera { Point }
-import ../picture/pick { cell_of, pick }
+import ../picture/pick { cell_of, covers, pick }
+import ../picture/art/cursor { cursor }
+import ../rules/samples { starter, starter_gap }
 import ../picture/pieces { cell_center }
-import ../rules/grid { nearest_cell }
+import ../rules/grid { Cell, nearest_cell }
 import ./backdrop
 import ./building
 import ./viewpoint
@@ -20,7 +22,7 @@ pub fn press(event: PointerEvent) {
   // A second finger means that the first was the start of a pinch.
   if @pointers.count() > 1 { return building.cancel_stroke() }
   if event.button != 0 { return }
-  cell = pick(backdrop.scene, viewpoint.point_under(event)) else return
+  cell = cell_under(event) else return
   ground = ground_under(event)
   @grip = if cell_of(ground) == cell and not building.stones.has(cell) {
     Point {}
@@ -32,9 +34,7 @@ pub fn press(event: PointerEvent) {
 }
 
 pub fn move(event: PointerEvent) {
-  if @pointers.count() == 0 {
-    return building.point_at(pick(backdrop.scene, viewpoint.point_under(event)))
-  }
+  if @pointers.count() == 0 { return building.point_at(cell_under(event)) }
 
   motion = @pointers.move(event) else return
   if building.is_drawing {
@@ -53,6 +53,18 @@ pub fn lift(event: PointerEvent) {
 pub fn cancel(event: PointerEvent) {
   @pointers.cancel(event)
   building.cancel_stroke()
+}
+
+// The ghost that invites a first click is drawn over the walls beside it, so it has to win over
+// them.
+fn cell_under(event: PointerEvent) -> Cell? {
+  drawn = viewpoint.point_under(event)
+  if building.stones == starter {
+    ghost = cursor(viewpoint.camera, starter_gap, is_removing: false)
+    if ghost.any(mark => covers(mark, drawn)) { return starter_gap }
+  }
+
+  pick(backdrop.scene, drawn)
 }
 
 fn ground_under(event: PointerEvent) -> Point {

@@ -38,6 +38,13 @@ test "the yard is paved while its wall is closed, and is grass once it's opened"
   expect key_of(tab) == starter_key and is_grass(tab, yard)
 }
 
+test "a click on the top of the inviting ghost fills the gap" {
+  tab = open_page()
+  wait(2s)
+  click(tab, pixel(spot(10.2, 13.2, 0.6)))
+  expect key_of(tab) == closed_key
+}
+
 test "a drag lays a wall, and a drag along its top takes it down" {
   tab = open_page()
   drag(tab, pixel(spot(5.5, 17.5, 0.0)), pixel(spot(11.5, 17.5, 0.0)))

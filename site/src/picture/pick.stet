@@ -42,7 +42,7 @@ table roof_height(form: Form) -> F64 {
 }
 
 // A point is inside a polygon if a line from it to the right crosses an odd number of sides.
-fn covers(mark: Mark, it: Point) -> Bool {
+pub fn covers(mark: Mark, it: Point) -> Bool {
   :polygon(corners, _, _) = mark else return false
   var is_inside = false
   for i, a in corners {
