@@ -35,6 +35,8 @@ test "the key names each part, and counts a gatehouse's blocks without its openi
   drag_on_plan(tab, [(11, 17), (12, 17), (12, 18), (11, 18)])
   expect key_of(tab) == "Gatehouse: 8 blocks, {starter_key}"
   expect tab.texts(css(".key small"))[0] == "South gatehouse"
+  expect tab.texts(css(".key small"))[3] == "North rampart, West rampart, East rampart and 2 more"
+  expect tab.attribute(css(".opening"), "d") == "M10 17h1v1h-1zM10 18h1v1h-1z"
 }
 
 test "a drag that leaves the plan stops at the shore" {

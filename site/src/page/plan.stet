@@ -33,6 +33,7 @@ pub view Plan() {
     >
       <Paper/>
       for i, part in building.castle.parts.reversed() key i { <Footprint part={part}/> }
+      for i, gate in building.castle.gates key i { <path class="opening" d={squares_path(gate.opening.cells())}/> }
       for i, part in building.castle.parts key i { <Label part={part}/> }
       if building.cursor is some(cell) {
         <rect class="cursor" x={column(cell)} y={row(cell)} width="1" height="1"/>
@@ -96,7 +97,7 @@ pub view Key() {
         </span>
         <strong>{entry.form.title}</strong>
         <span class="size">{entry.size}</span>
-        <small>{entry.names.join(", ")}</small>
+        <small>{entry.roll_call()}</small>
       </li>
     }
   </ol>

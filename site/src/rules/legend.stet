@@ -5,6 +5,11 @@ import ./grid { Cell, CellSet, column, row }
 
 pub data Entry { key form: Form, number: Int, names: List<Text>, size: Text }
 
+pub fn Entry.roll_call(self) -> Text {
+  if @names.size <= 4 { return @names.join(", ") }
+  "{@names[..3].join(", ")} and {@names.size - 3} more"
+}
+
 // There's an entry for each form that stands. `names` has the name of each part.
 pub fn entries(castle: Castle, names: [Text]) -> List<Entry> {
   var found = List<Entry>()
