@@ -51,6 +51,7 @@ main { display: grid; grid-template-columns: minmax(0, 1fr) var(--book-width); h
   box-shadow: 0 2px 10px #0d2f3b60;
 }
 
+.toolbar button:hover, .toolbar [aria-pressed=true], .toolbar [aria-expanded=true] { background: #dfcb98 }
 .toolbar hr { height: auto; margin: 0.3rem 0.2rem; border: 0; border-left: 1px solid #cdbb92 }
 
 .guidebook {
@@ -65,6 +66,7 @@ main { display: grid; grid-template-columns: minmax(0, 1fr) var(--book-width); h
 
 .guidebook [role=tabpanel] { margin: 0; padding: 0.7rem 0 0 }
 .guidebook [role=tablist] { justify-content: space-between }
+[role=menu], dialog { background: #fbf5e4 }
 .help h3 { margin: 0.6rem 0 0.2rem; font-size: 1.1rem }
 .help p { margin: 0 0 0.7rem }
 .zoom button { background: var(--parchment); color: var(--ink) }
@@ -76,6 +78,7 @@ main { display: grid; grid-template-columns: minmax(0, 1fr) var(--book-width); h
 .toast button { pointer-events: auto }
 
 @media (max-width: 800px) {
+  .title { inset: 0 0 auto; padding: 0.6rem 0.9rem 1.5rem; background: linear-gradient(#12333fb0, transparent) }
   .zoom { display: none }
   .caption { font-size: 0.85rem }
   .toasts { --toasts-inset: auto 0.5rem 0.5rem }

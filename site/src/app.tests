@@ -1,4 +1,4 @@
-import test_tabs { css, wait }
+import test_tabs { css, open_blank_tab, wait }
 import ./helpers {
   click_plan, closed_key, drag_on_plan, key_of, open_page, point_on_plan, starter_key, tally,
 }
@@ -54,4 +54,13 @@ test "nightfall darkens the sea, and morning brings it back" {
   tab.press("n")
   wait(1s)
   expect tab.color_at(css("#scene"), 880.0, 10.0).g == 0x93
+}
+
+test "the page and its toolbar fit a phone" {
+  tab = open_blank_tab()
+  tab.add_touch_screen()
+  tab.resize(360, 740)
+  tab.visit("/")
+  tools = tab.bounding_box(css(".toolbar"))
+  expect tools.x + tools.width <= 360.0 and not tab.overflows_horizontally(css("html"))
 }

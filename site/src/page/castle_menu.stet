@@ -13,8 +13,10 @@ import ../rules/samples { Sample }
 import ./building
 
 pub view CastleMenu() {
-  <menus.Menu class="ghost">
-    view label() { <Icon name={icons.castle}/> "Castles" }
+  <menus.Menu class="ghost" aria-label="Castles">
+    view label() {
+      <Icon name={icons.castle}/> <span class="wide-only">"Castles"</span>
+    }
     <menus.MenuItem on.click={share()}>"Copy a link to this castle"</menus.MenuItem>
     for sample in Sample.all {
       <menus.MenuItem on.click={move_in(sample.stones())}>"Visit {sample.title}"</menus.MenuItem>

@@ -29,4 +29,5 @@ canvas { flex: none; width: 104px; height: 104px; border-radius: 4px; outline: 1
 
 .clue:hover { border-color: var(--crimson); color: var(--crimson) }
 .clue b { font-size: 1.7rem }
+.clue small { font-size: 0.8rem }
 .clue svg { width: 100%; height: 100%; fill: #6b5d4d; stroke: #fbf5e4; stroke-width: 0.08 }

@@ -3,6 +3,11 @@ svg { display: block; width: 100%; height: auto; cursor: crosshair; touch-action
 svg * { pointer-events: none }
 text { text-anchor: middle; font-size: 0.8px; text-rendering: geometricPrecision }
 
+/* On a phone the plan is most of the page, so a finger has to be able to scroll past it. */
+@media (max-width: 800px) {
+  svg { touch-action: pan-y }
+}
+
 .squares { stroke: #e6d9ba; stroke-width: 0.04 }
 .compass { fill: #b5a17a }
 .cursor { fill: #ffd66b66; stroke: var(--crimson); stroke-width: 0.12 }

@@ -33,7 +33,9 @@ pub view Plan() {
     >
       <Paper/>
       for i, part in building.castle.parts.reversed() key i { <Footprint part={part}/> }
-      for i, gate in building.castle.gates key i { <path class="opening" d={squares_path(gate.opening.cells())}/> }
+      for i, gate in building.castle.gates key i {
+        <path class="opening" d={squares_path(gate.opening.cells())}/>
+      }
       for i, part in building.castle.parts key i { <Label part={part}/> }
       if building.cursor is some(cell) {
         <rect class="cursor" x={column(cell)} y={row(cell)} width="1" height="1"/>

@@ -22,7 +22,9 @@ var pitch = usual_pitch
 pub live camera = Camera(yaw: @yaw, pitch: @pitch, is_night: @is_night)
 
 // A phone starts closer in, or else its cells would be too small to tap.
-live fitted_scale = min(@size.x / (if @size.x < 600.0 { 16.0 } else { 29.5 }), @size.y / 23.0)
+live fitted_scale =
+  min(@size.x / (if @size.x < 600.0 { 16.0 } else { 29.5 }), @size.y / (9.0 + 21.0 * @pitch.sin()))
+
 live scale = @fitted_scale * @zoom
 
 pub live placement = Placement {

@@ -73,5 +73,5 @@ pub fn Camera.lit(self, paint: Color, normal: Spot) -> Color {
 }
 
 pub fn Camera.ink(self, paint: Color) -> Text {
-  if @is_night { paint.times(0.3, 0.36, 0.58).css() } else { paint.css() }
+  if @is_night { paint.times(0.35, 0.44, 0.64).css() } else { paint.css() }
 }

@@ -73,6 +73,13 @@ pub fn Sketch.merlons(edit self, from: Point, to: Point, z: F64) {
 
 // A pointed roof that flares at the eaves, in bands like courses of slate.
 pub fn Sketch.spire(edit self, outline: [Point], bottom: F64, top: F64, paint: Color) {
+  // The bands are too small to cast shadows of their own.
+  for i, from in outline {
+    to = outline[(i + 1) % outline.size]
+    side = [from.at(bottom), to.at(bottom), spot(0.0, 0.0, top)].map(it => @placed(it))
+    @cast_shadow(side, area_vector(side))
+  }
+
   // Each pair is a share of the height, and the spread that the roof has there.
   profile = [(0.0, 1.0), (0.14, 0.76), (0.38, 0.5), (0.64, 0.27), (1.0, 0.0)]
   for band in 0..4 {

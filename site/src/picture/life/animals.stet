@@ -48,6 +48,6 @@ pub fn knight(edit puppet: Puppet, colors: Color) {
   horse(edit puppet, plaster)
   puppet.shape([(-24, 16), (22, 16), (19, 43), (-20, 43)], colors)
   puppet.feet -= point(0.0, 0.3)
-  people.body(edit puppet, :gunner)
+  people.body(edit puppet, :rider)
   puppet.line([(-14, 20), (72, 36)], gold, 3.5)
 }

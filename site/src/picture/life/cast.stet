@@ -137,6 +137,6 @@ pub fn wildlife(castle: Castle) -> List<Actor> {
     actors.push(Actor { figure: :ripple, route: [place.at(sea_level)], seed })
   }
 
-  voyage = List.filled_by(12, i => point(7.0 + F64(i), 27.5).at(sea_level))
+  voyage = List.filled_by(12, i => point(6.0 + F64(i), -5.0).at(sea_level))
   actors + [Actor { figure: :boat, route: voyage, seed: 1 }]
 }

@@ -7,6 +7,7 @@ pub type Tool = nothing | spear | bow | staff | basket | hammer | lantern
 pub table Calling | coat: Int | hat: Hat | tool: Tool {
   sentry          | 0xc5352f  | :helmet  | :spear
   gunner          | 0x46566e  | :helmet  | :lantern
+  rider           | 0x8f9ca8  | :helmet  | :nothing
   archer          | 0x2f7a48  | :hood    | :bow
   king            | 0xb02438  | :crown   | :staff
   queen           | 0x7954b3  | :crown   | :nothing
