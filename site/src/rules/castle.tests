@@ -45,6 +45,15 @@ test "a garden within a courtyard loses its name when its own wall is opened" {
   expect read(rows).ends_with("rampart 7, courtyard 28")
 }
 
+test "a well doesn't flood a small courtyard" {
+  expect read(["#####", "#...#", "#.#.#", "#...#", "#####"]).ends_with("well 1, courtyard 8")
+}
+
+test "a narrow yard is a moat from six squares on" {
+  expect read(["#######", "#.....#", "#######"]).ends_with("courtyard 5")
+  expect read(["########", "#......#", "########"]).ends_with("moat 6")
+}
+
 fn scattered(seed: u32) -> List<Cell> {
   var rng = random.new(seed)
   density = 25 + rng.below(50)
