@@ -1,6 +1,7 @@
 // Finds the cell that's shown at a point of the picture, going by what was really drawn.
 import ../rules/forms { Form }
 import ../rules/grid { Cell, cell_at }
+import ./art/keeps
 import ./camera { Camera, Point }
 import ./pieces { Piece, cell_center }
 import ./scene { Scene }
@@ -36,7 +37,8 @@ fn cell_within(piece: Piece, camera: Camera, drawn: Point) -> Cell? {
 }
 
 table roof_height(form: Form) -> F64 {
-  :keep    => 3.6
+  :keep    => keeps.lookout_height
+  :palace  => keeps.palace_height
   :stables => 1.5
   else     => 2.3
 }

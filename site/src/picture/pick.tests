@@ -19,6 +19,10 @@ test "the side of a hall picks the block that's under the pointer" {
   expect picked(["####", "####"], 0.45, spot(F64(x) + 0.5, 12.0, 0.8)) == cell_at(x, 11)
 }
 
+test "the roof of a broad keep picks the block beneath it" {
+  expect picked(List.filled(6, "######"), 0.45, spot(12.2, 13.2, 4.1)) == cell_at(12, 13)
+}
+
 test "grass picks its cell, and the sea picks nothing" {
   expect picked(["#"], 0.45, spot(3.9, 7.1, 0.0)) == cell_at(3, 7)
   expect picked(["#"], 0.45, spot(-0.1, 7.0, 0.0)) is none
