@@ -3,6 +3,9 @@ import ./helpers {
   click_plan, closed_key, drag_on_plan, key_of, open_page, point_on_plan, starter_key, tally,
 }
 
+import ./rules/code
+import ./rules/grid { CellSet, column, row }
+
 with test_tabs
 
 test "closing the wall makes a courtyard, which is gone as soon as a block is pressed" {
@@ -63,4 +66,24 @@ test "the page and its toolbar fit a phone" {
   tab.visit("/")
   tools = tab.bounding_box(css(".toolbar"))
   expect tools.x + tools.width <= 360.0 and not tab.overflows_horizontally(css("html"))
+}
+
+test "an island that's full, or checkered with lone blocks, can still be built on" {
+  (stones, left) = each(
+    (CellSet.matching(_ => true), "483 blocks · 1 named part"),
+    (
+      CellSet.matching(cell => column(cell) % 2 == 0 and row(cell) % 2 == 0),
+      "120 blocks · 120 named parts",
+    ),
+  )
+  tab = open_page("/?castle={code.encode(stones)}")
+  wait(1s)
+  click_plan(tab, 0, 0)
+  wait(1s)
+  expect tally(tab) == left
+}
+
+test "random clicks and reloads break nothing" {
+  set_time_limit(120s)
+  open_page().run_random_steps(30)
 }

@@ -17,9 +17,16 @@ pub type Castle {
 }
   claim @forms.size == cell_count
 
-  // Each block belongs to exactly one part.
+  // Each block belongs to exactly one part, and so does each square of named ground.
   claim every cell: Cell {
-    if @stones.has(cell) { @parts.count(part => part.cells.has(cell)) == 1 }
+    if @stones.has(cell) or @forms[cell] is not none {
+      @parts.count(part => part.cells.has(cell)) == 1
+    }
+  }
+
+  // A block is never mistaken for a yard.
+  claim every cell: Cell {
+    if @stones.has(cell) { @forms[cell] is some(form) and not form.is_yard() }
   }
 
   // A part has the form that won at every one of its cells.

@@ -1,9 +1,30 @@
+import ./chance
 import ./grid { side, touches }
 
 test "cells that meet at a corner are one group only if corners count" {
   cells = CellSet.drawn(["##.#", "..#."])
   expect groups(cells, :sides) == [[0, 1], [3], [side + 2]]
   expect groups(cells, :corners_too) == [[0, 1, 3, side + 2]]
+}
+
+// In this slow model, each cell takes the lowest label of its neighbors until nothing changes.
+test "the groups are those of a plain model" {
+  (seed, joint) = (each(0..4), each(Joint.sides, Joint.corners_too))
+  cells = CellSet.matching(cell => cell < 8 * side and chance.scramble(cell, seed) % 5 < 2)
+  var labels = Map.of(cells.cells(), cell => (cell, cell))
+  loop {
+    before = copy labels
+    for a, _ in before {
+      joined = before.keys().filter(
+        b => touches(a, b) and (joint == :corners_too or row(a) == row(b) or column(a) == column(b))
+      )
+      labels[a] = joined.filter_map(b => before.get(b)).min() else a
+    }
+
+    if labels == before { break }
+  }
+
+  for group in groups(cells, joint) { expect group.all(cell => labels.get(cell) == group[0]) }
 }
 
 test "an area that hangs over the shore isn't within anything" {

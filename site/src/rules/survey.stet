@@ -129,7 +129,9 @@ fn Layout.yards(self, blocks: Map<Cell, Block>) -> Map<Cell, Yard> {
     yard = Yard {
       is_cloistered: cloistered.has(cells[0]),
       is_sheltered: walls.all(cell => sheltered.has(cell)),
-      is_channel: cells.size >= shortest_moat and not neighbors.has(Form.well) and shapes.thick_blocks(CellSet.of(cells)).is_empty(),
+      is_channel: cells.size >= shortest_moat
+        and not neighbors.has(Form.well)
+        and shapes.thick_blocks(CellSet.of(cells)).is_empty(),
       gate_count: @gates.count(gate => gate.opening.cells().any(cell => border.has(cell))),
       has_stables: neighbors.has(Form.stables),
       has_chapel: neighbors.has(Form.chapel),

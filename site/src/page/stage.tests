@@ -1,0 +1,26 @@
+import test_tabs { BrowserTab, css, wait }
+import ../helpers { drag_on_plan, open_page }
+import ../picture/camera { Camera, point, spot }
+
+with test_tabs
+
+// Whether the upper canvas shows the coat of the archer on the starter's west tower.
+fn shows_archer(tab: BrowserTab) -> Bool {
+  wait(4s)
+  feet = Camera().project(spot(6.0, 7.0, 2.45) + (Camera().nearer() * 0.66).at(0.0))
+  coat = point(448.0, 400.0) + (feet - point(0.0, 0.2)) * (896.0 / 29.5)
+  color = tab.color_at(css("#life"), coat.x, coat.y)
+  (color.r, color.g, color.b) == (0x2f, 0x7a, 0x48)
+}
+
+test "a resident is hidden by a building in front of them, and leaves with their own" {
+  tab = open_page()
+  expect shows_archer(tab)
+  drag_on_plan(tab, [(6, 8), (6, 12)])
+  drag_on_plan(tab, [(7, 9), (9, 9), (9, 10), (7, 10), (7, 11), (9, 11)])
+  expect not shows_archer(tab)
+  tab.click("Undo")
+  expect shows_archer(tab)
+  drag_on_plan(tab, [(5, 6)])
+  expect not shows_archer(tab)
+}
