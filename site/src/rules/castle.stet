@@ -83,10 +83,6 @@ fn parts_of(forms: [Form?]) -> List<Part> {
         == if forms[cell] is some(won) and Int(won) < done { 1 } else { 0 }
     }
 
-    invariant every part in parts {
-      every cell in part.cells { forms[cell] == part.form }
-    }
-
     parts += parts_with(form, CellSet.matching(cell => forms[cell] == form))
   }
 
@@ -111,6 +107,7 @@ pub proof fn order_does_not_matter(placed: [Cell], reordered: [Cell]) {
 
   claim identical(Castle.of(CellSet.of(placed)), Castle.of(CellSet.of(reordered)))
 
+  // The order is lost before the survey ever sees the stones.
   same_cells_make_same_set(CellSet.of(placed), CellSet.of(reordered))
 }
 

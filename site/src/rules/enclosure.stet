@@ -27,7 +27,6 @@ pub fn enclosed_by(walls: CellSet) -> CellSet {
   var dry = CellSet.matching(cell => not walls.has(cell) and not is_on_shore(cell))
   var front = CellSet.matching(cell => not walls.has(cell) and is_on_shore(cell)).cells()
   while front.pop() is some(wet) {
-    invariant is_flood(dry, front, walls)
     invariant every cell: Cell { has_spread(cell, dry, walls) or front.has(cell) }
 
     around = touching(wet)

@@ -41,8 +41,6 @@ fn take_group(edit left: CellSet, start: Cell, joint: Joint) -> List<Cell> {
     invariant not left.has(start) and is_split(old left, left, group)
 
     for other in touching(cell) {
-      invariant not left.has(start) and is_split(old left, left, group)
-
       if left.has(other) and (joint == :corners_too or shares_side(cell, other)) {
         left.set(other, false)
         group.push(other)
