@@ -25,7 +25,8 @@ It's written in Stet, whose pages are experimental. It has only been tried in Ch
 - **A gate is an opening.** Ground that's only closed off with the help of a gatehouse is a *bailey*,
   and not a courtyard. So a courtyard loses its name even if the gap makes a gatehouse.
 - **Blocks that only meet at a corner leave a gap,** and the sea isn't a wall.
-- **Opening a wall between two courtyards** leaves them courtyard, since the outer ring is still closed.
+- **Opening a wall between two courtyards** leaves all that ground a courtyard, since its outer ring
+  is still closed.
 - **A moat, a tiltyard, an orchard and the gardens are kinds of courtyard,** and take its place where
   they fit. Where two forms fit and neither is a kind of the other, the earlier in
   [forms.stet](site/src/rules/forms.stet) wins.

@@ -4,10 +4,10 @@ import widgets/toasts
 import widgets/tooltips
 import ./page/building
 import ./page/commands
-import ./page/toolbar { Toolbar }
 import ./page/guidebook { Guidebook }
-import ./rules/guide { lore }
 import ./page/stage { Stage }
+import ./page/toolbar { Toolbar }
+import ./rules/guide { lore }
 import ./rules/names { castle_name }
 
 view Page() {

@@ -4,11 +4,11 @@ import extra/undo
 import ../rules/castle { Castle }
 import ../rules/code
 import ../rules/grid { Cell, CellSet }
-import ../rules/names
 import ../rules/guide { forms_made }
-import ./discoveries
+import ../rules/names
 import ../rules/samples
 import ../rules/stroke { Stroke }
+import ./discoveries
 
 live saved = storage.slot("stones", "", on.outside_change: forget_history())
 live settled = code.decode(@saved.value) else samples.starter

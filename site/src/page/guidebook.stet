@@ -1,9 +1,9 @@
 import widgets/shortcuts
 import widgets/tabs
 import ../rules/guide { chapters }
+import ./building
 import ./catalog { Catalog, Undiscovered }
 import ./commands
-import ./building
 import ./discoveries
 import ./plan { Key, Plan }
 

@@ -2,9 +2,9 @@
 import browser
 import math { tau }
 import extra/gestures { Placement }
+import ../picture/bounds { Bounds }
 import ../picture/camera { Point, point }
 import ../picture/color
-import ../picture/bounds { Bounds }
 import ../picture/scene { Scene }
 import ../picture/sketch { Mark }
 

@@ -1,10 +1,10 @@
 // Paints the actors on a canvas of their own. Where a building stands in front of one, its outline
 // is rubbed out of that canvas, so that the building shows through from below.
 import browser
+import ../picture/bounds { Bounds }
 import ../picture/camera { Point, point }
 import ../picture/life/actor { Actor, Pose }
 import ../picture/scene { Layer, Scene }
-import ../picture/bounds { Bounds }
 import ./paint { Pen, paint_marks }
 
 // The outline of one of the scene's layers.

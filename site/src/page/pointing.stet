@@ -1,11 +1,11 @@
 // Turns the pointer and the keys on the island's canvas into strokes and changes of view.
 import extra/gestures
+import ../picture/art/cursor { cursor }
 import ../picture/camera { Point }
 import ../picture/pick { cell_of, covers, pick }
-import ../picture/art/cursor { cursor }
-import ../rules/samples { starter, starter_gap }
 import ../picture/pieces { cell_center }
 import ../rules/grid { Cell, nearest_cell }
+import ../rules/samples { starter, starter_gap }
 import ./backdrop
 import ./building
 import ./viewpoint

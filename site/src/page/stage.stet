@@ -3,16 +3,16 @@
 import browser
 import extra/gestures
 import ../picture/art/cursor { cursor }
+import ../picture/growth { Growth, Herald, fully_grown, herald_leaves }
+import ../picture/life/cast { cast_of, wildlife }
 import ../picture/pieces { cell_center }
 import ../rules/grid { nearest_cell }
 import ../rules/samples
-import ../picture/growth { Growth, Herald, fully_grown, herald_leaves }
 import ./backdrop
 import ./building
 import ./paint { Pen, paint_marks, paint_ribbon, start_picture }
-import ./pointing
 import ./paint_life { paint_actors }
-import ../picture/life/cast { cast_of, wildlife }
+import ./pointing
 import ./viewpoint
 
 var growth = Growth()

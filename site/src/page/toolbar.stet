@@ -1,9 +1,9 @@
 import icons { Icon }
 import extra/zoomable/buttons
 import ./building
-import ./viewpoint
 import ./castle_menu { CastleMenu }
 import ./commands { Command }
+import ./viewpoint
 
 pub view Toolbar() {
   <div class="toolbar" role="group" aria-label="Tools">

@@ -2,11 +2,11 @@
 import ../rules/castle { Castle }
 import ../rules/grid { cell_count, nearest_cell, side }
 import ./art/buildings { draw_piece, plain_blocks }
-import ./growth
 import ./art/island
 import ./art/yards
 import ./bounds { Bounds }
 import ./camera { Camera, Point, Spot, middle }
+import ./growth
 import ./pieces { Piece, back_to_front }
 import ./sketch { Drawing, Sketch, square }
 

@@ -1,14 +1,14 @@
 // Chooses the drawing for each piece.
 import ../../rules/castle { Castle }
 import ../color
+import ../pieces { Piece, cell_center }
+import ../sketch { Sketch, square }
 import ./defenses
 import ./houses
 import ./keeps
 import ./stones
 import ./towers
 import ./yards
-import ../pieces { Piece, cell_center }
-import ../sketch { Sketch, square }
 
 pub const block_height = 0.6
 
