@@ -46,3 +46,9 @@ test "turning the page in the middle of a drag doesn't leave the drag stuck" {
   tab.pointer_up()
   expect helpers.tally(tab) == "33 blocks · 9 named parts"
 }
+
+test "pointing at a line of the key lights up just its parts" {
+  tab = open_page()
+  tab.hover(css(".key strong", text: "Turret"))
+  expect tab.count(css(".consulted")) == 2 and tab.count(css(".consulted.turret")) == 2
+}

@@ -90,3 +90,21 @@ test "the keyboard alone can close the wall" {
   for key in ["down", "down", "down", "left", "enter"] { tab.press_in(island, key) }
   expect key_of(tab) == closed_key
 }
+
+test "a pinch zooms about its middle, and a click still lands where it's aimed" {
+  tab = open_page()
+  tab.finger_down(island, 398.0, 400.0)
+  tab.finger_down(island, 498.0, 400.0, finger: 2)
+  tab.finger_move(island, 348.0, 400.0)
+  tab.finger_move(island, 548.0, 400.0, finger: 2)
+  tab.finger_up(finger: 2)
+  tab.finger_up()
+  click(tab, pixel(spot(14.5, 16.5, 0.0)) * 2.0 - point(448.0, 400.0))
+  expect tab.attribute(css(".waystone .fill"), "d") == "M14 16h1v1h-1z"
+}
+
+test "the right button lays no stone" {
+  tab = open_page()
+  tab.right_click(island)
+  expect key_of(tab) == starter_key
+}

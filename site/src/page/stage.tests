@@ -1,4 +1,4 @@
-import test_tabs { BrowserTab, css, wait }
+import test_tabs { BrowserTab, TestColor, css, wait }
 import ../helpers { drag_on_plan, open_page }
 import ../picture/camera { Camera, point, spot }
 
@@ -23,4 +23,19 @@ test "a resident is hidden by a building in front of them, and leaves with their
   expect shows_archer(tab)
   drag_on_plan(tab, [(5, 6)])
   expect not shows_archer(tab)
+}
+
+// A column of pixels through the flag of the starter's west tower.
+fn flag_colors(tab: BrowserTab) -> List<TestColor> {
+  wait(2s)
+  pole = point(448.0, 400.0) + Camera().project(spot(6.0, 7.0, 4.5)) * (896.0 / 29.5)
+  List.filled_by(8, i => tab.color_at(css("#life"), pole.x + 11.0, pole.y - 10.0 - F64(i)))
+}
+
+test "flags wave, unless the person has asked for less motion" {
+  tab = open_page()
+  expect flag_colors(tab) != flag_colors(tab)
+  tab.set_reduced_motion(true)
+  still = flag_colors(tab)
+  expect flag_colors(tab) == still
 }

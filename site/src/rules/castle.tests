@@ -54,6 +54,13 @@ test "a narrow yard is a moat from six squares on" {
   expect read(["########", "#......#", "########"]).ends_with("moat 6")
 }
 
+test "a lighthouse, a wizard's tower and a palace all have to stand clear of the walls" {
+  expect Castle.of(CellSet.drawn(["###", "##"])).form_at(0) == Form.tower
+  expect read(["######", "#....#", "####.#", "#.##.#", "#....#", "######"]).starts_with("tower 4")
+  expect read(["#######", "#.....#", "#####.#", "#.###.#", "#.###.#", "#.....#", "#######"])
+    .starts_with("keep 9")
+}
+
 fn scattered(seed: u32) -> List<Cell> {
   var rng = random.new(seed)
   density = 25 + rng.below(50)
