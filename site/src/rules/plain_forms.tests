@@ -1,0 +1,255 @@
+// A slow, plain statement of each form, after the guidebook's hints. It shares no code with the
+// survey and doesn't use the order of Form, so that one slip can't change both.
+import ./castle { Castle }
+import ./chance
+import ./forms { Form }
+import ./grid { CellSet, side }
+import ./guide { example }
+import ./islands { doodle }
+import ./samples { Sample }
+
+type Place = (Int, Int)
+type Places = Set<Place>
+
+const sides: List<Place> = [(0, -1), (1, 0), (0, 1), (-1, 0)]
+const all_round: List<Place> = sides + [(-1, -1), (1, -1), (1, 1), (-1, 1)]
+
+fn rectangle(x: Int, y: Int, width: Int, depth: Int) -> List<Place> {
+  List.filled_by(width * depth, i => (x + i % width, y + i / width))
+}
+
+fn moved(place: Place, way: Place, steps: Int = 1) -> Place {
+  (place.0 + way.0 * steps, place.1 + way.1 * steps)
+}
+
+fn covers(places: Places, wanted: [Place]) -> Bool { wanted.all(it => places.has(it)) }
+
+fn reach(start: Place, ways: [Place], can_enter: fn(Place) -> Bool) -> List<Place> {
+  var seen = Set.of([start]), waiting: List<Place> = [start], reached = List<Place>()
+  while waiting.pop() is some(place) {
+    reached.push(place)
+    for next in ways.map(way => moved(place, way)) {
+      if seen.has(next) or not can_enter(next) { continue }
+      seen.add(next)
+      waiting.push(next)
+    }
+  }
+
+  reached
+}
+
+// The ground that someone who sails round the island can't walk to.
+fn shut_in(walls: [Place]) -> List<Place> {
+  blocked = Set.of(walls)
+  open = Set.of(
+    reach(
+      (-1, -1),
+      all_round,
+      it => -1 <= it.0 <= side and -1 <= it.1 <= side and not blocked.has(it),
+    )
+  )
+  rectangle(0, 0, side, side).filter(it => not open.has(it) and not blocked.has(it))
+}
+
+fn is_rectangle(places: [Place], short: Int, long: Int) -> Bool {
+  (x, y) = places.min() else return false
+  [rectangle(x, y, short, long), rectangle(x, y, long, short)].any(
+    it => Set.of(it) == Set.of(places)
+  )
+}
+
+fn is_cross(places: [Place], stem: Int) -> Bool {
+  places.any(middle => sides.any(long_way => {
+    arms = sides.map(way => moved(middle, way))
+    covers(Set.of(places), arms)
+      and Set.of(arms + List.filled_by(stem + 1, i => moved(middle, long_way, steps: i)))
+        == Set.of(places)
+  }))
+}
+
+data Gate { towers: List<Place>, opening: List<Place> }
+
+data Island {
+  stones: Places,
+  thick: Places,
+  gates: List<Gate>,
+  walled: Places,
+  cloistered: Places,
+  inside: Places,  // This is the ground that's shut in once the gates are.
+}
+
+fn Island.of(blocks: [Place]) -> Island {
+  stones = Set.of(blocks)
+  squares = blocks.map(((x, y)) => rectangle(x, y, 2, 2)).filter(it => covers(stones, it))
+  thick_blocks = squares.flat_map(it => it)
+  thick = Set.of(thick_blocks)
+  towers = squares.filter(
+    square => square.all(
+      place => sides.map(way => moved(place, way)).all(it => square.has(it) or not thick.has(it))
+    )
+  )
+  var gates = List<Gate>()
+  for tower in towers {
+    (x, y) = tower[0]
+    for gap in 1..=2 {
+      east = (rectangle(x + 2, y, gap, 2), rectangle(x + 2 + gap, y, 2, 2))
+      south = (rectangle(x, y + 2, 2, gap), rectangle(x, y + 2 + gap, 2, 2))
+      for (opening, twin) in [east, south] {
+        if towers.has(twin) and not opening.any(it => stones.has(it)) {
+          gates.push(Gate { towers: tower + twin, opening })
+        }
+      }
+    }
+  }
+
+  inside = Set.of(shut_in(blocks + gates.flat_map(gate => gate.opening)))
+  (walled, cloistered) = (Set.of(shut_in(blocks)), Set.of(shut_in(thick_blocks)))
+  Island { stones, thick, gates, walled, cloistered, inside }
+}
+
+fn Island.is_gateway(self, place: Place) -> Bool { @gates.any(gate => gate.opening.has(place)) }
+
+fn Island.building_at(self, place: Place) -> List<Place> {
+  reach(place, sides, it => @stones.has(it))
+}
+
+fn Island.shelters(self, building: [Place]) -> Bool {
+  building.all(
+    place => all_round
+      .map(way => moved(place, way))
+      .all(it => @stones.has(it) or @inside.has(it) or @is_gateway(it))
+  )
+}
+
+fn Island.thick_form(self, mass: [Place], building: [Place]) -> Form {
+  if is_rectangle(mass, 2, 2) {
+    stands_alone = building.size == 4
+    is_at_edge = mass.any(((x, y)) => min(x, y) == 0 or max(x, y) == side - 1)
+    if @gates.any(gate => gate.towers.has(mass[0])) { return :gatehouse }
+    if stands_alone and @shelters(building) { return :wizards_tower }
+    return if stands_alone and is_at_edge { :lighthouse } else { :tower }
+  }
+
+  if not shut_in(mass).is_empty() { return :cloister }
+  if mass.any(((x, y)) => covers(@stones, rectangle(x - 1, y - 1, 3, 3))) {
+    return if @shelters(building) { :palace } else { :keep }
+  }
+
+  if is_rectangle(mass, 2, 3) { return :stables }
+  if is_rectangle(mass, 2, mass.size / 2) { :great_hall } else { :bastion }
+}
+
+fn Island.is_alone(self, place: Place) -> Bool {
+  @stones.has(place) and not sides.any(way => @stones.has(moved(place, way)))
+}
+
+fn Island.lone_form(self, place: Place) -> Form {
+  middles = sides.map(way => moved(place, way))
+  if middles.any(middle => sides.all(way => @is_alone(moved(middle, way)))) { return :stone_circle }
+  if @shelters([place]) { :well } else { :waystone }
+}
+
+fn Island.wall_form(self, place: Place) -> Form {
+  arms = sides.filter(way => covers(@stones, [moved(place, way), moved(place, way, steps: 2)]))
+  if arms.any(way => way.0 == 0) and arms.any(way => way.1 == 0) { :turret } else { :rampart }
+}
+
+fn Island.name_blocks(self, building: [Place], edit forms: Map<Place, Form>) {
+  is_crossed = building.size >= 5 and is_cross(building, building.size - 4)
+  for place in building {
+    if forms.has(place) { continue }
+    if @thick.has(place) {
+      mass = reach(place, sides, it => @thick.has(it))
+      name(mass, @thick_form(mass, building), edit forms)
+    } else if is_crossed {
+      forms[place] = if building.size == 5 { :windmill } else { :chapel }
+    } else {
+      forms[place] = if @is_alone(place) { @lone_form(place) } else { @wall_form(place) }
+    }
+  }
+}
+
+fn Island.yard_form(self, yard: [Place], forms: Map<Place, Form>) -> Form {
+  border = yard.flat_map(place => all_round.map(way => moved(place, way)))
+  gate_count = @gates.count(gate => gate.opening.any(it => border.has(it)))
+  if not covers(@walled, yard) {
+    return if gate_count >= 2 { :market } else { :bailey }
+  }
+
+  neighbors = border.filter_map(it => forms.get(it))
+  is_narrow = not yard.any(((x, y)) => rectangle(x, y, 2, 2).all(it => yard.has(it)))
+  if gate_count == 0 {
+    if is_narrow and yard.size >= 6 and not neighbors.has(Form.well) { return :moat }
+    walls = Set.of(border.filter(it => @stones.has(it)))
+    if walls.all(it => @shelters(@building_at(it))) { return :secret_garden }
+  }
+
+  if covers(@cloistered, yard) { return :herb_garden }
+  if neighbors.has(Form.stables) { return :tiltyard }
+  if neighbors.has(Form.chapel) { :orchard } else { :courtyard }
+}
+
+fn name(places: [Place], form: Form, edit forms: Map<Place, Form>) {
+  for place in places { forms[place] = form }
+}
+
+fn plain_forms(blocks: [Place]) -> Map<Place, Form> {
+  island = Island.of(blocks)
+  var forms = Map<Place, Form>()
+  for gate in island.gates { name(gate.opening, :gatehouse, edit forms) }
+  for place in blocks {
+    if not forms.has(place) { island.name_blocks(island.building_at(place), edit forms) }
+  }
+
+  for place in island.inside {
+    if forms.has(place) { continue }
+    yard = reach(place, all_round, it => island.inside.has(it))
+    form = island.yard_form(yard, forms)
+    name(yard, form, edit forms)
+  }
+
+  forms
+}
+
+fn expect_plain_forms(stones: CellSet) {
+  castle = Castle.of(stones)
+  places = rectangle(0, 0, side, side)
+  expected = plain_forms(stones.cells().map(cell => places[cell]))
+  for cell, place in places {
+    expect (place, castle.form_at(cell)) == (place, expected.get(place))
+  }
+
+  for part in castle.parts {
+    is_ground = not part.cells.any(cell => stones.has(cell))
+    ways = if is_ground or part.form == :stone_circle { all_round } else { sides }
+    whole = reach(places[part.cells[0]], ways, it => expected.get(it) == part.form)
+    expect part.cells.map(cell => places[cell]).sorted() == whole.sorted()
+  }
+}
+
+const doodle_count = 1500
+
+test "the guidebook's patterns have their plain forms" {
+  for form in Form.all { expect_plain_forms(example(form)) }
+}
+
+test "the sample castles have their plain forms" {
+  for sample in Sample.all { expect_plain_forms(sample.stones()) }
+}
+
+test "doodled islands have their plain forms" {
+  set_time_limit(120s)
+  for seed in 0..doodle_count { expect_plain_forms(doodle(u32(seed))) }
+}
+
+test "those islands have each form several times" {
+  set_time_limit(120s)
+  castles = List.filled_by(doodle_count, seed => Castle.of(doodle(u32(seed))))
+  rare = Form.all.filter(form => castles.count(it => it.parts.any(part => part.form == form)) < 5)
+  expect rare == []
+}
+
+test "rubble has its plain forms, however thickly it lies" {
+  percent = 5 * each(0..=20)
+  expect_plain_forms(CellSet.matching(cell => chance.scramble(cell, percent) % 100 < percent))
+}
