@@ -139,6 +139,21 @@ pub fn Form.is_courtyard(self) -> Bool { self == :courtyard or @is_kind_of(:cour
 
 pub fn Form.is_yard(self) -> Bool { @is_courtyard() or self is :bailey | :market }
 
+// The pairs that can fit at once though neither is a kind of the other, with the winner first. This
+// doesn't use the order of Form, so moving a row there can't quietly change a castle.
+pub spec fn wins_tie(form: Form, other: Form) -> Bool {
+  match form {
+    :gatehouse => other is :wizards_tower | :lighthouse
+    :cloister => other is :palace | :keep
+    :stone_circle => other is :well
+    :moat => other is :secret_garden | :herb_garden | :tiltyard | :orchard
+    :secret_garden => other is :herb_garden | :tiltyard | :orchard
+    :herb_garden => other is :tiltyard | :orchard
+    :tiltyard => other is :orchard
+    else => false
+  }
+}
+
 pub fn best_form(reading: Reading) -> Form? {
   claim (result is none) == (reading is :open_country)
   claim if result is some(best) { best.fits(reading) }
@@ -147,6 +162,12 @@ pub fn best_form(reading: Reading) -> Form? {
   claim if result is some(best) {
     every other: Form {
       if other.fits(reading) { not other.is_kind_of(best) }
+    }
+  }
+
+  claim if result is some(best) {
+    every other: Form {
+      if other.fits(reading) { not wins_tie(other, best) }
     }
   }
 
