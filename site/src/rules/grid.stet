@@ -51,14 +51,28 @@ pub fn beside(cell: Cell) -> List<Cell> { touching(cell).filter(other => shares_
 
 // Each cell of a line shares a side with the one before, so a wall along it has no gaps.
 pub fn line(from: Cell, to: Cell) -> List<Cell> {
+  claim never panics
+  claim result.first() == from and result.last() == to
+  claim every i in 1..result.size { shares_side(result[i - 1], result[i]) }
+
+  // It takes no detour.
+  claim result.size == (column(to) - column(from)).abs() + (row(to) - row(from)).abs() + 1
+
   (dx, dy) = (column(to) - column(from), row(to) - row(from))
   var cells: List<Cell> = [from]
   var at: Int = from, across = 0, down = 0
-  for _ in 0..dx.abs() + dy.abs() {
+  for done in 0..dx.abs() + dy.abs() {
+    invariant 0 <= across <= dx.abs() and 0 <= down <= dy.abs() and across + down == done
+    invariant 0 <= at < cell_count and cells.last() == at
+    invariant column(at) == column(from) + if dx < 0 { -across } else { across }
+    invariant row(at) == row(from) + if dy < 0 { -down } else { down }
+
     if (2 * across + 1) * dy.abs() < (2 * down + 1) * dx.abs() {
+      prove across < dx.abs()
       across += 1
       at += dx.clamp(-1, 1)
     } else {
+      prove down < dy.abs()
       down += 1
       at += dy.clamp(-1, 1) * side
     }

@@ -15,3 +15,14 @@ test "a line joins its ends without a diagonal gap" (from: Cell, to: Cell) {
 test "a drawing is read from its corner" {
   expect CellSet.drawn(["#.", ".#"], left: 3, top: 1).cells() == [side + 3, 2 * side + 4]
 }
+
+test "a line keeps to the cells that the straight way between its ends meets" (
+  from: Cell,
+  to: Cell,
+) {
+  (dx, dy) = (column(to) - column(from), row(to) - row(from))
+  for cell in line(from, to) {
+    drift = (column(cell) - column(from)) * dy - (row(cell) - row(from)) * dx
+    expect 2 * drift.abs() <= dx.abs() + dy.abs()
+  }
+}

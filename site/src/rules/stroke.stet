@@ -9,6 +9,8 @@ pub fn Stroke.new(take stones: CellSet, start: Cell) -> Stroke {
     (result.stones.has(cell) != (old stones).has(cell)) == (cell == start)
   }
 
+  claim result.last == start and result.is_laying == result.stones.has(start)
+
   is_laying = not stones.has(start)
   stones.set(start, is_laying)
   Stroke { stones, is_laying, last: start }
@@ -16,6 +18,12 @@ pub fn Stroke.new(take stones: CellSet, start: Cell) -> Stroke {
 
 // A fast pointer skips cells, so this fills in the way from the last one.
 pub fn Stroke.extend(edit self, to: Cell) {
+  claim @last == to and @is_laying == old @is_laying
+  claim every cell: Cell {
+    @stones.has(cell)
+      == if line(old @last, to).has(cell) { @is_laying } else { (old @stones).has(cell) }
+  }
+
   for cell in line(@last, to) { @stones.set(cell, @is_laying) }
   @last = to
 }
