@@ -2,7 +2,7 @@
 import ./enclosure { enclosed_by }
 import ./forms { Form, best_form }
 import ./grid { Cell, CellSet, cell_count, is_on_shore, same_cells_make_same_set, touches }
-import ./groups { Joint, groups }
+import ./groups { Joint, are_joined, groups, is_group, is_one_piece }
 import ./shapes { Gate }
 import ./survey { survey }
 
@@ -33,6 +33,27 @@ pub type Castle {
   claim every part in @parts {
     every cell in part.cells { @forms[cell] == part.form }
   }
+
+  // A part is one connected piece, and has all of its form that's joined to it.
+  claim every part in @parts { is_whole(part, @forms) }
+
+spec fn is_whole(part: Part, forms: [Form?]) -> Bool {
+  part.cells.size > 0
+    and is_one_piece(part.cells, joint_of(part.form))
+    and every cell in part.cells {
+      every other: Cell {
+        if other < forms.size
+            and forms[other] == part.form
+            and are_joined(cell, other, joint_of(part.form)) {
+          part.cells.has(other)
+        }
+      }
+    }
+}
+
+fn joint_of(form: Form) -> Joint {
+  if form.is_yard() or form == :stone_circle { :corners_too } else { :sides }
+}
 
 pub fn Castle.of(stones: CellSet) -> Castle {
   claim result.stones == stones
@@ -76,6 +97,8 @@ fn parts_of(forms: [Form?]) -> List<Part> {
     every cell in part.cells { forms[cell] == part.form }
   }
 
+  claim every part in result { is_whole(part, forms) }
+
   var parts = List<Part>()
   for done, form in Form.all {
     invariant every cell: Cell {
@@ -95,11 +118,10 @@ fn parts_with(form: Form, cells: CellSet) -> List<Part> {
   }
 
   claim every part in result {
-    part.form == form and every cell in part.cells { cells.has(cell) }
+    part.form == form and is_group(part.cells, cells, joint_of(form))
   }
 
-  joint: Joint = if form.is_yard() or form == :stone_circle { :corners_too } else { :sides }
-  groups(cells, joint).map(group => Part { form, cells: group })
+  groups(cells, joint_of(form)).map(group => Part { form, cells: group })
 }
 
 pub proof fn order_does_not_matter(placed: [Cell], reordered: [Cell]) {

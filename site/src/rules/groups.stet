@@ -1,10 +1,54 @@
 // Splits a set of cells into its connected groups, and measures them.
-import ./grid { Cell, CellSet, cell_at, cell_count, column, row, shares_side, touching }
+import ./grid { Cell, CellSet, cell_at, cell_count, column, row, shares_side, touches, touching }
+
+part proofs/groups
 
 pub type Joint = sides | corners_too
 
+pub spec fn are_joined(a: Cell, b: Cell, joint: Joint) -> Bool {
+  touches(a, b) and (joint == :corners_too or shares_side(a, b))
+}
+
+// Nothing joins a cell of the group that's in `half` to one that isn't.
+pub spec fn splits_cleanly(group: [Cell], half: CellSet, joint: Joint) -> Bool {
+  every a in group {
+    every b in group {
+      if are_joined(a, b, joint) { half.has(a) == half.has(b) }
+    }
+  }
+}
+
+// The group can't be split in two without breaking a joint.
+pub spec fn is_one_piece(group: [Cell], joint: Joint) -> Bool {
+  opaque
+
+  every half: CellSet {
+    if splits_cleanly(group, half, joint) {
+      every cell in group { half.has(cell) == half.has(group[0]) }
+    }
+  }
+}
+
+// The group is one piece of `cells`, which lists no cell twice and leaves out none that's joined to
+// it.
+pub spec fn is_group(group: [Cell], cells: CellSet, joint: Joint) -> Bool {
+  0 < group.size <= cell_count
+    and group.all_distinct(cell => cell)
+    and is_one_piece(group, joint)
+    and every cell in group { cells.has(cell) and has_neighbors(group, cell, cells, joint) }
+}
+
+pub spec fn has_neighbors(group: [Cell], cell: Cell, cells: CellSet, joint: Joint) -> Bool {
+  every other: Cell {
+    if cells.has(other) and are_joined(cell, other, joint) { group.has(other) }
+  }
+}
+
 // The groups come in the order of their first cells, and each is sorted.
 pub fn groups(cells: CellSet, joint: Joint) -> List<List<Cell>> {
+  claim never panics
+  claim terminates
+  claim every group in result { is_group(group, cells, joint) }
   claim every cell: Cell {
     result.count(group => group.has(cell)) == if cells.has(cell) { 1 } else { 0 }
   }
@@ -21,6 +65,9 @@ pub fn groups(cells: CellSet, joint: Joint) -> List<List<Cell>> {
         == if cells.has(cell) and not left.has(cell) { 1 } else { 0 }
     }
 
+    invariant is_apart(left, cells, joint)
+    invariant every group in found { is_group(group, cells, joint) }
+
     if left.has(start) { found.push(take_group(edit left, start, joint)) }
   }
 
@@ -33,31 +80,46 @@ fn take_group(edit left: CellSet, start: Cell, joint: Joint) -> List<Cell> {
 
   claim not left.has(start)
   claim is_split(old left, left, result)
+  claim is_group(result, old left, joint)
+  claim never panics
+  claim terminates
 
   var group: List<Cell> = [start]
   left.set(start, false)
   var done = 0
   while group.get(done) is some(cell) {
     invariant not left.has(start) and is_split(old left, left, group)
+    invariant 0 <= done <= group.size <= cell_count
+      and group.all_distinct(it => it)
+      and has_grown(group, joint)
+    invariant every i in 0..done { has_neighbors(group, group[i], old left, joint) }
+    decreases cell_count - done
 
-    for other in touching(cell) {
+    around = touching(cell)
+    for tried, other in around {
+      invariant not left.has(start) and is_split(old left, left, group)
+      invariant done < group.size
+        and group[done] == cell
+        and group.all_distinct(it => it)
+        and has_grown(group, joint)
+      invariant every i in 0..done { has_neighbors(group, group[i], old left, joint) }
+      invariant every it in around[..tried] { not (left.has(it) and are_joined(cell, it, joint)) }
+
       if left.has(other) and (joint == :corners_too or shares_side(cell, other)) {
         left.set(other, false)
         group.push(other)
       }
     }
 
+    proof pigeonhole_in_range(group, it => it, 0, cell_count)
     done += 1
   }
 
-  group.sorted()
-}
-
-spec fn is_split(whole: CellSet, left: CellSet, taken: [Cell]) -> Bool {
-  every cell: Cell {
-    whole.has(cell) == (left.has(cell) or taken.has(cell))
-      and not (left.has(cell) and taken.has(cell))
-  }
+  spec grown = group
+  sorted = group.sorted()
+  proof permutation_distinct(grown, sorted, it => it)
+  proof what_has_grown_is_one_piece(grown, sorted, joint)
+  sorted
 }
 
 pub data Area { x: Int, y: Int, width: Int, depth: Int }
