@@ -56,6 +56,8 @@ fn joint_of(form: Form) -> Joint {
 }
 
 pub fn Castle.of(stones: CellSet) -> Castle {
+  claim never panics
+  claim terminates
   claim result.stones == stones
   claim every cell: Cell {
     result.form_at(cell) == best_form(survey(stones).readings[cell])

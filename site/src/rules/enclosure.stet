@@ -1,5 +1,5 @@
 // Finds the ground that a wall shuts in, by letting the open country flood in from the shore.
-import ./grid { Cell, CellSet, is_on_shore, touches, touching }
+import ./grid { Cell, CellSet, cell_count, is_on_shore, touches, touching }
 
 // Nobody can leave this ground without crossing a wall, even by slipping between two corners.
 pub spec fn is_sealed(ground: CellSet, walls: CellSet) -> Bool {
@@ -12,13 +12,15 @@ pub spec fn is_sealed(ground: CellSet, walls: CellSet) -> Bool {
   }
 }
 
-spec fn is_open_country(cell: Cell, walls: CellSet) -> Bool {
+pub spec fn is_open_country(cell: Cell, walls: CellSet) -> Bool {
   not walls.has(cell) and every ground: CellSet {
     if is_sealed(ground, walls) { not ground.has(cell) }
   }
 }
 
 pub fn enclosed_by(walls: CellSet) -> CellSet {
+  claim never panics
+  claim terminates
   claim is_sealed(result, walls)
   claim every cell: Cell {
     result.has(cell) or walls.has(cell) or is_open_country(cell, walls)
@@ -28,9 +30,13 @@ pub fn enclosed_by(walls: CellSet) -> CellSet {
   var front = CellSet.matching(cell => not walls.has(cell) and is_on_shore(cell)).cells()
   while front.pop() is some(wet) {
     invariant every cell: Cell { has_spread(cell, dry, walls) or front.has(cell) }
+    invariant dry.size() + front.size <= 2 * cell_count
+    decreases dry.size() + front.size
 
     around = touching(wet)
+    spec work = dry.size() + front.size
     for done, other in around {
+      invariant dry.size() + front.size == work
       invariant is_flood(dry, front, walls)
       invariant every cell: Cell {
         has_spread(cell, dry, walls) or front.has(cell) or cell == wet
@@ -46,6 +52,21 @@ pub fn enclosed_by(walls: CellSet) -> CellSet {
   }
 
   dry
+}
+
+// Ground that's sealed stays shut in when there are more walls, unless one of them stands on it.
+pub proof fn more_walls_open_nothing(ground: CellSet, walls: CellSet, more: CellSet) {
+  require is_sealed(ground, walls)
+  require every cell: Cell {
+    if walls.has(cell) { more.has(cell) }
+  }
+
+  claim every cell: Cell {
+    if ground.has(cell) { not is_open_country(cell, more) }
+  }
+
+  rest = CellSet.matching(cell => ground.has(cell) and not more.has(cell))
+  prove is_sealed(rest, more)
 }
 
 // The flood covers the shore, and has reached nothing but open country.

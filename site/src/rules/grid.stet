@@ -37,6 +37,7 @@ pub fn shares_side(a: Cell, b: Cell) -> Bool {
 }
 
 pub fn touching(cell: Cell) -> List<Cell> {
+  claim result.size <= 9
   claim every other: Cell { result.has(other) == touches(cell, other) }
 
   var found = List<Cell>()
@@ -91,6 +92,8 @@ pub fn CellSet.new() -> CellSet { CellSet { flags: List.filled(cell_count, false
 
 pub fn CellSet.has(self, cell: Cell) -> Bool { @flags[cell] }
 
+pub spec fn CellSet.size(self) -> Int { @flags.count(flag => flag) }
+
 // This is false for a step that leaves the island.
 pub fn CellSet.has_step(self, cell: Cell, dx: Int, dy: Int) -> Bool {
   step(cell, dx, dy) is some(other) and @has(other)
@@ -100,6 +103,8 @@ pub fn CellSet.set(edit self, cell: Cell, is_in: Bool) {
   claim every other: Cell {
     @has(other) == if other == cell { is_in } else { (old self).has(other) }
   }
+
+  claim @size() == (old self).size() + Int(is_in) - Int((old self).has(cell))
 
   @flags[cell] = is_in
 }
@@ -117,6 +122,7 @@ pub fn CellSet.matching(is_in: fn(Cell) -> Bool) -> CellSet {
 }
 
 pub fn CellSet.cells(self) -> List<Cell> {
+  claim result.size <= cell_count
   claim every cell: Cell { result.has(cell) == @has(cell) }
 
   var found = List<Cell>()

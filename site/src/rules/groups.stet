@@ -124,8 +124,15 @@ fn take_group(edit left: CellSet, start: Cell, joint: Joint) -> List<Cell> {
 
 pub data Area { x: Int, y: Int, width: Int, depth: Int }
 
+pub spec fn Area.is_on_island(self) -> Bool {
+  0 <= @x <= @x + @width <= grid.side and 0 <= @y <= @y + @depth <= grid.side
+}
+
 // The smallest rectangle that holds all these cells.
 pub fn Area.around(cells: [Cell]) -> Area {
+  claim never panics
+  claim result.is_on_island()
+
   (columns, rows) = (cells.map(column), cells.map(row))
   (x, y) = (columns.min() else 0, rows.min() else 0)
   Area { x, y, width: (columns.max() else -1) - x + 1, depth: (rows.max() else -1) - y + 1 }

@@ -1,9 +1,11 @@
 // Finds the shapes that forms are made of: squares, gates, corners, crosses and circles.
-import ./grid { Cell, CellSet, beside, directions }
+import ./grid { Cell, CellSet, beside, directions, side }
 import ./groups { Area, square_from }
 
 // The blocks that are in some two-by-two square of stone.
 pub fn thick_blocks(stones: CellSet) -> CellSet {
+  claim never panics
+
   squares = stones.cells().map(cell => square_from(cell, 2))
   CellSet.of(squares.filter(square => square.is_within(stones)).flat_map(square => square.cells()))
 }
@@ -18,6 +20,11 @@ pub fn oblong_length(mass: [Cell]) -> Int? {
 pub data Gate { opening: Area, runs_north: Bool, towers: (Area, Area) }
 
 pub fn gates_between(towers: [Area], stones: CellSet) -> List<Gate> {
+  proved require every tower in towers { tower.is_on_island() }
+
+  claim never panics
+  claim every gate in result { gate.opening.is_on_island() }
+
   towers
     .flat_map(first => towers.filter_map(second => gap_between(first, second)))
     .filter(gate => not gate.opening.cells().any(cell => stones.has(cell)))
@@ -42,9 +49,18 @@ pub fn is_lone(cell: Cell, stones: CellSet) -> Bool {
 
 // How far the stone runs from this cell to the north, east, south and west.
 pub fn arms(cell: Cell, stones: CellSet) -> List<Int> {
+  claim never panics
+  claim terminates
+
   directions.map(((dx, dy)) => {
     var length = 0
-    while stones.has_step(cell, dx * (length + 1), dy * (length + 1)) { length += 1 }
+    while stones.has_step(cell, dx * (length + 1), dy * (length + 1)) {
+      invariant 0 <= length < side
+      decreases side - length
+
+      length += 1
+    }
+
     length
   })
 }

@@ -1,5 +1,3 @@
-import ./grid { side }
-
 test "a wall that leaves a tower isn't thick" {
   expect thick_blocks(CellSet.drawn(["####", "##.."])) == CellSet.drawn(["##", "##"])
 }

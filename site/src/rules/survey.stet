@@ -18,17 +18,23 @@ type Layout {
   thick: CellSet,
   gates: List<Gate>,
   gateways: CellSet,
+  walled: CellSet,
   inside: CellSet,  // This is the ground that would be enclosed if every gate were shut.
 }
+  claim every gate in @gates { gate.opening.is_on_island() }
+  claim every cell: Cell {
+    if @walled.has(cell) { @inside.has(cell) or @gateways.has(cell) }
+  }
 
 pub fn survey(stones: CellSet) -> Survey {
+  claim never panics
+  claim terminates
   claim result.readings.size == cell_count
   claim every cell: Cell {
     is_faithful(result.readings[cell], stones.has(cell), enclosed_by(stones).has(cell))
   }
 
   layout = Layout.of(stones)
-  walled = enclosed_by(stones)
   blocks = layout.blocks()
   yards = layout.yards(blocks)
   readings = List.filled_by(cell_count, cell => {
@@ -37,9 +43,9 @@ pub fn survey(stones: CellSet) -> Survey {
     }
 
     if layout.gateways.has(cell) { return Reading.gateway }
-    if not walled.has(cell) and not layout.inside.has(cell) { return Reading.open_country }
+    if not layout.walled.has(cell) and not layout.inside.has(cell) { return Reading.open_country }
     yard = yards.get(cell) else panic("a yard was missed")
-    Reading.yard(Yard { ..yard, is_walled: walled.has(cell) })
+    Reading.yard(Yard { ..yard, is_walled: layout.walled.has(cell) })
   })
 
   Survey { readings, gates: layout.gates }
@@ -64,18 +70,34 @@ fn Block.reading(self) -> Reading {
 }
 
 fn Layout.of(stones: CellSet) -> Layout {
+  claim never panics
+  claim identical(result.stones, stones)
+  claim result.walled == enclosed_by(stones)
+
   thick = shapes.thick_blocks(stones)
   towers = groups(thick, :sides).filter(mass => mass.size == 4).map(mass => Area.around(mass))
   gates = shapes.gates_between(towers, stones)
   gateways = CellSet.of(gates.flat_map(gate => gate.opening.cells()))
-  inside = enclosed_by(CellSet.matching(cell => stones.has(cell) or gateways.has(cell)))
-  Layout { stones, thick, gates, gateways, inside }
+  shut = CellSet.matching(cell => stones.has(cell) or gateways.has(cell))
+  walled = enclosed_by(stones)
+  proof enclosure.more_walls_open_nothing(walled, stones, shut)
+  Layout { stones, thick, gates, gateways, walled, inside: enclosed_by(shut) }
 }
 
 // A building is all the blocks that are joined by their sides.
 fn Layout.blocks(self) -> Map<Cell, Block> {
+  claim never panics
+  claim every cell: Cell {
+    if @stones.has(cell) { result.has(cell) }
+  }
+
   var blocks = Map<Cell, Block>()
-  for building in groups(@stones, :sides) {
+  buildings = groups(@stones, :sides)
+  for done, building in buildings {
+    invariant every earlier in buildings[..done] {
+      every cell in earlier { blocks.has(cell) }
+    }
+
     is_sheltered = @shelters(building)
     cross_stem = shapes.cross_stem(building, @stones)
     for cell in building {
@@ -105,6 +127,8 @@ fn Layout.shelters(self, building: [Cell]) -> Bool {
 }
 
 fn Layout.mass(self, cells: [Cell], stands_free: Bool, is_sheltered: Bool) -> Mass {
+  claim never panics
+
   area = Area.around(cells)
   Mass {
     oblong_length: shapes.oblong_length(cells),
@@ -118,11 +142,21 @@ fn Layout.mass(self, cells: [Cell], stands_free: Bool, is_sheltered: Bool) -> Ma
 }
 
 fn Layout.yards(self, blocks: Map<Cell, Block>) -> Map<Cell, Yard> {
+  claim never panics
+  claim every cell: Cell {
+    if @inside.has(cell) { result.has(cell) }
+  }
+
   cloistered = enclosed_by(@thick)
   sheltered =
     CellSet.of(groups(@stones, :sides).filter(cells => @shelters(cells)).flat_map(cells => cells))
   var yards = Map<Cell, Yard>()
-  for cells in groups(@inside, :corners_too) {
+  grounds = groups(@inside, :corners_too)
+  for done, cells in grounds {
+    invariant every earlier in grounds[..done] {
+      every cell in earlier { yards.has(cell) }
+    }
+
     border = CellSet.of(cells.flat_map(touching))
     walls = border.cells().filter(cell => @stones.has(cell))
     neighbors = walls.filter_map(cell => best_form((try blocks.get(cell)).reading()))
