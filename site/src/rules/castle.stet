@@ -1,8 +1,11 @@
 // Turns stones into named parts. The three rules of SPEC.md are claimed here.
 import ./enclosure { enclosed_by }
 import ./forms { Form, best_form }
-import ./grid { Cell, CellSet, cell_count, is_on_shore, same_cells_make_same_set, touches }
+import ./grid {
+  Cell, CellSet, cell_count, column, is_on_shore, row, same_cells_make_same_set, touches,
+}
 import ./groups { Joint, are_joined, groups, is_group, is_one_piece }
+import ./meanings { is_alone, is_thick, is_thin }
 import ./shapes { Gate }
 import ./survey { survey }
 
@@ -27,6 +30,16 @@ pub type Castle {
   // A block is never mistaken for a yard.
   claim every cell: Cell {
     if @stones.has(cell) { @forms[cell] is some(form) and not form.is_yard() }
+  }
+
+  // A thin run is a rampart, thick stone is a bastion and a block by itself is a waystone, or each
+  // is a kind of that.
+  claim every cell: Cell {
+    if @stones.has(cell) and @forms[cell] is some(form) {
+      form.is_a(:rampart) == is_thin(@stones, column(cell), row(cell))
+        and form.is_a(:bastion) == is_thick(@stones, column(cell), row(cell))
+        and form.is_a(:waystone) == is_alone(@stones, column(cell), row(cell))
+    }
   }
 
   // A part has the form that won at every one of its cells.

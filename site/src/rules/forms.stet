@@ -135,6 +135,8 @@ pub fn Form.kind(self) -> Form? {
 
 pub fn Form.is_kind_of(self, other: Form) -> Bool { @kind() == other or @kind()?.kind() == other }
 
+pub spec fn Form.is_a(self, other: Form) -> Bool { self == other or @is_kind_of(other) }
+
 pub fn Form.is_courtyard(self) -> Bool { self == :courtyard or @is_kind_of(:courtyard) }
 
 pub fn Form.is_yard(self) -> Bool { @is_courtyard() or self is :bailey | :market }

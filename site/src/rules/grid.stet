@@ -92,6 +92,10 @@ pub fn CellSet.new() -> CellSet { CellSet { flags: List.filled(cell_count, false
 
 pub fn CellSet.has(self, cell: Cell) -> Bool { @flags[cell] }
 
+pub spec fn CellSet.has_at(self, x: Int, y: Int) -> Bool {
+  0 <= x < side and 0 <= y < side and @has(y * side + x)
+}
+
 pub spec fn CellSet.size(self) -> Int { @flags.count(flag => flag) }
 
 // This is false for a step that leaves the island.

@@ -128,6 +128,10 @@ pub spec fn Area.is_on_island(self) -> Bool {
   0 <= @x <= @x + @width <= grid.side and 0 <= @y <= @y + @depth <= grid.side
 }
 
+pub spec fn Area.has(self, cell: Cell) -> Bool {
+  @x <= column(cell) < @x + @width and @y <= row(cell) < @y + @depth
+}
+
 // The smallest rectangle that holds all these cells.
 pub fn Area.around(cells: [Cell]) -> Area {
   claim never panics
@@ -139,9 +143,17 @@ pub fn Area.around(cells: [Cell]) -> Area {
 }
 
 pub fn Area.cells(self) -> List<Cell> {
+  claim every cell: Cell { result.has(cell) == @has(cell) }
+
   var found = List<Cell>()
   for y in @y..@y + @depth {
+    invariant every cell: Cell { found.has(cell) == (@has(cell) and row(cell) < y) }
+
     for x in @x..@x + @width {
+      invariant every cell: Cell {
+        found.has(cell) == (@has(cell) and (row(cell) < y or (row(cell) == y and column(cell) < x)))
+      }
+
       if cell_at(x, y) is some(cell) { found.push(cell) }
     }
   }
@@ -150,6 +162,10 @@ pub fn Area.cells(self) -> List<Cell> {
 }
 
 pub fn Area.is_within(self, cells: CellSet) -> Bool {
+  claim result == every y in @y..@y + @depth {
+    every x in @x..@x + @width { cells.has_at(x, y) }
+  }
+
   for y in @y..@y + @depth {
     for x in @x..@x + @width {
       if not (cell_at(x, y) is some(cell) and cells.has(cell)) { return false }

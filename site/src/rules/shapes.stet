@@ -1,13 +1,27 @@
 // Finds the shapes that forms are made of: squares, gates, corners, crosses and circles.
-import ./grid { Cell, CellSet, beside, directions, side }
+import ./grid { Cell, CellSet, beside, column, directions, row, side }
 import ./groups { Area, square_from }
+import ./meanings { is_square, is_thick }
 
 // The blocks that are in some two-by-two square of stone.
 pub fn thick_blocks(stones: CellSet) -> CellSet {
   claim never panics
+  claim every cell: Cell {
+    result.has(cell) == is_thick(stones, column(cell), row(cell))
+  }
 
-  squares = stones.cells().map(cell => square_from(cell, 2))
-  CellSet.of(squares.filter(square => square.is_within(stones)).flat_map(square => square.cells()))
+  CellSet.matching(
+    cell => stones.has(cell)
+      and (fills_corner(cell, stones, -1, -1)
+        or fills_corner(cell, stones, 1, -1)
+        or fills_corner(cell, stones, 1, 1)
+        or fills_corner(cell, stones, -1, 1))
+  )
+}
+
+// Whether the other three cells round one of this cell's corners are stone.
+fn fills_corner(cell: Cell, stones: CellSet, dx: Int, dy: Int) -> Bool {
+  stones.has_step(cell, dx, 0) and stones.has_step(cell, 0, dy) and stones.has_step(cell, dx, dy)
 }
 
 pub fn oblong_length(mass: [Cell]) -> Int? {

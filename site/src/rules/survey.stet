@@ -1,9 +1,12 @@
 // Studies the stones, and reports what it finds at each cell. It sees nothing but the stones.
 import ./enclosure { enclosed_by, is_sealed }
 import ./forms { Form, Lone, Mass, Reading, Run, Yard, best_form }
-import ./grid { Cell, CellSet, cell_count, is_on_shore, touching }
-import ./groups { Area, groups, square_from }
+import ./grid { Cell, CellSet, cell_count, column, is_on_shore, row, side, touching }
+import ./groups { Area, are_joined, groups, is_group, splits_cleanly, square_from }
+import ./meanings { is_alone, is_thick, is_thin }
 import ./shapes { Gate }
+
+part proofs/survey
 
 const shortest_moat = 6
 
@@ -23,6 +26,9 @@ type Layout {
 }
   claim every gate in @gates { gate.opening.is_on_island() }
   claim every cell: Cell {
+    @thick.has(cell) == is_thick(@stones, column(cell), row(cell))
+  }
+  claim every cell: Cell {
     if @walled.has(cell) { @inside.has(cell) or @gateways.has(cell) }
   }
 
@@ -32,6 +38,10 @@ pub fn survey(stones: CellSet) -> Survey {
   claim result.readings.size == cell_count
   claim every cell: Cell {
     is_faithful(result.readings[cell], stones.has(cell), enclosed_by(stones).has(cell))
+  }
+
+  claim every cell: Cell {
+    if stones.has(cell) { describes_block(result.readings[cell], stones, cell) }
   }
 
   layout = Layout.of(stones)
@@ -58,6 +68,15 @@ pub spec fn is_faithful(reading: Reading, is_stone: Bool, is_walled: Bool) -> Bo
     :gateway => not is_stone
     :yard(yard) => not is_stone and yard.is_walled == is_walled
     :open_country => not is_stone and not is_walled
+  }
+}
+
+pub spec fn describes_block(reading: Reading, stones: CellSet, cell: Cell) -> Bool {
+  match reading {
+    :thick(_) => is_thick(stones, column(cell), row(cell))
+    :thin(_) => is_thin(stones, column(cell), row(cell))
+    :lone(_) => is_alone(stones, column(cell), row(cell))
+    else => false
   }
 }
 
@@ -91,30 +110,71 @@ fn Layout.blocks(self) -> Map<Cell, Block> {
     if @stones.has(cell) { result.has(cell) }
   }
 
+  claim @describes(result)
+
   var blocks = Map<Cell, Block>()
   buildings = groups(@stones, :sides)
   for done, building in buildings {
+    invariant @describes(blocks)
     invariant every earlier in buildings[..done] {
       every cell in earlier { blocks.has(cell) }
     }
 
-    is_sheltered = @shelters(building)
-    cross_stem = shapes.cross_stem(building, @stones)
-    for cell in building {
-      blocks[cell] = if building.size == 1 {
-        :lone(Lone { is_in_circle: shapes.is_in_circle(cell, @stones), is_sheltered })
-      } else {
-        :thin(Run { is_corner: shapes.is_corner(cell, @stones), cross_stem })
-      }
-    }
-
-    for cells in groups(CellSet.of(building.filter(cell => @thick.has(cell))), :sides) {
-      mass = @mass(cells, stands_free: cells.size == building.size, is_sheltered: is_sheltered)
-      for cell in cells { blocks[cell] = :thick(mass) }
-    }
+    @add_building(building, edit blocks)
   }
 
   blocks
+}
+
+spec fn Layout.describes(self, blocks: Map<Cell, Block>) -> Bool {
+  every cell: Cell {
+    if blocks.get(cell) is some(block) { describes_block(block.reading(), @stones, cell) }
+  }
+}
+
+fn Layout.add_building(self, building: [Cell], edit blocks: Map<Cell, Block>) {
+  proved require is_group(building, @stones, :sides) and @describes(blocks)
+
+  claim never panics
+  claim @describes(blocks)
+  claim every cell: Cell {
+    if building.has(cell) or (old blocks).has(cell) { blocks.has(cell) }
+  }
+
+  is_sheltered = @shelters(building)
+  cross_stem = shapes.cross_stem(building, @stones)
+  for done, cell in building {
+    invariant @describes(blocks)
+    invariant every other: Cell {
+      if (old blocks).has(other) { blocks.has(other) }
+    }
+
+    invariant every other in building[..done] { @thick.has(other) or blocks.has(other) }
+
+    if @thick.has(cell) { continue }
+    proof one_block_is_alone(building, @stones, cell)
+    blocks[cell] = if building.size == 1 {
+      :lone(Lone { is_in_circle: shapes.is_in_circle(cell, @stones), is_sheltered })
+    } else {
+      :thin(Run { is_corner: shapes.is_corner(cell, @stones), cross_stem })
+    }
+  }
+
+  masses = groups(CellSet.of(building.filter(cell => @thick.has(cell))), :sides)
+  for done, cells in masses {
+    invariant @describes(blocks)
+    invariant every other: Cell {
+      if (old blocks).has(other) { blocks.has(other) }
+    }
+
+    invariant every other in building { @thick.has(other) or blocks.has(other) }
+    invariant every earlier in masses[..done] {
+      every cell in earlier { blocks.has(cell) }
+    }
+
+    mass = @mass(cells, stands_free: cells.size == building.size, is_sheltered: is_sheltered)
+    for cell in cells { blocks[cell] = :thick(mass) }
+  }
 }
 
 // A building is sheltered if no part of it can be reached from the open country.
