@@ -5,7 +5,7 @@ import ./grid {
   Cell, CellSet, cell_count, column, is_on_shore, row, same_cells_make_same_set, touches,
 }
 import ./groups { Joint, are_joined, groups, is_group, is_one_piece }
-import ./meanings { is_alone, is_thick, is_thin }
+import ./meanings { is_alone, is_in_tower, is_thick, is_thin }
 import ./shapes { Gate }
 import ./survey { survey }
 
@@ -39,6 +39,13 @@ pub type Castle {
       form.is_a(:rampart) == is_thin(@stones, column(cell), row(cell))
         and form.is_a(:bastion) == is_thick(@stones, column(cell), row(cell))
         and form.is_a(:waystone) == is_alone(@stones, column(cell), row(cell))
+    }
+  }
+
+  // Four blocks in a square are a tower or a kind of one, and no other block is.
+  claim every cell: Cell {
+    if @stones.has(cell) and @forms[cell] is some(form) {
+      form.is_a(:tower) == is_in_tower(@stones, cell)
     }
   }
 

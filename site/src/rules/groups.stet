@@ -136,6 +136,13 @@ pub spec fn Area.has(self, cell: Cell) -> Bool {
 pub fn Area.around(cells: [Cell]) -> Area {
   claim never panics
   claim result.is_on_island()
+  claim every cell in cells { result.has(cell) }
+  claim if not cells.is_empty() {
+    (any cell in cells { column(cell) == result.x })
+      and (any cell in cells { column(cell) == result.x + result.width - 1 })
+      and (any cell in cells { row(cell) == result.y })
+      and (any cell in cells { row(cell) == result.y + result.depth - 1 })
+  }
 
   (columns, rows) = (cells.map(column), cells.map(row))
   (x, y) = (columns.min() else 0, rows.min() else 0)

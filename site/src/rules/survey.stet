@@ -3,7 +3,7 @@ import ./enclosure { enclosed_by, is_sealed }
 import ./forms { Form, Lone, Mass, Reading, Run, Yard, best_form }
 import ./grid { Cell, CellSet, cell_count, column, is_on_shore, row, side, touching }
 import ./groups { Area, are_joined, groups, is_group, splits_cleanly, square_from }
-import ./meanings { is_alone, is_thick, is_thin }
+import ./meanings { is_alone, is_in_tower, is_square, is_thick, is_thin, is_tower }
 import ./shapes { Gate }
 
 part proofs/survey
@@ -73,11 +73,15 @@ pub spec fn is_faithful(reading: Reading, is_stone: Bool, is_walled: Bool) -> Bo
 
 pub spec fn describes_block(reading: Reading, stones: CellSet, cell: Cell) -> Bool {
   match reading {
-    :thick(_) => is_thick(stones, column(cell), row(cell))
+    :thick(mass) => is_thick(stones, column(cell), row(cell)) and describes_mass(mass, stones, cell)
     :thin(_) => is_thin(stones, column(cell), row(cell))
     :lone(_) => is_alone(stones, column(cell), row(cell))
     else => false
   }
+}
+
+pub spec fn describes_mass(mass: Mass, stones: CellSet, cell: Cell) -> Bool {
+  (mass.oblong_length == 2) == is_in_tower(stones, cell)
 }
 
 fn Block.reading(self) -> Reading {
@@ -94,13 +98,39 @@ fn Layout.of(stones: CellSet) -> Layout {
   claim result.walled == enclosed_by(stones)
 
   thick = shapes.thick_blocks(stones)
-  towers = groups(thick, :sides).filter(mass => mass.size == 4).map(mass => Area.around(mass))
-  gates = shapes.gates_between(towers, stones)
+  gates = shapes.gates_between(towers_among(thick, stones), stones)
   gateways = CellSet.of(gates.flat_map(gate => gate.opening.cells()))
   shut = CellSet.matching(cell => stones.has(cell) or gateways.has(cell))
   walled = enclosed_by(stones)
   proof enclosure.more_walls_open_nothing(walled, stones, shut)
   Layout { stones, thick, gates, gateways, walled, inside: enclosed_by(shut) }
+}
+
+fn towers_among(thick: CellSet, stones: CellSet) -> List<Area> {
+  proved require are_thick(thick, stones)
+
+  claim never panics
+  claim every tower in result { tower.is_on_island() and is_tower(stones, tower) }
+  claim every area: Area {
+    if is_tower(stones, area) { result.has(area) }
+  }
+
+  masses = groups(thick, :sides)
+  prove every mass in masses {
+    if mass.size == 4 { is_tower(stones, Area.around(mass)) }
+  } by {
+    a_mass_of_four_is_a_tower(mass, thick, stones)
+  }
+
+  prove every area: Area {
+    if is_tower(stones, area) {
+      any mass in masses { mass.size == 4 and Area.around(mass) == area }
+    }
+  } by {
+    some_mass_is_the_tower(masses, thick, stones, area)
+  }
+
+  masses.filter(mass => mass.size == 4).map(mass => Area.around(mass))
 }
 
 // A building is all the blocks that are joined by their sides.
@@ -160,7 +190,7 @@ fn Layout.add_building(self, building: [Cell], edit blocks: Map<Cell, Block>) {
     }
   }
 
-  masses = groups(CellSet.of(building.filter(cell => @thick.has(cell))), :sides)
+  masses = @masses_in(building)
   for done, cells in masses {
     invariant @describes(blocks)
     invariant every other: Cell {
@@ -177,6 +207,26 @@ fn Layout.add_building(self, building: [Cell], edit blocks: Map<Cell, Block>) {
   }
 }
 
+fn Layout.masses_in(self, building: [Cell]) -> List<List<Cell>> {
+  proved require is_group(building, @stones, :sides)
+
+  claim never panics
+  claim every mass in result { is_group(mass, @thick, :sides) }
+  claim every cell in building {
+    if @thick.has(cell) {
+      any mass in result { mass.has(cell) }
+    }
+  }
+
+  own = CellSet.of(building.filter(cell => @thick.has(cell)))
+  prove every cell: Cell { own.has(cell) == (building.has(cell) and @thick.has(cell)) }
+  prove every cell: Cell {
+    if @thick.has(cell) { @stones.has(cell) }
+  }
+
+  groups(own, :sides)
+}
+
 // A building is sheltered if no part of it can be reached from the open country.
 fn Layout.shelters(self, building: [Cell]) -> Bool {
   building.all(
@@ -187,8 +237,12 @@ fn Layout.shelters(self, building: [Cell]) -> Bool {
 }
 
 fn Layout.mass(self, cells: [Cell], stands_free: Bool, is_sheltered: Bool) -> Mass {
-  claim never panics
+  proved require is_group(cells, @thick, :sides)
 
+  claim never panics
+  claim every cell in cells { describes_mass(result, @stones, cell) }
+
+  proof towers_are_the_masses_of_four(cells, @thick, @stones)
   area = Area.around(cells)
   Mass {
     oblong_length: shapes.oblong_length(cells),
