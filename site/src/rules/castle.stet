@@ -5,7 +5,9 @@ import ./grid {
   Cell, CellSet, cell_count, column, is_on_shore, row, same_cells_make_same_set, touches,
 }
 import ./groups { Joint, are_joined, groups, is_group, is_one_piece }
-import ./meanings { is_alone, is_in_tower, is_thick, is_thin }
+import ./meanings {
+  is_alone, is_gate, is_gateway, is_in_gate_tower, is_in_tower, is_thick, is_thin,
+}
 import ./shapes { Gate }
 import ./survey { survey }
 
@@ -49,6 +51,13 @@ pub type Castle {
     }
   }
 
+  // Two towers that flank an opening are a gatehouse, along with that opening, and nothing else is.
+  claim every gate: Gate { @gates.has(gate) == is_gate(@stones, gate) }
+  claim every cell: Cell {
+    (@forms[cell] == Form.gatehouse)
+      == (is_gateway(@stones, cell) or is_in_gate_tower(@stones, cell))
+  }
+
   // A part has the form that won at every one of its cells.
   claim every part in @parts {
     every cell in part.cells { @forms[cell] == part.form }
@@ -83,16 +92,9 @@ pub fn Castle.of(stones: CellSet) -> Castle {
     result.form_at(cell) == best_form(survey(stones).readings[cell])
   }
 
-  // A courtyard of any kind is always enclosed. Enclosed ground is always a courtyard, except for
-  // the opening of a gatehouse.
+  // The courtyards, of all kinds, are just the enclosed ground that isn't between a gate's towers.
   claim every cell: Cell {
-    if result.is_courtyard(cell) { enclosed_by(stones).has(cell) }
-  }
-
-  claim every cell: Cell {
-    if enclosed_by(stones).has(cell) {
-      result.is_courtyard(cell) or result.form_at(cell) == Form.gatehouse
-    }
+    result.is_courtyard(cell) == (enclosed_by(stones).has(cell) and not is_gateway(stones, cell))
   }
 
   found = survey(stones)

@@ -2,6 +2,7 @@
 // in these words, which never run and don't call the survey's code.
 import ./grid { Cell, CellSet }
 import ./groups { Area }
+import ./shapes { Gate }
 
 // There's a two-by-two square of stone, with its north-west block here.
 pub spec fn is_square(stones: CellSet, x: Int, y: Int) -> Bool {
@@ -44,4 +45,45 @@ pub spec fn is_tower(stones: CellSet, area: Area) -> Bool {
 
 pub spec fn is_in_tower(stones: CellSet, cell: Cell) -> Bool {
   any area: Area { is_tower(stones, area) and area.has(cell) }
+}
+
+// Two towers stand level, one or two cells apart, and the opening between them has no stone in it.
+pub spec fn is_gate(stones: CellSet, gate: Gate) -> Bool {
+  is_tower(stones, gate.towers.0)
+    and is_tower(stones, gate.towers.1)
+    and is_flanked(gate)
+    and is_clear(stones, gate.opening)
+}
+
+pub spec fn is_flanked(gate: Gate) -> Bool {
+  (first, opening, second) = (gate.towers.0, gate.opening, gate.towers.1)
+  if gate.runs_north {
+    first.y == opening.y
+      and opening.y == second.y
+      and opening.depth == 2
+      and first.x + 2 == opening.x
+      and opening.x + opening.width == second.x
+      and 1 <= opening.width <= 2
+  } else {
+    first.x == opening.x
+      and opening.x == second.x
+      and opening.width == 2
+      and first.y + 2 == opening.y
+      and opening.y + opening.depth == second.y
+      and 1 <= opening.depth <= 2
+  }
+}
+
+pub spec fn is_clear(stones: CellSet, area: Area) -> Bool {
+  every cell: Cell { not (area.has(cell) and stones.has(cell)) }
+}
+
+pub spec fn is_gateway(stones: CellSet, cell: Cell) -> Bool {
+  any gate: Gate { is_gate(stones, gate) and gate.opening.has(cell) }
+}
+
+pub spec fn is_in_gate_tower(stones: CellSet, cell: Cell) -> Bool {
+  any gate: Gate {
+    is_gate(stones, gate) and (gate.towers.0.has(cell) or gate.towers.1.has(cell))
+  }
 }

@@ -1,7 +1,7 @@
 // Finds the shapes that forms are made of: squares, gates, corners, crosses and circles.
 import ./grid { Cell, CellSet, beside, column, directions, row, side }
 import ./groups { Area, square_from }
-import ./meanings { is_square, is_thick }
+import ./meanings { is_clear, is_flanked, is_thick }
 
 // The blocks that are in some two-by-two square of stone.
 pub fn thick_blocks(stones: CellSet) -> CellSet {
@@ -34,14 +34,51 @@ pub fn oblong_length(mass: [Cell]) -> Int? {
 pub data Gate { opening: Area, runs_north: Bool, towers: (Area, Area) }
 
 pub fn gates_between(towers: [Area], stones: CellSet) -> List<Gate> {
-  proved require every tower in towers { tower.is_on_island() }
+  proved require every tower in towers {
+    tower.is_on_island() and tower.width == 2 and tower.depth == 2
+  }
 
   claim never panics
   claim every gate in result { gate.opening.is_on_island() }
+  claim every gate: Gate { result.has(gate) == spans(gate, towers, towers, stones) }
 
-  towers
-    .flat_map(first => towers.filter_map(second => gap_between(first, second)))
-    .filter(gate => not gate.opening.cells().any(cell => stones.has(cell)))
+  var gates = List<Gate>()
+  for i, first in towers {
+    invariant every gate: Gate { gates.has(gate) == spans(gate, towers[..i], towers, stones) }
+
+    for j, second in towers {
+      invariant every gate: Gate {
+        gates.has(gate)
+          == (spans(gate, towers[..i], towers, stones) or spans(gate, [first], towers[..j], stones))
+      }
+
+      if gate_between(first, second, stones) is some(gate) { gates.push(gate) }
+    }
+  }
+
+  gates
+}
+
+// The gate's opening is clear, and lies between one of `firsts` and one of `seconds`.
+pub spec fn spans(gate: Gate, firsts: [Area], seconds: [Area], stones: CellSet) -> Bool {
+  firsts.has(gate.towers.0)
+    and seconds.has(gate.towers.1)
+    and is_flanked(gate)
+    and is_clear(stones, gate.opening)
+}
+
+fn gate_between(first: Area, second: Area, stones: CellSet) -> Gate? {
+  proved require first.is_on_island() and second.is_on_island()
+  proved require first.width == 2 and first.depth == 2
+
+  claim never panics
+  claim every gate: Gate {
+    (result == gate)
+      == (gate.towers == (first, second) and is_flanked(gate) and is_clear(stones, gate.opening))
+  }
+
+  gap = try gap_between(first, second)
+  if gap.opening.cells().any(cell => stones.has(cell)) { none } else { gap }
 }
 
 // The second tower has to be level with the first, and one or two cells to its east or south.

@@ -3,7 +3,10 @@ import ./enclosure { enclosed_by, is_sealed }
 import ./forms { Form, Lone, Mass, Reading, Run, Yard, best_form }
 import ./grid { Cell, CellSet, cell_count, column, is_on_shore, row, side, touching }
 import ./groups { Area, are_joined, groups, is_group, splits_cleanly, square_from }
-import ./meanings { is_alone, is_in_tower, is_square, is_thick, is_thin, is_tower }
+import ./meanings {
+  is_alone, is_gate, is_gateway, is_in_gate_tower, is_in_tower, is_square, is_thick, is_thin,
+  is_tower,
+}
 import ./shapes { Gate }
 
 part proofs/survey
@@ -25,6 +28,8 @@ type Layout {
   inside: CellSet,  // This is the ground that would be enclosed if every gate were shut.
 }
   claim every gate in @gates { gate.opening.is_on_island() }
+  claim every gate: Gate { @gates.has(gate) == is_gate(@stones, gate) }
+  claim every cell: Cell { @gateways.has(cell) == is_gateway(@stones, cell) }
   claim every cell: Cell {
     @thick.has(cell) == is_thick(@stones, column(cell), row(cell))
   }
@@ -37,12 +42,10 @@ pub fn survey(stones: CellSet) -> Survey {
   claim terminates
   claim result.readings.size == cell_count
   claim every cell: Cell {
-    is_faithful(result.readings[cell], stones.has(cell), enclosed_by(stones).has(cell))
+    is_faithful(result.readings[cell], stones, cell, enclosed_by(stones).has(cell))
   }
 
-  claim every cell: Cell {
-    if stones.has(cell) { describes_block(result.readings[cell], stones, cell) }
-  }
+  claim every gate: Gate { result.gates.has(gate) == is_gate(stones, gate) }
 
   layout = Layout.of(stones)
   blocks = layout.blocks()
@@ -61,13 +64,14 @@ pub fn survey(stones: CellSet) -> Survey {
   Survey { readings, gates: layout.gates }
 }
 
-// Stone is read as stone, and walled ground as a walled yard, unless a gatehouse stands over it.
-pub spec fn is_faithful(reading: Reading, is_stone: Bool, is_walled: Bool) -> Bool {
+// Stone is read as stone, and walled ground as a walled yard, unless it's between a gate's towers.
+pub spec fn is_faithful(reading: Reading, stones: CellSet, cell: Cell, is_walled: Bool) -> Bool {
+  is_bare = not stones.has(cell) and not is_gateway(stones, cell)
   match reading {
-    :thick(_) | :thin(_) | :lone(_) => is_stone
-    :gateway => not is_stone
-    :yard(yard) => not is_stone and yard.is_walled == is_walled
-    :open_country => not is_stone and not is_walled
+    :thick(_) | :thin(_) | :lone(_) => stones.has(cell) and describes_block(reading, stones, cell)
+    :gateway => is_gateway(stones, cell)
+    :yard(yard) => is_bare and yard.is_walled == is_walled
+    :open_country => is_bare and not is_walled
   }
 }
 
@@ -82,6 +86,7 @@ pub spec fn describes_block(reading: Reading, stones: CellSet, cell: Cell) -> Bo
 
 pub spec fn describes_mass(mass: Mass, stones: CellSet, cell: Cell) -> Bool {
   (mass.oblong_length == 2) == is_in_tower(stones, cell)
+    and (mass.oblong_length == 2 and mass.flanks_gate) == is_in_gate_tower(stones, cell)
 }
 
 fn Block.reading(self) -> Reading {
