@@ -6,7 +6,8 @@ import ./grid {
 }
 import ./groups { Joint, are_joined, groups, is_group, is_one_piece }
 import ./meanings {
-  is_alone, is_gate, is_gateway, is_in_gate_tower, is_in_tower, is_thick, is_thin,
+  is_alone, is_barred, is_gate, is_gateway, is_in_gate_tower, is_in_tower, is_inside, is_thick,
+  is_thin,
 }
 import ./shapes { Gate }
 import ./survey { survey }
@@ -58,6 +59,16 @@ pub type Castle {
       == (is_gateway(@stones, cell) or is_in_gate_tower(@stones, cell))
   }
 
+  // The yards are just the ground that's shut in once the gates are.
+  claim every cell: Cell {
+    (@forms[cell] is some(form) and form.is_yard()) == is_inside(@stones, cell)
+  }
+
+  // The open country has no name.
+  claim every cell: Cell {
+    if @forms[cell] is not none { is_barred(@stones, cell) or is_inside(@stones, cell) }
+  }
+
   // A part has the form that won at every one of its cells.
   claim every part in @parts {
     every cell in part.cells { @forms[cell] == part.form }
@@ -95,6 +106,12 @@ pub fn Castle.of(stones: CellSet) -> Castle {
   // The courtyards, of all kinds, are just the enclosed ground that isn't between a gate's towers.
   claim every cell: Cell {
     result.is_courtyard(cell) == (enclosed_by(stones).has(cell) and not is_gateway(stones, cell))
+  }
+
+  // Ground that needs a gate to shut it in is a bailey, or a kind of one.
+  claim every cell: Cell {
+    (result.form_at(cell) is some(form) and form.is_a(:bailey))
+      == (is_inside(stones, cell) and not enclosed_by(stones).has(cell))
   }
 
   found = survey(stones)
@@ -167,4 +184,16 @@ pub proof fn open_ground_is_no_courtyard(stones: CellSet, walk: [Cell]) {
   claim if Castle.of(stones) returns castle { not castle.is_courtyard(walk[walk.size - 1]) }
 
   if walk.size > 1 { open_ground_is_no_courtyard(stones, walk[..walk.size - 1]) }
+}
+
+// Nor do they reach a bailey, or anything else that has a name, unless they go through a gate.
+pub proof fn the_only_way_in_is_a_gate(castle: Castle, walk: [Cell]) {
+  require walk.size > 0 and is_on_shore(walk[0])
+  require every cell in walk { not is_barred(castle.stones, cell) }
+  require every i in 1..walk.size { touches(walk[i - 1], walk[i]) }
+
+  claim not is_inside(castle.stones, walk[walk.size - 1])
+  claim castle.form_at(walk[walk.size - 1]) is none
+
+  if walk.size > 1 { the_only_way_in_is_a_gate(castle, walk[..walk.size - 1]) }
 }

@@ -1,6 +1,6 @@
 // What the brief's words mean, in terms of nothing but where the stones are. The claims are written
 // in these words, which never run and don't call the survey's code.
-import ./grid { Cell, CellSet }
+import ./grid { Cell, CellSet, is_on_shore, touches }
 import ./groups { Area }
 import ./shapes { Gate }
 
@@ -86,4 +86,23 @@ pub spec fn is_in_gate_tower(stones: CellSet, cell: Cell) -> Bool {
   any gate: Gate {
     is_gate(stones, gate) and (gate.towers.0.has(cell) or gate.towers.1.has(cell))
   }
+}
+
+// Nobody can leave this ground without crossing stone or going through a gate.
+pub spec fn is_shut_in(stones: CellSet, ground: CellSet) -> Bool {
+  every cell: Cell {
+    if ground.has(cell) {
+      not is_barred(stones, cell) and not is_on_shore(cell) and every other: Cell {
+        if touches(cell, other) { ground.has(other) or is_barred(stones, other) }
+      }
+    }
+  }
+}
+
+pub spec fn is_barred(stones: CellSet, cell: Cell) -> Bool {
+  stones.has(cell) or is_gateway(stones, cell)
+}
+
+pub spec fn is_inside(stones: CellSet, cell: Cell) -> Bool {
+  any ground: CellSet { is_shut_in(stones, ground) and ground.has(cell) }
 }

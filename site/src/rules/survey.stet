@@ -4,8 +4,8 @@ import ./forms { Form, Lone, Mass, Reading, Run, Yard, best_form }
 import ./grid { Cell, CellSet, cell_count, column, is_on_shore, row, side, touching }
 import ./groups { Area, are_joined, groups, is_group, splits_cleanly, square_from }
 import ./meanings {
-  is_alone, is_gate, is_gateway, is_in_gate_tower, is_in_tower, is_square, is_thick, is_thin,
-  is_tower,
+  is_alone, is_barred, is_gate, is_gateway, is_in_gate_tower, is_in_tower, is_inside, is_shut_in,
+  is_square, is_thick, is_thin, is_tower,
 }
 import ./shapes { Gate }
 
@@ -30,6 +30,7 @@ type Layout {
   claim every gate in @gates { gate.opening.is_on_island() }
   claim every gate: Gate { @gates.has(gate) == is_gate(@stones, gate) }
   claim every cell: Cell { @gateways.has(cell) == is_gateway(@stones, cell) }
+  claim every cell: Cell { @inside.has(cell) == is_inside(@stones, cell) }
   claim every cell: Cell {
     @thick.has(cell) == is_thick(@stones, column(cell), row(cell))
   }
@@ -66,12 +67,12 @@ pub fn survey(stones: CellSet) -> Survey {
 
 // Stone is read as stone, and walled ground as a walled yard, unless it's between a gate's towers.
 pub spec fn is_faithful(reading: Reading, stones: CellSet, cell: Cell, is_walled: Bool) -> Bool {
-  is_bare = not stones.has(cell) and not is_gateway(stones, cell)
+  is_bare = not is_barred(stones, cell)
   match reading {
     :thick(_) | :thin(_) | :lone(_) => stones.has(cell) and describes_block(reading, stones, cell)
     :gateway => is_gateway(stones, cell)
-    :yard(yard) => is_bare and yard.is_walled == is_walled
-    :open_country => is_bare and not is_walled
+    :yard(yard) => is_bare and is_inside(stones, cell) and yard.is_walled == is_walled
+    :open_country => is_bare and not is_inside(stones, cell) and not is_walled
   }
 }
 
@@ -104,11 +105,24 @@ fn Layout.of(stones: CellSet) -> Layout {
 
   thick = shapes.thick_blocks(stones)
   gates = shapes.gates_between(towers_among(thick, stones), stones)
-  gateways = CellSet.of(gates.flat_map(gate => gate.opening.cells()))
+  gateways = gateways_of(gates)
   shut = CellSet.matching(cell => stones.has(cell) or gateways.has(cell))
   walled = enclosed_by(stones)
   proof enclosure.more_walls_open_nothing(walled, stones, shut)
-  Layout { stones, thick, gates, gateways, walled, inside: enclosed_by(shut) }
+  inside = enclosed_by(shut)
+  proof shut_gates_are_walls(stones, shut, inside)
+  Layout { stones, thick, gates, gateways, walled, inside }
+}
+
+fn gateways_of(gates: [Gate]) -> CellSet {
+  proved require every gate in gates { gate.opening.is_on_island() }
+
+  claim never panics
+  claim every cell: Cell {
+    result.has(cell) == any gate in gates { gate.opening.has(cell) }
+  }
+
+  CellSet.of(gates.flat_map(gate => gate.opening.cells()))
 }
 
 fn towers_among(thick: CellSet, stones: CellSet) -> List<Area> {

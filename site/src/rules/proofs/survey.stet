@@ -194,3 +194,16 @@ proof fn ends_at(
     prove mass.has(next)
   }
 }
+
+proof fn shut_gates_are_walls(stones: CellSet, shut: CellSet, inside: CellSet) {
+  require every cell: Cell { shut.has(cell) == is_barred(stones, cell) }
+  require is_sealed(inside, shut)
+  require every cell: Cell {
+    inside.has(cell) or shut.has(cell) or enclosure.is_open_country(cell, shut)
+  }
+
+  claim every cell: Cell { inside.has(cell) == is_inside(stones, cell) }
+
+  prove every ground: CellSet { is_shut_in(stones, ground) == is_sealed(ground, shut) }
+  prove is_shut_in(stones, inside)
+}
