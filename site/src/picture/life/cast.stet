@@ -15,15 +15,25 @@ import ./actor { Actor, Figure }
 
 const longest_route = 6
 
+// Any further forward in their cell, and someone would be painted over a wall that's in the next.
+const elbow_room = 0.24
+
+// These are the cells with no building on them, and those of them that have no ornament either.
+type Ground { open: CellSet, clear: CellSet }
+
 pub fn cast_of(castle: Castle, pieces: [Piece]) -> List<Actor> {
+  ground = Ground.of(castle, pieces)
+  pieces.flat_map(stationed) + castle.parts.flat_map(part => walkers(part, castle, ground))
+}
+
+fn Ground.of(castle: Castle, pieces: [Piece]) -> Ground {
   blocked = CellSet.of(
     pieces
       .filter(piece => piece.form != :moat and ornament(piece, castle) is not none)
       .map(piece => piece.corner())
   )
-  clear =
-    CellSet.matching(cell => (castle.form_at(cell)?.is_yard() else true) and not blocked.has(cell))
-  pieces.flat_map(stationed) + castle.parts.flat_map(part => walkers(part, castle, clear))
+  open = CellSet.matching(cell => castle.form_at(cell)?.is_yard() else true)
+  Ground { open, clear: CellSet.matching(cell => open.has(cell) and not blocked.has(cell)) }
 }
 
 // Those who stay on a piece, each with its height and how far forward it stands.
@@ -34,7 +44,7 @@ fn stations(form: Form) -> List<(Figure, F64, F64)> {
     :wizards_tower => [(:person(:wizard), towers.balcony_height, 0.78), (:sparks, 4.4, 0.0)]
     :lighthouse => [(:person(:keeper), towers.balcony_height, 0.66), (:beam, 3.4, 0.0)]
     :keep => [(:flag, keeps.lookout_height, -0.35), (:person(:king), keeps.lookout_height, 0.2)]
-    :palace => [(:flag, keeps.palace_peak, 0.0)]
+    :palace => [(:flag, keeps.palace_peak, 0.0), (:person(:queen), keeps.palace_height, 0.95)]
     :great_hall => [(:smoke, houses.chimney_height, 0.0)]
     :windmill => [(:sails, houses.axle_height, 0.45)]
     :courtyard | :secret_garden => [(:spray, 0.6, 0.0)]
@@ -59,7 +69,7 @@ fn household(form: Form) -> List<Figure> {
     :rampart | :gatehouse | :keep => [:person(:sentry)]
     :turret => [:dove]
     :bastion => [:person(:gunner)]
-    :palace => [:person(:queen), :person(:page), :person(:lady)]
+    :palace => [:person(:page), :person(:lady)]
     :great_hall => [:person(:cook), :person(:page)]
     :stables => [:horse, :person(:farmhand)]
     :cloister | :chapel | :herb_garden => [:person(:monk)]
@@ -74,16 +84,29 @@ fn household(form: Form) -> List<Figure> {
   }
 }
 
-fn walkers(part: Part, castle: Castle, clear: CellSet) -> List<Actor> {
+fn walkers(part: Part, castle: Castle, ground: Ground) -> List<Actor> {
   figures = household(part.form)
-  (cells, z) = haunt(part, castle, clear)
-  if figures.is_empty() or cells.is_empty() { return [] }
-  ground = CellSet.of(cells)
+  if figures.is_empty() { return [] }
+  (cells, z) = haunt(part, castle, ground.clear)
+  if cells.is_empty() {
+    // Ornaments leave no room to walk, so just one of the household stands in front of one.
+    cell = haunt(part, castle, ground.open).0.first() else return []
+    return [
+      Actor {
+        figure: figures[0],
+        route: [cell_center(cell).at(z)],
+        seed: cell,
+        forward: elbow_room,
+      },
+    ]
+  }
+
+  beat = CellSet.of(cells)
   List.filled_by(min(1 + part.cells.size / 8, 8), i => {
     seed = scramble(part.cells[0], i)
     Actor {
       figure: figures[i % figures.size],
-      route: route(one_of(cells, seed, 3), ground, seed, z),
+      route: route(one_of(cells, seed, 3), beat, seed, z),
       seed,
     }
   })

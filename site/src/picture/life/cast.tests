@@ -1,6 +1,11 @@
+import ../../rules/guide { example }
+import ../../rules/islands { doodle }
 import ../../rules/samples { Sample }
+import ../camera { Camera }
+import ../growth { Growth }
 import ../pick { cell_of }
 import ../pieces { pieces_of }
+import ../scene { Scene }
 
 test "nobody on the ground walks through stone, and nobody aloft walks on air" {
   castle = Castle.of(Sample.all[each(0..3)].stones())
@@ -27,4 +32,95 @@ test "each part has residents that suit it" {
 test "a courtyard's people leave when its wall is opened" {
   expect figures_in(["#####", "#...#", "#...#", "#...#", "#####"]).has(:person(:lady))
   expect not figures_in(["#####", "#...#", "#....", "#...#", "#####"]).has(:person(:lady))
+}
+
+// What moves in the guidebook's pattern for each form. The first is the one who lives there.
+table expected(form: Form) -> List<Figure> {
+  :gatehouse     => [:person(:sentry), :flag]
+  :wizards_tower => [:person(:wizard), :sparks]
+  :lighthouse    => [:person(:keeper), :beam]
+  :tower         => [:person(:archer), :flag]
+  :cloister      => [:person(:monk)]
+  :palace        => [:person(:queen), :flag]
+  :keep          => [:person(:king), :person(:sentry), :flag]
+  :great_hall    => [:person(:cook), :person(:page), :smoke]
+  :stables       => [:horse]
+  :bastion       => [:person(:gunner)]
+  :chapel        => [:person(:monk)]
+  :windmill      => [:person(:farmhand), :sails]
+  :turret        => [:dove]
+  :rampart       => [:person(:sentry)]
+  :stone_circle  => [:person(:druid)]
+  :well          => [:person(:farmhand)]
+  :waystone      => [:person(:mason)]
+  :moat          => [:swan]
+  :secret_garden => [:person(:lady), :person(:page), :spray]
+  :herb_garden   => [:person(:monk)]
+  :tiltyard      => [:knight, :person(:page)]
+  :orchard       => [:person(:farmhand), :hen]
+  :courtyard     => [:person(:lady), :person(:page), :spray]
+  :market        => [:person(:merchant), :person(:farmhand), :person(:lady), :hen]
+  :bailey        => [:hen, :person(:farmhand)]
+}
+
+fn cast_of_part(part: Part, castle: Castle) -> List<Actor> {
+  pieces = pieces_of(castle)
+  pieces.filter(piece => part.cells.has(piece.corner())).flat_map(stationed)
+    + walkers(part, castle, Ground.of(castle, pieces))
+}
+
+test "each of the 25 forms has its own residents, and no others" {
+  form = Form.all[each(0..25)]
+  castle = Castle.of(example(form))
+  part = castle.parts.first_where(it => it.form == form) else panic("an example lacks its form")
+  figures = cast_of_part(part, castle).map(actor => actor.figure)
+  expect (form, Set.of(figures)) == (form, Set.of(expected(form)))
+}
+
+fn is_at_home(actor: Actor, home: [Cell]) -> Bool {
+  actor.route.all(place => cell_of(place.ground()) is some(cell) and home.has(cell))
+}
+
+// These go about on the ground beside their building, so they stay indoors if it's all moat or
+// stone.
+fn stays_indoors(part: Part, castle: Castle) -> Bool {
+  part.form is :cloister | :great_hall | :stables | :chapel | :windmill | :stone_circle | :gatehouse
+    and part.cells.flat_map(beside)
+      .all(cell => castle.stones.has(cell) or castle.form_at(cell) is some(:moat | :gatehouse))
+}
+
+test "someone lives in or beside each part of a doodled island, however cramped it is" {
+  for seed in 0..200 {
+    castle = Castle.of(doodle(u32(seed)))
+    cast = cast_of(castle, pieces_of(castle))
+    for part in castle.parts.filter(it => not stays_indoors(it, castle)) {
+      home = part.cells + if part.form.is_yard() { [] } else { part.cells.flat_map(beside) }
+      owner = expected(part.form)[0]
+      is_lived_in = cast.any(actor => actor.figure == owner and is_at_home(actor, home))
+      expect (seed, part, is_lived_in) == (seed, part, true)
+    }
+  }
+}
+
+test "on a doodled island, everyone stands on something, and only swans are in the moat" {
+  for seed in 0..200 {
+    castle = Castle.of(doodle(u32(seed)))
+    for actor in cast_of(castle, pieces_of(castle)).filter(it => it.figure != :spray) {
+      for i, place in actor.route {
+        cell = cell_of(place.ground()) else panic("a resident is at sea")
+        expect castle.stones.has(cell) == (place.z > 0.0)
+        expect (castle.form_at(cell) == Form.moat) == (actor.figure == :swan)
+        expect i == 0 or (place - actor.route[i - 1]).ground().length() == 1.0
+      }
+    }
+  }
+}
+
+test "the lady of a one-square courtyard stays behind its walls, from every side" {
+  castle = Castle.of(CellSet.drawn(["###", "#.#", "###"]))
+  (pieces, camera) = (pieces_of(castle), Camera(yaw: each(0.45, 2.0, 3.6, 5.2)))
+  scene = Scene.of(castle, pieces, camera, Growth().ages)
+  ladies = cast_of(castle, pieces).filter(actor => actor.figure == :person(:lady))
+  expect ladies.map(it => scene.layers_behind(it.pose(camera, 0.0).place))
+    == [scene.layers_behind(point(1.5, 1.5).at(0.0))]
 }
