@@ -1,4 +1,6 @@
+import ../rules/islands { doodle }
 import ../rules/samples { Sample }
+import ./life/cast { cast_of, wildlife }
 import ./pieces { pieces_of }
 
 test "every block of the samples is drawn over its own ground, from every side" {
@@ -14,5 +16,28 @@ test "every block of the samples is drawn over its own ground, from every side" 
         expect corners.all(it => (it.x - foot.x).abs() <= reach)
       }
     }
+  }
+}
+
+// A coordinate that's NaN isn't near, and a canvas would silently leave its mark out.
+fn is_near(mark: sketch.Mark) -> Bool {
+  match mark {
+    :polygon(points, _, _) | :line(points, _, _) => points.all(it => it.length() < 40.0)
+    :oval(center, radii, _) => center.length() < 40.0 and radii.x >= 0.0 and radii.y >= 0.0
+  }
+}
+
+test "every building and resident of a doodled island is drawn" {
+  seed = each(0..30)
+  (castle, camera) = (Castle.of(doodle(u32(seed))), Camera(yaw: 0.45 + 1.57 * F64(seed)))
+  pieces = pieces_of(castle)
+  for layer in Scene.of(castle, pieces, camera, growth.Growth().ages).layers {
+    expect layer.piece?.form.is_yard() == true or not layer.drawing.marks.is_empty()
+    expect layer.drawing.marks.all(is_near)
+  }
+
+  for actor in cast_of(castle, pieces) + wildlife(castle) {
+    marks = actor.pose(camera, F64(seed)).marks
+    expect not marks.is_empty() and marks.all(is_near)
   }
 }

@@ -29,7 +29,7 @@ pub fn ornament(piece: Piece, castle: Castle) -> Ornament? {
     :courtyard | :secret_garden if not piece.is_wing => :fountain
     :courtyard if walls >= 2 or (walls == 1 and (x + y) % 4 == 0) => :tub
     :secret_garden if (x + y) % 2 == 0 or walls >= 2 => :roses
-    :herb_garden if x % 3 != 0 and y % 3 != 0 => :herb_bed
+    :herb_garden if (x % 3 != 0 and y % 3 != 0) or walls >= 2 => :herb_bed
     :orchard if x % 2 == 1 and y % 2 == 1 => :apple_tree
     :tiltyard if walls >= 2 or (walls == 1 and (x + y) % 5 == 0) => :tent
     :market if x % 2 == 1 and y % 2 == 0 => :stall
