@@ -92,3 +92,13 @@ fn roman(number: Int) -> Text {
   "X".repeat(number / 10)
     + ["", "I", "II", "III", "IV", "V", "VI", "VII", "VIII", "IX"][number % 10]
 }
+
+pub proof fn order_changes_no_name(placed: [Cell], reordered: [Cell]) {
+  require every cell: Cell { placed.has(cell) == reordered.has(cell) }
+
+  spec one = Castle.of(CellSet.of(placed))
+  spec other = Castle.of(CellSet.of(reordered))
+  claim castle_name(one) == castle_name(other) and part_names(one) == part_names(other)
+
+  grid.same_cells_make_same_set(CellSet.of(placed), CellSet.of(reordered))
+}
