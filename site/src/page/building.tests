@@ -1,4 +1,4 @@
-import test_tabs { wait }
+import test_tabs { role, wait }
 import ../helpers {
   click_plan, closed_key, drag_on_plan, key_of, open_page, point_on_plan, starter_key, tally,
 }
@@ -57,4 +57,34 @@ test "building goes on when the browser has no room to save" {
   tab.set_storage_full(true)
   click_plan(tab, 10, 13)
   expect key_of(tab) == closed_key
+}
+
+test "a second finger on the plan can't begin, steer or end the first one's drag" {
+  tab = open_page()
+  plan = role(:img, "Ground plan")
+  tab.finger_down(plan, 1.5, 1.5)
+  tab.finger_down(plan, 20.5, 1.5, finger: 2)
+  tab.finger_move(plan, 20.5, 3.5, finger: 2)
+  tab.finger_up(finger: 2)
+  tab.finger_move(plan, 4.5, 1.5)
+  tab.finger_up()
+  expect tally(tab) == "37 blocks · 10 named parts"
+}
+
+test "the right button lays no stone on the plan" {
+  tab = open_page()
+  tab.right_click(role(:img, "Ground plan"))
+  expect key_of(tab) == starter_key
+}
+
+test "Redo in the middle of a drag does nothing" {
+  tab = open_page()
+  click_plan(tab, 10, 13)
+  tab.click("Undo")
+  point_on_plan(tab, 1, 1)
+  tab.pointer_down()
+  tab.press("ctrl+shift+z")
+  tab.press("escape")
+  tab.pointer_up()
+  expect key_of(tab) == starter_key and not tab.is_disabled("Redo")
 }

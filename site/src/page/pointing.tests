@@ -108,3 +108,27 @@ test "the right button lays no stone" {
   tab.right_click(island)
   expect key_of(tab) == starter_key
 }
+
+// From above, the island is drawn a little smaller so that it fits.
+test "a click lands where it's aimed after each of the toolbar's changes of view" {
+  (button, seen_by, zoom) = each(
+    ("Turn left", Camera(yaw: -1.12), 1.0),
+    ("Look from above", Camera(pitch: 1.35), 0.893),
+    ("Zoom in", Camera(), 1.414),
+  )
+  tab = open_page()
+  tab.click(button)
+  wait(2s)
+  middle = point(448.0, 400.0)
+  click(tab, middle + (pixel(spot(16.5, 16.5, 0.0), seen_by: seen_by) - middle) * zoom)
+  expect tab.attribute(css(".waystone .fill"), "d") == "M16 16h1v1h-1z"
+}
+
+test "Show all brings back the first view" {
+  tab = open_page()
+  drag(tab, point(800.0, 80.0), point(700.0, 160.0))
+  tab.click("Zoom in")
+  tab.click("Show all")
+  click(tab, pixel(spot(16.5, 16.5, 0.0)))
+  expect tab.attribute(css(".waystone .fill"), "d") == "M16 16h1v1h-1z"
+}

@@ -39,3 +39,15 @@ test "flags wave, unless the person has asked for less motion" {
   still = flag_colors(tab)
   expect flag_colors(tab) == still
 }
+
+test "a tower takes a moment to rise, unless the person has asked for less motion" {
+  is_calm = each(false, true)
+  tab = open_page()
+  tab.set_reduced_motion(is_calm)
+  roof = point(448.0, 400.0) + Camera().project(spot(18.0, 19.0, 3.6)) * (896.0 / 29.5)
+  drag_on_plan(tab, [(17, 18), (18, 18), (18, 19), (17, 19)])
+  wait(250ms)
+  at_first = tab.color_at(css("#scene"), roof.x, roof.y)
+  wait(2s)
+  expect (tab.color_at(css("#scene"), roof.x, roof.y) == at_first) == is_calm
+}
