@@ -88,3 +88,12 @@ fn quarter_turn(cell: Cell) -> Cell { column(cell) * side + side - 1 - row(cell)
 test "a full island is one keep" {
   expect Castle.of(CellSet.matching(_ => true)).parts.map(part => part.form) == [Form.keep]
 }
+
+test "a market can have more than two gates" {
+  rows: List<Text> = [
+    ".##.##..", "###.###.", "#.....#.", "#.....##", "#.....##", "#.......", "#.....##", "#.....##",
+    "#.....#.", "###.###.", ".##.##..",
+  ]
+  expect read(rows).starts_with("gatehouse 10, gatehouse 10, gatehouse 10")
+  expect read(rows).ends_with("market 35")
+}

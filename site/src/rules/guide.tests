@@ -11,3 +11,8 @@ test "only the forms that a change makes are counted" {
   after = Castle.of(CellSet.drawn(["##..##", "##"]))
   expect forms_made(before, after) == [Form.rampart]
 }
+
+test "a part that a change makes larger is counted too" {
+  expect forms_made(Castle.of(CellSet.drawn(["##"])), Castle.of(CellSet.drawn(["###"])))
+    == [Form.rampart]
+}

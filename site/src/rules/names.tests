@@ -1,4 +1,5 @@
 import ./grid { column, row }
+import ./guide
 
 fn built(rows: [Text]) -> Castle { Castle.of(CellSet.drawn(rows, left: 2, top: 2)) }
 
@@ -29,4 +30,25 @@ test "a castle takes its rank from its grandest part" {
 
 test "a lesser part doesn't rename the castle" {
   expect castle_name(built(["###", "###", "###"])) == castle_name(built(["###..#", "###", "###"]))
+}
+
+fn rank_of(form: Form) -> Text {
+  castle_name(Castle.of(guide.example(form))).cut(' ').1 else ""
+}
+
+test rank_of {
+  :palace     => "Palace"
+  :keep       => "Castle"
+  :cloister   => "Abbey"
+  :market     => "Town"
+  :bailey     => "Fort"
+  :great_hall => "Manor"
+  :orchard    => "Priory"
+  :courtyard  => "Court"
+  :bastion    => "Redoubt"
+  :tower      => "Watch"
+  :lighthouse => "Point"
+  :windmill   => "Grange"
+  :tiltyard   => "Farm"
+  :turret     => "Wall"
 }
