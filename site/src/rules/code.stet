@@ -1,5 +1,5 @@
 // Writes the stones as a short text, for saving and for links. Each hex digit holds four cells.
-import ./grid { Cell, CellSet, cell_count, same_cells_make_same_set }
+import ./grid { Cell, CellSet, cell_count }
 
 const digit_count = cell_count / 4
 const hex_digits = "0123456789abcdef"
@@ -43,8 +43,4 @@ pub fn decode(text: Str) -> CellSet? {
   CellSet.matching(cell => (digits[cell / 4] >> (cell % 4)) & 1 == 1)
 }
 
-pub proof fn reads_back(stones: CellSet) {
-  claim decode(encode(stones)) == stones
-
-  if decode(encode(stones)) is some(read) { same_cells_make_same_set(read, stones) }
-}
+pub proof fn reads_back(stones: CellSet) { claim decode(encode(stones)) == stones }

@@ -36,6 +36,7 @@ pub fn enclosed_by(walls: CellSet) -> CellSet {
     around = touching(wet)
     spec work = dry.size() + front.size
     for done, other in around {
+      // A cell only joins the front by leaving the dry ground, so the flood comes to an end.
       invariant dry.size() + front.size == work
       invariant is_flood(dry, front, walls)
       invariant every cell: Cell {

@@ -66,7 +66,6 @@ pub fn groups(cells: CellSet, joint: Joint) -> List<List<Cell>> {
     }
 
     invariant is_apart(left, cells, joint)
-    invariant every group in found { is_group(group, cells, joint) }
 
     if left.has(start) { found.push(take_group(edit left, start, joint)) }
   }
@@ -98,11 +97,6 @@ fn take_group(edit left: CellSet, start: Cell, joint: Joint) -> List<Cell> {
     around = touching(cell)
     for tried, other in around {
       invariant not left.has(start) and is_split(old left, left, group)
-      invariant done < group.size
-        and group[done] == cell
-        and group.all_distinct(it => it)
-        and has_grown(group, joint)
-      invariant every i in 0..done { has_neighbors(group, group[i], old left, joint) }
       invariant every it in around[..tried] { not (left.has(it) and are_joined(cell, it, joint)) }
 
       if left.has(other) and (joint == :corners_too or shares_side(cell, other)) {

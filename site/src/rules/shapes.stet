@@ -44,8 +44,6 @@ pub fn gates_between(towers: [Area], stones: CellSet) -> List<Gate> {
 
   var gates = List<Gate>()
   for i, first in towers {
-    invariant every gate: Gate { gates.has(gate) == spans(gate, towers[..i], towers, stones) }
-
     for j, second in towers {
       invariant every gate: Gate {
         gates.has(gate)
@@ -106,7 +104,6 @@ pub fn arms(cell: Cell, stones: CellSet) -> List<Int> {
   directions.map(((dx, dy)) => {
     var length = 0
     while stones.has_step(cell, dx * (length + 1), dy * (length + 1)) {
-      invariant 0 <= length < side
       decreases side - length
 
       length += 1

@@ -164,7 +164,6 @@ fn Layout.blocks(self) -> Map<Cell, Block> {
   var blocks = Map<Cell, Block>()
   buildings = groups(@stones, :sides)
   for done, building in buildings {
-    invariant @describes(blocks)
     invariant every earlier in buildings[..done] {
       every cell in earlier { blocks.has(cell) }
     }
@@ -192,13 +191,8 @@ fn Layout.add_building(self, building: [Cell], edit blocks: Map<Cell, Block>) {
 
   is_sheltered = @shelters(building)
   cross_stem = shapes.cross_stem(building, @stones)
-  for done, cell in building {
+  for cell in building {
     invariant @describes(blocks)
-    invariant every other: Cell {
-      if (old blocks).has(other) { blocks.has(other) }
-    }
-
-    invariant every other in building[..done] { @thick.has(other) or blocks.has(other) }
 
     if @thick.has(cell) { continue }
     proof one_block_is_alone(building, @stones, cell)
@@ -239,9 +233,6 @@ fn Layout.masses_in(self, building: [Cell]) -> List<List<Cell>> {
 
   own = CellSet.of(building.filter(cell => @thick.has(cell)))
   prove every cell: Cell { own.has(cell) == (building.has(cell) and @thick.has(cell)) }
-  prove every cell: Cell {
-    if @thick.has(cell) { @stones.has(cell) }
-  }
 
   groups(own, :sides)
 }

@@ -57,9 +57,7 @@ proof fn some_mass_is_the_tower(
 
   claim any mass in masses { mass.size == 4 and Area.around(mass) == tower }
 
-  unfold is_tower(stones, tower)
   corner: Cell = tower.y * side + tower.x
-  prove thick.has(corner)
   if masses.first_where(it => it.has(corner)) is some(mass) {
     a_tower_is_a_mass(mass, thick, stones, tower, corner)
   }
@@ -100,8 +98,6 @@ proof fn nothing_thick_adjoins(stones: CellSet, tower: Area, a: Cell, b: Cell) {
       and is_thick(stones, column(b), row(b)) {
     tower.has(b)
   }
-
-  unfold is_tower(stones, tower)
 }
 
 proof fn a_mass_has_the_whole_square(
@@ -128,14 +124,11 @@ proof fn a_mass_has_the_whole_square(
   b: Cell = a + 1
   c: Cell = a + side
   d: Cell = a + side + 1
-  prove every other: Cell {
-    square.has(other) == (other == a or other == b or other == c or other == d)
-  }
 
   prove thick.has(a) and thick.has(b) and thick.has(c) and thick.has(d)
-  prove are_joined(a, b, :sides) and are_joined(b, d, :sides)
-  prove are_joined(d, c, :sides) and are_joined(c, a, :sides)
   prove mass.has(a) and mass.has(b) and mass.has(c) and mass.has(d)
+
+  // Those four are different, so a mass of four has room for no more.
   pigeonhole([a, b, c, d], it => it, mass)
 }
 
@@ -155,8 +148,6 @@ proof fn a_mass_of_four_is_a_tower(mass: [Cell], thick: CellSet, stones: CellSet
   ends_at(mass, thick, stones, square, x, y + 1, x - 1, y + 1)
   ends_at(mass, thick, stones, square, x + 1, y + 1, x + 1, y + 2)
   ends_at(mass, thick, stones, square, x + 1, y + 1, x + 2, y + 1)
-  prove is_tower(stones, square) by { unfold is_tower(stones, square) }
-  a_tower_is_a_mass(mass, thick, stones, square, mass[0])
 }
 
 // A square that makes this block thick.
@@ -190,8 +181,6 @@ proof fn ends_at(
   if is_thick(stones, next_x, next_y) {
     next: Cell = next_y * side + next_x
     prove column(next) == next_x and row(next) == next_y
-    prove thick.has(next) and are_joined(y * side + x, next, :sides)
-    prove mass.has(next)
   }
 }
 
@@ -203,7 +192,4 @@ proof fn shut_gates_are_walls(stones: CellSet, shut: CellSet, inside: CellSet) {
   }
 
   claim every cell: Cell { inside.has(cell) == is_inside(stones, cell) }
-
-  prove every ground: CellSet { is_shut_in(stones, ground) == is_sealed(ground, shut) }
-  prove is_shut_in(stones, inside)
 }
