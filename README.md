@@ -31,31 +31,59 @@ It's written in Stet, whose pages are experimental. It has only been tried in Ch
   they fit. Where two forms fit and neither is a kind of the other, the earlier in
   [forms.stet](site/src/rules/forms.stet) wins.
 - **Blocks don't stack.** A form chooses its own height.
+- **Some residents stay indoors if there's nowhere to stand.** A gatehouse, cloister, great hall,
+  stables, chapel, windmill, stone circle or well shows nobody if it has only moat, stone and gateways
+  beside it. Every other part has someone.
 
 ## The rules, and what's proved
 
-These are proved for every arrangement of blocks, provided that the survey of them finishes. That it
-always does is only tested.
+These are proved for every arrangement of blocks. So is that working out the parts always finishes and
+never panics, given enough memory. [meanings.stet](site/src/rules/meanings.stet) says what *thin*,
+*thick*, *tower* and *gate* mean, from nothing but where the stones are.
 
-1. **The same blocks make the same castle.** They give identical parts, whatever order they're listed
-   in. That the names and the picture come out the same too is only tested.
-2. **Each block belongs to exactly one part, and the most specific form wins.** A block's form fits
-   what the survey found there, and no more specific kind of that form does. That the survey measures
-   shapes rightly, and that a part is one connected piece, is only tested.
+1. **The same blocks make the same castle.** They give identical parts and the same names, whatever
+   order they're listed in. That naming never panics, and that the picture comes out the same too, is
+   only tested.
+2. **Each block belongs to exactly one part, and the most specific form wins.** A part is one connected
+   piece, with all of its form that's joined to it. Its form fits what the survey found there, and
+   neither a more specific kind of that form does, nor one that `wins_tie` in forms.stet puts first.
 3. **A courtyard loses its name when its wall is opened.** Ground that can be reached from the shore
-   without crossing stone is never a courtyard of any kind. All other empty ground is one, unless it's
-   part of a gatehouse. That the page shows the change at once, even in the middle of a drag, is only
-   tested.
+   without crossing stone is never a courtyard of any kind. All other empty ground is one, except for
+   the two or four squares between a gatehouse's towers. That the page shows the change at once, even
+   in the middle of a drag, is only tested.
 
-It's also proved that a click changes one cell and no other. Finding the cell under the pointer is only
-tested, as are dragging, the plan and its key, discoveries, undo, saving and links. The drawings are
-tested for their order, their place and a few pixels, and were otherwise checked by eye.
+Rule 2 relies on the survey to measure shapes. It's proved that each shape below has that form or a kind
+of it, and that no other shape does. A gate's opening counts only in the gatehouse's row.
+
+| Shape | Form | Its kinds that are only tested |
+|-|-|-|
+| A thin run of blocks | Rampart | Turret, windmill, chapel |
+| A block with none beside it | Waystone | Well, stone circle |
+| Thick stone | Bastion | Stables, great hall, keep, palace, cloister |
+| A square of four with no thick stone beside it | Tower | Lighthouse, wizard's tower |
+| Two level towers, one or two squares apart, with no stone between | Gatehouse | |
+| Ground that stone alone shuts in | Courtyard | Moat, the gardens, tiltyard, orchard |
+| Ground that's only shut in once the gates are | Bailey | Market |
+
+[plain_forms.tests](site/src/rules/plain_forms.tests) has a separate, plain statement of all 25 forms,
+and compares every cell and part of 1,500 drawn islands with it. That's also what checks the few helpers
+that the claims share with the code, such as which cells touch and where the shore is.
+
+| Also proved | Where the proof stops, and tests take over |
+|-|-|
+| A click changes one cell and no other. | Finding the cell under the pointer |
+| A drag lays or clears a shortest line from each of its cells to the next, with no gap even at a corner, and changes nothing else. | Finding those cells, how straight the line is, and which pointer is dragging |
+| A castle's code reads back as the same stones. A code is accepted if it's 121 hex digits, and not otherwise. | Putting the code in storage or a link, and getting it out again |
+
+Each form's residents and ornaments are only tested, as are the plan and its key, discoveries, undo and
+the view. The drawings are tested for their order, their place, their height and a few pixels, and were
+otherwise checked by eye. Outside what's proved, indexes and arithmetic are checked as the page runs.
 
 ## The code
 
 | In site/src | |
 |-|-|
-| rules/ | From stones to named parts, with no vars or views. Start at [castle.stet](site/src/rules/castle.stet) |
+| rules/ | From stones to named parts, with no vars or views. Start at [castle.stet](site/src/rules/castle.stet). proofs/ has the lemmas |
 | picture/ | From parts to flat marks, also pure. art/ has the buildings, and life/ has what moves |
 | page/ | The state, the handlers, the two canvases and the guidebook |
 

@@ -124,3 +124,8 @@ test "the lady of a one-square courtyard stays behind its walls, from every side
   expect ladies.map(it => scene.layers_behind(it.pose(camera, 0.0).place))
     == [scene.layers_behind(point(1.5, 1.5).at(0.0))]
 }
+
+test "nobody stands under an arch, even at a well that has a gateway on every side" {
+  expect Set.of(figures_in(["##.##", "##.##", "..#..", "##.##", "##.##"]))
+    == Set.of([Figure.flag, Figure.person(:sentry)])
+}
