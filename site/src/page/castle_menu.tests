@@ -1,4 +1,4 @@
-import test_tabs { css, open_tab }
+import test_tabs { BrowserTab, css, open_tab }
 import ../helpers { click_plan, closed_key, key_of, open_page, starter_key, tally }
 
 with test_tabs
@@ -48,4 +48,23 @@ test "the abbey's key lists all that stands there" {
     == "Lighthouse: 4 blocks, Cloister: 48 blocks, Great hall: 10 blocks, "
       + "Chapel: 7 blocks, Windmill: 5 blocks, Turret: 3 blocks, Rampart: 24 blocks, "
       + "Stone circle: 4 blocks, Herb garden: 16 squares, Orchard: 49 squares"
+}
+
+// Tries each way that the page offers of getting back the closed starter, which has 34 blocks.
+fn gets_back(tab: BrowserTab) -> Bool {
+  while not tab.is_disabled("Undo") {
+    tab.click("Undo")
+    if key_of(tab) == closed_key { return true }
+  }
+
+  false
+}
+
+test "a castle that's taken down for a link in a new tab outlasts a click in the old tab" {
+  tab = open_page()
+  click_plan(tab, 10, 13)
+  other = open_page("/?castle={code.encode(CellSet.of([0]))}")
+  other.click("Take it down")
+  click_plan(tab, 2, 2)
+  expect gets_back(other) or gets_back(tab)
 }
