@@ -68,3 +68,32 @@ test "a castle that's taken down for a link in a new tab outlasts a click in the
   click_plan(tab, 2, 2)
   expect gets_back(other) or gets_back(tab)
 }
+
+type TakeDown = clear | visit | link
+type Sequel = reload | other_tab | more_links
+
+fn open_link_to(tab: BrowserTab, stones: CellSet) {
+  tab.visit("/?castle={code.encode(stones)}")
+  if tab.is_visible("Take it down") { tab.click("Take it down") }
+}
+
+test "a castle can be got back, however it was taken down and whatever happened next" {
+  (way, sequel) = (TakeDown.all[each(0..3)], Sequel.all[each(0..3)])
+  tab = open_page()
+  click_plan(tab, 10, 13)
+  if way == :link {
+    open_link_to(tab, CellSet.of([0]))
+  } else {
+    tab.click("Castles")
+    tab.click(if way == :clear { "Clear the island" } else { "Visit an island abbey" })
+    tab.click("Take it down")
+  }
+
+  match sequel {
+    :reload => tab.reload()
+    :other_tab => tab.store(:local, "stones", "\"{code.encode(CellSet.of([1]))}\"")
+    :more_links => for count in 2..5 { open_link_to(tab, CellSet.matching(cell => cell < count)) }
+  }
+
+  expect key_of(tab) != closed_key and gets_back(tab)
+}
