@@ -16,7 +16,8 @@ It's written in Stet, whose pages are experimental. It has only been tried in Ch
   on the plan too, and with the arrow keys and Enter.
 - Scroll or pinch to zoom, and drag the sea to move. The toolbar undoes, turns the island, looks from
   above and brings on the night.
-- **Castles** copies a link to yours, opens three finished ones, and clears the island.
+- **Castles** copies a link to yours, opens three finished ones, and clears the island. Whatever
+  one of those or a link takes down is kept there under **Bring back**, even once Undo has forgotten it.
 - Your castle and your discoveries are kept in the browser. A form counts as discovered when your own
   click or drag makes it, and not when you visit it.
 

@@ -8,6 +8,7 @@ import ../rules/guide { forms_made }
 import ../rules/names
 import ../rules/samples
 import ../rules/stroke { Stroke }
+import ./archive
 import ./discoveries
 
 live saved = storage.slot("stones", "", on.outside_change: forget_history())
@@ -57,14 +58,20 @@ pub fn finish_stroke(pointer: Int) {
 
 fn build(next: CellSet) {
   discoveries.record(forms_made(Castle.of(@settled), Castle.of(next)))
-  replace_stones(next)
+  save(next)
 }
 
 pub fn cancel_stroke() { @stroke = none }
 
-// This is one step for Undo.
+// Takes down the whole castle, and puts another in its place.
 pub fn replace_stones(next: CellSet) {
   cancel_stroke()
+  archive.keep(@settled)
+  save(next)
+}
+
+// This is one step for Undo.
+fn save(next: CellSet) {
   if next == @settled { return }
   @history.record(@settled)
   @saved.set(code.encode(next))

@@ -1,4 +1,4 @@
-// The menu for whole castles: sharing one, visiting another, and starting again.
+// The menu for whole castles: sharing one, visiting another, starting again and going back.
 import browser
 import icons { Icon }
 import router
@@ -10,6 +10,7 @@ import ../rules/code
 import ../rules/grid { CellSet }
 import ../rules/names { castle_name }
 import ../rules/samples { Sample }
+import ./archive
 import ./building
 
 pub view CastleMenu() {
@@ -22,7 +23,19 @@ pub view CastleMenu() {
       <menus.MenuItem on.click={move_in(sample.stones())}>"Visit {sample.title}"</menus.MenuItem>
     }
     <menus.MenuItem on.click={move_in(CellSet())}>"Clear the island"</menus.MenuItem>
+    if not archive.castles.is_empty() { <ArchiveMenu/> }
   </menus.Menu>
+}
+
+view ArchiveMenu() {
+  <menus.Submenu>
+    view label() { "Bring back" }
+    for i, stones in archive.castles key i {
+      <menus.MenuItem on.click={move_in(stones)}>
+        "{castle_name(Castle.of(stones))}, {stones.cells().size.with_noun("block", "blocks")}"
+      </menus.MenuItem>
+    }
+  </menus.Submenu>
 }
 
 action share() {
@@ -53,9 +66,9 @@ action move_in(stones: CellSet) {
   skip if running
 
   if stones == building.stones { return }
-  if is_own_work(building.stones) {
+  if archive.is_own_work(building.stones) {
     question = "Take down {castle_name(building.castle)}?"
-    detail = "The island has room for one castle. Undo brings yours back, until you leave the page."
+    detail = "The island has room for one castle. You can bring yours back from the Castles menu."
     if not await dialog.confirm(
       question,
       detail: detail,
@@ -67,10 +80,4 @@ action move_in(stones: CellSet) {
   }
 
   building.replace_stones(stones)
-}
-
-fn is_own_work(stones: CellSet) -> Bool {
-  not stones.is_empty()
-    and stones != samples.starter
-    and not Sample.all.any(sample => sample.stones() == stones)
 }

@@ -50,23 +50,30 @@ test "the abbey's key lists all that stands there" {
       + "Stone circle: 4 blocks, Herb garden: 16 squares, Orchard: 49 squares"
 }
 
-// Tries each way that the page offers of getting back the closed starter, which has 34 blocks.
-fn gets_back(tab: BrowserTab) -> Bool {
-  while not tab.is_disabled("Undo") {
-    tab.click("Undo")
-    if key_of(tab) == closed_key { return true }
-  }
+fn open_archive(tab: BrowserTab) {
+  tab.click("Castles")
+  tab.click("Bring back")
+}
 
-  false
+fn bring_back_closed_starter(tab: BrowserTab) {
+  open_archive(tab)
+  tab.click(css("[role=menuitem]", showing: "34 blocks"))
+  agree_if_asked(tab)
+}
+
+fn agree_if_asked(tab: BrowserTab) {
+  if tab.is_visible("Take it down") { tab.click("Take it down") }
 }
 
 test "a castle that's taken down for a link in a new tab outlasts a click in the old tab" {
+  set_time_limit(120s)
   tab = open_page()
   click_plan(tab, 10, 13)
   other = open_page("/?castle={code.encode(CellSet.of([0]))}")
   other.click("Take it down")
   click_plan(tab, 2, 2)
-  expect gets_back(other) or gets_back(tab)
+  bring_back_closed_starter(tab)
+  expect key_of(tab) == closed_key and key_of(other) == closed_key
 }
 
 type TakeDown = clear | visit | link
@@ -74,10 +81,11 @@ type Sequel = reload | other_tab | more_links
 
 fn open_link_to(tab: BrowserTab, stones: CellSet) {
   tab.visit("/?castle={code.encode(stones)}")
-  if tab.is_visible("Take it down") { tab.click("Take it down") }
+  agree_if_asked(tab)
 }
 
 test "a castle can be got back, however it was taken down and whatever happened next" {
+  set_time_limit(120s)
   (way, sequel) = (TakeDown.all[each(0..3)], Sequel.all[each(0..3)])
   tab = open_page()
   click_plan(tab, 10, 13)
@@ -95,5 +103,16 @@ test "a castle can be got back, however it was taken down and whatever happened 
     :more_links => for count in 2..5 { open_link_to(tab, CellSet.matching(cell => cell < count)) }
   }
 
-  expect key_of(tab) != closed_key and gets_back(tab)
+  expect key_of(tab) != closed_key
+  bring_back_closed_starter(tab)
+  expect key_of(tab) == closed_key
+}
+
+test "each castle that was taken down is listed once, latest first, but no ready-made one is" {
+  tab = open_page()
+  (one, two) = (CellSet.of([0]), CellSet.of([0, 1]))
+  for stones in [two, one, two, Sample.abbey.stones(), CellSet()] { open_link_to(tab, stones) }
+  open_archive(tab)
+  expect tab.texts(css("[role=menuitem]", showing: "block"))
+    == ["Ashcliff Wall, 2 blocks", "Ashcliff Stones, 1 block"]
 }
