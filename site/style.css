@@ -71,6 +71,11 @@ main { display: grid; grid-template-columns: minmax(0, 1fr) var(--book-width); h
 .help p { margin: 0 0 0.7rem }
 .zoom button { background: var(--parchment); color: var(--ink) }
 
+/* The plan mustn't slide under a pointer that's drawing on it. So the browser may neither scroll to
+   follow a part that changes, nor run out of page when the key gets shorter. */
+.guidebook { overflow-anchor: none }
+.under-plan { min-height: 100vh }
+
 /* Toasts show over the sea, and let a click through to the island behind them. */
 .toasts { --toasts-inset: 0.75rem calc(var(--book-width) + 0.75rem) auto auto }
 .toasts, .toast { pointer-events: none }

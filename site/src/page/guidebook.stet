@@ -38,8 +38,10 @@ pub view Guidebook() {
       match @open {
         :plan => {
           <Plan/>
-          if discoveries.next is some(form) { <Undiscovered key={form} form={form}/> }
-          <Key/>
+          <div class="under-plan">
+            if discoveries.next is some(form) { <Undiscovered key={form} form={form}/> }
+            <Key/>
+          </div>
         }
         :forms => <Catalog/>
         :help => <Help/>

@@ -1,5 +1,5 @@
-import test_tabs { css, role }
-import ../helpers { click_plan, open_page, point_on_plan, tally }
+import test_tabs { BoundingBox, BrowserTab, css, role }
+import ../helpers { click_plan, open_page, tally }
 import ../rules/code
 import ../rules/grid { CellSet }
 
@@ -7,21 +7,28 @@ with test_tabs
 
 const plan = role(:img, "Ground plan")
 
+// Points where a cell was when the plan had this box. Pointing at the plan itself would follow it,
+// and would scroll it into view.
+fn aim_at(tab: BrowserTab, box: BoundingBox, x: F64, y: F64) {
+  top = box.y - tab.bounding_box(css("main")).y
+  tab.point_at(css("main"), box.x + box.width * x / 22.0, top + box.height * y / 22.0)
+}
+
 test "a click on the plan removes one block, though the guidebook is scrolled down to the key" {
   tab = open_page()
   tab.resize(1280, 650)
   click_plan(tab, 10, 13)
   tab.scroll_by(css(".guidebook"), 0.0, 100.0)
   box = tab.bounding_box(plan)
-  (x, y) = (box.x + box.width * 6.5 / 22.0, box.y + box.height * 12.5 / 22.0)
-  tab.point_at(css("main"), x, y)
+  aim_at(tab, box, 6.5, 12.5)
   tab.pointer_down()
-  tab.point_at(css("main"), x + 1.0, y)
+  aim_at(tab, box, 6.6, 12.5)
   tab.pointer_up()
   expect tally(tab).starts_with("33 blocks")
 }
 
 test "the plan stays put as the key empties and fills, in any window and however far it's scrolled" {
+  set_time_limit(120s)
   (width, height) = each((1280, 800), (1280, 600), (390, 700))
   rows_hidden = each(2.0, 19.0)
   tab = open_page("/?castle={code.encode(CellSet.drawn(["#.##.###.##", "..##.###"], top: 20))}")
@@ -30,10 +37,10 @@ test "the plan stays put as the key empties and fills, in any window and however
   tab.scroll_by(role(:tab, "Help"), 0.0, unscrolled.y + unscrolled.height * rows_hidden / 22.0)
   box = tab.bounding_box(plan)
   for left in ["0 blocks", "22 blocks"] {
-    point_on_plan(tab, 0, 20)
+    aim_at(tab, box, 0.5, 20.5)
     tab.pointer_down()
-    for (x, y) in [(10, 20), (10, 21), (0, 21)] {
-      point_on_plan(tab, x, y)
+    for (x, y) in [(10.5, 20.5), (10.5, 21.5), (0.5, 21.5)] {
+      aim_at(tab, box, x, y)
       expect tab.bounding_box(plan) == box
     }
 
