@@ -1,6 +1,8 @@
 import test_tabs { BrowserTab, css, wait }
 import ../helpers { closed_key, key_of, open_page, starter_key, tally }
 import ../picture/camera { Camera, Spot, point, spot }
+import ../rules/code
+import ../rules/grid { CellSet, cell_at }
 
 with test_tabs
 
@@ -131,4 +133,33 @@ test "Show all brings back the first view" {
   tab.click("Show all")
   click(tab, pixel(spot(16.5, 16.5, 0.0)))
   expect tab.attribute(css(".waystone .fill"), "d") == "M16 16h1v1h-1z"
+}
+
+fn saved_stones(tab: BrowserTab) -> CellSet {
+  code.decode((tab.stored(:local, "stones") else "").replace("\"", "")) else starter
+}
+
+// The plan marks the same cell as the ghost does.
+fn ghost_cell(tab: BrowserTab) -> Cell {
+  [x, y] = ["x", "y"].filter_map(name => tab.attribute(css("rect.cursor"), name)?.to_int()) else {
+    panic("there's no ghost")
+  }
+
+  cell_at(x, y) else panic("the ghost is at sea")
+}
+
+fn expect_click_on_ghost(tab: BrowserTab) {
+  wait(2s)
+  (before, ghost) = (saved_stones(tab), ghost_cell(tab))
+  tab.pointer_down()
+  tab.pointer_up()
+  after = saved_stones(tab)
+  expect CellSet.matching(cell => before.has(cell) != after.has(cell)).cells() == [ghost]
+}
+
+test "after a click on top of a wall, the ghost shows where a second click would go" {
+  tab = open_page()
+  wait(2s)
+  click(tab, pixel(spot(10.5, 7.5, 0.95)))
+  expect_click_on_ghost(tab)
 }
