@@ -163,3 +163,15 @@ test "after a click on top of a wall, the ghost shows where a second click would
   click(tab, pixel(spot(10.5, 7.5, 0.95)))
   expect_click_on_ghost(tab)
 }
+
+test "a click goes where the ghost is, whatever has changed under the resting pointer" {
+  set_time_limit(120s)
+  key = each("q", "e", "t", "ctrl+z")
+  tab = open_page()
+  helpers.drag_on_plan(tab, [(16, 15), (17, 15), (17, 16), (16, 16)])
+  wait(2s)
+  aim_at(tab, pixel(spot(17.0, 16.0, 3.5)))
+  tab.press(key)
+  expect_click_on_ghost(tab)
+  expect_click_on_ghost(tab)
+}
