@@ -1,7 +1,7 @@
 // Turns the pointer and the keys on the island's canvas into strokes and changes of view.
 import extra/gestures
 import ../picture/art/cursor { cursor }
-import ../picture/camera { Point }
+import ../picture/camera { Point, point }
 import ../picture/pick { cell_of, covers, pick }
 import ../picture/pieces { cell_center }
 import ../rules/grid { Cell, nearest_cell }
@@ -16,13 +16,25 @@ var pointers = gestures.Pointers.new()
 // so that a drag along the top of the wall follows the wall.
 var grip = Point {}
 
+// Where the pointer is on the canvas. It's none once it has left, or the arrow keys have taken
+// over.
+var position: Point? = none
+
+live pointed_cell = if @position is some(it) { cell_under(it) } else { none }
+
+// The picture can change under a pointer that's at rest, so this is called on every frame.
+pub fn update_cursor() {
+  if @position is not none and @pointers.count() == 0 { building.point_at(@pointed_cell) }
+}
+
 pub fn press(event: PointerEvent) {
+  @position = point(event.x, event.y)
   @pointers.press(event)
 
   // A second finger means that the first was the start of a pinch.
   if @pointers.count() > 1 { return building.cancel_stroke() }
   if event.button != 0 { return }
-  cell = cell_under(event) else return
+  cell = @pointed_cell else return
   ground = ground_under(event)
   @grip = if cell_of(ground) == cell and not building.stones.has(cell) {
     Point {}
@@ -34,8 +46,8 @@ pub fn press(event: PointerEvent) {
 }
 
 pub fn move(event: PointerEvent) {
-  if @pointers.count() == 0 { return building.point_at(cell_under(event)) }
-
+  @position = point(event.x, event.y)
+  update_cursor()
   motion = @pointers.move(event) else return
   if building.is_drawing {
     place = ground_under(event) + @grip
@@ -55,10 +67,15 @@ pub fn cancel(event: PointerEvent) {
   building.cancel_stroke()
 }
 
+pub fn leave() {
+  @position = none
+  building.point_at(none)
+}
+
 // The ghost that invites a first click is drawn over the walls beside it, so it has to win over
 // them.
-fn cell_under(event: PointerEvent) -> Cell? {
-  drawn = viewpoint.point_under(event)
+fn cell_under(on_canvas: Point) -> Cell? {
+  drawn = viewpoint.point_under(on_canvas)
   if building.stones == starter {
     ghost = cursor(viewpoint.camera, starter_gap, is_removing: false)
     if ghost.any(mark => covers(mark, drawn)) { return starter_gap }
@@ -68,7 +85,7 @@ fn cell_under(event: PointerEvent) -> Cell? {
 }
 
 fn ground_under(event: PointerEvent) -> Point {
-  viewpoint.camera.place_under(viewpoint.point_under(event), 0.0)
+  viewpoint.camera.place_under(viewpoint.point_under(point(event.x, event.y)), 0.0)
 }
 
 pub fn hear(event: KeyEvent) {
@@ -86,6 +103,7 @@ pub fn hear(event: KeyEvent) {
 
 // The first arrow key shows the cursor in the middle of the island.
 fn nudge(way: Point) {
+  @position = none
   from = building.cursor else return building.point_at(cell_of(camera.middle))
   building.point_at(cell_of(cell_center(from) + way) else from)
 }

@@ -175,3 +175,13 @@ test "a click goes where the ghost is, whatever has changed under the resting po
   expect_click_on_ghost(tab)
   expect_click_on_ghost(tab)
 }
+
+test "the arrow keys take the cursor from a resting pointer, until that moves again" {
+  tab = open_page()
+  aim_at(tab, pixel(spot(16.5, 16.5, 0.0)))
+  tab.press_in(island, "right")
+  wait(1s)
+  expect ghost_cell(tab) == cell_at(17, 16)
+  aim_at(tab, pixel(spot(16.6, 16.5, 0.0)))
+  expect ghost_cell(tab) == cell_at(16, 16)
+}

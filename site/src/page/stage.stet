@@ -35,6 +35,7 @@ fn animate(upper: HTMLCanvasElement) {
   loop {
     viewpoint.resize(F64(upper.client_width), F64(upper.client_height))
     backdrop.refresh(lower_pen, @ages)
+    pointing.update_cursor()
     paint_upper(upper_pen)
     now = await Window.next_frame()
     advance(min(now - last_frame, 250.0) / 1000.0)
@@ -87,7 +88,7 @@ pub view Stage() {
     on.pointermove={pointing.move(event)}
     on.pointerup={pointing.lift(event)}
     on.pointercancel={pointing.cancel(event)}
-    on.pointerleave={building.point_at(none)}
+    on.pointerleave={pointing.leave()}
     on.contextmenu.prevent={}
     on.wheel.prevent={viewpoint.follow(gestures.wheel(event, always_zooms: true))}
     on.keydown={pointing.hear(event)}

@@ -35,8 +35,8 @@ pub live placement = Placement {
 
 pub fn resize(width: F64, height: F64) { @size = point(max(width, 1.0), max(height, 1.0)) }
 
-pub fn point_under(event: PointerEvent) -> Point {
-  (x, y) = @placement.point_under(event.x, event.y)
+pub fn point_under(on_canvas: Point) -> Point {
+  (x, y) = @placement.point_under(on_canvas.x, on_canvas.y)
   point(x, y)
 }
 
