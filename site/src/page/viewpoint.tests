@@ -40,6 +40,18 @@ test "the arrow keys don't lead the cursor out of sight once the view is zoomed 
   expect shows_ghost(tab, 60)
 }
 
+test "the keyboard's cursor is in sight at every corner of a phone's island, however that's turned" {
+  set_time_limit(120s)
+  corner = each(["up", "left"], ["up", "right"], ["down", "left"], ["down", "right"])
+  tab = open_empty_island()
+  tab.resize(390, 700)
+  press_each(tab, corner, times: 12)
+  press_each(tab, ["enter"])
+  expect shows_ghost(tab, 18)
+  press_each(tab, ["e", "t"])
+  expect shows_ghost(tab, 18)
+}
+
 // The column of the cell that's shown at the right edge of a phone's canvas.
 fn column_at_edge(tab: BrowserTab) -> Int {
   wait(1s)
