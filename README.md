@@ -14,8 +14,8 @@ It's written in Stet, whose pages are experimental. It has only been tried in Ch
 
 - **Click** grass to lay a block, or a block to remove it. **Drag** to do the same to many. That works
   on the plan too, and with the arrow keys and Enter.
-- Scroll or pinch to zoom, and drag the sea to move. The toolbar undoes, turns the island, looks from
-  above and brings on the night.
+- Scroll, pinch or press + and − to zoom. Drag the sea to move, or let the view follow the arrow keys.
+  The toolbar undoes, turns the island, looks from above and brings on the night.
 - **Castles** copies a link to yours, opens three finished ones, and clears the island. Whatever
   one of those or a link takes down is kept there under **Bring back**, even once Undo has forgotten it.
 - Your castle and your discoveries are kept in the browser. A form counts as discovered when your own

@@ -61,7 +61,7 @@ view Help() {
     </p>
     <h3>"Looking round"</h3>
     <p>
-      "Scroll or pinch to zoom. To move the view, drag the sea, or drag with the right button or two fingers."
+      "Scroll or pinch to zoom. To move the view, drag the sea, or drag with the right button or two fingers. On the island, + and − zoom too, and the view follows the arrow keys."
     </p>
     <shortcuts.Sheet commands={commands.listed}/>
   </div>

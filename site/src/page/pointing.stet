@@ -16,19 +16,25 @@ var pointers = gestures.Pointers.new()
 // so that a drag along the top of the wall follows the wall.
 var grip = Point {}
 
-// Where the pointer is on the canvas. It's none once it has left, or the arrow keys have taken
-// over.
-var position: Point? = none
+// What last moved the cursor here: the pointer, at this point of the canvas, or the arrow keys.
+type Aim = nothing | pointer(Point) | keys(Cell)
 
-live pointed_cell = if @position is some(it) { cell_under(it) } else { none }
+var aim = Aim.nothing
 
-// The picture can change under a pointer that's at rest, so this is called on every frame.
-pub fn update_cursor() {
-  if @position is not none and @pointers.count() == 0 { building.point_at(@pointed_cell) }
+live pointed_cell = if @aim is :pointer(it) { cell_under(it) } else { none }
+
+// The picture can change while a hand is at rest, so this is called on every frame. The cursor
+// follows the pointer, and the view follows the keys.
+pub fn keep_up() {
+  match @aim {
+    :pointer(_) if @pointers.count() == 0 => building.point_at(@pointed_cell)
+    :keys(cell) if building.cursor == cell => viewpoint.bring_into_view(cell_center(cell))
+    else => return
+  }
 }
 
 pub fn press(event: PointerEvent) {
-  @position = point(event.x, event.y)
+  @aim = :pointer(point(event.x, event.y))
   @pointers.press(event)
 
   // A second finger means that the first was the start of a pinch.
@@ -46,8 +52,8 @@ pub fn press(event: PointerEvent) {
 }
 
 pub fn move(event: PointerEvent) {
-  @position = point(event.x, event.y)
-  update_cursor()
+  @aim = :pointer(point(event.x, event.y))
+  keep_up()
   motion = @pointers.move(event) else return
   if building.is_drawing {
     place = ground_under(event) + @grip
@@ -68,7 +74,7 @@ pub fn cancel(event: PointerEvent) {
 }
 
 pub fn leave() {
-  @position = none
+  @aim = :nothing
   building.point_at(none)
 }
 
@@ -95,7 +101,7 @@ pub fn hear(event: KeyEvent) {
     "ArrowLeft" => nudge(viewpoint.camera.right() * -1.0)
     "ArrowRight" => nudge(viewpoint.camera.right())
     "Enter" | " " => if building.cursor is some(cell) and not event.repeat { building.toggle(cell) }
-    else => return
+    else => viewpoint.follow(gestures.key(event, viewpoint.size.x, viewpoint.size.y) else return)
   }
 
   event.prevent_default()
@@ -103,7 +109,11 @@ pub fn hear(event: KeyEvent) {
 
 // The first arrow key shows the cursor in the middle of the island.
 fn nudge(way: Point) {
-  @position = none
-  from = building.cursor else return building.point_at(cell_of(camera.middle))
-  building.point_at(cell_of(cell_center(from) + way) else from)
+  cell = match building.cursor {
+    some(from) => cell_of(cell_center(from) + way) else from
+    none => nearest_cell(camera.middle.x, camera.middle.y)
+  }
+
+  @aim = :keys(cell)
+  building.point_at(cell)
 }

@@ -34,8 +34,8 @@ fn animate(upper: HTMLCanvasElement) {
   advance(0.0)
   loop {
     viewpoint.resize(F64(upper.client_width), F64(upper.client_height))
+    pointing.keep_up()
     backdrop.refresh(lower_pen, @ages)
-    pointing.update_cursor()
     paint_upper(upper_pen)
     now = await Window.next_frame()
     advance(min(now - last_frame, 250.0) / 1000.0)

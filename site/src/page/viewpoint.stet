@@ -8,6 +8,9 @@ pub const most_zoom = 4.0
 
 const overhead_pitch = 1.35
 
+// The title covers about this many pixels at the top, and the caption and toolbar at the bottom.
+const covered_edge = 120.0
+
 pub var size = point(900.0, 800.0)
 pub var zoom = 1.0
 pub var is_overhead = false
@@ -47,6 +50,17 @@ pub fn follow(motion: Motion) {
   (x, y) = moved.point_under(@size.x / 2.0, @size.y / 2.0)
   @focus = point(x.clamp(-14.0, 14.0), y.clamp(-11.0, 9.0))
   @zoom = moved.scale / @fitted_scale
+}
+
+// Moves the view no further than it must to show a block at this place on the ground.
+pub fn bring_into_view(place: Point) {
+  drawn = @camera.project(place.at(0.0))
+  across = max(@size.x / 2.0 / @scale - 0.7, 0.0)
+  down = max((@size.y / 2.0 - covered_edge) / @scale, 0.0)
+  @focus = point(
+    @focus.x.clamp(drawn.x - across, drawn.x + across),
+    @focus.y.clamp(drawn.y - down, drawn.y + down),
+  )
 }
 
 // As for the zoom buttons, a factor of 0 goes back to the first view.

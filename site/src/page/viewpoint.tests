@@ -48,7 +48,7 @@ test "the keyboard's cursor is in sight at every corner of a phone's island, how
   press_each(tab, corner, times: 12)
   press_each(tab, ["enter"])
   expect shows_ghost(tab, 18)
-  press_each(tab, ["e", "t"])
+  press_each(tab, ["e", "t", "+", "+", "+"])
   expect shows_ghost(tab, 18)
 }
 
