@@ -129,3 +129,10 @@ test "nobody stands under an arch, even at a well that has a gateway on every si
   expect Set.of(figures_in(["##.##", "##.##", "..#..", "##.##", "##.##"]))
     == Set.of([Figure.flag, Figure.person(:sentry)])
 }
+
+test "a stables with a moat all round it has someone" {
+  rows: List<Text> = ["#######", "#.....#", "#.###.#", "#.###.#", "#.....#", "#######"]
+  castle = Castle.of(CellSet.drawn(rows))
+  expect castle.parts[0].form == :stables and castle.parts.last()?.form == Form.moat
+  expect cast_of_part(castle.parts[0], castle) != []
+}
