@@ -1,3 +1,4 @@
+import ../../rules/grid { touching }
 import ../../rules/guide { example }
 import ../../rules/islands { doodle }
 import ../../rules/samples { Sample }
@@ -135,4 +136,32 @@ test "a stables with a moat all round it has someone" {
   castle = Castle.of(CellSet.drawn(rows))
   expect castle.parts[0].form == :stables and castle.parts.last()?.form == Form.moat
   expect cast_of_part(castle.parts[0], castle) != []
+}
+
+// Puts a wall round these blocks, one square clear of them, so that the ground between is a moat.
+fn moated(stones: CellSet) -> CellSet {
+  near = CellSet.of(stones.cells().flat_map(touching))
+  CellSet.matching(
+    cell => stones.has(cell) or (not near.has(cell) and touching(cell).any(it => near.has(it)))
+  )
+}
+
+fn expect_all_lived_in(stones: CellSet) {
+  castle = Castle.of(stones)
+  (pieces, ground) = (pieces_of(castle), Ground.of(castle, pieces_of(castle)))
+  for part in castle.parts {
+    own = pieces.filter(piece => part.cells.has(piece.corner())).flat_map(stationed)
+      + walkers(part, castle, ground)
+    is_lived_in =
+      own.any(it => it.figure is not (:flag | :smoke | :spray | :sparks | :sails | :beam))
+    expect (part.form, is_lived_in) == (part.form, true)
+  }
+}
+
+test "every part has a living resident of its own, even with a moat right up to its walls" {
+  for form in Form.all { expect_all_lived_in(moated(example(form))) }
+  for seed in 0..200 {
+    expect_all_lived_in(doodle(u32(seed)))
+    expect_all_lived_in(moated(doodle(u32(seed))))
+  }
 }
