@@ -32,9 +32,8 @@ It's written in Stet, whose pages are experimental. It has only been tried in Ch
   they fit. Where two forms fit and neither is a kind of the other, the earlier in
   [forms.stet](site/src/rules/forms.stet) wins.
 - **Blocks don't stack.** A form chooses its own height.
-- **Some residents stay indoors if there's nowhere to stand.** A gatehouse, cloister, great hall,
-  stables, chapel, windmill, stone circle or well shows nobody if it has only moat, stone and gateways
-  beside it. Every other part has someone.
+- **Every part has a resident.** If a building has only moat, stone and gateways beside it, one of its
+  people stands on the roof.
 
 ## The rules, and what's proved
 

@@ -7,6 +7,11 @@ import ../sketch { House, Sketch, Wall, round, spaced, square }
 
 pub const chimney_height = 3.15
 pub const axle_height = 2.45
+pub const hall_ridge = 2.7
+pub const stables_ridge = 1.95
+pub const chapel_ridge = 1.9
+pub const shed_ridge = 0.95
+pub const cloister_ridge = 1.625
 
 pub fn great_hall(edit sketch: Sketch, piece: Piece) {
   sketch.turn_to(piece.long_way())
@@ -14,7 +19,7 @@ pub fn great_hall(edit sketch: Sketch, piece: Piece) {
     length: piece.length(),
     width: 2.0,
     eaves: 1.55,
-    ridge: 2.7,
+    ridge: hall_ridge,
     walls: stone,
     roof: tile,
   }
@@ -35,7 +40,7 @@ pub fn great_hall(edit sketch: Sketch, piece: Piece) {
 
 pub fn stables(edit sketch: Sketch, piece: Piece) {
   sketch.turn_to(piece.long_way())
-  house = House { length: 3.0, width: 2.0, eaves: 1.1, ridge: 1.95, walls: plaster, roof: thatch }
+  house = House { length: 3.0, width: 2.0, eaves: 1.1, ridge: stables_ridge, walls: plaster, roof: thatch }
   for wall in sketch.house_walls(house) {
     timber_frame(edit sketch, wall)
     for along in spaced(wall.length()) {
@@ -60,7 +65,7 @@ fn timber_frame(edit sketch: Sketch, wall: Wall) {
 // The wing of a cross lies along the line that joins it to the middle.
 pub fn chapel_wing(edit sketch: Sketch, piece: Piece, castle: Castle) {
   sketch.turn_to(piece.joins(castle)[0])
-  house = House { length: 1.0, width: 0.96, eaves: 1.15, ridge: 1.9, walls: plaster, roof: slate }
+  house = House { length: 1.0, width: 0.96, eaves: 1.15, ridge: chapel_ridge, walls: plaster, roof: slate }
   for wall in sketch.house_walls(house) {
     height = if wall.is_gable() { 1.0 } else { 0.6 }
     sketch.window(wall, 0.5, 0.3, size: point(height * 0.45, height))
@@ -85,7 +90,7 @@ pub fn steeple(edit sketch: Sketch) {
 
 pub fn mill_shed(edit sketch: Sketch, piece: Piece, castle: Castle) {
   sketch.turn_to(piece.joins(castle)[0])
-  house = House { length: 1.0, width: 0.86, eaves: 0.55, ridge: 0.95, walls: stone, roof: thatch }
+  house = House { length: 1.0, width: 0.86, eaves: 0.55, ridge: shed_ridge, walls: stone, roof: thatch }
   for wall in sketch.house_walls(house) {
     if wall.is_gable() { sketch.door(wall, 0.34) }
   }
@@ -142,5 +147,5 @@ fn tiled(edit sketch: Sketch, corners: [Spot]) {
 // The roof rises to its ridge wherever four of the cloister's cells meet.
 fn roof_corner(corner: Point, piece: Piece, castle: Castle) -> Spot {
   ways = [corner * 2.0, point(corner.x * 2.0, 0.0), point(0.0, corner.y * 2.0)]
-  corner.at(if ways.all(way => piece.form_toward(way, castle) == piece.form) { 1.625 } else { 1.0 })
+  corner.at(if ways.all(way => piece.form_toward(way, castle) == piece.form) { cloister_ridge } else { 1.0 })
 }

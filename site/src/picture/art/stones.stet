@@ -3,6 +3,9 @@ import ../camera { point, spot }
 import ../color { gloom, hex, leaf, stone, tile, timber, water }
 import ../sketch { House, Sketch, round, square }
 
+pub const standing_height = 1.35
+pub const well_ridge = 1.3
+
 const granite = hex(0xc4c2ba)
 
 pub fn waystone(edit sketch: Sketch) {
@@ -26,7 +29,7 @@ pub fn standing_stone(edit sketch: Sketch) {
   }
 
   sketch.taper(round(0.34, sides: 5), 0.8, 1.25, granite, spread: 0.65)
-  sketch.taper(round(0.221, sides: 5), 1.25, 1.35, granite)
+  sketch.taper(round(0.221, sides: 5), 1.25, standing_height, granite)
 }
 
 pub fn well(edit sketch: Sketch) {
@@ -42,7 +45,7 @@ pub fn well(edit sketch: Sketch) {
     length: 0.9,
     width: 0.56,
     eaves: 1.05,
-    ridge: 1.3,
+    ridge: well_ridge,
     walls: stone,
     roof: tile,
   })

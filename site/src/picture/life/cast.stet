@@ -7,6 +7,7 @@ import ../art/defenses
 import ../art/houses
 import ../art/island { sea_level }
 import ../art/keeps
+import ../art/stones
 import ../art/towers
 import ../art/yards { ornament }
 import ../camera { Spot, heading, middle, point }
@@ -90,7 +91,7 @@ fn walkers(part: Part, castle: Castle, ground: Ground) -> List<Actor> {
   (cells, z) = haunt(part, castle, ground.clear)
   if cells.is_empty() {
     // Ornaments leave no room to walk, so just one of the household stands in front of one.
-    cell = haunt(part, castle, ground.open).0.first() else return []
+    cell = haunt(part, castle, ground.open).0.first() else return on_the_roof(part)
     return [
       Actor {
         figure: figures[0],
@@ -110,6 +111,28 @@ fn walkers(part: Part, castle: Castle, ground: Ground) -> List<Actor> {
       seed,
     }
   })
+}
+
+// With nothing beside a building but moat, stone and gateways, one of its people is on the roof.
+fn on_the_roof(part: Part) -> List<Actor> {
+  // The roof of a thick building is highest where its first four blocks meet.
+  crest = cell_center(part.cells[0]) + point(0.5, 0.5)
+  last_block = cell_center(part.cells[part.cells.size - 1])
+  (place, forward) = match part.form {
+    :keep | :palace => return []  // The king or the queen is always there.
+    :gatehouse => (crest.at(defenses.gate_height), 0.85)
+    :great_hall => (crest.at(houses.hall_ridge), 0.0)
+    :stables => (crest.at(houses.stables_ridge), 0.0)
+    :cloister => (crest.at(houses.cloister_ridge), 0.0)
+    :chapel => (last_block.at(houses.chapel_ridge), 0.0)
+    :windmill => (last_block.at(houses.shed_ridge), 0.0)
+    :stone_circle => (last_block.at(stones.standing_height), 0.0)
+    :well => (last_block.at(stones.well_ridge), 0.0)
+    else => panic("this form always has somewhere to stand")
+  }
+
+  figure = household(part.form).first_where(it => it is :person(_)) else panic("nobody can climb")
+  [Actor { figure, route: [place], seed: part.cells[0], forward }]
 }
 
 // The cells that a part's household keeps to, and their height.

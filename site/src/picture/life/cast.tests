@@ -82,10 +82,9 @@ fn is_at_home(actor: Actor, home: [Cell]) -> Bool {
   actor.route.all(place => cell_of(place.ground()) is some(cell) and home.has(cell))
 }
 
-// These go about on the ground beside their building, so they stay indoors if it's all moat or
-// stone.
-fn stays_indoors(part: Part, castle: Castle) -> Bool {
-  part.form is :cloister | :great_hall | :stables | :chapel | :windmill | :stone_circle | :gatehouse
+// A horse can't climb, so a stables with no ground beside it has its farmhand on the roof.
+fn has_no_paddock(part: Part, castle: Castle) -> Bool {
+  part.form == :stables
     and part.cells.flat_map(beside)
       .all(cell => castle.stones.has(cell) or castle.form_at(cell) is some(:moat | :gatehouse))
 }
@@ -94,9 +93,14 @@ test "someone lives in or beside each part of a doodled island, however cramped 
   for seed in 0..200 {
     castle = Castle.of(doodle(u32(seed)))
     cast = cast_of(castle, pieces_of(castle))
-    for part in castle.parts.filter(it => not stays_indoors(it, castle)) {
+    for part in castle.parts {
       home = part.cells + if part.form.is_yard() { [] } else { part.cells.flat_map(beside) }
-      owner = expected(part.form)[0]
+      owner: Figure = if has_no_paddock(part, castle) {
+        :person(:farmhand)
+      } else {
+        expected(part.form)[0]
+      }
+
       is_lived_in = cast.any(actor => actor.figure == owner and is_at_home(actor, home))
       expect (seed, part, is_lived_in) == (seed, part, true)
     }
@@ -127,15 +131,20 @@ test "the lady of a one-square courtyard stays behind its walls, from every side
 }
 
 test "nobody stands under an arch, even at a well that has a gateway on every side" {
-  expect Set.of(figures_in(["##.##", "##.##", "..#..", "##.##", "##.##"]))
-    == Set.of([Figure.flag, Figure.person(:sentry)])
+  castle = Castle.of(CellSet.drawn(["##.##", "##.##", "..#..", "##.##", "##.##"], left: 3, top: 3))
+  cast = cast_of(castle, pieces_of(castle))
+  expect Set.of(cast.map(it => it.figure))
+    == Set.of([Figure.flag, Figure.person(:sentry), Figure.person(:farmhand)])
+  expect cast.filter(it => it.figure == :person(:farmhand)).map(it => it.route)
+    == [[point(5.5, 5.5).at(1.3)]]
 }
 
-test "a stables with a moat all round it has someone" {
+test "a stables with a moat all round it has its farmhand on the ridge" {
   rows: List<Text> = ["#######", "#.....#", "#.###.#", "#.###.#", "#.....#", "#######"]
   castle = Castle.of(CellSet.drawn(rows))
   expect castle.parts[0].form == :stables and castle.parts.last()?.form == Form.moat
-  expect cast_of_part(castle.parts[0], castle) != []
+  expect cast_of_part(castle.parts[0], castle).map(it => (it.figure, it.route))
+    == [(Figure.person(:farmhand), [point(3.0, 3.0).at(1.95)])]
 }
 
 // Puts a wall round these blocks, one square clear of them, so that the ground between is a moat.
