@@ -40,3 +40,10 @@ test "a herb garden of one square has a bed, wherever it lies" {
   castle = Castle.of(CellSet.drawn(rows, left: each(0..3), top: each(0..3)))
   expect pieces_of(castle).filter_map(it => ornament(it, castle)) == [Ornament.herb_bed]
 }
+
+test "a market that's one square wide has a stall, wherever it lies" {
+  rows: List<Text> = ["##.##", "##.##", ".#.#.", ".#.#.", ".#.#.", "##.##", "##.##"]
+  castle = Castle.of(CellSet.drawn(rows, left: each(0..2), top: each(0..2)))
+  expect castle.parts.last()?.form == Form.market
+  expect pieces_of(castle).any(it => ornament(it, castle) == Ornament.stall)
+}
