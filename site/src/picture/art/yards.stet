@@ -23,6 +23,9 @@ pub type Ornament =
 
 // This returns none for a cell that's left clear for people to walk on.
 pub fn ornament(piece: Piece, castle: Castle) -> Ornament? {
+  // No yard is bare, since each has one piece that isn't a wing.
+  claim if piece.form.is_yard() and not piece.is_wing { result is not none }
+
   (x, y) = (piece.area.x, piece.area.y)
   walls = piece.joins(castle).size
   match piece.form {

@@ -23,13 +23,13 @@ test "each yard in the guidebook has the ornaments that fit it, and no others" {
   expect (floor_color(form) is not none) == (form.is_yard() or form == :gatehouse)
 }
 
-test "no kind of courtyard is bare on a doodled island, however small it is" {
+test "no yard is bare on a doodled island, however small it is" {
   for seed in 0..200 {
     castle = Castle.of(doodle(u32(seed)))
     furnished =
       pieces_of(castle).filter(it => ornament(it, castle) is not none).map(it => it.corner())
     bare = castle.parts.filter(
-      part => part.form.is_courtyard() and not part.cells.any(cell => furnished.has(cell))
+      part => part.form.is_yard() and not part.cells.any(cell => furnished.has(cell))
     )
     expect (seed, bare) == (seed, [])
   }
