@@ -40,7 +40,15 @@ pub fn great_hall(edit sketch: Sketch, piece: Piece) {
 
 pub fn stables(edit sketch: Sketch, piece: Piece) {
   sketch.turn_to(piece.long_way())
-  house = House { length: 3.0, width: 2.0, eaves: 1.1, ridge: stables_ridge, walls: plaster, roof: thatch }
+  house = House {
+    length: 3.0,
+    width: 2.0,
+    eaves: 1.1,
+    ridge: stables_ridge,
+    walls: plaster,
+    roof: thatch,
+  }
+
   for wall in sketch.house_walls(house) {
     timber_frame(edit sketch, wall)
     for along in spaced(wall.length()) {
@@ -65,7 +73,15 @@ fn timber_frame(edit sketch: Sketch, wall: Wall) {
 // The wing of a cross lies along the line that joins it to the middle.
 pub fn chapel_wing(edit sketch: Sketch, piece: Piece, castle: Castle) {
   sketch.turn_to(piece.joins(castle)[0])
-  house = House { length: 1.0, width: 0.96, eaves: 1.15, ridge: chapel_ridge, walls: plaster, roof: slate }
+  house = House {
+    length: 1.0,
+    width: 0.96,
+    eaves: 1.15,
+    ridge: chapel_ridge,
+    walls: plaster,
+    roof: slate,
+  }
+
   for wall in sketch.house_walls(house) {
     height = if wall.is_gable() { 1.0 } else { 0.6 }
     sketch.window(wall, 0.5, 0.3, size: point(height * 0.45, height))
@@ -90,7 +106,15 @@ pub fn steeple(edit sketch: Sketch) {
 
 pub fn mill_shed(edit sketch: Sketch, piece: Piece, castle: Castle) {
   sketch.turn_to(piece.joins(castle)[0])
-  house = House { length: 1.0, width: 0.86, eaves: 0.55, ridge: shed_ridge, walls: stone, roof: thatch }
+  house = House {
+    length: 1.0,
+    width: 0.86,
+    eaves: 0.55,
+    ridge: shed_ridge,
+    walls: stone,
+    roof: thatch,
+  }
+
   for wall in sketch.house_walls(house) {
     if wall.is_gable() { sketch.door(wall, 0.34) }
   }
@@ -147,5 +171,7 @@ fn tiled(edit sketch: Sketch, corners: [Spot]) {
 // The roof rises to its ridge wherever four of the cloister's cells meet.
 fn roof_corner(corner: Point, piece: Piece, castle: Castle) -> Spot {
   ways = [corner * 2.0, point(corner.x * 2.0, 0.0), point(0.0, corner.y * 2.0)]
-  corner.at(if ways.all(way => piece.form_toward(way, castle) == piece.form) { cloister_ridge } else { 1.0 })
+  corner.at(
+    if ways.all(way => piece.form_toward(way, castle) == piece.form) { cloister_ridge } else { 1.0 }
+  )
 }
