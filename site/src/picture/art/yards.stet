@@ -28,17 +28,18 @@ pub fn ornament(piece: Piece, castle: Castle) -> Ornament? {
 
   (x, y) = (piece.area.x, piece.area.y)
   walls = piece.joins(castle).size
+  is_heart = not piece.is_wing
   match piece.form {
-    :courtyard | :secret_garden if not piece.is_wing => :fountain
+    :courtyard | :secret_garden if is_heart => :fountain
     :courtyard if walls >= 2 or (walls == 1 and (x + y) % 4 == 0) => :tub
     :secret_garden if (x + y) % 2 == 0 or walls >= 2 => :roses
-    :herb_garden if (x % 3 != 0 and y % 3 != 0) or walls >= 2 => :herb_bed
-    :orchard if x % 2 == 1 and y % 2 == 1 => :apple_tree
-    :tiltyard if walls >= 2 or (walls == 1 and (x + y) % 5 == 0) => :tent
-    :market if x % 2 == 1 and y % 2 == 0 => :stall
-    :bailey if walls >= 1 and (x + 2 * y) % 5 == 0 =>
+    :herb_garden if is_heart or (x % 3 != 0 and y % 3 != 0) or walls >= 2 => :herb_bed
+    :orchard if is_heart or (x % 2 == 1 and y % 2 == 1) => :apple_tree
+    :tiltyard if is_heart or walls >= 2 or (walls == 1 and (x + y) % 5 == 0) => :tent
+    :market if is_heart or (x % 2 == 1 and y % 2 == 0) => :stall
+    :bailey if is_heart or (walls >= 1 and (x + 2 * y) % 5 == 0) =>
       one_of([Ornament.haystack, Ornament.tent], x, y)
-    :moat if (x + y) % 2 == 0 => :lilies
+    :moat if is_heart or (x + y) % 2 == 0 => :lilies
     else => none
   }
 }
