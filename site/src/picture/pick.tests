@@ -27,3 +27,7 @@ test "grass picks its cell, and the sea picks nothing" {
   expect picked(["#"], 0.45, spot(3.9, 7.1, 0.0)) == cell_at(3, 7)
   expect picked(["#"], 0.45, spot(-0.1, 7.0, 0.0)) is none
 }
+
+test "the walk round a keep's lookout picks the block beneath it" {
+  expect picked(List.filled(6, "######"), 0.45, spot(15.6, 12.5, 2.9)) == cell_at(15, 12)
+}
