@@ -1,6 +1,6 @@
 import ../rules/castle { Castle }
-import ../rules/grid { CellSet }
-import ./camera { Spot, spot }
+import ../rules/grid { CellSet, column, row }
+import ./camera { Spot, point, spot }
 import ./growth { Growth }
 import ./pieces { pieces_of }
 
@@ -30,4 +30,32 @@ test "grass picks its cell, and the sea picks nothing" {
 
 test "the walk round a keep's lookout picks the block beneath it" {
   expect picked(List.filled(6, "######"), 0.45, spot(15.6, 12.5, 2.9)) == cell_at(15, 12)
+}
+
+test "the turret at a keep's near corner picks that corner" {
+  expect picked(List.filled(6, "######"), 0.45, spot(15.9, 15.9, 3.6)) == cell_at(15, 15)
+}
+
+// Nothing on the roof hides the two edges that face the viewer, except close to the turrets.
+test "a flat roof picks the block beneath it all along its near edges, from every side" {
+  (is_palace, size, yaw) = (each(false, true), each(4, 5, 7), each(0.45, 2.0, 3.6, 5.2))
+  castle = Castle.of(CellSet.matching(cell => {
+    inset = min(min(column(cell), row(cell)), size + 9 - max(column(cell), row(cell)))
+    inset >= 5 or (is_palace and inset == 0)
+  }))
+
+  expect castle.parts[0].form == if is_palace { Form.palace } else { Form.keep }
+  camera = Camera(yaw: yaw)
+  scene = Scene.of(castle, pieces_of(castle), camera, Growth().ages)
+  (middle, edge) = (5.0 + F64(size) / 2.0, F64(size) / 2.0 - 0.4)
+  for step in 0..4 * (size - 3) {
+    along = 6.625 + F64(step) / 4.0
+    for place in [
+      point(middle + edge * camera.nearer().x.sign(), along),
+      point(along, middle + edge * camera.nearer().y.sign()),
+    ] {
+      drawn = camera.project(place.at(if is_palace { 2.1 } else { 2.9 }))
+      expect pick(scene, drawn) == cell_of(place)
+    }
+  }
 }
