@@ -28,9 +28,10 @@ fn cell_within(piece: Piece, camera: Camera, drawn: Point) -> Cell? {
   cells = piece.area.cells()
   roof = roof_height(piece.form)
   for i in reverse 0..=20 {
-    if cell_of(camera.place_under(drawn, roof * F64(i) / 20.0)) is some(cell) and cells.has(cell) {
-      return cell
-    }
+    z = roof * F64(i) / 20.0
+    place = camera.place_under(drawn, z)
+    if piece.form == :keep and z > keeps.height_at(piece, place) { continue }
+    if cell_of(place) is some(cell) and cells.has(cell) { return cell }
   }
 
   cells.min_by(cell => (cell_center(cell) - camera.place_under(drawn, roof)).length())

@@ -33,6 +33,13 @@ pub fn keep(edit sketch: Sketch, piece: Piece) {
   for i, from in outline { sketch.merlons(from, outline[(i + 1) % 4], lookout_height) }
 }
 
+// A keep's lookout and its turrets stand above the walk that runs between them.
+pub fn height_at(piece: Piece, place: Point) -> F64 {
+  (offset, half) = (place - piece.center(), piece.size() / 2.0)
+  insets = [half.x - offset.x.abs(), half.y - offset.y.abs()]
+  if insets.all(it => it > 0.8) or insets.all(it => it < 0.6) { lookout_height } else { keep_height }
+}
+
 fn corner_turrets(edit sketch: Sketch, size: Point, roof: F64, walls: Color, cap: Color) {
   for corner in oblong(size.x - 0.4, size.y - 0.4) {
     sketch.move_to(corner + corner * (0.05 / corner.length()))
