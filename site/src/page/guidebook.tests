@@ -52,3 +52,13 @@ test "pointing at a line of the key lights up just its parts" {
   tab.hover(css(".key strong", text: "Turret"))
   expect tab.count(css(".consulted")) == 2 and tab.count(css(".consulted.turret")) == 2
 }
+
+test "a line of the key that went from under the pointer leaves no part lit" {
+  tab = open_page()
+  click_plan(tab, 10, 13)
+  tab.hover(css(".key strong", text: "Courtyard"))
+  tab.press("ctrl+z")
+  point_on_plan(tab, 1, 1)
+  tab.press("ctrl+shift+z")
+  expect tab.count(css(".part.courtyard")) == 1 and tab.count(css(".consulted")) == 0
+}
