@@ -62,3 +62,23 @@ test "a line of the key that went from under the pointer leaves no part lit" {
   tab.press("ctrl+shift+z")
   expect tab.count(css(".part.courtyard")) == 1 and tab.count(css(".consulted")) == 0
 }
+
+type Parting = pointer_moves | page_turns | other_tab_builds
+
+test "a part is lit only while its line is pointed at, however the line and the pointer are parted" {
+  way = Parting.all[each(0..3)]
+  tab = open_page()
+  click_plan(tab, 10, 13)
+  line = css(".key strong", text: "Courtyard")
+  tab.hover(line)
+  expect tab.count(css(".consulted")) == 1
+  match way {
+    :pointer_moves => tab.hover("Help")
+    :page_turns => tab.press_in("Plan", "left")
+    :other_tab_builds => tab.store(:local, "stones", none)
+  }
+
+  tab.click("Plan")
+  if not tab.is_visible(line) { click_plan(tab, 10, 13) }
+  expect tab.is_visible(line) and tab.count(css(".consulted")) == 0
+}
