@@ -84,6 +84,13 @@ view Label(part: Part) {
 }
 
 pub view Key() {
+  // A line that goes from under the pointer never hears it leave.
+  task stop_consulting {
+    restart on @entries
+
+    @consulted = none
+  }
+
   if @entries.is_empty() {
     <p class="note">"Nothing stands here yet. Lay a block, on the island or on this plan."</p>
   }
