@@ -10,10 +10,20 @@ guidebook beside the island keeps a labeled plan and hints at the 25 forms there
 
 It's written in Stet, whose pages are experimental. It has only been tried in Chromium.
 
+## Questions for the owner
+
+1. **Should a courtyard lose its name when it's opened into another courtyard?** The brief says that
+   opening a wall takes the name, and also that a closed ring makes a courtyard. Here the outer ring is
+   still closed, so a plain gap leaves one big courtyard, and a gap that makes a gatehouse leaves two.
+   The alternative is to call any yard with a gate a bailey, but the outer yard would then be one too.
+2. **Should a wizard's tower, a moat or a secret garden give the castle a rank?** They give none, so a
+   moated wizard's tower is a "Wall", while a plain tower is a "Watch".
+
 ## Using it
 
 - **Click** grass to lay a block, or a block to remove it. **Drag** to do the same to many. That works
-  on the plan too, and with the arrow keys and Enter.
+  on the plan too, except that on a phone an up-and-down drag there scrolls. With the keyboard, use the
+  arrows and Enter.
 - Scroll, pinch or press + and − to zoom. Drag the sea to move, or let the view follow the arrow keys.
   The toolbar undoes, turns the island, looks from above and brings on the night.
 - **Castles** copies a link to yours, opens three finished ones, and clears the island. Whatever
@@ -24,10 +34,9 @@ It's written in Stet, whose pages are experimental. It has only been tried in Ch
 ## Where the brief was silent
 
 - **A gate is an opening.** Ground that's only closed off with the help of a gatehouse is a *bailey*,
-  and not a courtyard. So a courtyard loses its name even if the gap makes a gatehouse.
+  and not a courtyard. So a courtyard that's opened to the outside loses its name even if the gap makes
+  a gatehouse.
 - **Blocks that only meet at a corner leave a gap,** and the sea isn't a wall.
-- **Opening a wall between two courtyards** leaves all that ground a courtyard, since its outer ring
-  is still closed.
 - **A moat, a tiltyard, an orchard and the gardens are kinds of courtyard,** and take its place where
   they fit. Where two forms fit and neither is a kind of the other, the earlier in
   [forms.stet](site/src/rules/forms.stet) wins.
@@ -47,10 +56,10 @@ never panics, given enough memory. [meanings.stet](site/src/rules/meanings.stet)
 2. **Each block belongs to exactly one part, and the most specific form wins.** A part is one connected
    piece, with all of its form that's joined to it. Its form fits what the survey found there, and
    neither a more specific kind of that form does, nor one that `wins_tie` in forms.stet puts first.
-3. **A courtyard loses its name when its wall is opened.** Ground that can be reached from the shore
-   without crossing stone is never a courtyard of any kind. All other empty ground is one, except for
-   the two or four squares between a gatehouse's towers. That the page shows the change at once, even
-   in the middle of a drag, is only tested.
+3. **A courtyard loses its name when it's opened to the outside.** Ground that can be reached from the
+   shore without crossing stone is never a courtyard of any kind. All other empty ground is one, except
+   for the two or four squares between a gatehouse's towers. So opening an inner wall doesn't count
+   (question 1). That the page shows the change at once, even in the middle of a drag, is only tested.
 
 Rule 2 relies on the survey to measure shapes. It's proved that each shape below has that form or a kind
 of it, and that no other shape does. A gate's opening counts only in the gatehouse's row.
@@ -71,13 +80,15 @@ that the claims share with the code, such as which cells touch and where the sho
 
 | Also proved | Where the proof stops, and tests take over |
 |-|-|
-| A click changes one cell and no other. | Finding the cell under the pointer |
+| A click changes one cell and no other. | Finding the cell under the pointer, and telling a click from a drag |
 | A drag lays or clears a shortest line from each of its cells to the next, with no gap even at a corner, and changes nothing else. | Finding those cells, how straight the line is, and which pointer is dragging |
 | A castle's code reads back as the same stones. A code is accepted if it's 121 hex digits, and not otherwise. | Putting the code in storage or a link, and getting it out again |
+| The square at a yard's heart has an ornament. | Finding that square, and which ornament it has |
 
-Each form's residents and ornaments are only tested, as are the plan and its key, discoveries, undo and
-the view. The drawings are tested for their order, their place, their height and a few pixels, and were
-otherwise checked by eye. Outside what's proved, indexes and arithmetic are checked as the page runs.
+Each form's residents are only tested, as are the plan and its key, discoveries, undo, bringing a castle
+back and the view. The drawings are tested for their order, their place, their height and a few pixels,
+and were otherwise checked by eye. Outside what's proved, indexes and arithmetic are checked as the page
+runs.
 
 ## The code
 

@@ -97,3 +97,14 @@ test "a market can have more than two gates" {
   expect read(rows).starts_with("gatehouse 10, gatehouse 10, gatehouse 10")
   expect read(rows).ends_with("market 35")
 }
+
+// README.md asks the owner about this.
+test "a breach or a gate in the wall between two courtyards leaves their ground a courtyard" {
+  var rows: List<Text> = [
+    "#########", "#.......#", "#.......#", "#.##.##.#", "####.####", "#.......#", "#########",
+  ]
+  expect read(rows).starts_with("gatehouse 10")
+    and read(rows).ends_with("courtyard 16, courtyard 7")
+  rows[3] = "#.......#"
+  expect read(rows).ends_with("courtyard 29")
+}
