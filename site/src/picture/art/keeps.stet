@@ -37,7 +37,11 @@ pub fn keep(edit sketch: Sketch, piece: Piece) {
 pub fn height_at(piece: Piece, place: Point) -> F64 {
   (offset, half) = (place - piece.center(), piece.size() / 2.0)
   insets = [half.x - offset.x.abs(), half.y - offset.y.abs()]
-  if insets.all(it => it > 0.8) or insets.all(it => it < 0.6) { lookout_height } else { keep_height }
+  if insets.all(it => it > 0.8) or insets.all(it => it < 0.6) {
+    lookout_height
+  } else {
+    keep_height
+  }
 }
 
 fn corner_turrets(edit sketch: Sketch, size: Point, roof: F64, walls: Color, cap: Color) {
