@@ -5,6 +5,7 @@ import ./helpers {
 
 import ./rules/code
 import ./rules/grid { CellSet, column, row }
+import ./rules/islands { drawn, two_courtyards }
 
 with test_tabs
 
@@ -16,6 +17,19 @@ test "closing the wall makes a courtyard, which is gone as soon as a block is pr
   point_on_plan(tab, 10, 7)
   tab.pointer_down()
   expect key_of(tab) == starter_key
+}
+
+test "two courtyards lose their names as soon as a gate joins them, and Undo gives those back" {
+  tab = open_page("/?castle={code.encode(drawn(two_courtyards))}")
+  point_on_plan(tab, 9, 9)
+  tab.pointer_down()
+  expect key_of(tab).starts_with("Gatehouse: 8 blocks") and not key_of(tab).contains("Courtyard")
+  expect key_of(tab).ends_with("Bailey: 30 squares")
+  expect tab.texts(css(".title h2"))[0].ends_with(" Fort")
+  tab.pointer_up()
+  tab.click("Undo")
+  expect key_of(tab).ends_with("Courtyard: 31 squares")
+  expect tab.texts(css(".key small")).last() == "Lantern courtyard, Harvest courtyard"
 }
 
 test "the plan draws and labels each part where it stands" {

@@ -1,5 +1,8 @@
 import random
 import ./grid { column, row, side, step, touching }
+import ./islands { drawn, two_courtyards }
+import ./names
+import ./samples { Sample }
 
 // Lists each part's form and its number of cells, for a drawing that's clear of the shore.
 fn read(rows: [Text]) -> Text {
@@ -107,4 +110,64 @@ test "a breach or a gate in the wall between two courtyards leaves their ground 
     and read(rows).ends_with("courtyard 16, courtyard 7")
   rows[3] = "#.......#"
   expect read(rows).ends_with("courtyard 29")
+}
+
+// Lists each yard's form and its number of squares, from north to south.
+fn yards_of(stones: CellSet) -> Text {
+  yards = Castle.of(stones).parts.filter(part => part.form.is_yard())
+  yards.sorted_by(part => part.cells[0]).map(it => "{it.form.name} {it.cells.size}").join(", ")
+}
+
+fn yards_in(rows: Str) -> Text { yards_of(drawn(rows)) }
+
+test "a gate between two courtyards makes baileys of both" {
+  var stones = drawn(two_courtyards)
+  expect yards_of(stones) == "courtyard 17, courtyard 14"
+  stones.set(9 * side + 9, false)
+  expect yards_of(stones) == "bailey 16, bailey 14"
+}
+
+test "a plain gap between two courtyards leaves one" {
+  var stones = drawn(two_courtyards)
+  stones.set(9 * side + 12, false)
+  expect yards_of(stones) == "courtyard 32"
+}
+
+test "a ring within a ring has an outer and an inner bailey, until its gate is filled" {
+  var stones = drawn(
+    "############# #...........# #...........# #..#######..# #..#.....#..# #..#.....#..# "
+      + "#..###.###..# #...##.##...# #...........# #...........# #############"
+  )
+  expect yards_of(stones) == "bailey 66, bailey 10"
+  stones.set(11 * side + 11, true)
+  expect yards_of(stones) == "courtyard 67, secret_garden 10"
+}
+
+test "a yard between two inner gates is a market" {
+  rows = "######### #.......# #.##.##.# ####.#### #.......# #.......# "
+    + "#.......# #.##.##.# ####.#### #.......# #.......# #########"
+  expect yards_in(rows) == "bailey 9, market 23, bailey 14"
+  expect names.castle_name(Castle.of(drawn(rows))).ends_with(" Town")
+}
+
+test "a gatehouse that leads back into the same yard, or up against stone, opens nothing" {
+  standing_free = "########### #.........# #.........# #..##.##..# "
+    + "#..##.##..# #.........# #.........# ###########"
+  blind = "######### #.......# #.......# #.##.##.# #.##.##.# #..###..# #.......# #########"
+  for (rows, yards) in [(standing_free, "courtyard 44"), ("{blind}", "courtyard 29")] {
+    expect Castle.of(drawn(rows)).gates.size == 1 and yards_in(rows) == yards
+  }
+}
+
+test "a walk through a gate can slip between two corners, into another yard" {
+  expect yards_in("####### #.....# ###.### .##.##. ..##.#. ...###.") == "bailey 5, bailey 1"
+}
+
+test "the castles to visit have these names and yards" {
+  expect Sample.all.map(it => names.castle_name(Castle.of(it.stones()))).join(", ")
+    == "Ashholm Castle, Ravenmarch Abbey, Fernmarch Palace"
+  expect yards_of(Sample.stronghold.stones()) == "bailey 101, courtyard 24"
+  expect yards_of(Sample.abbey.stones()) == "orchard 49, herb_garden 16"
+  expect yards_of(Sample.royal_seat.stones())
+    == "courtyard 101, secret_garden 6, tiltyard 35, market 30"
 }

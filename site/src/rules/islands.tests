@@ -5,6 +5,14 @@ import ./forms { Form }
 import ./grid { CellSet, cell_at, column, row, side }
 import ./guide { example }
 
+// Reads a drawing that has a space between its rows, and puts it at column 5, row 5.
+pub fn drawn(rows: Str) -> CellSet {
+  CellSet.drawn(rows.words().list().map(it => "{it}"), left: 5, top: 5)
+}
+
+pub const two_courtyards =
+  "######### #.......# #.......# #.##.##.# ######### #.......# #.......# #########"
+
 pub fn doodle(seed: u32) -> CellSet {
   var rng = random.new(seed)
   var stones = CellSet()
