@@ -7,7 +7,7 @@ import ./grid {
 import ./groups { Joint, are_joined, groups, is_group, is_one_piece }
 import ./meanings {
   is_alone, is_barred, is_gate, is_gateway, is_in_gate_tower, is_in_tower, is_inside, is_thick,
-  is_thin,
+  is_thin, leads_out,
 }
 import ./shapes { Gate }
 import ./survey { survey }
@@ -101,6 +101,12 @@ pub fn Castle.of(stones: CellSet) -> Castle {
   claim result.stones == stones
   claim every cell: Cell {
     result.form_at(cell) == best_form(survey(stones).readings[cell])
+  }
+
+  // A yard that leads to the shore or to another yard is no courtyard of any kind, and every other
+  // yard is one.
+  claim every cell: Cell {
+    result.is_courtyard(cell) == (is_inside(stones, cell) and not leads_out(stones, cell))
   }
 
   // The courtyards, of all kinds, are just the enclosed ground that isn't between a gate's towers.

@@ -2,7 +2,7 @@
 // as a person would, with shapes that overlap, nest and run off the shore.
 import random
 import ./forms { Form }
-import ./grid { CellSet, cell_at, column, row, side }
+import ./grid { CellSet, cell_at, column, is_on_shore, row, side }
 import ./guide { example }
 
 // Reads a drawing that has a space between its rows, and puts it at column 5, row 5.
@@ -46,6 +46,39 @@ pub fn doodle(seed: u32) -> CellSet {
   }
 
   stones
+}
+
+// A doodle seldom has a gate that's shut off from the shore. So this walls the island round,
+// divides it, and puts gatehouses in those walls, beside them and in the open.
+pub fn wards(seed: u32) -> CellSet {
+  var rng = random.new(seed)
+  lines = List.filled_by(2 + rng.below(3), _ => 3 + rng.below(side - 6))
+  var stones = CellSet.matching(is_on_shore)
+  for i, line in lines {
+    for along in 0..side { put(edit stones, along, line, i % 2 == 0, is_stone: true) }
+  }
+
+  for _ in 0..1 + rng.below(6) {
+    i = rng.below(lines.size)
+    (start, line, gap) = (rng.below(side - 5), lines[i] - 3 + rng.below(6), 1 + rng.below(2))
+    for along in 0..4 + gap {
+      for across in line..line + 2 {
+        put(edit stones, start + along, across, i % 2 == 0, is_stone: not (2 <= along < 2 + gap))
+      }
+    }
+  }
+
+  for _ in 0..rng.below(8) {
+    cell = rng.below(side * side)
+    stones.set(cell, not stones.has(cell))
+  }
+
+  stones
+}
+
+fn put(edit stones: CellSet, along: Int, across: Int, runs_east: Bool, is_stone: Bool) {
+  place = if runs_east { cell_at(along, across) } else { cell_at(across, along) }
+  if place is some(cell) { stones.set(cell, is_stone) }
 }
 
 fn lay(edit stones: CellSet, x: Int, y: Int) {

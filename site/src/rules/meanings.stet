@@ -106,3 +106,35 @@ pub spec fn is_barred(stones: CellSet, cell: Cell) -> Bool {
 pub spec fn is_inside(stones: CellSet, cell: Cell) -> Bool {
   any ground: CellSet { is_shut_in(stones, ground) and ground.has(cell) }
 }
+
+pub type Gates = open | shut
+
+pub spec fn is_passable(stones: CellSet, cell: Cell, gates: Gates) -> Bool {
+  if gates == :open { not stones.has(cell) } else { not is_barred(stones, cell) }
+}
+
+// A walk crosses no stone, but it can slip between two blocks that only meet at a corner.
+pub spec fn is_walk(stones: CellSet, walk: [Cell], gates: Gates) -> Bool {
+  walk.size > 0
+    and (every cell in walk { is_passable(stones, cell, gates) })
+    and every i in 1..walk.size { touches(walk[i - 1], walk[i]) }
+}
+
+pub spec fn can_walk(stones: CellSet, from: Cell, to: Cell, gates: Gates) -> Bool {
+  opaque
+
+  any walk: List<Cell> {
+    is_walk(stones, walk, gates) and walk[0] == from and walk[walk.size - 1] == to
+  }
+}
+
+// Someone can walk from here to the shore, or to another yard, which is one that they couldn't
+// reach with the gates shut.
+pub spec fn leads_out(stones: CellSet, cell: Cell) -> Bool {
+  opaque
+
+  any end: Cell {
+    can_walk(stones, cell, end, :open)
+      and (is_on_shore(end) or (is_inside(stones, end) and not can_walk(stones, cell, end, :shut)))
+  }
+}

@@ -5,7 +5,7 @@ import ./chance
 import ./forms { Form }
 import ./grid { CellSet, side }
 import ./guide { example }
-import ./islands { doodle }
+import ./islands { doodle, wards }
 import ./samples { Sample }
 
 type Place = (Int, Int)
@@ -20,6 +20,10 @@ fn rectangle(x: Int, y: Int, width: Int, depth: Int) -> List<Place> {
 
 fn moved(place: Place, way: Place, steps: Int = 1) -> Place {
   (place.0 + way.0 * steps, place.1 + way.1 * steps)
+}
+
+fn is_at_edge(place: Place) -> Bool {
+  min(place.0, place.1) == 0 or max(place.0, place.1) == side - 1
 }
 
 fn covers(places: Places, wanted: [Place]) -> Bool { wanted.all(it => places.has(it)) }
@@ -73,7 +77,6 @@ data Island {
   stones: Places,
   thick: Places,
   gates: List<Gate>,
-  walled: Places,
   cloistered: Places,
   inside: Places,  // This is the ground that's shut in once the gates are.
 }
@@ -103,8 +106,7 @@ fn Island.of(blocks: [Place]) -> Island {
   }
 
   inside = Set.of(shut_in(blocks + gates.flat_map(gate => gate.opening)))
-  (walled, cloistered) = (Set.of(shut_in(blocks)), Set.of(shut_in(thick_blocks)))
-  Island { stones, thick, gates, walled, cloistered, inside }
+  Island { stones, thick, gates, cloistered: Set.of(shut_in(thick_blocks)), inside }
 }
 
 fn Island.is_gateway(self, place: Place) -> Bool { @gates.any(gate => gate.opening.has(place)) }
@@ -124,10 +126,9 @@ fn Island.shelters(self, building: [Place]) -> Bool {
 fn Island.thick_form(self, mass: [Place], building: [Place]) -> Form {
   if is_rectangle(mass, 2, 2) {
     stands_alone = building.size == 4
-    is_at_edge = mass.any(((x, y)) => min(x, y) == 0 or max(x, y) == side - 1)
     if @gates.any(gate => gate.towers.has(mass[0])) { return :gatehouse }
     if stands_alone and @shelters(building) { return :wizards_tower }
-    return if stands_alone and is_at_edge { :lighthouse } else { :tower }
+    return if stands_alone and mass.any(is_at_edge) { :lighthouse } else { :tower }
   }
 
   if not shut_in(mass).is_empty() { return :cloister }
@@ -169,10 +170,17 @@ fn Island.name_blocks(self, building: [Place], edit forms: Map<Place, Form>) {
   }
 }
 
+// Whether someone can walk from this yard to the shore or to another yard.
+fn Island.leads_out(self, yard: [Place]) -> Bool {
+  own = Set.of(yard)
+  reach(yard[0], all_round, it => 0 <= it.0 < side and 0 <= it.1 < side and not @stones.has(it))
+    .any(it => is_at_edge(it) or (@inside.has(it) and not own.has(it)))
+}
+
 fn Island.yard_form(self, yard: [Place], forms: Map<Place, Form>) -> Form {
   border = yard.flat_map(place => all_round.map(way => moved(place, way)))
   gate_count = @gates.count(gate => gate.opening.any(it => border.has(it)))
-  if not covers(@walled, yard) {
+  if @leads_out(yard) {
     return if gate_count >= 2 { :market } else { :bailey }
   }
 
@@ -247,6 +255,31 @@ test "those islands have each form several times" {
   castles = List.filled_by(doodle_count, seed => Castle.of(doodle(u32(seed))))
   rare = Form.all.filter(form => castles.count(it => it.parts.any(part => part.form == form)) < 5)
   expect rare == []
+}
+
+const ward_count = 300
+
+test "islands that are walled into wards have their plain forms" {
+  set_time_limit(120s)
+  for seed in 0..ward_count { expect_plain_forms(wards(u32(seed))) }
+}
+
+test "those wards often have gates that lead to another yard, and gates that open nothing" {
+  set_time_limit(120s)
+  var joined = 0, closed = 0
+  for seed in 0..ward_count {
+    blocks = wards(u32(seed)).cells().map(cell => (cell % side, cell / side))
+    (island, walled) = (Island.of(blocks), Set.of(shut_in(blocks)))
+    by_gates = island.gates
+      .flat_map(gate => sides.map(way => moved(gate.opening[0], way)))
+      .filter(it => walled.has(it) and island.inside.has(it))
+    ways_out =
+      by_gates.map(place => island.leads_out(reach(place, all_round, it => island.inside.has(it))))
+    joined += Int(ways_out.has(true))
+    closed += Int(ways_out.has(false))
+  }
+
+  expect joined >= 50 and closed >= 50
 }
 
 test "rubble has its plain forms, however thickly it lies" {
