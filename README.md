@@ -12,11 +12,7 @@ It's written in Stet, whose pages are experimental. It has only been tried in Ch
 
 ## Questions for the owner
 
-1. **Should a courtyard lose its name when it's opened into another courtyard?** The brief says that
-   opening a wall takes the name, and also that a closed ring makes a courtyard. Here the outer ring is
-   still closed, so a plain gap leaves one big courtyard, and a gap that makes a gatehouse leaves two.
-   The alternative is to call any yard with a gate a bailey, but the outer yard would then be one too.
-2. **Should a wizard's tower, a moat or a secret garden give the castle a rank?** They give none, so a
+1. **Should a wizard's tower, a moat or a secret garden give the castle a rank?** They give none, so a
    moated wizard's tower is a "Wall", while a plain tower is a "Watch".
 
 ## Using it
@@ -33,10 +29,13 @@ It's written in Stet, whose pages are experimental. It has only been tried in Ch
 
 ## Where the brief was silent
 
-- **A gate is an opening.** Ground that's only closed off with the help of a gatehouse is a *bailey*,
-  and not a courtyard. So a courtyard that's opened to the outside loses its name even if the gap makes
-  a gatehouse.
-- **Blocks that only meet at a corner leave a gap,** and the sea isn't a wall.
+- **A gate is an opening, wherever it leads.** A *yard* is ground that's shut in once the gates are. If
+  you can walk from it to the shore or to another yard, through gates but over no stone, it's a *bailey*,
+  or a *market* if it has two gates or more. That goes for the yards on both sides of a gate, so a ring
+  within a ring has an inner and an outer bailey. A gatehouse that leads only back into the same yard,
+  or up against stone, opens nothing.
+- **A plain gap between two courtyards leaves one courtyard,** since its ring is still closed.
+- **Blocks that only meet at a corner leave a gap,** which a walk can slip through, and the sea isn't a wall.
 - **A moat, a tiltyard, an orchard and the gardens are kinds of courtyard,** and take its place where
   they fit. Where two forms fit and neither is a kind of the other, the earlier in
   [forms.stet](site/src/rules/forms.stet) wins.
@@ -48,7 +47,7 @@ It's written in Stet, whose pages are experimental. It has only been tried in Ch
 
 These are proved for every arrangement of blocks. So is that working out the parts always finishes and
 never panics, given enough memory. [meanings.stet](site/src/rules/meanings.stet) says what *thin*,
-*thick*, *tower* and *gate* mean, from nothing but where the stones are.
+*thick*, *tower*, *gate* and *walk* mean, from nothing but where the stones are.
 
 1. **The same blocks make the same castle.** They give identical parts and the same names, whatever
    order they're listed in. That naming never panics, and that the picture comes out the same too, is
@@ -56,10 +55,11 @@ never panics, given enough memory. [meanings.stet](site/src/rules/meanings.stet)
 2. **Each block belongs to exactly one part, and the most specific form wins.** A part is one connected
    piece, with all of its form that's joined to it. Its form fits what the survey found there, and
    neither a more specific kind of that form does, nor one that `wins_tie` in forms.stet puts first.
-3. **A courtyard loses its name when it's opened to the outside.** Ground that can be reached from the
-   shore without crossing stone is never a courtyard of any kind. All other empty ground is one, except
-   for the two or four squares between a gatehouse's towers. So opening an inner wall doesn't count
-   (question 1). That the page shows the change at once, even in the middle of a drag, is only tested.
+3. **A courtyard loses its name when its wall is opened.** A yard from which you can walk to the shore or
+   to another yard is never a courtyard of any kind, and every other yard is one. Nor is any other ground
+   that can be reached from the shore. All the empty ground that can't be is in some yard, except for
+   the two or four squares between a gatehouse's towers. That the page shows the change at once, even in
+   the middle of a drag, is only tested.
 
 Rule 2 relies on the survey to measure shapes. It's proved that each shape below has that form or a kind
 of it, and that no other shape does. A gate's opening counts only in the gatehouse's row.
@@ -71,11 +71,11 @@ of it, and that no other shape does. A gate's opening counts only in the gatehou
 | Thick stone | Bastion | Stables, great hall, keep, palace, cloister |
 | A square of four with no thick stone beside it | Tower | Lighthouse, wizard's tower |
 | Two level towers, one or two squares apart, with no stone between | Gatehouse | |
-| Ground that stone alone shuts in | Courtyard | Moat, the gardens, tiltyard, orchard |
-| Ground that's only shut in once the gates are | Bailey | Market |
+| A yard with no way to the shore or to another yard | Courtyard | Moat, the gardens, tiltyard, orchard |
+| Any other yard | Bailey | Market |
 
 [plain_forms.tests](site/src/rules/plain_forms.tests) has a separate, plain statement of all 25 forms,
-and compares every cell and part of 1,500 drawn islands with it. That's also what checks the few helpers
+and compares every cell and part of 1,800 drawn islands with it. That's also what checks the few helpers
 that the claims share with the code, such as which cells touch and where the shore is.
 
 | Also proved | Where the proof stops, and tests take over |

@@ -109,15 +109,28 @@ pub fn Castle.of(stones: CellSet) -> Castle {
     result.is_courtyard(cell) == (is_inside(stones, cell) and not leads_out(stones, cell))
   }
 
-  // The courtyards, of all kinds, are just the enclosed ground that isn't between a gate's towers.
-  claim every cell: Cell {
-    result.is_courtyard(cell) == (enclosed_by(stones).has(cell) and not is_gateway(stones, cell))
-  }
-
-  // Ground that needs a gate to shut it in is a bailey, or a kind of one.
+  // A yard that does lead out is a bailey, or a kind of one.
   claim every cell: Cell {
     (result.form_at(cell) is some(form) and form.is_a(:bailey))
-      == (is_inside(stones, cell) and not enclosed_by(stones).has(cell))
+      == (is_inside(stones, cell) and leads_out(stones, cell))
+  }
+
+  // So a yard that needs a gate to shut it off from the shore is a bailey, and never a courtyard.
+  claim every cell: Cell {
+    if result.is_courtyard(cell) {
+      enclosed_by(stones).has(cell) and not is_gateway(stones, cell)
+    }
+  }
+
+  claim every cell: Cell {
+    if is_inside(stones, cell) and not enclosed_by(stones).has(cell) {
+      result.form_at(cell) is some(form) and form.is_a(:bailey)
+    }
+  }
+
+  // Ground that stone encloses is always some yard, unless it's between a gate's towers.
+  claim every cell: Cell {
+    if enclosed_by(stones).has(cell) { is_inside(stones, cell) or is_gateway(stones, cell) }
   }
 
   found = survey(stones)

@@ -101,13 +101,11 @@ test "a market can have more than two gates" {
   expect read(rows).ends_with("market 35")
 }
 
-// README.md asks the owner about this.
-test "a breach or a gate in the wall between two courtyards leaves their ground a courtyard" {
+test "two baileys become one courtyard when the towers of the gate between them go" {
   var rows: List<Text> = [
     "#########", "#.......#", "#.......#", "#.##.##.#", "####.####", "#.......#", "#########",
   ]
-  expect read(rows).starts_with("gatehouse 10")
-    and read(rows).ends_with("courtyard 16, courtyard 7")
+  expect read(rows).starts_with("gatehouse 10") and read(rows).ends_with("bailey 16, bailey 7")
   rows[3] = "#.......#"
   expect read(rows).ends_with("courtyard 29")
 }

@@ -53,7 +53,7 @@ pub data Run {
 pub data Lone { is_in_circle: Bool, is_sheltered: Bool }
 
 pub data Yard {
-  is_walled: Bool = false,  // Stone alone shuts it in, without the help of a gate.
+  is_walled: Bool,  // Stone alone shuts it off from the shore, and from every other yard.
   is_cloistered: Bool,
   is_sheltered: Bool,
   is_channel: Bool,

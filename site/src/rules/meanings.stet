@@ -113,19 +113,21 @@ pub spec fn is_passable(stones: CellSet, cell: Cell, gates: Gates) -> Bool {
   if gates == :open { not stones.has(cell) } else { not is_barred(stones, cell) }
 }
 
+// Unlike a List, this has no limit on its length.
+pub spec data Walk { cells: [Cell] }
+
 // A walk crosses no stone, but it can slip between two blocks that only meet at a corner.
-pub spec fn is_walk(stones: CellSet, walk: [Cell], gates: Gates) -> Bool {
-  walk.size > 0
-    and (every cell in walk { is_passable(stones, cell, gates) })
-    and every i in 1..walk.size { touches(walk[i - 1], walk[i]) }
+pub spec fn is_walk(stones: CellSet, cells: [Cell], from: Cell, to: Cell, gates: Gates) -> Bool {
+  cells.first() == from
+    and cells.last() == to
+    and (every cell in cells { is_passable(stones, cell, gates) })
+    and every i in 1..cells.size { touches(cells[i - 1], cells[i]) }
 }
 
 pub spec fn can_walk(stones: CellSet, from: Cell, to: Cell, gates: Gates) -> Bool {
   opaque
 
-  any walk: List<Cell> {
-    is_walk(stones, walk, gates) and walk[0] == from and walk[walk.size - 1] == to
-  }
+  any walk: Walk { is_walk(stones, walk.cells, from, to, gates) }
 }
 
 // Someone can walk from here to the shore, or to another yard, which is one that they couldn't

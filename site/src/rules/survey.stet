@@ -5,8 +5,9 @@ import ./grid { Cell, CellSet, cell_count, column, is_on_shore, row, side, touch
 import ./groups { Area, are_joined, groups, is_group, splits_cleanly, square_from }
 import ./meanings {
   is_alone, is_barred, is_gate, is_gateway, is_in_gate_tower, is_in_tower, is_inside, is_shut_in,
-  is_square, is_thick, is_thin, is_tower,
+  is_square, is_thick, is_thin, is_tower, leads_out,
 }
+import ./proofs/walks
 import ./shapes { Gate }
 
 part proofs/survey
@@ -24,7 +25,7 @@ type Layout {
   thick: CellSet,
   gates: List<Gate>,
   gateways: CellSet,
-  walled: CellSet,
+  enclosed: CellSet,
   inside: CellSet,  // This is the ground that would be enclosed if every gate were shut.
 }
   claim every gate in @gates { gate.opening.is_on_island() }
@@ -35,7 +36,11 @@ type Layout {
     @thick.has(cell) == is_thick(@stones, column(cell), row(cell))
   }
   claim every cell: Cell {
-    if @walled.has(cell) { @inside.has(cell) or @gateways.has(cell) }
+    if @enclosed.has(cell) { @inside.has(cell) or @gateways.has(cell) }
+  }
+  claim is_sealed(@enclosed, @stones)
+  claim every cell: Cell {
+    @stones.has(cell) or @enclosed.has(cell) or leads_out(@stones, cell)
   }
 
 pub fn survey(stones: CellSet) -> Survey {
@@ -57,22 +62,24 @@ pub fn survey(stones: CellSet) -> Survey {
     }
 
     if layout.gateways.has(cell) { return Reading.gateway }
-    if not layout.walled.has(cell) and not layout.inside.has(cell) { return Reading.open_country }
-    yard = yards.get(cell) else panic("a yard was missed")
-    Reading.yard(Yard { ..yard, is_walled: layout.walled.has(cell) })
+    if not layout.inside.has(cell) { return Reading.open_country }
+    Reading.yard(yards.get(cell) else panic("a yard was missed"))
   })
 
   Survey { readings, gates: layout.gates }
 }
 
-// Stone is read as stone, and walled ground as a walled yard, unless it's between a gate's towers.
-pub spec fn is_faithful(reading: Reading, stones: CellSet, cell: Cell, is_walled: Bool) -> Bool {
+// Stone is read as stone, and a yard as walled unless a walk leads out of it.
+pub spec fn is_faithful(reading: Reading, stones: CellSet, cell: Cell, is_enclosed: Bool) -> Bool {
   is_bare = not is_barred(stones, cell)
   match reading {
     :thick(_) | :thin(_) | :lone(_) => stones.has(cell) and describes_block(reading, stones, cell)
     :gateway => is_gateway(stones, cell)
-    :yard(yard) => is_bare and is_inside(stones, cell) and yard.is_walled == is_walled
-    :open_country => is_bare and not is_inside(stones, cell) and not is_walled
+    :yard(yard) => is_bare
+      and is_inside(stones, cell)
+      and yard.is_walled != leads_out(stones, cell)
+      and (is_enclosed or not yard.is_walled)
+    :open_country => is_bare and not is_inside(stones, cell) and not is_enclosed
   }
 }
 
@@ -101,17 +108,18 @@ fn Block.reading(self) -> Reading {
 fn Layout.of(stones: CellSet) -> Layout {
   claim never panics
   claim identical(result.stones, stones)
-  claim result.walled == enclosed_by(stones)
+  claim result.enclosed == enclosed_by(stones)
 
   thick = shapes.thick_blocks(stones)
   gates = shapes.gates_between(towers_among(thick, stones), stones)
   gateways = gateways_of(gates)
   shut = CellSet.matching(cell => stones.has(cell) or gateways.has(cell))
-  walled = enclosed_by(stones)
-  proof enclosure.more_walls_open_nothing(walled, stones, shut)
+  enclosed = enclosed_by(stones)
+  proof enclosure.more_walls_open_nothing(enclosed, stones, shut)
+  proof walks.what_is_not_enclosed_leads_out(stones, enclosed)
   inside = enclosed_by(shut)
   proof shut_gates_are_walls(stones, shut, inside)
-  Layout { stones, thick, gates, gateways, walled, inside }
+  Layout { stones, thick, gates, gateways, enclosed, inside }
 }
 
 fn gateways_of(gates: [Gate]) -> CellSet {
@@ -271,6 +279,11 @@ fn Layout.yards(self, blocks: Map<Cell, Block>) -> Map<Cell, Yard> {
     if @inside.has(cell) { result.has(cell) }
   }
 
+  claim every cell: Cell {
+    if result.get(cell) is some(yard) { yard.is_walled != leads_out(@stones, cell) }
+  }
+
+  enclosures = groups(@enclosed, :corners_too)
   cloistered = enclosed_by(@thick)
   sheltered =
     CellSet.of(groups(@stones, :sides).filter(cells => @shelters(cells)).flat_map(cells => cells))
@@ -285,6 +298,7 @@ fn Layout.yards(self, blocks: Map<Cell, Block>) -> Map<Cell, Yard> {
     walls = border.cells().filter(cell => @stones.has(cell))
     neighbors = walls.filter_map(cell => best_form((try blocks.get(cell)).reading()))
     yard = Yard {
+      is_walled: @is_walled(cells, enclosures),
       is_cloistered: cloistered.has(cells[0]),
       is_sheltered: walls.all(cell => sheltered.has(cell)),
       is_channel: cells.size >= shortest_moat
@@ -299,4 +313,25 @@ fn Layout.yards(self, blocks: Map<Cell, Block>) -> Map<Cell, Yard> {
   }
 
   yards
+}
+
+// An enclosure is all the ground that's joined within stone, through any gates. A yard is walled if
+// it has an enclosure to itself.
+fn Layout.is_walled(self, yard: [Cell], enclosures: [List<Cell>]) -> Bool {
+  proved require is_group(yard, @inside, :corners_too)
+  proved require every cells in enclosures { is_group(cells, @enclosed, :corners_too) }
+  proved require every cell: Cell {
+    if @enclosed.has(cell) {
+      any cells in enclosures { cells.has(cell) }
+    }
+  }
+
+  claim never panics
+  claim every cell in yard { result != leads_out(@stones, cell) }
+
+  proof walks.a_yard_is_enclosed_or_not(@stones, @inside, @enclosed, yard)
+  ground = enclosures.first_where(cells => cells.has(yard[0])) else return false
+  proof walks.an_enclosure_leads_only_to_its_yards(@stones, @inside, @enclosed, yard, ground)
+  own = CellSet.of(yard)
+  ground.all(cell => own.has(cell) or not @inside.has(cell))
 }

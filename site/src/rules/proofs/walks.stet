@@ -1,0 +1,159 @@
+// Ties the walks of meanings.stet to the floods and the groups that the survey works with.
+import ../enclosure { is_open_country, is_sealed }
+import ../grid { Cell, CellSet, is_on_shore, touches }
+import ../groups { is_group, is_one_piece, splits_cleanly }
+import ../meanings { Gates, Walk, can_walk, is_inside, is_passable, is_walk, leads_out }
+
+// If no walk from a cell reached the shore, the ground that those walks cover would be sealed.
+pub proof fn what_is_not_enclosed_leads_out(stones: CellSet, enclosed: CellSet) {
+  require every cell: Cell {
+    enclosed.has(cell) or stones.has(cell) or is_open_country(cell, stones)
+  }
+
+  claim every cell: Cell {
+    stones.has(cell) or enclosed.has(cell) or leads_out(stones, cell)
+  } by {
+    if not stones.has(cell) and not leads_out(stones, cell) {
+      unfold leads_out(stones, cell)
+      reached = reach(stones, cell, :open)
+      walks_go_everywhere(stones, cell, :open, reached)
+      prove is_sealed(reached, stones)
+    }
+  }
+}
+
+pub proof fn a_yard_is_enclosed_or_not(
+  stones: CellSet,
+  inside: CellSet,
+  enclosed: CellSet,
+  yard: [Cell],
+) {
+  require every cell: Cell { inside.has(cell) == is_inside(stones, cell) }
+  require is_group(yard, inside, :corners_too) and is_sealed(enclosed, stones)
+
+  claim every cell in yard { enclosed.has(cell) == enclosed.has(yard[0]) }
+
+  prove splits_cleanly(yard, enclosed, :corners_too)
+}
+
+pub proof fn an_enclosure_leads_only_to_its_yards(
+  stones: CellSet,
+  inside: CellSet,
+  enclosed: CellSet,
+  yard: [Cell],
+  ground: [Cell],
+) {
+  require every cell: Cell { inside.has(cell) == is_inside(stones, cell) }
+  require is_group(yard, inside, :corners_too) and is_sealed(enclosed, stones)
+  require is_group(ground, enclosed, :corners_too) and ground.has(yard[0])
+
+  claim every cell in yard {
+    leads_out(stones, cell) == any end in ground { inside.has(end) and not yard.has(end) }
+  } by {
+    walks_cover_the_piece(stones, yard, cell, :shut)
+    walks_cover_the_piece(stones, ground, cell, :open)
+    unfold leads_out(stones, cell)
+  }
+
+  prove is_closed(stones, yard, :shut)
+  prove is_closed(stones, ground, :open)
+
+  half = CellSet.of(ground)
+  prove splits_cleanly(yard, half, :corners_too)
+  prove every cell in yard { ground.has(cell) }
+}
+
+// Nobody can step off these cells.
+spec fn is_closed(stones: CellSet, cells: [Cell], gates: Gates) -> Bool {
+  every cell in cells {
+    is_passable(stones, cell, gates) and every next: Cell {
+      if touches(cell, next) and is_passable(stones, next, gates) { cells.has(next) }
+    }
+  }
+}
+
+proof fn walks_cover_the_piece(stones: CellSet, piece: [Cell], from: Cell, gates: Gates) {
+  require is_one_piece(piece, :corners_too) and is_closed(stones, piece, gates) and piece.has(from)
+
+  claim every to: Cell { can_walk(stones, from, to, gates) == piece.has(to) }
+
+  reached = reach(stones, from, gates)
+  walks_go_everywhere(stones, from, gates, reached)
+  prove splits_cleanly(piece, reached, :corners_too)
+  prove every to in piece { reached.has(to) }
+  prove every to: Cell {
+    every walk: Walk {
+      if is_walk(stones, walk.cells, from, to, gates) { piece.has(to) }
+    }
+  } by {
+    a_walk_stays_in(stones, piece, walk.cells, from, to, gates)
+  }
+}
+
+proof fn a_walk_stays_in(
+  stones: CellSet,
+  piece: [Cell],
+  cells: [Cell],
+  from: Cell,
+  to: Cell,
+  gates: Gates,
+) {
+  require is_closed(stones, piece, gates)
+    and is_walk(stones, cells, from, to, gates)
+    and piece.has(from)
+
+  claim piece.has(to)
+
+  if cells.size > 1 {
+    a_walk_stays_in(stones, piece, cells[..cells.size - 1], from, cells[cells.size - 2], gates)
+  }
+}
+
+spec fn reach(stones: CellSet, from: Cell, gates: Gates) -> CellSet {
+  claim every to: Cell { result.has(to) == can_walk(stones, from, to, gates) }
+
+  CellSet.matching(to => can_walk(stones, from, to, gates))
+}
+
+// The cells that walks reach include their start, and every passable cell that touches one of them.
+proof fn walks_go_everywhere(stones: CellSet, from: Cell, gates: Gates, reached: CellSet) {
+  require is_passable(stones, from, gates)
+  require every to: Cell { reached.has(to) == can_walk(stones, from, to, gates) }
+
+  claim reached.has(from)
+  claim every to: Cell {
+    if reached.has(to) { is_passable(stones, to, gates) }
+  }
+
+  claim every to: Cell {
+    every next: Cell {
+      if reached.has(to) and touches(to, next) and is_passable(stones, next, gates) {
+        reached.has(next)
+      }
+    }
+  } by {
+    a_walk_can_go_on(stones, from, to, next, gates)
+  }
+
+  here_is_a_walk(stones, Walk { cells: [from] }, from, from, gates)
+}
+
+proof fn a_walk_can_go_on(stones: CellSet, from: Cell, to: Cell, next: Cell, gates: Gates) {
+  require can_walk(stones, from, to, gates)
+    and touches(to, next)
+    and is_passable(stones, next, gates)
+
+  claim can_walk(stones, from, next, gates)
+
+  prove every walk: Walk {
+    if is_walk(stones, walk.cells, from, to, gates) { can_walk(stones, from, next, gates) }
+  } by {
+    here_is_a_walk(stones, Walk { cells: walk.cells + [next] }, from, next, gates)
+  }
+}
+
+proof fn here_is_a_walk(stones: CellSet, walk: Walk, from: Cell, to: Cell, gates: Gates) {
+  require is_walk(stones, walk.cells, from, to, gates)
+
+  claim can_walk(stones, from, to, gates)
+}
