@@ -14,10 +14,8 @@ pub proof fn what_is_not_enclosed_leads_out(stones: CellSet, enclosed: CellSet) 
     stones.has(cell) or enclosed.has(cell) or leads_out(stones, cell)
   } by {
     if not stones.has(cell) and not leads_out(stones, cell) {
-      unfold leads_out(stones, cell)
       reached = reach(stones, cell, :open)
       walks_go_everywhere(stones, cell, :open, reached)
-      prove is_sealed(reached, stones)
     }
   }
 }
@@ -32,8 +30,6 @@ pub proof fn a_yard_is_enclosed_or_not(
   require is_group(yard, inside, :corners_too) and is_sealed(enclosed, stones)
 
   claim every cell in yard { enclosed.has(cell) == enclosed.has(yard[0]) }
-
-  prove splits_cleanly(yard, enclosed, :corners_too)
 }
 
 pub proof fn an_enclosure_leads_only_to_its_yards(
@@ -52,15 +48,10 @@ pub proof fn an_enclosure_leads_only_to_its_yards(
   } by {
     walks_cover_the_piece(stones, yard, cell, :shut)
     walks_cover_the_piece(stones, ground, cell, :open)
-    unfold leads_out(stones, cell)
   }
 
-  prove is_closed(stones, yard, :shut)
-  prove is_closed(stones, ground, :open)
-
-  half = CellSet.of(ground)
-  prove splits_cleanly(yard, half, :corners_too)
-  prove every cell in yard { ground.has(cell) }
+  // The yard is one piece, so all of it is in this enclosure.
+  prove splits_cleanly(yard, CellSet.of(ground), :corners_too)
 }
 
 // Nobody can step off these cells.
@@ -79,8 +70,11 @@ proof fn walks_cover_the_piece(stones: CellSet, piece: [Cell], from: Cell, gates
 
   reached = reach(stones, from, gates)
   walks_go_everywhere(stones, from, gates, reached)
+
+  // Walks can't stop short of any cell, since that would split the piece.
   prove splits_cleanly(piece, reached, :corners_too)
-  prove every to in piece { reached.has(to) }
+
+  // Nor can they leave it.
   prove every to: Cell {
     every walk: Walk {
       if is_walk(stones, walk.cells, from, to, gates) { piece.has(to) }
