@@ -10,11 +10,6 @@ guidebook beside the island keeps a labeled plan and hints at the 25 forms there
 
 It's written in Stet, whose pages are experimental. It has only been tried in Chromium.
 
-## Questions for the owner
-
-1. **Should a wizard's tower, a moat or a secret garden give the castle a rank?** They give none, so a
-   moated wizard's tower is a "Wall", while a plain tower is a "Watch".
-
 ## Using it
 
 - **Click** grass to lay a block, or a block to remove it. **Drag** to do the same to many. That works
@@ -39,6 +34,11 @@ It's written in Stet, whose pages are experimental. It has only been tried in Ch
 - **A moat, a tiltyard, an orchard and the gardens are kinds of courtyard,** and take its place where
   they fit. Where two forms fit and neither is a kind of the other, the earlier in
   [forms.stet](site/src/rules/forms.stet) wins.
+- **The grandest part gives the castle its rank.** From the top: Palace, Castle (a keep), Abbey (a
+  cloister), Town (a market), Fort (a gatehouse), Manor (a great hall), Priory (a chapel), Spire (a
+  wizard's tower), Court (a courtyard of any kind), Redoubt (a bastion), Watch (a tower), Point (a
+  lighthouse), Grange (a windmill), Farm (stables), Wall (a rampart) and Stones. The rest of the name
+  comes from where that part stands. For a Court, that's a plain courtyard if there is one.
 - **Blocks don't stack.** A form chooses its own height.
 - **Every part has a resident.** If a building has only moat, stone and gateways beside it, one of its
   people stands on the roof.
@@ -85,10 +85,10 @@ that the claims share with the code, such as which cells touch and where the sho
 | A castle's code reads back as the same stones. A code is accepted if it's 121 hex digits, and not otherwise. | Putting the code in storage or a link, and getting it out again |
 | The square at a yard's heart has an ornament. | Finding that square, and which ornament it has |
 
-Each form's residents are only tested, as are the plan and its key, discoveries, undo, bringing a castle
-back and the view. The drawings are tested for their order, their place, their height and a few pixels,
-and were otherwise checked by eye. Outside what's proved, indexes and arithmetic are checked as the page
-runs.
+Each form's residents are only tested, as are the castle's rank, the plan and its key, discoveries, undo,
+bringing a castle back and the view. The drawings are tested for their order, their place, their height
+and a few pixels, and were otherwise checked by eye. Outside what's proved, indexes and arithmetic are
+checked as the page runs.
 
 ## The code
 
