@@ -2,6 +2,7 @@ import test_tabs { BoundingBox, BrowserTab, css, role }
 import ../helpers { click_plan, open_page, tally }
 import ../rules/code
 import ../rules/grid { CellSet }
+import ../rules/islands { drawn }
 
 with test_tabs
 
@@ -47,4 +48,22 @@ test "the plan stays put as the key empties and fills, in any window and however
     tab.pointer_up()
     expect tally(tab).starts_with(left) and tab.bounding_box(plan) == box
   }
+}
+
+fn contains(outer: BoundingBox, inner: BoundingBox) -> Bool {
+  outer.x <= inner.x
+    and inner.x + inner.width <= outer.x + outer.width
+    and outer.y <= inner.y
+    and inner.y + inner.height <= outer.y + outer.height
+}
+
+test "the gatehouse's label has a plate under it, and the opening shows above and below" {
+  tab = open_page("/?castle={code.encode(drawn("##.## ##.##"))}")
+  (label, opening) = (tab.bounding_box(css(".label")), tab.bounding_box(css(".opening")))
+  expect tab.texts(css(".label")) == ["1 Gatehouse"] and label.overlaps(opening)
+  expect tab.count(css(".opening ~ .plate.gatehouse")) == 1
+  plate = tab.bounding_box(css(".plate"))
+  expect contains(plate, label)
+  expect plate.y - opening.y >= opening.height / 5.0
+  expect opening.y + opening.height - (plate.y + plate.height) >= opening.height / 5.0
 }
