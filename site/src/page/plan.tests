@@ -1,8 +1,10 @@
 import test_tabs { BoundingBox, BrowserTab, css, role }
 import ../helpers { click_plan, open_page, tally }
+import ../rules/castle { Castle }
 import ../rules/code
-import ../rules/grid { CellSet }
-import ../rules/islands { drawn }
+import ../rules/grid { Cell, CellSet, column, row }
+import ../rules/islands { doodle, drawn, wards }
+import ../rules/samples { Sample }
 
 with test_tabs
 
@@ -66,4 +68,56 @@ test "the gatehouse's label has a plate under it, and the opening shows above an
   expect contains(plate, label)
   expect plate.y - opening.y >= opening.height / 5.0
   expect opening.y + opening.height - (plate.y + plate.height) >= opening.height / 5.0
+}
+
+fn boxes(tab: BrowserTab, selector: Str) -> List<BoundingBox> {
+  if tab.count(css(selector)) == 0 { [] } else { tab.bounding_boxes(css(selector)) }
+}
+
+fn square_of(cell: Cell, paper: BoundingBox) -> BoundingBox {
+  size = paper.width / 22.0
+  BoundingBox {
+    x: paper.x + F64(column(cell)) * size,
+    y: paper.y + F64(row(cell)) * size,
+    width: size,
+    height: size,
+  }
+}
+
+// Gates of both widths face both ways, alone, in a row and round a square.
+const many_gates = CellSet.drawn([
+  "##.##..##..##..##..##", "##.##..##..##..##..##", "", "", "", "##...##...##.##",
+  "##...##...##.##", "", "##........##.##", "##...##...##.##", ".....##", "", "", "##..##",
+  "##..##",
+])
+
+test "every label lies on its own part's tint or on a plate, and no plate hides an opening" {
+  set_time_limit(120s)
+  width = each(1280, 360)
+  tab = open_page()
+  tab.resize(width, 800)
+  doodles = List.filled_by(8, i => if i % 2 == 0 { doodle(u32(i)) } else { wards(u32(i)) })
+  for stones in [many_gates] + Sample.all.map(it => it.stones()) + doodles {
+    tab.store(:local, "stones", "\"{code.encode(stones)}\"")
+    castle = Castle.of(stones)
+    (paper, labels, plates) = (tab.bounding_box(plan), boxes(tab, ".label"), boxes(tab, ".plate"))
+    expect labels.size == castle.parts.size
+    for i, part in castle.parts {
+      tinted = part.cells.filter(cell => stones.has(cell) or part.form.is_yard())
+      beneath = CellSet.matching(cell => square_of(cell, paper).overlaps(labels[i])).cells()
+      is_legible =
+        beneath.all(cell => tinted.has(cell)) or plates.any(it => contains(it, labels[i]))
+      expect (part.form, is_legible) == (part.form, true)
+    }
+
+    for opening in boxes(tab, ".opening") {
+      expect plates.sum(it => shared_area(it, opening)) <= 0.51 * opening.width * opening.height
+    }
+  }
+}
+
+fn shared_area(a: BoundingBox, b: BoundingBox) -> F64 {
+  if not a.overlaps(b) { return 0.0 }
+  (min(a.x + a.width, b.x + b.width) - max(a.x, b.x))
+    * (min(a.y + a.height, b.y + b.height) - max(a.y, b.y))
 }
