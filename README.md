@@ -87,8 +87,8 @@ that the claims share with the code, such as which cells touch and where the sho
 
 Each form's residents are only tested, as are the castle's rank, the plan and its key, discoveries, undo,
 bringing a castle back and the view. The drawings are tested for their order, their place, their height
-and a few pixels, and were otherwise checked by eye. Outside what's proved, indexes and arithmetic are
-checked as the page runs.
+and a few pixels, and the plan's pale labels for what lies behind them. They were otherwise checked by
+eye. Outside what's proved, indexes and arithmetic are checked as the page runs.
 
 ## The code
 

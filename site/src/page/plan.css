@@ -25,7 +25,7 @@ text { text-anchor: middle; font-size: 0.8px; text-rendering: geometricPrecision
 .fill { fill: var(--tint) }
 .outline { fill: none; stroke: var(--ink); stroke-width: 0.08; stroke-linecap: square }
 .opening { fill: #e3c5a8 }
-.label.gatehouse { stroke: var(--tint); stroke-width: 0.25; stroke-linejoin: round; paint-order: stroke }
+.plate { fill: color-mix(in srgb, var(--tint), var(--ink) 45%) }
 .consulted .fill { fill: color-mix(in srgb, var(--tint), #f0a800 55%) }
 .label { fill: var(--lettering); font-weight: 700 }
 .label.yard { font-style: italic }

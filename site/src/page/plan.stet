@@ -71,15 +71,23 @@ view Label(part: Part) {
   room = largest_area(part.cells) else return
   entry = @entries.first_where(it => it.form == part.form) else return
   has_room = F64(room.width) * letters_per_cell >= F64(part.form.title.char_count() + 2)
+  text = if has_room { "{entry.number} {part.form.title}" } else { "{entry.number}" }
+  (x, y) = (F64(room.x) + F64(room.width) / 2.0, F64(room.y) + F64(room.depth) / 2.0)
 
-  <text
-    class="label {part.form.name}"
-    class.yard={part.form.is_yard()}
-    x={F64(room.x) + F64(room.width) / 2.0}
-    y={F64(room.y) + F64(room.depth) / 2.0}
-    dy="0.26"
-  >
-    if has_room { "{entry.number} {part.form.title}" } else { "{entry.number}" }
+  // A gatehouse's pale letters would fade where they cross its opening.
+  if part.form == :gatehouse {
+    width = max(F64(text.char_count()) / letters_per_cell, 0.8)
+    <rect
+      class="plate gatehouse"
+      x={x - width / 2.0}
+      y={y - 0.48}
+      width={width}
+      height="0.96"
+      rx="0.2"
+    />
+  }
+  <text class="label {part.form.name}" class.yard={part.form.is_yard()} x={x} y={y} dy="0.26">
+    {text}
   </text>
 }
 
