@@ -30,7 +30,8 @@ It's written in Stet, whose pages are experimental. It has only been tried in Ch
   within a ring has an inner and an outer bailey. A gatehouse that leads only back into the same yard,
   or up against stone, opens nothing.
 - **A plain gap between two courtyards leaves one courtyard,** since its ring is still closed.
-- **Blocks that only meet at a corner leave a gap,** which a walk can slip through, and the sea isn't a wall.
+- **Blocks that only meet at a corner leave a gap,** which a walk can slip through, and the sea
+  isn't a wall.
 - **A moat, a tiltyard, an orchard and the gardens are kinds of courtyard,** and take its place where
   they fit. Where two forms fit and neither is a kind of the other, the earlier in
   [forms.stet](site/src/rules/forms.stet) wins.
@@ -56,10 +57,10 @@ never panics, given enough memory. [meanings.stet](site/src/rules/meanings.stet)
    piece, with all of its form that's joined to it. Its form fits what the survey found there, and
    neither a more specific kind of that form does, nor one that `wins_tie` in forms.stet puts first.
 3. **A courtyard loses its name when its wall is opened.** A yard from which you can walk to the shore or
-   to another yard is never a courtyard of any kind, and every other yard is one. Nor is any other ground
-   that can be reached from the shore. All the empty ground that can't be is in some yard, except for
-   the two or four squares between a gatehouse's towers. That the page shows the change at once, even in
-   the middle of a drag, is only tested.
+   to another yard is never a courtyard of any kind, and every other yard is one. No ground that can be
+   reached from the shore is a courtyard. All other empty ground is in some yard, except for the two or
+   four squares between a gatehouse's towers. That the page shows the change at once, even in the middle
+   of a drag, is only tested.
 
 Rule 2 relies on the survey to measure shapes. It's proved that each shape below has that form or a kind
 of it, and that no other shape does. A gate's opening counts only in the gatehouse's row.
