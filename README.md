@@ -2,7 +2,7 @@
 
 Lay plain stone blocks on an island, and watch them rise into ramparts, towers, gatehouses, cloisters
 and courtyards as the page recognizes their shapes. Each part gets a name and residents, and a
-guidebook beside the island keeps a labeled plan and hints at the 25 forms there are to find.
+guidebook beside the island keeps a labeled plan and hints at the 29 forms there are to find.
 
     stet run --watch    # serves it at http://127.0.0.1:8080
     stet test           # needs Node 22.15 or later, and Chromium
@@ -22,6 +22,35 @@ It's written in Stet, whose pages are experimental. It has only been tried in Ch
 - Your castle and your discoveries are kept in the browser. A form counts as discovered when your own
   click or drag makes it, and not when you visit it.
 
+## Thick stone
+
+A block is *thick* if it lies in a two-by-two square of stone. A *core* is a whole joined group of blocks
+that each lie in a three-by-three square, and it's *square* if it's exactly three by three or four by
+four. *Joined* and *against* mean by a side. For a thick block, the first of these that fits wins:
+
+1. Two square cores of one size, level, one to three squares apart, with no stone between, are a **great
+   gatehouse**. Its opening is a gate in every rule about yards and shelter.
+2. A square core that's joined, through any stone, to another core with at least as many blocks is a
+   **great tower**.
+3. A whole joined group of thick blocks is one **cloister**, cores and all, if it rings from 1 to 36
+   squares in all, built on or not, and has no block of 1 or 2. Only ground that a cloister rings can be a
+   herb garden.
+4. Any other core is a **keep**, or a **palace** if all the stone that's joined to it stands within yards.
+
+The remaining thick blocks fall into joined pieces, and each piece is read by itself:
+
+5. Against a block of a great tower or a great gatehouse, it's a **curtain wall**, whatever its shape.
+6. Against a keep or a palace, with four blocks or fewer, it's a **forebuilding**.
+7. Two by two, it's a **tower** or a kind of one, such as half of a gatehouse. Two by three, it's
+   **stables**, and two by four or more, a **great hall**.
+8. Otherwise it's a curtain wall if it spans eleven rows or eleven columns or more, and a **bastion** if not.
+
+These rules have a limit. Stone that's three thick is always core, so a hall that's laid along a keep's
+side becomes part of the keep. To stay a hall, it has to meet the keep end on.
+
+Great gatehouses and curtain walls are named by the compass, and great towers and forebuildings as towers
+are. Saved castles and links hold only stones, so they're read by these rules however old they are.
+
 ## Where the brief was silent
 
 - **A gate is an opening, wherever it leads.** A *yard* is ground that's shut in once the gates are. If
@@ -35,11 +64,12 @@ It's written in Stet, whose pages are experimental. It has only been tried in Ch
 - **A moat, a tiltyard, an orchard and the gardens are kinds of courtyard,** and take its place where
   they fit. Where two forms fit and neither is a kind of the other, the earlier in
   [forms.stet](site/src/rules/forms.stet) wins.
-- **The grandest part gives the castle its rank.** From the top: Palace, Castle (a keep), Abbey (a
-  cloister), Town (a market), Fort (a gatehouse), Manor (a great hall), Priory (a chapel), Spire (a
-  wizard's tower), Court (a courtyard of any kind), Redoubt (a bastion), Watch (a tower), Point (a
-  lighthouse), Grange (a windmill), Farm (stables), Wall (a rampart) and Stones. The rest of the name
-  comes from where that part stands. For a Court, that's a plain courtyard if there is one.
+- **The grandest part gives the castle its rank.** From the top: Palace, Castle (a keep, a great
+  gatehouse, a great tower or a curtain wall), Abbey (a cloister), Town (a market), Fort (a gatehouse),
+  Manor (a great hall), Priory (a chapel), Spire (a wizard's tower), Court (a courtyard of any kind),
+  Redoubt (a bastion), Watch (a tower), Point (a lighthouse), Grange (a windmill), Farm (stables), Wall (a
+  rampart) and Stones. The rest of the name comes from where that part stands. For a Castle, that's the
+  first of its four that stands, and for a Court, it's a plain courtyard if there is one.
 - **Blocks don't stack.** A form chooses its own height.
 - **Every part has a resident.** If a building has only moat, stone and gateways beside it, one of its
   people stands on the roof.
