@@ -1,32 +1,33 @@
 // The forms that a part can take, and how one is chosen when several fit.
 
 // A form comes before any that it's a kind of. Where two unrelated forms fit, the earlier wins.
-pub table Form  | title: Str {
-  gatehouse     | "Gatehouse"
-  wizards_tower | "Wizard’s tower"
-  lighthouse    | "Lighthouse"
-  tower         | "Tower"
-  cloister      | "Cloister"
-  palace        | "Palace"
-  keep          | "Keep"
-  great_hall    | "Great hall"
-  stables       | "Stables"
-  bastion       | "Bastion"
-  chapel        | "Chapel"
-  windmill      | "Windmill"
-  turret        | "Turret"
-  rampart       | "Rampart"
-  stone_circle  | "Stone circle"
-  well          | "Well"
-  waystone      | "Waystone"
-  moat          | "Moat"
-  secret_garden | "Secret garden"
-  herb_garden   | "Herb garden"
-  tiltyard      | "Tiltyard"
-  orchard       | "Orchard"
-  courtyard     | "Courtyard"
-  market        | "Market"
-  bailey        | "Bailey"
+// The salt helps to choose a part's name, so changing one would rename the parts of saved castles.
+pub table Form  | title: Str       | salt: Int {
+  gatehouse     | "Gatehouse"      | 0
+  wizards_tower | "Wizard’s tower" | 1
+  lighthouse    | "Lighthouse"     | 2
+  tower         | "Tower"          | 3
+  cloister      | "Cloister"       | 4
+  palace        | "Palace"         | 5
+  keep          | "Keep"           | 6
+  great_hall    | "Great hall"     | 7
+  stables       | "Stables"        | 8
+  bastion       | "Bastion"        | 9
+  chapel        | "Chapel"         | 10
+  windmill      | "Windmill"       | 11
+  turret        | "Turret"         | 12
+  rampart       | "Rampart"        | 13
+  stone_circle  | "Stone circle"   | 14
+  well          | "Well"           | 15
+  waystone      | "Waystone"       | 16
+  moat          | "Moat"           | 17
+  secret_garden | "Secret garden"  | 18
+  herb_garden   | "Herb garden"    | 19
+  tiltyard      | "Tiltyard"       | 20
+  orchard       | "Orchard"        | 21
+  courtyard     | "Courtyard"      | 22
+  market        | "Market"         | 23
+  bailey        | "Bailey"         | 24
 }
 
 // What the survey found at one cell. A block is thick if it's in a two-by-two square of stone, lone

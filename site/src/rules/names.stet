@@ -64,7 +64,7 @@ fn epithet(part: Part, buildings: [List<Cell>]) -> Text {
     return bearing(Area.around(part.cells), surroundings(part, buildings))
   }
 
-  one_of(epithets, part.cells[0], Int(part.form))
+  one_of(epithets, part.cells[0], part.form.salt)
 }
 
 // A wall is placed within the building that it's joined to, or if it stands alone, the whole

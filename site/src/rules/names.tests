@@ -1,6 +1,7 @@
 import ./grid { column, row }
 import ./guide
 import ./islands { drawn }
+import ./samples { Sample }
 
 fn built(rows: [Text]) -> Castle { Castle.of(CellSet.drawn(rows, left: 2, top: 2)) }
 
@@ -109,4 +110,142 @@ test "whichever two patterns stand side by side, the grandest part gives the ran
       expect castle_name(castle).ends_with(" {rank}")
     }
   }
+}
+
+fn name_in_pattern(form: Form) -> Text {
+  castle = Castle.of(guide.example(form))
+  part_names(castle)[castle.parts.find_where(it => it.form == form) else panic("it isn't there")]
+}
+
+// People have saved castles with these names, so a new form mustn't change them.
+test name_in_pattern {
+  :gatehouse     => "Middle gatehouse"
+  :wizards_tower => "Griffin wizard’s tower"
+  :lighthouse    => "Harvest lighthouse"
+  :tower         => "Falcon tower"
+  :cloister      => "Thistle cloister"
+  :palace        => "Falcon palace"
+  :keep          => "Griffin keep"
+  :great_hall    => "Amber great hall"
+  :stables       => "Lantern stables"
+  :bastion       => "Heron bastion"
+  :chapel        => "Otter chapel"
+  :windmill      => "Harvest windmill"
+  :turret        => "North-west turret"
+  :rampart       => "Middle rampart"
+  :stone_circle  => "Badger stone circle"
+  :well          => "Heron well"
+  :waystone      => "Harvest waystone"
+  :moat          => "Amber moat"
+  :secret_garden => "Wyvern secret garden"
+  :herb_garden   => "Midsummer herb garden"
+  :tiltyard      => "Wyvern tiltyard"
+  :orchard       => "Falcon orchard"
+  :courtyard     => "Falcon courtyard"
+  :market        => "Heron market"
+  :bailey        => "Lantern bailey"
+}
+
+// Each part's name, and its number of cells.
+fn roll_of(stones: CellSet) -> List<Text> {
+  castle = Castle.of(stones)
+  names = part_names(castle)
+  List.filled_by(names.size, i => "{names[i]} {castle.parts[i].cells.size}")
+}
+
+test "the first castle and the three to visit have these parts and names" {
+  expect castle_name(Castle.of(samples.starter)) == "Ashford Watch"
+  expect roll_of(samples.starter) == [
+    "Otter tower 4",
+    "Amber tower 4",
+    "South-west turret 1",
+    "South-east turret 1",
+    "North rampart 7",
+    "West rampart 5",
+    "East rampart 5",
+    "South-west rampart 3",
+    "South-east rampart 3",
+  ]
+  expect roll_of(Sample.stronghold.stones()) == [
+    "South gatehouse 10",
+    "Harvest tower 4",
+    "Wyvern tower 4",
+    "Thistle tower 4",
+    "Juniper tower 4",
+    "Raven keep 16",
+    "Raven great hall 10",
+    "Whistling stables 6",
+    "Bramble windmill 5",
+    "North-east turret 1",
+    "East turret 1",
+    "North-west rampart 3",
+    "North-east rampart 5",
+    "North-west rampart II 3",
+    "North-east rampart II 5",
+    "North rampart 3",
+    "East rampart 5",
+    "East rampart II 2",
+    "South-west rampart 4",
+    "South-east rampart 1",
+    "South-west rampart II 4",
+    "South-east rampart II 3",
+    "Magpie well 1",
+    "Badger well 1",
+    "Whistling courtyard 24",
+    "Falcon bailey 101",
+  ]
+  expect roll_of(Sample.abbey.stones()) == [
+    "Bramble lighthouse 4",
+    "Bramble cloister 48",
+    "Pilgrim great hall 10",
+    "Whistling chapel 7",
+    "Heron windmill 5",
+    "West turret 1",
+    "South-west turret 1",
+    "South turret 1",
+    "North-west rampart 8",
+    "West rampart 7",
+    "South rampart 1",
+    "South-west rampart 8",
+    "Midsummer stone circle 4",
+    "Pilgrim herb garden 16",
+    "Wyvern orchard 49",
+  ]
+  expect roll_of(Sample.royal_seat.stones()) == [
+    "South-east gatehouse 10",
+    "South gatehouse 10",
+    "Wyvern wizard’s tower 4",
+    "Magpie tower 4",
+    "Pilgrim tower 4",
+    "Harvest palace 15",
+    "Harvest stables 6",
+    "North-west turret 1",
+    "North-east turret 1",
+    "South-west turret 1",
+    "South-east turret 1",
+    "West turret 1",
+    "South turret 1",
+    "East turret 1",
+    "South-west turret II 1",
+    "South turret II 1",
+    "South-east turret II 1",
+    "North rampart 14",
+    "West rampart 10",
+    "East rampart 10",
+    "North rampart II 3",
+    "West rampart II 2",
+    "East rampart II 2",
+    "South rampart 3",
+    "South-west rampart 7",
+    "South-east rampart 6",
+    "West rampart III 1",
+    "South rampart II 5",
+    "South-west rampart II 1",
+    "South rampart III 7",
+    "South rampart IV 1",
+    "Bramble secret garden 6",
+    "Griffin tiltyard 35",
+    "Harvest courtyard 101",
+    "Ivy market 30",
+  ]
 }
