@@ -92,7 +92,7 @@ fn paint_portrait(canvas: HTMLCanvasElement, form: Form) {
 table stature(form: Form) -> F64 {
   :wizards_tower or :palace                 => 6.2
   :tower or :lighthouse or :keep or :chapel => 4.7
-  :gatehouse or :turret or :windmill or :great_hall => 3.0
+  :gatehouse or :turret or :windmill or :great_hall or :forebuilding => 3.0
   else                                      => 1.2
 }
 

@@ -17,7 +17,7 @@ text { text-anchor: middle; font-size: 0.8px; text-rendering: geometricPrecision
 .yard { --tint: #eadcb4; --lettering: var(--ink) }
 .tower, .turret, .wizards_tower, .lighthouse { --tint: #3f5f80 }
 .gatehouse, .keep, .palace { --tint: #9c3b2e }
-.great_hall, .stables, .windmill { --tint: #946421 }
+.forebuilding, .great_hall, .stables, .windmill { --tint: #946421 }
 .chapel, .cloister, .stone_circle { --tint: #6c4d7d }
 .bailey, .orchard, .herb_garden, .secret_garden { --tint: #cbdca6 }
 .moat { --tint: #b3d8de }

@@ -6,8 +6,8 @@ import ./grid {
 }
 import ./groups { Joint, are_joined, groups, is_group, is_one_piece }
 import ./meanings {
-  is_alone, is_barred, is_gate, is_gateway, is_in_gate_tower, is_in_tower, is_inside, is_thick,
-  is_thin, leads_out,
+  is_alone, is_barred, is_gate, is_gateway, is_in_core, is_in_gate_tower, is_in_tower, is_inside,
+  is_thick, is_thin, leads_out,
 }
 import ./shapes { Gate }
 import ./survey { survey }
@@ -42,6 +42,13 @@ pub type Castle {
       form.is_a(:rampart) == is_thin(@stones, column(cell), row(cell))
         and form.is_a(:bastion) == is_thick(@stones, column(cell), row(cell))
         and form.is_a(:waystone) == is_alone(@stones, column(cell), row(cell))
+    }
+  }
+
+  // A keep or a palace never swallows the stone beside it, and only a cloister can swallow a core.
+  claim every cell: Cell {
+    if @forms[cell] != Form.cloister {
+      (@forms[cell] is some(:keep | :palace)) == is_in_core(@stones, cell)
     }
   }
 

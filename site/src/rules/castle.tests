@@ -169,3 +169,29 @@ test "the castles to visit have these names and yards" {
   expect yards_of(Sample.royal_seat.stones())
     == "courtyard 101, secret_garden 6, tiltyard 35, market 30"
 }
+
+// Lists each part's form and its size, which is in squares for a yard and otherwise in blocks.
+fn parts_on(stones: CellSet) -> Text {
+  Castle.of(stones).parts
+    .map(part => "{part.form.name} {part.cells.count(it => stones.has(it) or part.form.is_yard())}")
+    .join(", ")
+}
+
+fn parts_in(rows: Str) -> Text { parts_on(drawn(rows)) }
+
+test "what's built against a keep is read by itself" {
+  expect parts_in("###.... ####### #######") == "keep 9, great_hall 8"
+  expect parts_in("#### #### #### #### .##.") == "keep 16, forebuilding 2"
+  expect parts_in("##### ##### ##### ##.## ##.##") == "keep 15, forebuilding 4, forebuilding 4"
+  expect parts_in("###.. ###.. ##### ..###") == "keep 9, bastion 5"
+  with_stables = parts_in("###### #....# #....# #....# ###### ###### ###...")
+  expect with_stables.starts_with("keep 9, stables 6") and with_stables.ends_with("tiltyard 12")
+}
+
+test "two forebuildings make no gate" {
+  expect Castle.of(drawn("##### ##### ##### ##.## ##.##")).gates == []
+}
+
+test "a hall that's laid along a keep's side becomes part of it" {
+  expect parts_in("#### #### #### #### ####") == "keep 20"
+}

@@ -10,6 +10,7 @@ pub table Form  | title: Str       | salt: Int {
   cloister      | "Cloister"       | 4
   palace        | "Palace"         | 5
   keep          | "Keep"           | 6
+  forebuilding  | "Forebuilding"   | 25
   great_hall    | "Great hall"     | 7
   stables       | "Stables"        | 8
   bastion       | "Bastion"        | 9
@@ -30,20 +31,33 @@ pub table Form  | title: Str       | salt: Int {
   bailey        | "Bailey"         | 24
 }
 
-// What the survey found at one cell. A block is thick if it's in a two-by-two square of stone, lone
-// if no block shares a side with it, and otherwise thin.
-pub type Reading = open_country | gateway | thick(Mass) | thin(Run) | lone(Lone) | yard(Yard)
+// What the survey found at one cell. A block is in a core if it's in a three-by-three square of
+// stone, thick if it's only in a two-by-two square, lone if no block shares a side with it, and
+// otherwise thin.
+pub type Reading =
+  | open_country
+  | gateway
+  | core(Core)
+  | thick(Mass)
+  | thin(Run)
+  | lone(Lone)
+  | yard(Yard)
 
-// A mass is all the thick blocks that are joined by their sides.
+pub data Core { is_in_cloister: Bool, is_sheltered: Bool }
+
+// A mass is all the thick blocks that are joined by their sides, once the cores are taken out.
 pub data Mass {
+  size: Int,
   oblong_length: Int?,  // If the mass is a rectangle that's two blocks wide, this is its length.
-  has_core: Bool,       // A core is a three-by-three square.
-  is_ring: Bool,
+  is_in_cloister: Bool,
+  abuts_core: Bool,
   flanks_gate: Bool,
   stands_free: Bool,
   is_sheltered: Bool,
   is_on_shore: Bool,
 }
+
+pub fn Mass.is_tower(self) -> Bool { @oblong_length == 2 and not @abuts_core }
 
 pub data Run {
   is_corner: Bool,
@@ -67,6 +81,7 @@ pub fn Form.fits(self, reading: Reading) -> Bool {
   match reading {
     :open_country => false
     :gateway => self == :gatehouse
+    :core(core) => fits_core(self, core)
     :thick(mass) => fits_mass(self, mass)
     :thin(run) => fits_run(self, run)
     :lone(lone) => fits_lone(self, lone)
@@ -75,16 +90,23 @@ pub fn Form.fits(self, reading: Reading) -> Bool {
   }
 }
 
+fn fits_core(form: Form, core: Core) -> Bool {
+  match form {
+    :cloister => core.is_in_cloister
+    :palace => core.is_sheltered
+    else => form is :keep | :bastion
+  }
+}
+
 fn fits_mass(form: Form, mass: Mass) -> Bool {
   length = mass.oblong_length else 0
   match form {
-    :gatehouse => length == 2 and mass.flanks_gate
-    :wizards_tower => length == 2 and mass.stands_free and mass.is_sheltered
-    :lighthouse => length == 2 and mass.stands_free and mass.is_on_shore
-    :tower => length == 2
-    :cloister => mass.is_ring
-    :palace => mass.has_core and mass.is_sheltered
-    :keep => mass.has_core
+    :gatehouse => mass.is_tower() and mass.flanks_gate
+    :wizards_tower => mass.is_tower() and mass.stands_free and mass.is_sheltered
+    :lighthouse => mass.is_tower() and mass.stands_free and mass.is_on_shore
+    :tower => mass.is_tower()
+    :cloister => mass.is_in_cloister
+    :forebuilding => mass.abuts_core and mass.size <= 4
     :great_hall => length >= 4
     :stables => length == 3
     else => form == :bastion
@@ -125,7 +147,7 @@ pub fn Form.kind(self) -> Form? {
   match self {
     :gatehouse | :wizards_tower | :lighthouse => :tower
     :palace => :keep
-    :tower | :cloister | :keep | :great_hall | :stables => :bastion
+    :tower | :cloister | :keep | :forebuilding | :great_hall | :stables => :bastion
     :chapel | :windmill | :turret => :rampart
     :stone_circle | :well => :waystone
     :moat | :secret_garden | :herb_garden | :tiltyard | :orchard => :courtyard
@@ -147,7 +169,7 @@ pub fn Form.is_yard(self) -> Bool { @is_courtyard() or self is :bailey | :market
 pub spec fn wins_tie(form: Form, other: Form) -> Bool {
   match form {
     :gatehouse => other is :wizards_tower | :lighthouse
-    :cloister => other is :palace | :keep
+    :cloister => other is :palace | :keep | :forebuilding | :great_hall | :stables
     :stone_circle => other is :well
     :moat => other is :secret_garden | :herb_garden | :tiltyard | :orchard
     :secret_garden => other is :herb_garden | :tiltyard | :orchard

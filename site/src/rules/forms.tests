@@ -1,7 +1,8 @@
 const plain_tower = Mass {
+  size: 4,
   oblong_length: 2,
-  has_core: false,
-  is_ring: false,
+  is_in_cloister: false,
+  abuts_core: false,
   flanks_gate: false,
   stands_free: true,
   is_sheltered: false,

@@ -7,7 +7,7 @@ import ./grid { CellSet }
 pub const chapters: List<Form> = [
   :waystone, :courtyard, :rampart, :tower, :gatehouse, :turret, :keep, :bailey, :well, :stables,
   :great_hall, :bastion, :windmill, :chapel, :stone_circle, :cloister, :herb_garden, :lighthouse,
-  :moat, :wizards_tower, :tiltyard, :market, :orchard, :secret_garden, :palace,
+  :moat, :wizards_tower, :tiltyard, :market, :orchard, :secret_garden, :palace, :forebuilding,
 ]
 
 pub table hint(form: Form) -> Str {
@@ -36,6 +36,7 @@ pub table hint(form: Form) -> Str {
   :orchard       => "Wall in a chapel, and see what takes root."
   :secret_garden => "Close a ring within a ring, and don’t let them touch."
   :palace        => "Stand a keep in a yard, clear of every wall."
+  :forebuilding  => "Add a porch to a keep: two blocks, side by side against its wall."
 }
 
 pub table lore(form: Form) -> Str {
@@ -64,6 +65,7 @@ pub table lore(form: Form) -> Str {
   :orchard       => "The apples are the monks’, and the windfalls the hens’."
   :secret_garden => "It has no door, yet someone prunes the roses."
   :palace        => "With others to guard it, it can afford a golden dome."
+  :forebuilding  => "The steward has everyone wipe their feet."
 }
 
 // A drawing that makes the form, with a space between its rows.
@@ -92,6 +94,7 @@ table pattern(form: Form) -> Str {
   :orchard                  => "######## #......# #...#..# #.####.# #...#..# #......# ########"
   :secret_garden            => "######### #.......# #.#####.# #.#...#.# #.#...#.# #.#...#.# #.#####.# #.......# #########"
   :palace                   => "####### #.....# #.###.# #.###.# #.###.# #.....# #######"
+  :forebuilding             => "### ### ### .##"
 }
 
 pub fn example(form: Form) -> CellSet {

@@ -19,6 +19,19 @@ pub spec fn is_thick(stones: CellSet, x: Int, y: Int) -> Bool {
     or is_square(stones, x - 1, y - 1)
 }
 
+pub spec fn is_solid(stones: CellSet, area: Area) -> Bool {
+  every y in area.y..area.y + area.depth {
+    every x in area.x..area.x + area.width { stones.has_at(x, y) }
+  }
+}
+
+// The block lies in some three-by-three square of stone.
+pub spec fn is_in_core(stones: CellSet, cell: Cell) -> Bool {
+  any area: Area {
+    area.width == 3 and area.depth == 3 and is_solid(stones, area) and area.has(cell)
+  }
+}
+
 pub spec fn is_alone(stones: CellSet, x: Int, y: Int) -> Bool {
   stones.has_at(x, y)
     and not (stones.has_at(x - 1, y) or stones.has_at(x + 1, y))

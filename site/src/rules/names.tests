@@ -96,7 +96,7 @@ table plain_rank(form: Form) -> (Int, Str) {
   :windmill      => (13, "Grange")
   :stables       => (14, "Farm")
   :rampart       => (15, "Wall")
-  :turret or :stone_circle or :well or :waystone or :bailey => (16, "Stones")
+  :turret or :stone_circle or :well or :waystone or :bailey or :forebuilding => (16, "Stones")
 }
 
 test "whichever two patterns stand side by side, the grandest part gives the rank" {

@@ -42,6 +42,19 @@ fn reach(start: Place, ways: [Place], can_enter: fn(Place) -> Bool) -> List<Plac
   reached
 }
 
+fn joined_groups(places: [Place]) -> List<List<Place>> {
+  within = Set.of(places)
+  var found = List<List<Place>>(), seen = Set<Place>()
+  for place in places {
+    if seen.has(place) { continue }
+    group = reach(place, sides, it => within.has(it))
+    for it in group { seen.add(it) }
+    found.push(group.sorted())
+  }
+
+  found
+}
+
 // The ground that someone who sails round the island can't walk to.
 fn shut_in(walls: [Place]) -> List<Place> {
   blocked = Set.of(walls)
@@ -76,6 +89,7 @@ data Gate { towers: List<Place>, opening: List<Place> }
 data Island {
   stones: Places,
   thick: Places,
+  cores: List<List<Place>>,
   gates: List<Gate>,
   cloistered: Places,
   inside: Places,  // This is the ground that's shut in once the gates are.
@@ -91,6 +105,8 @@ fn Island.of(blocks: [Place]) -> Island {
       place => sides.map(way => moved(place, way)).all(it => square.has(it) or not thick.has(it))
     )
   )
+  solid = blocks.map(((x, y)) => rectangle(x, y, 3, 3)).filter(it => covers(stones, it))
+  cores = joined_groups(solid.flat_map(it => it))
   var gates = List<Gate>()
   for tower in towers {
     (x, y) = tower[0]
@@ -106,7 +122,7 @@ fn Island.of(blocks: [Place]) -> Island {
   }
 
   inside = Set.of(shut_in(blocks + gates.flat_map(gate => gate.opening)))
-  Island { stones, thick, gates, cloistered: Set.of(shut_in(thick_blocks)), inside }
+  Island { stones, thick, cores, gates, cloistered: Set.of(shut_in(thick_blocks)), inside }
 }
 
 fn Island.is_gateway(self, place: Place) -> Bool { @gates.any(gate => gate.opening.has(place)) }
@@ -123,21 +139,34 @@ fn Island.shelters(self, building: [Place]) -> Bool {
   )
 }
 
-fn Island.thick_form(self, mass: [Place], building: [Place]) -> Form {
-  if is_rectangle(mass, 2, 2) {
+// Names a whole joined group of thick blocks, by the numbered rules of README.md.
+fn Island.name_thick(self, group: [Place], building: [Place], edit forms: Map<Place, Form>) {
+  if not shut_in(group).is_empty() {
+    name(group, :cloister, edit forms)
+    return
+  }
+
+  for core in @cores.filter(it => group.has(it[0])) {
+    name(core, if @shelters(building) { :palace } else { :keep }, edit forms)
+  }
+
+  for piece in joined_groups(group.filter(it => not forms.has(it))) {
+    against = piece.flat_map(it => sides.filter_map(way => forms.get(moved(it, way))))
+    name(piece, @piece_form(piece, against, building), edit forms)
+  }
+}
+
+fn Island.piece_form(self, piece: [Place], against: [Form], building: [Place]) -> Form {
+  if against.any(it => it is :keep | :palace) and piece.size <= 4 { return :forebuilding }
+  if is_rectangle(piece, 2, 2) {
     stands_alone = building.size == 4
-    if @gates.any(gate => gate.towers.has(mass[0])) { return :gatehouse }
+    if @gates.any(gate => gate.towers.has(piece[0])) { return :gatehouse }
     if stands_alone and @shelters(building) { return :wizards_tower }
-    return if stands_alone and mass.any(is_at_edge) { :lighthouse } else { :tower }
+    return if stands_alone and piece.any(is_at_edge) { :lighthouse } else { :tower }
   }
 
-  if not shut_in(mass).is_empty() { return :cloister }
-  if mass.any(((x, y)) => covers(@stones, rectangle(x - 1, y - 1, 3, 3))) {
-    return if @shelters(building) { :palace } else { :keep }
-  }
-
-  if is_rectangle(mass, 2, 3) { return :stables }
-  if is_rectangle(mass, 2, mass.size / 2) { :great_hall } else { :bastion }
+  if is_rectangle(piece, 2, 3) { return :stables }
+  if is_rectangle(piece, 2, piece.size / 2) { :great_hall } else { :bastion }
 }
 
 fn Island.is_alone(self, place: Place) -> Bool {
@@ -160,8 +189,7 @@ fn Island.name_blocks(self, building: [Place], edit forms: Map<Place, Form>) {
   for place in building {
     if forms.has(place) { continue }
     if @thick.has(place) {
-      mass = reach(place, sides, it => @thick.has(it))
-      name(mass, @thick_form(mass, building), edit forms)
+      @name_thick(reach(place, sides, it => @thick.has(it)), building, edit forms)
     } else if is_crossed {
       forms[place] = if building.size == 5 { :windmill } else { :chapel }
     } else {

@@ -1,7 +1,8 @@
 // Finds the shapes that forms are made of: squares, gates, corners, crosses and circles.
 import ./grid { Cell, CellSet, beside, column, directions, row, side }
-import ./groups { Area, square_from }
-import ./meanings { is_clear, is_flanked, is_thick }
+import ./enclosure { enclosed_by }
+import ./groups { Area, groups, square_from }
+import ./meanings { is_clear, is_flanked, is_in_core, is_thick }
 
 // The blocks that are in some two-by-two square of stone.
 pub fn thick_blocks(stones: CellSet) -> CellSet {
@@ -22,6 +23,25 @@ pub fn thick_blocks(stones: CellSet) -> CellSet {
 // Whether the other three cells round one of this cell's corners are stone.
 fn fills_corner(cell: Cell, stones: CellSet, dx: Int, dy: Int) -> Bool {
   stones.has_step(cell, dx, 0) and stones.has_step(cell, 0, dy) and stones.has_step(cell, dx, dy)
+}
+
+// The blocks that are in some three-by-three square of stone.
+pub fn core_blocks(stones: CellSet) -> CellSet {
+  claim never panics
+  claim every cell: Cell { result.has(cell) == is_in_core(stones, cell) }
+
+  squares = stones.cells().map(cell => square_from(cell, 3)).filter(it => it.is_within(stones))
+  CellSet.of(squares.flat_map(square => square.cells()))
+}
+
+// The blocks of each joined group of thick blocks that rings some ground.
+pub fn cloister_blocks(thick: CellSet) -> CellSet {
+  CellSet.of(groups(thick, :sides).filter(cells => is_cloister(cells)).flat_map(cells => cells))
+}
+
+fn is_cloister(cells: [Cell]) -> Bool {
+  area = Area.around(cells)
+  area.width * area.depth > cells.size and not enclosed_by(CellSet.of(cells)).is_empty()
 }
 
 pub fn oblong_length(mass: [Cell]) -> Int? {

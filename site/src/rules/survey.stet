@@ -1,11 +1,11 @@
 // Studies the stones, and reports what it finds at each cell. It sees nothing but the stones.
 import ./enclosure { enclosed_by, is_sealed }
-import ./forms { Form, Lone, Mass, Reading, Run, Yard, best_form }
-import ./grid { Cell, CellSet, cell_count, column, is_on_shore, row, side, touching }
-import ./groups { Area, are_joined, groups, is_group, splits_cleanly, square_from }
+import ./forms { Core, Form, Lone, Mass, Reading, Run, Yard, best_form }
+import ./grid { Cell, CellSet, beside, cell_count, column, is_on_shore, row, side, touching }
+import ./groups { Area, are_joined, groups, is_group, splits_cleanly }
 import ./meanings {
-  is_alone, is_barred, is_gate, is_gateway, is_in_gate_tower, is_in_tower, is_inside, is_shut_in,
-  is_square, is_thick, is_thin, is_tower, leads_out,
+  is_alone, is_barred, is_gate, is_gateway, is_in_core, is_in_gate_tower, is_in_tower, is_inside,
+  is_shut_in, is_square, is_thick, is_thin, is_tower, leads_out,
 }
 import ./proofs/walks
 import ./shapes { Gate }
@@ -17,12 +17,15 @@ const shortest_moat = 6
 pub data Survey { readings: List<Reading>, gates: List<Gate> }
 
 // A block can only be read in these ways, so it can never be mistaken for ground.
-type Block = thick(Mass) | thin(Run) | lone(Lone)
+type Block = core(Core) | thick(Mass) | thin(Run) | lone(Lone)
 
 // The facts about the whole island, from which those about each cell follow.
 type Layout {
   stones: CellSet,
   thick: CellSet,
+  cores: CellSet,
+  remainder: CellSet,  // These are the thick blocks that are in no core.
+  cloisters: CellSet,
   gates: List<Gate>,
   gateways: CellSet,
   enclosed: CellSet,
@@ -34,6 +37,10 @@ type Layout {
   claim every cell: Cell { @inside.has(cell) == is_inside(@stones, cell) }
   claim every cell: Cell {
     @thick.has(cell) == is_thick(@stones, column(cell), row(cell))
+  }
+  claim every cell: Cell { @cores.has(cell) == is_in_core(@stones, cell) }
+  claim every cell: Cell {
+    @remainder.has(cell) == (@thick.has(cell) and not @cores.has(cell))
   }
   claim every cell: Cell {
     if @enclosed.has(cell) { @inside.has(cell) or @gateways.has(cell) }
@@ -73,7 +80,8 @@ pub fn survey(stones: CellSet) -> Survey {
 pub spec fn is_faithful(reading: Reading, stones: CellSet, cell: Cell, is_enclosed: Bool) -> Bool {
   is_bare = not is_barred(stones, cell)
   match reading {
-    :thick(_) | :thin(_) | :lone(_) => stones.has(cell) and describes_block(reading, stones, cell)
+    :core(_) | :thick(_) | :thin(_) | :lone(_) =>
+      stones.has(cell) and describes_block(reading, stones, cell)
     :gateway => is_gateway(stones, cell)
     :yard(yard) => is_bare
       and is_inside(stones, cell)
@@ -84,7 +92,8 @@ pub spec fn is_faithful(reading: Reading, stones: CellSet, cell: Cell, is_enclos
 }
 
 pub spec fn describes_block(reading: Reading, stones: CellSet, cell: Cell) -> Bool {
-  match reading {
+  (reading is :core(_)) == is_in_core(stones, cell) and match reading {
+    :core(_) => is_thick(stones, column(cell), row(cell)) and not is_in_tower(stones, cell)
     :thick(mass) => is_thick(stones, column(cell), row(cell)) and describes_mass(mass, stones, cell)
     :thin(_) => is_thin(stones, column(cell), row(cell))
     :lone(_) => is_alone(stones, column(cell), row(cell))
@@ -93,12 +102,13 @@ pub spec fn describes_block(reading: Reading, stones: CellSet, cell: Cell) -> Bo
 }
 
 pub spec fn describes_mass(mass: Mass, stones: CellSet, cell: Cell) -> Bool {
-  (mass.oblong_length == 2) == is_in_tower(stones, cell)
-    and (mass.oblong_length == 2 and mass.flanks_gate) == is_in_gate_tower(stones, cell)
+  mass.is_tower() == is_in_tower(stones, cell)
+    and (mass.is_tower() and mass.flanks_gate) == is_in_gate_tower(stones, cell)
 }
 
 fn Block.reading(self) -> Reading {
   match self {
+    :core(core) => :core(core)
     :thick(mass) => :thick(mass)
     :thin(run) => :thin(run)
     :lone(lone) => :lone(lone)
@@ -111,6 +121,9 @@ fn Layout.of(stones: CellSet) -> Layout {
   claim result.enclosed == enclosed_by(stones)
 
   thick = shapes.thick_blocks(stones)
+  cores = shapes.core_blocks(stones)
+  remainder = CellSet.matching(cell => thick.has(cell) and not cores.has(cell))
+  cloisters = shapes.cloister_blocks(thick)
   gates = shapes.gates_between(towers_among(thick, stones), stones)
   gateways = gateways_of(gates)
   shut = CellSet.matching(cell => stones.has(cell) or gateways.has(cell))
@@ -119,7 +132,7 @@ fn Layout.of(stones: CellSet) -> Layout {
   proof walks.what_is_not_enclosed_leads_out(stones, enclosed)
   inside = enclosed_by(shut)
   proof shut_gates_are_walls(stones, shut, inside)
-  Layout { stones, thick, gates, gateways, enclosed, inside }
+  Layout { stones, thick, cores, remainder, cloisters, gates, gateways, enclosed, inside }
 }
 
 fn gateways_of(gates: [Gate]) -> CellSet {
@@ -202,9 +215,11 @@ fn Layout.add_building(self, building: [Cell], edit blocks: Map<Cell, Block>) {
   for cell in building {
     invariant @describes(blocks)
 
-    if @thick.has(cell) { continue }
+    if @remainder.has(cell) { continue }
     proof one_block_is_alone(building, @stones, cell)
-    blocks[cell] = if building.size == 1 {
+    blocks[cell] = if @cores.has(cell) {
+      :core(Core { is_in_cloister: @cloisters.has(cell), is_sheltered })
+    } else if building.size == 1 {
       :lone(Lone { is_in_circle: shapes.is_in_circle(cell, @stones), is_sheltered })
     } else {
       :thin(Run { is_corner: shapes.is_corner(cell, @stones), cross_stem })
@@ -218,7 +233,7 @@ fn Layout.add_building(self, building: [Cell], edit blocks: Map<Cell, Block>) {
       if (old blocks).has(other) { blocks.has(other) }
     }
 
-    invariant every other in building { @thick.has(other) or blocks.has(other) }
+    invariant every other in building { @remainder.has(other) or blocks.has(other) }
     invariant every earlier in masses[..done] {
       every cell in earlier { blocks.has(cell) }
     }
@@ -232,15 +247,17 @@ fn Layout.masses_in(self, building: [Cell]) -> List<List<Cell>> {
   proved require is_group(building, @stones, :sides)
 
   claim never panics
-  claim every mass in result { is_group(mass, @thick, :sides) }
+  claim every mass in result { is_group(mass, @remainder, :sides) }
   claim every cell in building {
-    if @thick.has(cell) {
+    if @remainder.has(cell) {
       any mass in result { mass.has(cell) }
     }
   }
 
-  own = CellSet.of(building.filter(cell => @thick.has(cell)))
-  prove every cell: Cell { own.has(cell) == (building.has(cell) and @thick.has(cell)) }
+  own = CellSet.of(building.filter(cell => @remainder.has(cell)))
+  prove every cell: Cell {
+    own.has(cell) == (building.has(cell) and @remainder.has(cell))
+  }
 
   groups(own, :sides)
 }
@@ -255,7 +272,7 @@ fn Layout.shelters(self, building: [Cell]) -> Bool {
 }
 
 fn Layout.mass(self, cells: [Cell], stands_free: Bool, is_sheltered: Bool) -> Mass {
-  proved require is_group(cells, @thick, :sides)
+  proved require is_group(cells, @remainder, :sides)
 
   claim never panics
   claim every cell in cells { describes_mass(result, @stones, cell) }
@@ -263,9 +280,10 @@ fn Layout.mass(self, cells: [Cell], stands_free: Bool, is_sheltered: Bool) -> Ma
   proof towers_are_the_masses_of_four(cells, @thick, @stones)
   area = Area.around(cells)
   Mass {
+    size: cells.size,
     oblong_length: shapes.oblong_length(cells),
-    has_core: cells.any(cell => square_from(cell, 3).is_within(@stones)),
-    is_ring: area.width * area.depth > cells.size and not enclosed_by(CellSet.of(cells)).is_empty(),
+    is_in_cloister: @cloisters.has(cells[0]),
+    abuts_core: cells.any(cell => beside(cell).any(other => @cores.has(other))),
     flanks_gate: @gates.any(gate => gate.towers.0 == area or gate.towers.1 == area),
     stands_free,
     is_sheltered,

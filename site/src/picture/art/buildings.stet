@@ -26,6 +26,7 @@ pub fn draw_piece(edit sketch: Sketch, piece: Piece, castle: Castle) {
       defenses.platform(edit sketch, piece, castle, keeps.wing_height)
     :keep => keeps.keep(edit sketch, piece)
     :palace => keeps.palace(edit sketch, piece)
+    :forebuilding => houses.forebuilding(edit sketch, piece, castle)
     :great_hall => houses.great_hall(edit sketch, piece)
     :stables => houses.stables(edit sketch, piece)
     :cloister => houses.cloister(edit sketch, piece, castle)

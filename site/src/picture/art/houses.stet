@@ -1,7 +1,9 @@
 // The buildings with pitched roofs.
 import ../../rules/castle { Castle }
+import ../../rules/grid { Cell, column, row }
+import ../../rules/groups { Area }
 import ../camera { Point, Spot, point, spot }
-import ../color { gloom, gold, hex, plaster, slate, stone, thatch, tile, timber }
+import ../color { Color, gloom, gold, hex, plaster, slate, stone, thatch, tile, timber }
 import ../pieces { Piece }
 import ../sketch { House, Sketch, Wall, round, spaced, square }
 
@@ -140,22 +142,51 @@ pub fn cloister(edit sketch: Sketch, piece: Piece, castle: Castle) {
     }
   }
 
-  // The roof is two triangles, which fold along a hip or a valley if there is one.
-  corners = square(1.0).map(corner => roof_corner(corner, piece, castle))
+  folded_roof(edit sketch, square(1.0).map(corner => roof_corner(corner, piece, castle)), tile)
+}
+
+// One cell of a porch, whose roof leans on the keep.
+pub fn forebuilding(edit sketch: Sketch, piece: Piece, castle: Castle) {
+  corners = lean_to(piece.corner(), castle)
+  for i, from in corners {
+    to = corners[(i + 1) % 4]
+    wall = Wall { from: from.ground(), to: to.ground(), bottom: 0.0, top: min(from.z, to.z) }
+    if not sketch.face([wall.at(0.0, 0.0), wall.at(1.0, 0.0), to, from], stone) { continue }
+    if from.z == to.z { sketch.door(wall, 0.46) } else { sketch.window(wall, 0.5, 0.55) }
+  }
+
+  folded_roof(edit sketch, corners, slate)
+}
+
+// The corners of a forebuilding's roof over one cell. Each drops a step for every cell between it
+// and the keep, so the roof is in one piece whatever its shape.
+pub fn lean_to(cell: Cell, castle: Castle) -> List<Spot> {
+  square(1.0).map(corner => {
+    (x, y) = (column(cell) + Int(corner.x > 0.0), row(cell) + Int(corner.y > 0.0))
+    nearness = [1, 2].count(
+      reach => Area { x: x - reach, y: y - reach, width: 2 * reach, depth: 2 * reach }.cells()
+        .any(other => castle.form_at(other) is some(:keep | :palace))
+    )
+    corner.at(0.95 + 0.45 * F64(nearness))
+  })
+}
+
+// The roof is two triangles, which fold along a hip or a valley if there is one.
+fn folded_roof(edit sketch: Sketch, corners: [Spot], paint: Color) {
   fold = if corners[0].z == corners[2].z { 1 } else { 0 }
   if corners[0].z + corners[2].z == corners[1].z + corners[3].z {
-    tiled(edit sketch, corners)
+    tiled(edit sketch, corners, paint)
   } else {
     for first in [fold, fold + 2] {
-      tiled(edit sketch, [0, 1, 2].map(i => corners[(first + i) % 4]))
+      tiled(edit sketch, [0, 1, 2].map(i => corners[(first + i) % 4]), paint)
     }
   }
 }
 
 // The courses of tile are level lines, so they carry on from one cell to the next.
-fn tiled(edit sketch: Sketch, corners: [Spot]) {
-  if not sketch.face(corners, tile) { return }
-  for z in [1.01, 1.16, 1.31, 1.46, 1.61] {
+fn tiled(edit sketch: Sketch, corners: [Spot], paint: Color) {
+  if not sketch.face(corners, paint) { return }
+  for z in [1.01, 1.16, 1.31, 1.46, 1.61, 1.76] {
     var course = List<Spot>()
     for i, from in corners {
       to = corners[(i + 1) % corners.size]
@@ -164,7 +195,7 @@ fn tiled(edit sketch: Sketch, corners: [Spot]) {
       }
     }
 
-    sketch.line(course, gloom.faded(0.2), 0.03)
+    if not course.is_empty() { sketch.line(course, gloom.faded(0.2), 0.03) }
   }
 }
 

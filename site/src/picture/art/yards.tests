@@ -16,7 +16,7 @@ table fitting(form: Form) -> List<Ornament> {
 }
 
 test "each yard in the guidebook has the ornaments that fit it, and no others" {
-  form = Form.all[each(0..25)]
+  form = Form.all[each(0..Form.all.size)]
   castle = Castle.of(example(form))
   found = pieces_of(castle).filter(it => it.form == form).filter_map(it => ornament(it, castle))
   expect (form, Set.of(found)) == (form, Set.of(fitting(form)))

@@ -71,6 +71,7 @@ fn household(form: Form) -> List<Figure> {
     :turret => [:dove]
     :bastion => [:person(:gunner)]
     :palace => [:person(:page), :person(:lady)]
+    :forebuilding => [:person(:steward)]
     :great_hall => [:person(:cook), :person(:page)]
     :stables => [:horse, :person(:farmhand)]
     :cloister | :chapel | :herb_garden => [:person(:monk)]
@@ -91,7 +92,7 @@ fn walkers(part: Part, castle: Castle, ground: Ground) -> List<Actor> {
   (cells, z) = haunt(part, castle, ground.clear)
   if cells.is_empty() {
     // Ornaments leave no room to walk, so just one of the household stands in front of one.
-    cell = haunt(part, castle, ground.open).0.first() else return on_the_roof(part)
+    cell = haunt(part, castle, ground.open).0.first() else return on_the_roof(part, castle)
     return [
       Actor {
         figure: figures[0],
@@ -114,13 +115,17 @@ fn walkers(part: Part, castle: Castle, ground: Ground) -> List<Actor> {
 }
 
 // With nothing beside a building but moat, stone and gateways, one of its people is on the roof.
-fn on_the_roof(part: Part) -> List<Actor> {
+fn on_the_roof(part: Part, castle: Castle) -> List<Actor> {
   // The roof of a thick building is highest where its first four blocks meet.
   crest = cell_center(part.cells[0]) + point(0.5, 0.5)
   last_block = cell_center(part.cells[part.cells.size - 1])
   (place, forward) = match part.form {
     :keep | :palace => return []  // The king or the queen is always there.
     :gatehouse => (crest.at(defenses.gate_height), 0.85)
+    :forebuilding => {
+      slope = houses.lean_to(part.cells[0], castle)
+      (cell_center(part.cells[0]).at(slope.sum(corner => corner.z) / 4.0), 0.0)
+    }
     :great_hall => (crest.at(houses.hall_ridge), 0.0)
     :stables => (crest.at(houses.stables_ridge), 0.0)
     :cloister => (crest.at(houses.cloister_ridge), 0.0)

@@ -44,6 +44,7 @@ table expected(form: Form) -> List<Figure> {
   :cloister      => [:person(:monk)]
   :palace        => [:person(:queen), :flag]
   :keep          => [:person(:king), :person(:sentry), :flag]
+  :forebuilding  => [:person(:steward)]
   :great_hall    => [:person(:cook), :person(:page), :smoke]
   :stables       => [:horse]
   :bastion       => [:person(:gunner)]
@@ -70,8 +71,8 @@ fn cast_of_part(part: Part, castle: Castle) -> List<Actor> {
     + walkers(part, castle, Ground.of(castle, pieces))
 }
 
-test "each of the 25 forms has its own residents, and no others" {
-  form = Form.all[each(0..25)]
+test "each form has its own residents, and no others" {
+  form = Form.all[each(0..Form.all.size)]
   castle = Castle.of(example(form))
   part = castle.parts.first_where(it => it.form == form) else panic("an example lacks its form")
   figures = cast_of_part(part, castle).map(actor => actor.figure)

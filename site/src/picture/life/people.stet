@@ -21,6 +21,7 @@ pub table Calling | coat: Int | hat: Hat | tool: Tool {
   farmhand        | 0x3f7f9c  | :straw   | :basket
   mason           | 0xa8552f  | :hair    | :hammer
   keeper          | 0xf0bb2c  | :hood    | :lantern
+  steward         | 0x2c7f7a  | :hair    | :staff
 }
 
 pub fn person(edit puppet: Puppet, calling: Calling) {
