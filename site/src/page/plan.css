@@ -19,6 +19,7 @@ text { text-anchor: middle; font-size: 0.8px; text-rendering: geometricPrecision
 .gatehouse, .keep, .palace { --tint: #9c3b2e }
 .forebuilding, .great_hall, .stables, .windmill { --tint: #946421 }
 .chapel, .cloister, .stone_circle { --tint: #6c4d7d }
+.curtain_wall { --tint: #4d5c53 }
 .bailey, .orchard, .herb_garden, .secret_garden { --tint: #cbdca6 }
 .moat { --tint: #b3d8de }
 

@@ -195,3 +195,38 @@ test "two forebuildings make no gate" {
 test "a hall that's laid along a keep's side becomes part of it" {
   expect parts_in("#### #### #### #### ####") == "keep 20"
 }
+
+test "thick stone that spans eleven squares is a curtain wall, unless it's a great hall" {
+  expect parts_in("########### ########### ##......... ##.........") == "curtain_wall 26"
+  expect parts_in("#### #### " + "##.. ".repeat(9)) == "curtain_wall 26"
+  expect parts_in("########## ########## ##........ ##........") == "bastion 24"
+  expect parts_in("############ ############") == "great_hall 24"
+}
+
+// A ring that's two blocks thick, and this wide and deep outside.
+fn thick_ring(width: Int, depth: Int) -> Text {
+  wall = "{"#".repeat(width)} ".repeat(2)
+  wall + "##{".".repeat(width - 4)}## ".repeat(depth - 4) + wall
+}
+
+test "a thick ring is a cloister round 36 squares, and a curtain wall round more" {
+  expect parts_in(thick_ring(10, 10)) == "cloister 64, herb_garden 36"
+  expect parts_in(thick_ring(13, 8)) == "cloister 68, herb_garden 36"
+  expect parts_in(thick_ring(11, 10)) == "curtain_wall 68, courtyard 42"
+  expect names.castle_name(Castle.of(drawn(thick_ring(11, 10)))).ends_with(" Castle")
+  expect parts_in("####### ####### ####### ##...## ##...## ##...## ####### #######")
+    == "cloister 47, herb_garden 9"
+}
+
+test "the squares that a ring holds are counted in all, built on or not" {
+  var stones = drawn(thick_ring(11, 10))
+  for x in 7..13 { stones.set(9 * side + x, true) }
+  expect parts_on(stones).starts_with("curtain_wall 68")
+  expect parts_on(stones).ends_with("courtyard 36")
+  divided =
+    "############### ".repeat(2) + "##.....##....## ".repeat(4) + "############### ".repeat(2)
+  expect parts_in(divided) == "cloister 84, herb_garden 20, herb_garden 16"
+
+  // With a thin wall across it, the ring holds that wall's squares too.
+  expect parts_in(divided.replace("##.....##", "##.....#.")).starts_with("curtain_wall")
+}

@@ -10,6 +10,7 @@ pub table Form  | title: Str       | salt: Int {
   cloister      | "Cloister"       | 4
   palace        | "Palace"         | 5
   keep          | "Keep"           | 6
+  curtain_wall  | "Curtain wall"   | 26
   forebuilding  | "Forebuilding"   | 25
   great_hall    | "Great hall"     | 7
   stables       | "Stables"        | 8
@@ -48,6 +49,7 @@ pub data Core { is_in_cloister: Bool, is_sheltered: Bool }
 // A mass is all the thick blocks that are joined by their sides, once the cores are taken out.
 pub data Mass {
   size: Int,
+  span: Int,            // This is how many rows or columns it covers, whichever is more.
   oblong_length: Int?,  // If the mass is a rectangle that's two blocks wide, this is its length.
   is_in_cloister: Bool,
   abuts_core: Bool,
@@ -106,6 +108,7 @@ fn fits_mass(form: Form, mass: Mass) -> Bool {
     :lighthouse => mass.is_tower() and mass.stands_free and mass.is_on_shore
     :tower => mass.is_tower()
     :cloister => mass.is_in_cloister
+    :curtain_wall => mass.span >= 11 and mass.oblong_length is none
     :forebuilding => mass.abuts_core and mass.size <= 4
     :great_hall => length >= 4
     :stables => length == 3
@@ -147,7 +150,7 @@ pub fn Form.kind(self) -> Form? {
   match self {
     :gatehouse | :wizards_tower | :lighthouse => :tower
     :palace => :keep
-    :tower | :cloister | :keep | :forebuilding | :great_hall | :stables => :bastion
+    :tower | :cloister | :keep | :curtain_wall | :forebuilding | :great_hall | :stables => :bastion
     :chapel | :windmill | :turret => :rampart
     :stone_circle | :well => :waystone
     :moat | :secret_garden | :herb_garden | :tiltyard | :orchard => :courtyard
@@ -169,7 +172,7 @@ pub fn Form.is_yard(self) -> Bool { @is_courtyard() or self is :bailey | :market
 pub spec fn wins_tie(form: Form, other: Form) -> Bool {
   match form {
     :gatehouse => other is :wizards_tower | :lighthouse
-    :cloister => other is :palace | :keep | :forebuilding | :great_hall | :stables
+    :cloister => other is :palace | :keep | :curtain_wall | :forebuilding | :great_hall | :stables
     :stone_circle => other is :well
     :moat => other is :secret_garden | :herb_garden | :tiltyard | :orchard
     :secret_garden => other is :herb_garden | :tiltyard | :orchard

@@ -1,5 +1,6 @@
 const plain_tower = Mass {
   size: 4,
+  span: 2,
   oblong_length: 2,
   is_in_cloister: false,
   abuts_core: false,

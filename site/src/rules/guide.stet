@@ -8,6 +8,7 @@ pub const chapters: List<Form> = [
   :waystone, :courtyard, :rampart, :tower, :gatehouse, :turret, :keep, :bailey, :well, :stables,
   :great_hall, :bastion, :windmill, :chapel, :stone_circle, :cloister, :herb_garden, :lighthouse,
   :moat, :wizards_tower, :tiltyard, :market, :orchard, :secret_garden, :palace, :forebuilding,
+  :curtain_wall,
 ]
 
 pub table hint(form: Form) -> Str {
@@ -22,12 +23,12 @@ pub table hint(form: Form) -> Str {
   :well          => "Leave one block alone in a yard."
   :stables       => "Two blocks by three will house four legs."
   :great_hall    => "A feast needs a room two blocks wide and four or more long."
-  :bastion       => "Build thick, in a shape that’s no rectangle."
+  :bastion       => "Build two blocks thick, in a shape that’s no rectangle and at most ten across."
   :windmill      => "Five blocks in a plus sign will catch the wind."
   :chapel        => "Make a plus sign, and lengthen one arm."
   :stone_circle  => "Set four lone blocks round one empty square."
-  :cloister      => "Make a ring that’s two blocks thick all round."
-  :herb_garden   => "Something grows inside a thick ring."
+  :cloister      => "Ring 36 squares or fewer with a wall that’s two blocks thick."
+  :herb_garden   => "Something grows inside a cloister."
   :lighthouse    => "Stand a tower alone at the island’s very edge."
   :moat          => "Wall in a channel, one square wide and six or more long."
   :wizards_tower => "Stand a tower in a yard, clear of every wall."
@@ -37,6 +38,7 @@ pub table hint(form: Form) -> Str {
   :secret_garden => "Close a ring within a ring, and don’t let them touch."
   :palace        => "Stand a keep in a yard, clear of every wall."
   :forebuilding  => "Add a porch to a keep: two blocks, side by side against its wall."
+  :curtain_wall  => "Run a wall two blocks thick for eleven squares, and round a corner."
 }
 
 pub table lore(form: Form) -> Str {
@@ -66,6 +68,7 @@ pub table lore(form: Form) -> Str {
   :secret_garden => "It has no door, yet someone prunes the roses."
   :palace        => "With others to guard it, it can afford a golden dome."
   :forebuilding  => "The steward has everyone wipe their feet."
+  :curtain_wall  => "Two watchmen can pass on its walk, and always stop to talk."
 }
 
 // A drawing that makes the form, with a space between its rows.
@@ -95,6 +98,7 @@ table pattern(form: Form) -> Str {
   :secret_garden            => "######### #.......# #.#####.# #.#...#.# #.#...#.# #.#...#.# #.#####.# #.......# #########"
   :palace                   => "####### #.....# #.###.# #.###.# #.###.# #.....# #######"
   :forebuilding             => "### ### ### .##"
+  :curtain_wall             => "########### ########### ##......... ##........."
 }
 
 pub fn example(form: Form) -> CellSet {

@@ -91,15 +91,13 @@ data Island {
   thick: Places,
   cores: List<List<Place>>,
   gates: List<Gate>,
-  cloistered: Places,
   inside: Places,  // This is the ground that's shut in once the gates are.
 }
 
 fn Island.of(blocks: [Place]) -> Island {
   stones = Set.of(blocks)
   squares = blocks.map(((x, y)) => rectangle(x, y, 2, 2)).filter(it => covers(stones, it))
-  thick_blocks = squares.flat_map(it => it)
-  thick = Set.of(thick_blocks)
+  thick = Set.of(squares.flat_map(it => it))
   towers = squares.filter(
     square => square.all(
       place => sides.map(way => moved(place, way)).all(it => square.has(it) or not thick.has(it))
@@ -122,7 +120,7 @@ fn Island.of(blocks: [Place]) -> Island {
   }
 
   inside = Set.of(shut_in(blocks + gates.flat_map(gate => gate.opening)))
-  Island { stones, thick, cores, gates, cloistered: Set.of(shut_in(thick_blocks)), inside }
+  Island { stones, thick, cores, gates, inside }
 }
 
 fn Island.is_gateway(self, place: Place) -> Bool { @gates.any(gate => gate.opening.has(place)) }
@@ -141,7 +139,7 @@ fn Island.shelters(self, building: [Place]) -> Bool {
 
 // Names a whole joined group of thick blocks, by the numbered rules of README.md.
 fn Island.name_thick(self, group: [Place], building: [Place], edit forms: Map<Place, Form>) {
-  if not shut_in(group).is_empty() {
+  if 1 <= shut_in(group).size <= 36 {
     name(group, :cloister, edit forms)
     return
   }
@@ -166,7 +164,9 @@ fn Island.piece_form(self, piece: [Place], against: [Form], building: [Place]) -
   }
 
   if is_rectangle(piece, 2, 3) { return :stables }
-  if is_rectangle(piece, 2, piece.size / 2) { :great_hall } else { :bastion }
+  if is_rectangle(piece, 2, piece.size / 2) { return :great_hall }
+  (columns, rows) = (Set.of(piece.map(it => it.0)), Set.of(piece.map(it => it.1)))
+  if rows.size >= 11 or columns.size >= 11 { :curtain_wall } else { :bastion }
 }
 
 fn Island.is_alone(self, place: Place) -> Bool {
@@ -220,7 +220,8 @@ fn Island.yard_form(self, yard: [Place], forms: Map<Place, Form>) -> Form {
     if walls.all(it => @shelters(@building_at(it))) { return :secret_garden }
   }
 
-  if covers(@cloistered, yard) { return :herb_garden }
+  cloisters = joined_groups(forms.keys().filter(it => forms.get(it) == Form.cloister))
+  if cloisters.any(ring => covers(Set.of(shut_in(ring)), yard)) { return :herb_garden }
   if neighbors.has(Form.stables) { return :tiltyard }
   if neighbors.has(Form.chapel) { :orchard } else { :courtyard }
 }

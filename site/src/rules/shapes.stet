@@ -4,6 +4,8 @@ import ./enclosure { enclosed_by }
 import ./groups { Area, groups, square_from }
 import ./meanings { is_clear, is_flanked, is_in_core, is_thick }
 
+const most_cloistered = 36
+
 // The blocks that are in some two-by-two square of stone.
 pub fn thick_blocks(stones: CellSet) -> CellSet {
   claim never panics
@@ -34,14 +36,15 @@ pub fn core_blocks(stones: CellSet) -> CellSet {
   CellSet.of(squares.flat_map(square => square.cells()))
 }
 
-// The blocks of each joined group of thick blocks that rings some ground.
+// The blocks of each joined group of thick blocks that rings a few squares, built on or not.
 pub fn cloister_blocks(thick: CellSet) -> CellSet {
   CellSet.of(groups(thick, :sides).filter(cells => is_cloister(cells)).flat_map(cells => cells))
 }
 
 fn is_cloister(cells: [Cell]) -> Bool {
   area = Area.around(cells)
-  area.width * area.depth > cells.size and not enclosed_by(CellSet.of(cells)).is_empty()
+  area.width * area.depth > cells.size
+    and 1 <= enclosed_by(CellSet.of(cells)).cells().size <= most_cloistered
 }
 
 pub fn oblong_length(mass: [Cell]) -> Int? {

@@ -281,6 +281,7 @@ fn Layout.mass(self, cells: [Cell], stands_free: Bool, is_sheltered: Bool) -> Ma
   area = Area.around(cells)
   Mass {
     size: cells.size,
+    span: max(area.width, area.depth),
     oblong_length: shapes.oblong_length(cells),
     is_in_cloister: @cloisters.has(cells[0]),
     abuts_core: cells.any(cell => beside(cell).any(other => @cores.has(other))),
@@ -302,7 +303,7 @@ fn Layout.yards(self, blocks: Map<Cell, Block>) -> Map<Cell, Yard> {
   }
 
   enclosures = groups(@enclosed, :corners_too)
-  cloistered = enclosed_by(@thick)
+  cloistered = enclosed_by(@cloisters)
   sheltered =
     CellSet.of(groups(@stones, :sides).filter(cells => @shelters(cells)).flat_map(cells => cells))
   var yards = Map<Cell, Yard>()

@@ -35,12 +35,13 @@ test "a cloister beats a keep and a palace" {
   expect_win(:cloister, :palace, sheltered(rows), 2, 2)
 }
 
-test "a cloister beats whatever would stand against its cores" {
+test "a cloister beats whatever its pieces would be by themselves" {
   (wall, sides) = ("#######", "##...##")
   expect_win(:cloister, :forebuilding, [wall, wall, wall, sides, wall, wall, wall], 0, 3)
   rows: List<Text> = [wall, wall, wall, sides, sides, sides, wall, wall, wall]
   expect_win(:cloister, :stables, rows, 0, 3)
   expect_win(:cloister, :great_hall, rows[..4] + rows[3..], 0, 3)
+  expect_win(:cloister, :curtain_wall, cloistered(["......."]), 0, 0)
 }
 
 test "a stone circle beats a well" {

@@ -17,6 +17,7 @@ pub fn draw_piece(edit sketch: Sketch, piece: Piece, castle: Castle) {
     :rampart => defenses.rampart(edit sketch, piece, castle)
     :turret => defenses.turret(edit sketch)
     :bastion => defenses.bastion(edit sketch, piece, castle)
+    :curtain_wall => defenses.curtain_wall(edit sketch, piece, castle)
     :gatehouse if piece.is_wing => defenses.gate_arch(edit sketch, piece, castle)
     :gatehouse => defenses.gate_tower(edit sketch)
     :tower => towers.tower(edit sketch, piece, castle)

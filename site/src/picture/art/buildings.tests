@@ -28,6 +28,7 @@ test drawn_height {
   :cloister      => 163
   :palace        => 570
   :keep          => 480
+  :curtain_wall  => 192
   :forebuilding  => 185
   :great_hall    => 315
   :stables       => 195

@@ -1,5 +1,6 @@
-// Ramparts, turrets, bastions and gatehouses.
+// Ramparts, turrets, bastions, curtain walls and gatehouses.
 import ../../rules/castle { Castle }
+import ../../rules/chance { between }
 import ../../rules/grid { Cell, column, row }
 import ../camera { Point, point, spot }
 import ../color { crimson, gloom, paving, stone, tile, timber }
@@ -10,6 +11,7 @@ pub const rampart_height = 0.95
 pub const rampart_width = 0.64
 pub const turret_peak = 2.75
 pub const bastion_height = 1.3
+pub const curtain_height = 1.7
 pub const gate_height = 2.2
 
 pub fn rampart(edit sketch: Sketch, piece: Piece, castle: Castle) {
@@ -102,6 +104,41 @@ pub fn platform(edit sketch: Sketch, piece: Piece, castle: Castle, height: F64) 
   for i, from in outline {
     to = outline[(i + 1) % 4]
     if piece.form_toward(from + to, castle) != piece.form { sketch.merlons(from, to, height) }
+  }
+}
+
+// One cell of a broad wall. Its walk is open wherever it goes on, or meets a taller building.
+pub fn curtain_wall(edit sketch: Sketch, piece: Piece, castle: Castle) {
+  outline = square(1.0)
+  for wall in sketch.masonry(outline, 0.0, curtain_height) {
+    footing(edit sketch, wall)
+    sketch.window(wall, 0.5, 0.7, size: point(0.08, 0.45))
+    corbels(edit sketch, wall)
+  }
+
+  sketch.floor(square(1.02), paving, z: curtain_height)
+  for i, flagstone in square(0.5) {
+    paint = paving.shaded(between(1.03, 1.12, piece.corner(), i))
+    sketch.floor(square(0.42).map(it => it + flagstone), paint, z: curtain_height)
+  }
+
+  sketch.go_up()
+  for i, from in outline {
+    to = outline[(i + 1) % 4]
+    if piece.form_toward(from + to, castle) is not some(:curtain_wall | :keep | :palace) {
+      sketch.merlons(from, to, curtain_height)
+    }
+  }
+}
+
+fn footing(edit sketch: Sketch, wall: Wall) {
+  sketch.panel(wall, 0.0, 1.0, 0.0, 0.35, stone.shaded(0.84))
+}
+
+// A row of small arches, which carries the parapet.
+fn corbels(edit sketch: Sketch, wall: Wall) {
+  for along in spaced(wall.length() * 3.0) {
+    sketch.arch(wall, along, wall.top - 0.36, point(0.18, 0.24), stone.shaded(0.72))
   }
 }
 

@@ -69,6 +69,7 @@ fn household(form: Form) -> List<Figure> {
     :tower | :wizards_tower | :lighthouse => []
     :rampart | :gatehouse | :keep => [:person(:sentry)]
     :turret => [:dove]
+    :curtain_wall => [:person(:watchman)]
     :bastion => [:person(:gunner)]
     :palace => [:person(:page), :person(:lady)]
     :forebuilding => [:person(:steward)]
@@ -145,6 +146,7 @@ fn haunt(part: Part, castle: Castle, clear: CellSet) -> (List<Cell>, F64) {
   if part.form.is_yard() { return (part.cells.filter(cell => clear.has(cell)), 0.0) }
   match part.form {
     :rampart => (part.cells, defenses.rampart_height)
+    :curtain_wall => (part.cells, defenses.curtain_height)
     :bastion => (part.cells.filter(cell => not defenses.has_cannon(cell)), defenses.bastion_height)
     :turret => (part.cells, defenses.turret_peak)
     else => (

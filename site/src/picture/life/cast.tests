@@ -44,6 +44,7 @@ table expected(form: Form) -> List<Figure> {
   :cloister      => [:person(:monk)]
   :palace        => [:person(:queen), :flag]
   :keep          => [:person(:king), :person(:sentry), :flag]
+  :curtain_wall  => [:person(:watchman)]
   :forebuilding  => [:person(:steward)]
   :great_hall    => [:person(:cook), :person(:page), :smoke]
   :stables       => [:horse]

@@ -22,6 +22,7 @@ pub table Calling | coat: Int | hat: Hat | tool: Tool {
   mason           | 0xa8552f  | :hair    | :hammer
   keeper          | 0xf0bb2c  | :hood    | :lantern
   steward         | 0x2c7f7a  | :hair    | :staff
+  watchman        | 0x3a72c0  | :helmet  | :bow
 }
 
 pub fn person(edit puppet: Puppet, calling: Calling) {
