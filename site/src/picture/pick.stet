@@ -2,6 +2,7 @@
 import ../rules/forms { Form }
 import ../rules/grid { Cell, cell_at }
 import ./art/keeps
+import ./art/towers
 import ./camera { Camera, Point }
 import ./pieces { Piece, cell_center }
 import ./scene { Scene }
@@ -31,6 +32,7 @@ fn cell_within(piece: Piece, camera: Camera, drawn: Point) -> Cell? {
     z = roof * F64(i) / 20.0
     place = camera.place_under(drawn, z)
     if piece.form == :keep and z > keeps.height_at(piece, place) { continue }
+    if piece.form == :great_tower and z > towers.height_at(piece, place) { continue }
     if cell_of(place) is some(cell) and cells.has(cell) { return cell }
   }
 
@@ -38,10 +40,11 @@ fn cell_within(piece: Piece, camera: Camera, drawn: Point) -> Cell? {
 }
 
 table roof_height(form: Form) -> F64 {
-  :keep    => keeps.lookout_height
-  :palace  => keeps.palace_height
-  :stables => 1.5
-  else     => 2.3
+  :great_tower => towers.great_tower_peak
+  :keep        => keeps.lookout_height
+  :palace      => keeps.palace_height
+  :stables     => 1.5
+  else         => 2.3
 }
 
 // A point is inside a polygon if a line from it to the right crosses an odd number of sides.

@@ -59,3 +59,16 @@ test "a flat roof picks the block beneath it all along its near edges, from ever
     }
   }
 }
+
+const great_towers: List<Text> = ["####..####", "##########", "####..####", "####..####"]
+
+test "a great tower's base, gallery and roof each pick the block beneath them" {
+  aim = each(
+    spot(13.8, 13.8, 1.7),
+    spot(12.5, 13.7, 3.6),
+    spot(12.3, 12.4, 5.2),
+    spot(10.5, 14.0, 1.0),
+  )
+  beneath = cell_of(point(aim.x, min(aim.y, 13.9)))
+  expect picked(great_towers, 0.45, aim) == beneath
+}

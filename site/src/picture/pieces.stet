@@ -71,7 +71,9 @@ fn cut(part: Part, castle: Castle) -> List<Piece> {
 
 fn main_areas(part: Part, stones: CellSet) -> List<Area> {
   match part.form {
-    :tower | :wizards_tower | :lighthouse | :great_hall | :stables => [Area.around(part.cells)]
+    :great_tower | :tower | :wizards_tower | :lighthouse | :great_hall | :stables => [
+      Area.around(part.cells),
+    ]
     :gatehouse => groups(CellSet.of(part.cells.filter(cell => stones.has(cell))), :sides)
       .map(cells => Area.around(cells))
     :keep | :palace => cores(part.cells)

@@ -6,8 +6,8 @@ import ./grid {
 }
 import ./groups { Joint, are_joined, groups, is_group, is_one_piece }
 import ./meanings {
-  is_alone, is_barred, is_gate, is_gateway, is_in_core, is_in_gate_tower, is_in_tower, is_inside,
-  is_thick, is_thin, leads_out,
+  is_alone, is_barred, is_gate, is_gateway, is_in_core, is_in_gate_tower, is_in_square_core,
+  is_in_tower, is_inside, is_thick, is_thin, leads_out,
 }
 import ./shapes { Gate }
 import ./survey { survey }
@@ -45,11 +45,16 @@ pub type Castle {
     }
   }
 
-  // A keep or a palace never swallows the stone beside it, and only a cloister can swallow a core.
+  // No keep, palace or great tower swallows the stone beside it, and only a cloister swallows a
+  // core.
   claim every cell: Cell {
     if @forms[cell] != Form.cloister {
-      (@forms[cell] is some(:keep | :palace)) == is_in_core(@stones, cell)
+      (@forms[cell] is some(:keep | :palace | :great_tower)) == is_in_core(@stones, cell)
     }
+  }
+
+  claim every cell: Cell {
+    if @forms[cell] == Form.great_tower { is_in_square_core(@stones, cell) }
   }
 
   // Four blocks in a square are a tower or a kind of one, and no other block is.

@@ -230,3 +230,29 @@ test "the squares that a ring holds are counted in all, built on or not" {
   // With a thin wall across it, the ring holds that wall's squares too.
   expect parts_in(divided.replace("##.....##", "##.....#.")).starts_with("curtain_wall")
 }
+
+test "a square core is a great tower if it's joined to a core that's at least as large" {
+  expect parts_in("###..### ######## ###..###") == "great_tower 9, great_tower 9, rampart 2"
+  expect names.castle_name(Castle.of(drawn("###..### ######## ###..###"))).ends_with(" Castle")
+  expect parts_in("####..... ####..### ######### ####..###") == "great_tower 9, keep 16, rampart 2"
+  expect parts_in("#####..##### #####..##### ############ #####..##### #####..#####")
+    == "keep 25, keep 25, rampart 2"
+  expect parts_in("####..###### ############ ####..###### ####........")
+    == "great_tower 16, keep 18, rampart 2"
+  expect parts_in("####..##### ########### ####..##### ####.......")
+    == "keep 16, keep 15, rampart 2"
+}
+
+test "cores that only meet at a corner aren't joined" {
+  expect parts_in("###... ###... ###... ...### ...### ...###") == "keep 9, keep 9"
+}
+
+test "a ring with great towers in it is no cloister, and its walls are curtain walls" {
+  expect parts_in("###...### ######### ######### .##...##. .##...##. .#######. .#######.")
+    == "great_tower 9, great_tower 9, curtain_wall 6, curtain_wall 22, courtyard 6"
+}
+
+test "a cloister's core can be a great tower's rival" {
+  rows = "#######.### ########### #######.### ##...## ##...## ##...## ####### #######"
+  expect parts_in(rows) == "great_tower 9, cloister 47, rampart 1, herb_garden 9"
+}

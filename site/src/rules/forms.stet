@@ -3,6 +3,7 @@
 // A form comes before any that it's a kind of. Where two unrelated forms fit, the earlier wins.
 // The salt helps to choose a part's name, so changing one would rename the parts of saved castles.
 pub table Form  | title: Str       | salt: Int {
+  great_tower   | "Great tower"    | 27
   gatehouse     | "Gatehouse"      | 0
   wizards_tower | "Wizard’s tower" | 1
   lighthouse    | "Lighthouse"     | 2
@@ -44,7 +45,11 @@ pub type Reading =
   | lone(Lone)
   | yard(Yard)
 
-pub data Core { is_in_cloister: Bool, is_sheltered: Bool }
+pub data Core {
+  has_rival: Bool,  // It's square, and is joined to another core that's at least as large.
+  is_in_cloister: Bool,
+  is_sheltered: Bool,
+}
 
 // A mass is all the thick blocks that are joined by their sides, once the cores are taken out.
 pub data Mass {
@@ -53,6 +58,7 @@ pub data Mass {
   oblong_length: Int?,  // If the mass is a rectangle that's two blocks wide, this is its length.
   is_in_cloister: Bool,
   abuts_core: Bool,
+  abuts_great_tower: Bool,
   flanks_gate: Bool,
   stands_free: Bool,
   is_sheltered: Bool,
@@ -94,6 +100,7 @@ pub fn Form.fits(self, reading: Reading) -> Bool {
 
 fn fits_core(form: Form, core: Core) -> Bool {
   match form {
+    :great_tower => core.has_rival
     :cloister => core.is_in_cloister
     :palace => core.is_sheltered
     else => form is :keep | :bastion
@@ -108,7 +115,7 @@ fn fits_mass(form: Form, mass: Mass) -> Bool {
     :lighthouse => mass.is_tower() and mass.stands_free and mass.is_on_shore
     :tower => mass.is_tower()
     :cloister => mass.is_in_cloister
-    :curtain_wall => mass.span >= 11 and mass.oblong_length is none
+    :curtain_wall => mass.abuts_great_tower or (mass.span >= 11 and mass.oblong_length is none)
     :forebuilding => mass.abuts_core and mass.size <= 4
     :great_hall => length >= 4
     :stables => length == 3
@@ -150,7 +157,8 @@ pub fn Form.kind(self) -> Form? {
   match self {
     :gatehouse | :wizards_tower | :lighthouse => :tower
     :palace => :keep
-    :tower | :cloister | :keep | :curtain_wall | :forebuilding | :great_hall | :stables => :bastion
+    :great_tower | :tower | :cloister | :keep => :bastion
+    :curtain_wall | :forebuilding | :great_hall | :stables => :bastion
     :chapel | :windmill | :turret => :rampart
     :stone_circle | :well => :waystone
     :moat | :secret_garden | :herb_garden | :tiltyard | :orchard => :courtyard
@@ -171,8 +179,10 @@ pub fn Form.is_yard(self) -> Bool { @is_courtyard() or self is :bailey | :market
 // doesn't use the order of Form, so moving a row there can't quietly change a castle.
 pub spec fn wins_tie(form: Form, other: Form) -> Bool {
   match form {
+    :great_tower => other is :palace | :keep
     :gatehouse => other is :wizards_tower | :lighthouse
     :cloister => other is :palace | :keep | :curtain_wall | :forebuilding | :great_hall | :stables
+    :curtain_wall => other is :forebuilding | :great_hall | :stables
     :stone_circle => other is :well
     :moat => other is :secret_garden | :herb_garden | :tiltyard | :orchard
     :secret_garden => other is :herb_garden | :tiltyard | :orchard

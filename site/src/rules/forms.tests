@@ -4,6 +4,7 @@ const plain_tower = Mass {
   oblong_length: 2,
   is_in_cloister: false,
   abuts_core: false,
+  abuts_great_tower: false,
   flanks_gate: false,
   stands_free: true,
   is_sheltered: false,

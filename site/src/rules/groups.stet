@@ -162,6 +162,17 @@ pub fn Area.cells(self) -> List<Cell> {
   found
 }
 
+pub fn cells_of(areas: [Area]) -> CellSet {
+  proved require every area in areas { area.is_on_island() }
+
+  claim never panics
+  claim every cell: Cell {
+    result.has(cell) == any area in areas { area.has(cell) }
+  }
+
+  CellSet.of(areas.flat_map(area => area.cells()))
+}
+
 pub fn Area.is_within(self, cells: CellSet) -> Bool {
   claim result == every y in @y..@y + @depth {
     every x in @x..@x + @width { cells.has_at(x, y) }

@@ -8,7 +8,7 @@ pub const chapters: List<Form> = [
   :waystone, :courtyard, :rampart, :tower, :gatehouse, :turret, :keep, :bailey, :well, :stables,
   :great_hall, :bastion, :windmill, :chapel, :stone_circle, :cloister, :herb_garden, :lighthouse,
   :moat, :wizards_tower, :tiltyard, :market, :orchard, :secret_garden, :palace, :forebuilding,
-  :curtain_wall,
+  :great_tower, :curtain_wall,
 ]
 
 pub table hint(form: Form) -> Str {
@@ -18,7 +18,7 @@ pub table hint(form: Form) -> Str {
   :tower         => "Four blocks in a square will reach for the sky."
   :gatehouse     => "Stand two towers level, one or two squares apart."
   :turret        => "Turn a corner, with two blocks along each arm."
-  :keep          => "A king needs solid stone, three blocks by three."
+  :keep          => "A king needs solid stone, three blocks by three, and no rival joined to it."
   :bailey        => "Ring some ground so that the only way in is a gate."
   :well          => "Leave one block alone in a yard."
   :stables       => "Two blocks by three will house four legs."
@@ -38,7 +38,8 @@ pub table hint(form: Form) -> Str {
   :secret_garden => "Close a ring within a ring, and don’t let them touch."
   :palace        => "Stand a keep in a yard, clear of every wall."
   :forebuilding  => "Add a porch to a keep: two blocks, side by side against its wall."
-  :curtain_wall  => "Run a wall two blocks thick for eleven squares, and round a corner."
+  :great_tower   => "Join two squares of stone, each three blocks by three, with a wall."
+  :curtain_wall  => "Build out two blocks thick from a great tower, or for eleven squares and a bend."
 }
 
 pub table lore(form: Form) -> Str {
@@ -68,6 +69,7 @@ pub table lore(form: Form) -> Str {
   :secret_garden => "It has no door, yet someone prunes the roses."
   :palace        => "With others to guard it, it can afford a golden dome."
   :forebuilding  => "The steward has everyone wipe their feet."
+  :great_tower   => "The constable has counted its stairs, and wishes there were fewer."
   :curtain_wall  => "Two watchmen can pass on its walk, and always stop to talk."
 }
 
@@ -98,7 +100,8 @@ table pattern(form: Form) -> Str {
   :secret_garden            => "######### #.......# #.#####.# #.#...#.# #.#...#.# #.#...#.# #.#####.# #.......# #########"
   :palace                   => "####### #.....# #.###.# #.###.# #.###.# #.....# #######"
   :forebuilding             => "### ### ### .##"
-  :curtain_wall             => "########### ########### ##......... ##........."
+  :curtain_wall             => "###...### ######### #########"
+  :great_tower              => "###..### ######## ###..###"
 }
 
 pub fn example(form: Form) -> CellSet {

@@ -1,6 +1,6 @@
 // What the brief's words mean, in terms of nothing but where the stones are. The claims are written
 // in these words, which never run and don't call the survey's code.
-import ./grid { Cell, CellSet, is_on_shore, touches }
+import ./grid { Cell, CellSet, is_on_shore, shares_side, touches }
 import ./groups { Area }
 import ./shapes { Gate }
 
@@ -58,6 +58,27 @@ pub spec fn is_tower(stones: CellSet, area: Area) -> Bool {
 
 pub spec fn is_in_tower(stones: CellSet, cell: Cell) -> Bool {
   any area: Area { is_tower(stones, area) and area.has(cell) }
+}
+
+// This is a whole core, with no more of it against its sides, and is three by three or four by
+// four.
+pub spec fn is_square_core(stones: CellSet, area: Area) -> Bool {
+  opaque
+
+  area.width == area.depth
+    and 3 <= area.width <= 4
+    and is_solid(stones, area)
+    and every cell: Cell {
+      every other: Cell {
+        if area.has(cell) and shares_side(cell, other) and is_in_core(stones, other) {
+          area.has(other)
+        }
+      }
+    }
+}
+
+pub spec fn is_in_square_core(stones: CellSet, cell: Cell) -> Bool {
+  any area: Area { is_square_core(stones, area) and area.has(cell) }
 }
 
 // Two towers stand level, one or two cells apart, and the opening between them has no stone in it.

@@ -41,6 +41,7 @@ fn rank_of(form: Form) -> Text {
 test rank_of {
   :palace        => "Palace"
   :keep          => "Castle"
+  :great_tower   => "Castle"
   :curtain_wall  => "Castle"
   :cloister      => "Abbey"
   :market        => "Town"
@@ -82,21 +83,21 @@ test "a Court is named for its plain courtyard, though a moat or a tiltyard lies
 
 // Each form's rank and its place from the top, as README.md gives them.
 table plain_rank(form: Form) -> (Int, Str) {
-  :palace                => (1, "Palace")
-  :keep or :curtain_wall => (2, "Castle")
-  :cloister              => (3, "Abbey")
-  :market                => (4, "Town")
-  :gatehouse             => (5, "Fort")
-  :great_hall            => (6, "Manor")
-  :chapel                => (7, "Priory")
-  :wizards_tower         => (8, "Spire")
+  :palace                                => (1, "Palace")
+  :keep or :great_tower or :curtain_wall => (2, "Castle")
+  :cloister                              => (3, "Abbey")
+  :market                                => (4, "Town")
+  :gatehouse                             => (5, "Fort")
+  :great_hall                            => (6, "Manor")
+  :chapel                                => (7, "Priory")
+  :wizards_tower                         => (8, "Spire")
   :courtyard or :moat or :secret_garden or :herb_garden or :tiltyard or :orchard => (9, "Court")
-  :bastion               => (10, "Redoubt")
-  :tower                 => (11, "Watch")
-  :lighthouse            => (12, "Point")
-  :windmill              => (13, "Grange")
-  :stables               => (14, "Farm")
-  :rampart               => (15, "Wall")
+  :bastion                               => (10, "Redoubt")
+  :tower                                 => (11, "Watch")
+  :lighthouse                            => (12, "Point")
+  :windmill                              => (13, "Grange")
+  :stables                               => (14, "Farm")
+  :rampart                               => (15, "Wall")
   :turret or :stone_circle or :well or :waystone or :bailey or :forebuilding => (16, "Stones")
 }
 

@@ -75,6 +75,8 @@ fn is_rectangle(places: [Place], short: Int, long: Int) -> Bool {
   )
 }
 
+fn is_square_core(core: [Place]) -> Bool { is_rectangle(core, 3, 3) or is_rectangle(core, 4, 4) }
+
 fn is_cross(places: [Place], stem: Int) -> Bool {
   places.any(middle => sides.any(long_way => {
     arms = sides.map(way => moved(middle, way))
@@ -139,12 +141,18 @@ fn Island.shelters(self, building: [Place]) -> Bool {
 
 // Names a whole joined group of thick blocks, by the numbered rules of README.md.
 fn Island.name_thick(self, group: [Place], building: [Place], edit forms: Map<Place, Form>) {
-  if 1 <= shut_in(group).size <= 36 {
+  cores = @cores.filter(it => group.has(it[0]))
+  for core in cores {
+    has_peer = @cores.any(it => it != core and building.has(it[0]) and it.size >= core.size)
+    if is_square_core(core) and has_peer { name(core, :great_tower, edit forms) }
+  }
+
+  if 1 <= shut_in(group).size <= 36 and not group.any(it => forms.has(it)) {
     name(group, :cloister, edit forms)
     return
   }
 
-  for core in @cores.filter(it => group.has(it[0])) {
+  for core in cores.filter(it => not forms.has(it[0])) {
     name(core, if @shelters(building) { :palace } else { :keep }, edit forms)
   }
 
@@ -155,6 +163,7 @@ fn Island.name_thick(self, group: [Place], building: [Place], edit forms: Map<Pl
 }
 
 fn Island.piece_form(self, piece: [Place], against: [Form], building: [Place]) -> Form {
+  if against.has(Form.great_tower) { return :curtain_wall }
   if against.any(it => it is :keep | :palace) and piece.size <= 4 { return :forebuilding }
   if is_rectangle(piece, 2, 2) {
     stands_alone = building.size == 4

@@ -1,8 +1,8 @@
 // Finds the shapes that forms are made of: squares, gates, corners, crosses and circles.
 import ./grid { Cell, CellSet, beside, column, directions, row, side }
 import ./enclosure { enclosed_by }
-import ./groups { Area, groups, square_from }
-import ./meanings { is_clear, is_flanked, is_in_core, is_thick }
+import ./groups { Area, cells_of, groups, square_from }
+import ./meanings { is_clear, is_flanked, is_in_core, is_square_core, is_thick }
 
 const most_cloistered = 36
 
@@ -33,15 +33,53 @@ pub fn core_blocks(stones: CellSet) -> CellSet {
   claim every cell: Cell { result.has(cell) == is_in_core(stones, cell) }
 
   squares = stones.cells().map(cell => square_from(cell, 3)).filter(it => it.is_within(stones))
-  CellSet.of(squares.flat_map(square => square.cells()))
+  cells_of(squares)
 }
 
-// The blocks of each joined group of thick blocks that rings a few squares, built on or not.
-pub fn cloister_blocks(thick: CellSet) -> CellSet {
-  CellSet.of(groups(thick, :sides).filter(cells => is_cloister(cells)).flat_map(cells => cells))
+pub fn square_cores(cores: CellSet, stones: CellSet) -> List<Area> {
+  proved require every cell: Cell { cores.has(cell) == is_in_core(stones, cell) }
+
+  claim never panics
+  claim every area: Area { result.has(area) == is_square_core(stones, area) }
+
+  corners = cores.cells()
+  squares = corners.map(cell => square_from(cell, 3)) + corners.map(cell => square_from(cell, 4))
+  squares.filter(square => square.is_within(stones) and stands_apart(square, cores))
 }
 
-fn is_cloister(cells: [Cell]) -> Bool {
+// None of these blocks is against the area's sides.
+fn stands_apart(area: Area, blocks: CellSet) -> Bool {
+  own = area.cells()
+  own.all(cell => beside(cell).all(other => own.has(other) or not blocks.has(other)))
+}
+
+// The square cores that are joined, through any stone, to another core with as many blocks or more.
+pub fn with_rivals(squares: [Area], cores: CellSet, stones: CellSet) -> List<Area> {
+  proved require every square in squares { is_square_core(stones, square) }
+
+  claim never panics
+  claim every square in result { squares.has(square) }
+
+  if squares.is_empty() { return [] }
+  (buildings, rivals) = (groups(stones, :sides), groups(cores, :sides))
+  squares.filter(square => {
+    own = square.cells()
+    others = rivals.filter(core => core.size >= own.size and not own.has(core[0]))
+    buildings.any(cells => cells.has(own[0]) and others.any(core => cells.has(core[0])))
+  })
+}
+
+// The blocks of each joined group of thick blocks that rings a few squares, built on or not, and
+// has none of a great tower's.
+pub fn cloister_blocks(thick: CellSet, great: CellSet) -> CellSet {
+  CellSet.of(
+    groups(thick, :sides)
+      .filter(cells => not cells.any(cell => great.has(cell)) and is_small_ring(cells))
+      .flat_map(cells => cells)
+  )
+}
+
+fn is_small_ring(cells: [Cell]) -> Bool {
   area = Area.around(cells)
   area.width * area.depth > cells.size
     and 1 <= enclosed_by(CellSet.of(cells)).cells().size <= most_cloistered

@@ -2,10 +2,11 @@
 import ./enclosure { enclosed_by, is_sealed }
 import ./forms { Core, Form, Lone, Mass, Reading, Run, Yard, best_form }
 import ./grid { Cell, CellSet, beside, cell_count, column, is_on_shore, row, side, touching }
-import ./groups { Area, are_joined, groups, is_group, splits_cleanly }
+import ./groups { Area, are_joined, cells_of, groups, is_group, splits_cleanly }
 import ./meanings {
-  is_alone, is_barred, is_gate, is_gateway, is_in_core, is_in_gate_tower, is_in_tower, is_inside,
-  is_shut_in, is_square, is_thick, is_thin, is_tower, leads_out,
+  is_alone, is_barred, is_gate, is_gateway, is_in_core, is_in_gate_tower, is_in_square_core,
+  is_in_tower, is_inside, is_shut_in, is_square, is_square_core, is_thick, is_thin, is_tower,
+  leads_out,
 }
 import ./proofs/walks
 import ./shapes { Gate }
@@ -25,6 +26,7 @@ type Layout {
   thick: CellSet,
   cores: CellSet,
   remainder: CellSet,  // These are the thick blocks that are in no core.
+  rivaled: CellSet,
   cloisters: CellSet,
   gates: List<Gate>,
   gateways: CellSet,
@@ -39,6 +41,9 @@ type Layout {
     @thick.has(cell) == is_thick(@stones, column(cell), row(cell))
   }
   claim every cell: Cell { @cores.has(cell) == is_in_core(@stones, cell) }
+  claim every cell: Cell {
+    if @rivaled.has(cell) { is_in_square_core(@stones, cell) }
+  }
   claim every cell: Cell {
     @remainder.has(cell) == (@thick.has(cell) and not @cores.has(cell))
   }
@@ -93,12 +98,16 @@ pub spec fn is_faithful(reading: Reading, stones: CellSet, cell: Cell, is_enclos
 
 pub spec fn describes_block(reading: Reading, stones: CellSet, cell: Cell) -> Bool {
   (reading is :core(_)) == is_in_core(stones, cell) and match reading {
-    :core(_) => is_thick(stones, column(cell), row(cell)) and not is_in_tower(stones, cell)
+    :core(core) => is_thick(stones, column(cell), row(cell)) and describes_core(core, stones, cell)
     :thick(mass) => is_thick(stones, column(cell), row(cell)) and describes_mass(mass, stones, cell)
     :thin(_) => is_thin(stones, column(cell), row(cell))
     :lone(_) => is_alone(stones, column(cell), row(cell))
     else => false
   }
+}
+
+pub spec fn describes_core(core: Core, stones: CellSet, cell: Cell) -> Bool {
+  not is_in_tower(stones, cell) and (is_in_square_core(stones, cell) or not core.has_rival)
 }
 
 pub spec fn describes_mass(mass: Mass, stones: CellSet, cell: Cell) -> Bool {
@@ -123,7 +132,9 @@ fn Layout.of(stones: CellSet) -> Layout {
   thick = shapes.thick_blocks(stones)
   cores = shapes.core_blocks(stones)
   remainder = CellSet.matching(cell => thick.has(cell) and not cores.has(cell))
-  cloisters = shapes.cloister_blocks(thick)
+  squares = shapes.square_cores(cores, stones)
+  rivaled = cells_of(shapes.with_rivals(squares, cores, stones))
+  cloisters = shapes.cloister_blocks(thick, great: rivaled)
   gates = shapes.gates_between(towers_among(thick, stones), stones)
   gateways = gateways_of(gates)
   shut = CellSet.matching(cell => stones.has(cell) or gateways.has(cell))
@@ -132,7 +143,7 @@ fn Layout.of(stones: CellSet) -> Layout {
   proof walks.what_is_not_enclosed_leads_out(stones, enclosed)
   inside = enclosed_by(shut)
   proof shut_gates_are_walls(stones, shut, inside)
-  Layout { stones, thick, cores, remainder, cloisters, gates, gateways, enclosed, inside }
+  Layout { stones, thick, cores, remainder, rivaled, cloisters, gates, gateways, enclosed, inside }
 }
 
 fn gateways_of(gates: [Gate]) -> CellSet {
@@ -218,7 +229,11 @@ fn Layout.add_building(self, building: [Cell], edit blocks: Map<Cell, Block>) {
     if @remainder.has(cell) { continue }
     proof one_block_is_alone(building, @stones, cell)
     blocks[cell] = if @cores.has(cell) {
-      :core(Core { is_in_cloister: @cloisters.has(cell), is_sheltered })
+      :core(Core {
+        has_rival: @rivaled.has(cell),
+        is_in_cloister: @cloisters.has(cell),
+        is_sheltered,
+      })
     } else if building.size == 1 {
       :lone(Lone { is_in_circle: shapes.is_in_circle(cell, @stones), is_sheltered })
     } else {
@@ -284,12 +299,17 @@ fn Layout.mass(self, cells: [Cell], stands_free: Bool, is_sheltered: Bool) -> Ma
     span: max(area.width, area.depth),
     oblong_length: shapes.oblong_length(cells),
     is_in_cloister: @cloisters.has(cells[0]),
-    abuts_core: cells.any(cell => beside(cell).any(other => @cores.has(other))),
+    abuts_core: abuts(cells, @cores),
+    abuts_great_tower: abuts(cells, @rivaled),
     flanks_gate: @gates.any(gate => gate.towers.0 == area or gate.towers.1 == area),
     stands_free,
     is_sheltered,
     is_on_shore: cells.any(is_on_shore),
   }
+}
+
+fn abuts(cells: [Cell], blocks: CellSet) -> Bool {
+  cells.any(cell => beside(cell).any(other => blocks.has(other)))
 }
 
 fn Layout.yards(self, blocks: Map<Cell, Block>) -> Map<Cell, Yard> {

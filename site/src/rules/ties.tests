@@ -44,6 +44,24 @@ test "a cloister beats whatever its pieces would be by themselves" {
   expect_win(:cloister, :curtain_wall, cloistered(["......."]), 0, 0)
 }
 
+test "a great tower beats a keep and a palace" {
+  rows: List<Text> = ["###.###", "#######", "###.###"]
+  expect_win(:great_tower, :keep, rows, 0, 0)
+  expect_win(:great_tower, :palace, sheltered(rows), 2, 2)
+}
+
+test "a curtain wall beats a forebuilding, stables and a great hall" {
+  expect_win(
+    :curtain_wall,
+    :forebuilding,
+    ["###..####", "#########", "#########", ".....####"],
+    3,
+    1,
+  )
+  expect_win(:curtain_wall, :stables, ["###...###", "#########", "#########"], 3, 1)
+  expect_win(:curtain_wall, :great_hall, ["###....###", "##########", "##########"], 3, 1)
+}
+
 test "a stone circle beats a well" {
   expect_win(:stone_circle, :well, sheltered([".#.", "#.#", ".#."]), 3, 2)
 }

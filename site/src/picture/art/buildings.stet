@@ -20,6 +20,7 @@ pub fn draw_piece(edit sketch: Sketch, piece: Piece, castle: Castle) {
     :curtain_wall => defenses.curtain_wall(edit sketch, piece, castle)
     :gatehouse if piece.is_wing => defenses.gate_arch(edit sketch, piece, castle)
     :gatehouse => defenses.gate_tower(edit sketch)
+    :great_tower => towers.great_tower(edit sketch, piece)
     :tower => towers.tower(edit sketch, piece, castle)
     :wizards_tower => towers.wizards_tower(edit sketch)
     :lighthouse => towers.lighthouse(edit sketch)

@@ -21,6 +21,7 @@ fn drawn_height(form: Form) -> Int {
 
 // A form that was given another's drawing, or lost its spire or its merlons, would fail this.
 test drawn_height {
+  :great_tower   => 600
   :gatehouse     => 345
   :wizards_tower => 600
   :lighthouse    => 435

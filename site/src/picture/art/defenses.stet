@@ -111,6 +111,7 @@ pub fn platform(edit sketch: Sketch, piece: Piece, castle: Castle, height: F64) 
 pub fn curtain_wall(edit sketch: Sketch, piece: Piece, castle: Castle) {
   outline = square(1.0)
   for wall in sketch.masonry(outline, 0.0, curtain_height) {
+    if piece.form_toward(wall.outward(), castle) == piece.form { continue }
     footing(edit sketch, wall)
     sketch.window(wall, 0.5, 0.7, size: point(0.08, 0.45))
     corbels(edit sketch, wall)
@@ -125,18 +126,19 @@ pub fn curtain_wall(edit sketch: Sketch, piece: Piece, castle: Castle) {
   sketch.go_up()
   for i, from in outline {
     to = outline[(i + 1) % 4]
-    if piece.form_toward(from + to, castle) is not some(:curtain_wall | :keep | :palace) {
+    if piece.form_toward(from + to, castle)
+        is not some(:curtain_wall | :great_tower | :keep | :palace) {
       sketch.merlons(from, to, curtain_height)
     }
   }
 }
 
-fn footing(edit sketch: Sketch, wall: Wall) {
+pub fn footing(edit sketch: Sketch, wall: Wall) {
   sketch.panel(wall, 0.0, 1.0, 0.0, 0.35, stone.shaded(0.84))
 }
 
 // A row of small arches, which carries the parapet.
-fn corbels(edit sketch: Sketch, wall: Wall) {
+pub fn corbels(edit sketch: Sketch, wall: Wall) {
   for along in spaced(wall.length() * 3.0) {
     sketch.arch(wall, along, wall.top - 0.36, point(0.18, 0.24), stone.shaded(0.72))
   }

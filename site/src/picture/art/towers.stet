@@ -2,13 +2,15 @@
 import ../../rules/castle { Castle }
 import ../../rules/grid { beside }
 import ../camera { Point, point, spot }
-import ../color { crimson, gloom, gold, hex, lamplight, plaster, slate, stone, violet }
+import ../color { crimson, gloom, gold, hex, lamplight, plaster, slate, stone, tile, violet }
 import ../pieces { Piece, cell_center }
-import ../sketch { Sketch, round }
-import ./defenses { rampart_height, rampart_width }
+import ../sketch { Sketch, round, square }
+import ./defenses { corbels, curtain_height, footing, rampart_height, rampart_width }
 
 pub const gallery_height = 2.45
 pub const tower_peak = 4.5
+pub const great_gallery_height = 3.6
+pub const great_tower_peak = 6.0
 pub const wizard_peak = 6.0
 pub const balcony_height = 3.0
 
@@ -49,6 +51,36 @@ fn stub(edit sketch: Sketch, from: Point, way: Point) {
 fn onto_curve(edge: Point, way: Point) -> Point {
   aside = edge - way
   aside + way * (radius * radius - aside.length().powi(2)).sqrt()
+}
+
+// The drum stands on a square base, so a wall meets it squarely wherever it comes in.
+pub fn great_tower(edit sketch: Sketch, piece: Piece) {
+  half = piece.length() / 2.0
+  for wall in sketch.masonry(square(piece.length()), 0.0, curtain_height) {
+    footing(edit sketch, wall)
+    sketch.windows(wall, 0.7, size: point(0.08, 0.45))
+  }
+
+  sketch.floor(square(piece.length()), color.paving, z: curtain_height)
+  sketch.go_up()
+  drum = round(half - 0.1, sides: 16)
+  for wall in sketch.masonry(drum, curtain_height, great_gallery_height - 0.2) {
+    if (drum.find(wall.from) else 1) % 2 == 0 { sketch.window(wall, 0.5, 2.3) }
+    corbels(edit sketch, wall)
+  }
+
+  sketch.battlements(round(half + 0.05, sides: 16), great_gallery_height)
+  sketch.shaft(round(half - 0.6, sides: 16), great_gallery_height, 4.3)
+  sketch.go_up()
+  sketch.spire(round(half - 0.4, sides: 16), 4.25, great_tower_peak, tile)
+}
+
+// How high a great tower stands over this place: its base, its gallery or its roof.
+pub fn height_at(piece: Piece, place: Point) -> F64 {
+  inset = piece.length() / 2.0 - (place - piece.center()).length()
+  if inset < -0.05 { return curtain_height }
+  if inset < 0.5 { return great_gallery_height }
+  4.25 + (great_tower_peak - 4.25) * (inset - 0.5) / (piece.length() / 2.0 - 0.5)
 }
 
 pub fn wizards_tower(edit sketch: Sketch) {

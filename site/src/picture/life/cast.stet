@@ -38,8 +38,12 @@ fn Ground.of(castle: Castle, pieces: [Piece]) -> Ground {
 }
 
 // Those who stay on a piece, each with its height and how far forward it stands.
-fn stations(form: Form) -> List<(Figure, F64, F64)> {
-  match form {
+fn stations(piece: Piece) -> List<(Figure, F64, F64)> {
+  match piece.form {
+    :great_tower => [
+      (:person(:constable), towers.great_gallery_height, piece.length() / 2.0 - 0.3),
+      (:flag, towers.great_tower_peak, 0.0),
+    ]
     :tower => [(:person(:archer), towers.gallery_height, 0.66), (:flag, towers.tower_peak, 0.0)]
     :gatehouse => [(:flag, defenses.gate_height + 1.25, 0.0)]
     :wizards_tower => [(:person(:wizard), towers.balcony_height, 0.78), (:sparks, 4.4, 0.0)]
@@ -55,7 +59,7 @@ fn stations(form: Form) -> List<(Figure, F64, F64)> {
 
 fn stationed(piece: Piece) -> List<Actor> {
   if piece.is_wing { return [] }
-  stations(piece.form).map(((figure, z, forward)) => Actor {
+  stations(piece).map(((figure, z, forward)) => Actor {
     figure,
     route: [piece.center().at(z)],
     seed: piece.corner(),
@@ -66,7 +70,7 @@ fn stationed(piece: Piece) -> List<Actor> {
 // Those who go about a part. A small part has only the first few.
 fn household(form: Form) -> List<Figure> {
   match form {
-    :tower | :wizards_tower | :lighthouse => []
+    :great_tower | :tower | :wizards_tower | :lighthouse => []
     :rampart | :gatehouse | :keep => [:person(:sentry)]
     :turret => [:dove]
     :curtain_wall => [:person(:watchman)]

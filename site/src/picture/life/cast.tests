@@ -37,6 +37,7 @@ test "a courtyard's people leave when its wall is opened" {
 
 // What moves in the guidebook's pattern for each form. The first is the one who lives there.
 table expected(form: Form) -> List<Figure> {
+  :great_tower   => [:person(:constable), :flag]
   :gatehouse     => [:person(:sentry), :flag]
   :wizards_tower => [:person(:wizard), :sparks]
   :lighthouse    => [:person(:keeper), :beam]

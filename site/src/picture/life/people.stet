@@ -23,6 +23,7 @@ pub table Calling | coat: Int | hat: Hat | tool: Tool {
   keeper          | 0xf0bb2c  | :hood    | :lantern
   steward         | 0x2c7f7a  | :hair    | :staff
   watchman        | 0x3a72c0  | :helmet  | :bow
+  constable       | 0x3b3542  | :helmet  | :staff
 }
 
 pub fn person(edit puppet: Puppet, calling: Calling) {
