@@ -91,7 +91,7 @@ fn paint_portrait(canvas: HTMLCanvasElement, form: Form) {
 // About how tall a form is, in cells.
 table stature(form: Form) -> F64 {
   :great_tower or :wizards_tower or :palace => 6.2
-  :tower or :lighthouse or :keep or :chapel => 4.7
+  :great_gatehouse or :tower or :lighthouse or :keep or :chapel => 4.7
   :gatehouse or :turret or :windmill or :great_hall => 3.0
   :curtain_wall or :forebuilding            => 3.0
   else                                      => 1.2

@@ -10,8 +10,8 @@ test "a discovery is announced once, moves the hint on, and outlasts the stone a
   expect tab.count(css(".toast")) == 1 and tab.has_text(css(".toast"), "Waystone discovered!")
   tab.reload()
   expect tab.texts(css(".hint")) == ["Close a ring of wall, corners and all."]
-  tab.click("Forms found: 1 of 28")
-  expect tab.texts(css(".found h3")) == ["Waystone"] and tab.count(css(".undiscovered")) == 27
+  tab.click("Forms found: 1 of 29")
+  expect tab.texts(css(".found h3")) == ["Waystone"] and tab.count(css(".undiscovered")) == 28
 }
 
 test "a drag discovers only what it leaves standing, and a visit discovers nothing" {
@@ -19,7 +19,7 @@ test "a drag discovers only what it leaves standing, and a visit discovers nothi
   tab.click("Castles")
   tab.click("Visit an island abbey")
   drag_on_plan(tab, [(1, 1), (4, 1)])
-  tab.click("Forms found: 1 of 28")
+  tab.click("Forms found: 1 of 29")
   expect tab.texts(css(".found h3")) == ["Rampart"]
 }
 

@@ -16,7 +16,7 @@ text { text-anchor: middle; font-size: 0.8px; text-rendering: geometricPrecision
 .part, .label, .numeral { --tint: #6b5d4d; --lettering: #fff9e8 }
 .yard { --tint: #eadcb4; --lettering: var(--ink) }
 .great_tower, .tower, .turret, .wizards_tower, .lighthouse { --tint: #3f5f80 }
-.gatehouse, .keep, .palace { --tint: #9c3b2e }
+.great_gatehouse, .gatehouse, .keep, .palace { --tint: #9c3b2e }
 .forebuilding, .great_hall, .stables, .windmill { --tint: #946421 }
 .chapel, .cloister, .stone_circle { --tint: #6c4d7d }
 .curtain_wall { --tint: #4d5c53 }

@@ -75,7 +75,7 @@ view Label(part: Part) {
   (x, y) = (F64(room.x) + F64(room.width) / 2.0, F64(room.y) + F64(room.depth) / 2.0)
 
   // A gatehouse's pale letters would fade where they cross its opening.
-  if part.form == :gatehouse {
+  if part.form.has_gate() {
     width = max(F64(text.char_count()) / letters_per_cell, 0.8)
     <rect
       class="plate gatehouse"

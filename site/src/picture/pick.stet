@@ -1,6 +1,7 @@
 // Finds the cell that's shown at a point of the picture, going by what was really drawn.
 import ../rules/forms { Form }
 import ../rules/grid { Cell, cell_at }
+import ./art/defenses
 import ./art/keeps
 import ./art/towers
 import ./camera { Camera, Point }
@@ -40,11 +41,12 @@ fn cell_within(piece: Piece, camera: Camera, drawn: Point) -> Cell? {
 }
 
 table roof_height(form: Form) -> F64 {
-  :great_tower => towers.great_tower_peak
-  :keep        => keeps.lookout_height
-  :palace      => keeps.palace_height
-  :stables     => 1.5
-  else         => 2.3
+  :great_gatehouse => defenses.great_gate_height
+  :great_tower     => towers.great_tower_peak
+  :keep            => keeps.lookout_height
+  :palace          => keeps.palace_height
+  :stables         => 1.5
+  else             => 2.3
 }
 
 // A point is inside a polygon if a line from it to the right crosses an odd number of sides.

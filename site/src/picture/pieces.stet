@@ -54,7 +54,7 @@ pub fn Piece.form_toward(self, way: Point, castle: Castle) -> Form? {
 
 pub fn pieces_of(castle: Castle) -> List<Piece> { castle.parts.flat_map(part => cut(part, castle)) }
 
-fn cut(part: Part, castle: Castle) -> List<Piece> {
+pub fn cut(part: Part, castle: Castle) -> List<Piece> {
   mains = main_areas(part, castle.stones)
   var pieces = mains.map(area => Piece { form: part.form, area, is_wing: false })
   var left = CellSet.of(part.cells)
@@ -74,8 +74,10 @@ fn main_areas(part: Part, stones: CellSet) -> List<Area> {
     :great_tower | :tower | :wizards_tower | :lighthouse | :great_hall | :stables => [
       Area.around(part.cells),
     ]
-    :gatehouse => groups(CellSet.of(part.cells.filter(cell => stones.has(cell))), :sides)
-      .map(cells => Area.around(cells))
+    :gatehouse | :great_gatehouse => groups(
+      CellSet.of(part.cells.filter(cell => stones.has(cell))),
+      :sides,
+    ).map(cells => Area.around(cells))
     :keep | :palace => cores(part.cells)
     :chapel | :windmill =>
       part.cells.filter(cell => not arms(cell, stones).has(0)).map(cell => square_from(cell, 1))

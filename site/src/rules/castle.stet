@@ -6,8 +6,9 @@ import ./grid {
 }
 import ./groups { Joint, are_joined, groups, is_group, is_one_piece }
 import ./meanings {
-  is_alone, is_barred, is_gate, is_gateway, is_in_core, is_in_gate_tower, is_in_square_core,
-  is_in_tower, is_inside, is_thick, is_thin, leads_out,
+  is_alone, is_barred, is_gate, is_gateway, is_great_gateway, is_small_gateway, is_in_core,
+  is_in_gate_core, is_in_gate_tower, is_in_square_core, is_in_tower, is_inside, is_thick, is_thin,
+  leads_out,
 }
 import ./shapes { Gate }
 import ./survey { survey }
@@ -45,14 +46,16 @@ pub type Castle {
     }
   }
 
-  // No keep, palace or great tower swallows the stone beside it, and only a cloister swallows a
-  // core.
+  // No keep, palace, great tower or great gatehouse swallows the stone beside it, and nothing but a
+  // cloister swallows a core.
   claim every cell: Cell {
-    if @forms[cell] != Form.cloister {
-      (@forms[cell] is some(:keep | :palace | :great_tower)) == is_in_core(@stones, cell)
+    if @stones.has(cell) and @forms[cell] != Form.cloister {
+      (@forms[cell] is some(:keep | :palace | :great_tower | :great_gatehouse))
+        == is_in_core(@stones, cell)
     }
   }
 
+  // Only a square core can be a great tower.
   claim every cell: Cell {
     if @forms[cell] == Form.great_tower { is_in_square_core(@stones, cell) }
   }
@@ -68,7 +71,13 @@ pub type Castle {
   claim every gate: Gate { @gates.has(gate) == is_gate(@stones, gate) }
   claim every cell: Cell {
     (@forms[cell] == Form.gatehouse)
-      == (is_gateway(@stones, cell) or is_in_gate_tower(@stones, cell))
+      == (is_small_gateway(@stones, cell) or is_in_gate_tower(@stones, cell))
+  }
+
+  // In the same way, two square cores that flank an opening are a great gatehouse.
+  claim every cell: Cell {
+    (@forms[cell] == Form.great_gatehouse)
+      == (is_great_gateway(@stones, cell) or is_in_gate_core(@stones, cell))
   }
 
   // The yards are just the ground that's shut in once the gates are.

@@ -1,6 +1,6 @@
 import random
 import ./grid { column, row, side, step, touching }
-import ./islands { drawn, two_courtyards }
+import ./islands { big_towers, drawn, thick_walls, two_courtyards }
 import ./names
 import ./samples { Sample }
 
@@ -255,4 +255,44 @@ test "a ring with great towers in it is no cloister, and its walls are curtain w
 test "a cloister's core can be a great tower's rival" {
   rows = "#######.### ########### #######.### ##...## ##...## ##...## ####### #######"
   expect parts_in(rows) == "great_tower 9, cloister 47, rampart 1, herb_garden 9"
+}
+
+test "two square cores of one size that flank an opening are a great gatehouse" {
+  expect parts_in("###...### ###...### ###...###") == "great_gatehouse 18"
+  expect parts_in("####.#### ####.#### ####.#### ####.####") == "great_gatehouse 32"
+  expect parts_in("### ### ### ... ... ... ### ### ###") == "great_gatehouse 18"
+  expect parts_in("###.###.### ###.###.### ###.###.###") == "great_gatehouse 27"
+  expect parts_in("###....### ###....### ###....###") == "keep 9, keep 9"
+  expect parts_in("###.#### ###.#### ###.#### ....####") == "keep 9, keep 16"
+  expect parts_in("###.... ###.### ###.### ....###") == "keep 9, keep 9"
+  expect parts_in("###...### ###.#.### ###...###") == "keep 9, keep 9, waystone 1"
+  expect parts_in("###.## ###.## ###...") == "tower 4, keep 9"
+}
+
+test "a great gatehouse's opening is a gate" {
+  rows = "####### #.....# #.....# ###.### ###.### ###.### #.....# #.....# #######"
+  expect parts_in(rows).starts_with("great_gatehouse 18")
+    and yards_in(rows) == "bailey 10, bailey 10"
+  expect yards_in("###.### ###.### ###.### #.....# #.....# ###.### .##.##.") == "market 10"
+}
+
+test "a castle with big towers falls into its parts, and its great gate shelters a palace" {
+  expect parts_in(big_towers)
+    == "great_gatehouse 18, {"great_tower 9, ".repeat(4)}palace 9, "
+      + "rampart 11, rampart 6, rampart 6, rampart 2, rampart 2, bailey 84"
+  expect names.castle_name(Castle.of(drawn(big_towers))).ends_with(" Palace")
+}
+
+test "a castle with thick walls falls into its parts, as its gate is filled and its wall opened" {
+  var stones = drawn(thick_walls)
+  lesser_walls = "curtain_wall 6, curtain_wall 6, curtain_wall 4, curtain_wall 4"
+  gated = "great_gatehouse 18, {"great_tower 9, ".repeat(4)}"
+  expect parts_on(stones) == "{gated}curtain_wall 22, {lesser_walls}, bailey 33"
+  expect names.castle_name(Castle.of(stones)).ends_with(" Castle")
+  stones.set(12 * side + 13, true)
+  expect parts_on(stones)
+    == "{"great_tower 9, ".repeat(6)}curtain_wall 22, {lesser_walls}, rampart 1, courtyard 34"
+  expect Castle.of(stones).gates == []
+  for y in [6, 7, 12] { stones.set(y * side + 13, false) }
+  expect parts_on(stones) == "{gated}curtain_wall 10, curtain_wall 10, {lesser_walls}"
 }

@@ -2,35 +2,36 @@
 
 // A form comes before any that it's a kind of. Where two unrelated forms fit, the earlier wins.
 // The salt helps to choose a part's name, so changing one would rename the parts of saved castles.
-pub table Form  | title: Str       | salt: Int {
-  great_tower   | "Great tower"    | 27
-  gatehouse     | "Gatehouse"      | 0
-  wizards_tower | "Wizard’s tower" | 1
-  lighthouse    | "Lighthouse"     | 2
-  tower         | "Tower"          | 3
-  cloister      | "Cloister"       | 4
-  palace        | "Palace"         | 5
-  keep          | "Keep"           | 6
-  curtain_wall  | "Curtain wall"   | 26
-  forebuilding  | "Forebuilding"   | 25
-  great_hall    | "Great hall"     | 7
-  stables       | "Stables"        | 8
-  bastion       | "Bastion"        | 9
-  chapel        | "Chapel"         | 10
-  windmill      | "Windmill"       | 11
-  turret        | "Turret"         | 12
-  rampart       | "Rampart"        | 13
-  stone_circle  | "Stone circle"   | 14
-  well          | "Well"           | 15
-  waystone      | "Waystone"       | 16
-  moat          | "Moat"           | 17
-  secret_garden | "Secret garden"  | 18
-  herb_garden   | "Herb garden"    | 19
-  tiltyard      | "Tiltyard"       | 20
-  orchard       | "Orchard"        | 21
-  courtyard     | "Courtyard"      | 22
-  market        | "Market"         | 23
-  bailey        | "Bailey"         | 24
+pub table Form    | title: Str        | salt: Int {
+  great_gatehouse | "Great gatehouse" | 28
+  great_tower     | "Great tower"     | 27
+  gatehouse       | "Gatehouse"       | 0
+  wizards_tower   | "Wizard’s tower"  | 1
+  lighthouse      | "Lighthouse"      | 2
+  tower           | "Tower"           | 3
+  cloister        | "Cloister"        | 4
+  palace          | "Palace"          | 5
+  keep            | "Keep"            | 6
+  curtain_wall    | "Curtain wall"    | 26
+  forebuilding    | "Forebuilding"    | 25
+  great_hall      | "Great hall"      | 7
+  stables         | "Stables"         | 8
+  bastion         | "Bastion"         | 9
+  chapel          | "Chapel"          | 10
+  windmill        | "Windmill"        | 11
+  turret          | "Turret"          | 12
+  rampart         | "Rampart"         | 13
+  stone_circle    | "Stone circle"    | 14
+  well            | "Well"            | 15
+  waystone        | "Waystone"        | 16
+  moat            | "Moat"            | 17
+  secret_garden   | "Secret garden"   | 18
+  herb_garden     | "Herb garden"     | 19
+  tiltyard        | "Tiltyard"        | 20
+  orchard         | "Orchard"         | 21
+  courtyard       | "Courtyard"       | 22
+  market          | "Market"          | 23
+  bailey          | "Bailey"          | 24
 }
 
 // What the survey found at one cell. A block is in a core if it's in a three-by-three square of
@@ -39,6 +40,7 @@ pub table Form  | title: Str       | salt: Int {
 pub type Reading =
   | open_country
   | gateway
+  | great_gateway
   | core(Core)
   | thick(Mass)
   | thin(Run)
@@ -46,6 +48,7 @@ pub type Reading =
   | yard(Yard)
 
 pub data Core {
+  flanks_gate: Bool,
   has_rival: Bool,  // It's square, and is joined to another core that's at least as large.
   is_in_cloister: Bool,
   is_sheltered: Bool,
@@ -58,7 +61,7 @@ pub data Mass {
   oblong_length: Int?,  // If the mass is a rectangle that's two blocks wide, this is its length.
   is_in_cloister: Bool,
   abuts_core: Bool,
-  abuts_great_tower: Bool,
+  abuts_great_core: Bool,  // That's the core of a great tower or a great gatehouse.
   flanks_gate: Bool,
   stands_free: Bool,
   is_sheltered: Bool,
@@ -89,6 +92,7 @@ pub fn Form.fits(self, reading: Reading) -> Bool {
   match reading {
     :open_country => false
     :gateway => self == :gatehouse
+    :great_gateway => self == :great_gatehouse
     :core(core) => fits_core(self, core)
     :thick(mass) => fits_mass(self, mass)
     :thin(run) => fits_run(self, run)
@@ -100,6 +104,7 @@ pub fn Form.fits(self, reading: Reading) -> Bool {
 
 fn fits_core(form: Form, core: Core) -> Bool {
   match form {
+    :great_gatehouse => core.flanks_gate
     :great_tower => core.has_rival
     :cloister => core.is_in_cloister
     :palace => core.is_sheltered
@@ -115,7 +120,7 @@ fn fits_mass(form: Form, mass: Mass) -> Bool {
     :lighthouse => mass.is_tower() and mass.stands_free and mass.is_on_shore
     :tower => mass.is_tower()
     :cloister => mass.is_in_cloister
-    :curtain_wall => mass.abuts_great_tower or (mass.span >= 11 and mass.oblong_length is none)
+    :curtain_wall => mass.abuts_great_core or (mass.span >= 11 and mass.oblong_length is none)
     :forebuilding => mass.abuts_core and mass.size <= 4
     :great_hall => length >= 4
     :stables => length == 3
@@ -157,7 +162,7 @@ pub fn Form.kind(self) -> Form? {
   match self {
     :gatehouse | :wizards_tower | :lighthouse => :tower
     :palace => :keep
-    :great_tower | :tower | :cloister | :keep => :bastion
+    :great_gatehouse | :great_tower | :tower | :cloister | :keep => :bastion
     :curtain_wall | :forebuilding | :great_hall | :stables => :bastion
     :chapel | :windmill | :turret => :rampart
     :stone_circle | :well => :waystone
@@ -173,12 +178,15 @@ pub spec fn Form.is_a(self, other: Form) -> Bool { self == other or @is_kind_of(
 
 pub fn Form.is_courtyard(self) -> Bool { self == :courtyard or @is_kind_of(:courtyard) }
 
+pub fn Form.has_gate(self) -> Bool { self is :gatehouse | :great_gatehouse }
+
 pub fn Form.is_yard(self) -> Bool { @is_courtyard() or self is :bailey | :market }
 
 // The pairs that can fit at once though neither is a kind of the other, with the winner first. This
 // doesn't use the order of Form, so moving a row there can't quietly change a castle.
 pub spec fn wins_tie(form: Form, other: Form) -> Bool {
   match form {
+    :great_gatehouse => other is :great_tower | :palace | :keep
     :great_tower => other is :palace | :keep
     :gatehouse => other is :wizards_tower | :lighthouse
     :cloister => other is :palace | :keep | :curtain_wall | :forebuilding | :great_hall | :stables

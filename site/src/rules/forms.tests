@@ -4,7 +4,7 @@ const plain_tower = Mass {
   oblong_length: 2,
   is_in_cloister: false,
   abuts_core: false,
-  abuts_great_tower: false,
+  abuts_great_core: false,
   flanks_gate: false,
   stands_free: true,
   is_sheltered: false,
@@ -22,7 +22,7 @@ test "a gatehouse beats a lighthouse, which beats a tower" {
 test "whatever fits a form also fits the form that it's a kind of" (reading: Reading) {
   for form in Form.all {
     if form.fits(reading) and form.kind() is some(kind) {
-      expect kind.fits(reading) or reading is :gateway
+      expect kind.fits(reading) or reading is :gateway | :great_gateway
     }
   }
 }

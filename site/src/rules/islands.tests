@@ -13,6 +13,13 @@ pub fn drawn(rows: Str) -> CellSet {
 pub const two_courtyards =
   "######### #.......# #.......# #.##.##.# ######### #.......# #.......# #########"
 
+pub const big_towers = "###...........### ################# ###...........### .#.............#. "
+  + ".#.....###.....#. .#.....###.....#. .#.....###.....#. .#.............#. .#.............#. "
+  + "###..###.###..### ########.######## ###..###.###..###"
+
+pub const thick_walls = "###...........### ################# ################# .##...........##. "
+  + ".##...........##. .##...........##. ########.######## ########.######## ###..###.###..###"
+
 pub fn doodle(seed: u32) -> CellSet {
   var rng = random.new(seed)
   var stones = CellSet()

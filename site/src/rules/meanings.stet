@@ -81,31 +81,38 @@ pub spec fn is_in_square_core(stones: CellSet, cell: Cell) -> Bool {
   any area: Area { is_square_core(stones, area) and area.has(cell) }
 }
 
-// Two towers stand level, one or two cells apart, and the opening between them has no stone in it.
+// Two towers, or two square cores, flank an opening that has no stone in it.
 pub spec fn is_gate(stones: CellSet, gate: Gate) -> Bool {
-  is_tower(stones, gate.towers.0)
-    and is_tower(stones, gate.towers.1)
+  can_flank(stones, gate.towers.0)
+    and can_flank(stones, gate.towers.1)
     and is_flanked(gate)
     and is_clear(stones, gate.opening)
 }
 
+pub spec fn can_flank(stones: CellSet, area: Area) -> Bool {
+  is_tower(stones, area) or is_square_core(stones, area)
+}
+
+// The two are level and of one size. Towers are one or two cells apart, and cores one to three.
 pub spec fn is_flanked(gate: Gate) -> Bool {
   (first, opening, second) = (gate.towers.0, gate.opening, gate.towers.1)
-  if gate.runs_north {
-    first.y == opening.y
-      and opening.y == second.y
-      and opening.depth == 2
-      and first.x + 2 == opening.x
-      and opening.x + opening.width == second.x
-      and 1 <= opening.width <= 2
-  } else {
-    first.x == opening.x
-      and opening.x == second.x
-      and opening.width == 2
-      and first.y + 2 == opening.y
-      and opening.y + opening.depth == second.y
-      and 1 <= opening.depth <= 2
-  }
+  (size, widest) = (first.width, if first.width == 2 { 2 } else { 3 })
+  second.width == size
+    and if gate.runs_north {
+      first.y == opening.y
+        and opening.y == second.y
+        and opening.depth == size
+        and first.x + size == opening.x
+        and opening.x + opening.width == second.x
+        and 1 <= opening.width <= widest
+    } else {
+      first.x == opening.x
+        and opening.x == second.x
+        and opening.width == size
+        and first.y + size == opening.y
+        and opening.y + opening.depth == second.y
+        and 1 <= opening.depth <= widest
+    }
 }
 
 pub spec fn is_clear(stones: CellSet, area: Area) -> Bool {
@@ -116,9 +123,33 @@ pub spec fn is_gateway(stones: CellSet, cell: Cell) -> Bool {
   any gate: Gate { is_gate(stones, gate) and gate.opening.has(cell) }
 }
 
+pub spec fn is_great_gateway(stones: CellSet, cell: Cell) -> Bool {
+  any gate: Gate {
+    is_gate(stones, gate) and is_square_core(stones, gate.towers.0) and gate.opening.has(cell)
+  }
+}
+
+pub spec fn is_small_gateway(stones: CellSet, cell: Cell) -> Bool {
+  any gate: Gate {
+    is_gate(stones, gate) and is_tower(stones, gate.towers.0) and gate.opening.has(cell)
+  }
+}
+
+// The block is in one of the two towers that flank a gate.
 pub spec fn is_in_gate_tower(stones: CellSet, cell: Cell) -> Bool {
   any gate: Gate {
-    is_gate(stones, gate) and (gate.towers.0.has(cell) or gate.towers.1.has(cell))
+    is_gate(stones, gate)
+      and is_tower(stones, gate.towers.0)
+      and (gate.towers.0.has(cell) or gate.towers.1.has(cell))
+  }
+}
+
+// The block is in one of the two square cores that flank a gate.
+pub spec fn is_in_gate_core(stones: CellSet, cell: Cell) -> Bool {
+  any gate: Gate {
+    is_gate(stones, gate)
+      and is_square_core(stones, gate.towers.0)
+      and (gate.towers.0.has(cell) or gate.towers.1.has(cell))
   }
 }
 

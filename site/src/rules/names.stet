@@ -22,12 +22,12 @@ const endings: List<Text> = [
 // The first of these that stands gives the castle its rank, and its place gives the rest of the
 // name. A plain courtyard comes before its kinds, so adding one of those doesn't rename a Court.
 const ranks: List<(Form, Text)> = [
-  (:palace, "Palace"), (:keep, "Castle"), (:great_tower, "Castle"), (:curtain_wall, "Castle"),
-  (:cloister, "Abbey"), (:market, "Town"), (:gatehouse, "Fort"), (:great_hall, "Manor"),
-  (:chapel, "Priory"), (:wizards_tower, "Spire"), (:courtyard, "Court"), (:moat, "Court"),
-  (:secret_garden, "Court"), (:herb_garden, "Court"), (:tiltyard, "Court"), (:orchard, "Court"),
-  (:bastion, "Redoubt"), (:tower, "Watch"), (:lighthouse, "Point"), (:windmill, "Grange"),
-  (:stables, "Farm"), (:rampart, "Wall"),
+  (:palace, "Palace"), (:keep, "Castle"), (:great_gatehouse, "Castle"), (:great_tower, "Castle"),
+  (:curtain_wall, "Castle"), (:cloister, "Abbey"), (:market, "Town"), (:gatehouse, "Fort"),
+  (:great_hall, "Manor"), (:chapel, "Priory"), (:wizards_tower, "Spire"), (:courtyard, "Court"),
+  (:moat, "Court"), (:secret_garden, "Court"), (:herb_garden, "Court"), (:tiltyard, "Court"),
+  (:orchard, "Court"), (:bastion, "Redoubt"), (:tower, "Watch"), (:lighthouse, "Point"),
+  (:windmill, "Grange"), (:stables, "Farm"), (:rampart, "Wall"),
 ]
 
 pub fn castle_name(castle: Castle) -> Text {
@@ -61,7 +61,7 @@ pub fn part_names(castle: Castle) -> List<Text> {
 }
 
 fn epithet(part: Part, buildings: [List<Cell>]) -> Text {
-  if part.form is :rampart | :turret | :gatehouse | :curtain_wall {
+  if part.form is :rampart | :turret | :gatehouse | :great_gatehouse | :curtain_wall {
     return bearing(Area.around(part.cells), surroundings(part, buildings))
   }
 

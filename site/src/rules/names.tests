@@ -1,6 +1,6 @@
 import ./grid { column, row }
 import ./guide
-import ./islands { drawn }
+import ./islands { drawn, thick_walls }
 import ./samples { Sample }
 
 fn built(rows: [Text]) -> Castle { Castle.of(CellSet.drawn(rows, left: 2, top: 2)) }
@@ -39,26 +39,27 @@ fn rank_of(form: Form) -> Text {
 }
 
 test rank_of {
-  :palace        => "Palace"
-  :keep          => "Castle"
-  :great_tower   => "Castle"
-  :curtain_wall  => "Castle"
-  :cloister      => "Abbey"
-  :market        => "Town"
-  :bailey        => "Fort"
-  :great_hall    => "Manor"
-  :orchard       => "Priory"
-  :wizards_tower => "Spire"
-  :courtyard     => "Court"
-  :moat          => "Court"
-  :secret_garden => "Court"
-  :tiltyard      => "Court"
-  :bastion       => "Redoubt"
-  :tower         => "Watch"
-  :lighthouse    => "Point"
-  :windmill      => "Grange"
-  :stables       => "Farm"
-  :turret        => "Wall"
+  :palace          => "Palace"
+  :keep            => "Castle"
+  :great_gatehouse => "Castle"
+  :great_tower     => "Castle"
+  :curtain_wall    => "Castle"
+  :cloister        => "Abbey"
+  :market          => "Town"
+  :bailey          => "Fort"
+  :great_hall      => "Manor"
+  :orchard         => "Priory"
+  :wizards_tower   => "Spire"
+  :courtyard       => "Court"
+  :moat            => "Court"
+  :secret_garden   => "Court"
+  :tiltyard        => "Court"
+  :bastion         => "Redoubt"
+  :tower           => "Watch"
+  :lighthouse      => "Point"
+  :windmill        => "Grange"
+  :stables         => "Farm"
+  :turret          => "Wall"
 }
 
 fn name_of(rows: Str) -> Text { castle_name(Castle.of(drawn(rows))) }
@@ -83,21 +84,21 @@ test "a Court is named for its plain courtyard, though a moat or a tiltyard lies
 
 // Each form's rank and its place from the top, as README.md gives them.
 table plain_rank(form: Form) -> (Int, Str) {
-  :palace                                => (1, "Palace")
-  :keep or :great_tower or :curtain_wall => (2, "Castle")
-  :cloister                              => (3, "Abbey")
-  :market                                => (4, "Town")
-  :gatehouse                             => (5, "Fort")
-  :great_hall                            => (6, "Manor")
-  :chapel                                => (7, "Priory")
-  :wizards_tower                         => (8, "Spire")
+  :palace        => (1, "Palace")
+  :keep or :great_gatehouse or :great_tower or :curtain_wall => (2, "Castle")
+  :cloister      => (3, "Abbey")
+  :market        => (4, "Town")
+  :gatehouse     => (5, "Fort")
+  :great_hall    => (6, "Manor")
+  :chapel        => (7, "Priory")
+  :wizards_tower => (8, "Spire")
   :courtyard or :moat or :secret_garden or :herb_garden or :tiltyard or :orchard => (9, "Court")
-  :bastion                               => (10, "Redoubt")
-  :tower                                 => (11, "Watch")
-  :lighthouse                            => (12, "Point")
-  :windmill                              => (13, "Grange")
-  :stables                               => (14, "Farm")
-  :rampart                               => (15, "Wall")
+  :bastion       => (10, "Redoubt")
+  :tower         => (11, "Watch")
+  :lighthouse    => (12, "Point")
+  :windmill      => (13, "Grange")
+  :stables       => (14, "Farm")
+  :rampart       => (15, "Wall")
   :turret or :stone_circle or :well or :waystone or :bailey or :forebuilding => (16, "Stones")
 }
 
@@ -250,4 +251,33 @@ test "the first castle and the three to visit have these parts and names" {
     "Harvest courtyard 101",
     "Ivy market 30",
   ]
+}
+
+test "great gatehouses and curtain walls are named by the compass, and the others as towers are" {
+  expect roll_of(drawn(thick_walls))[..10] == [
+    "South great gatehouse 21",
+    "Bramble great tower 9",
+    "Lantern great tower 9",
+    "Juniper great tower 9",
+    "Lantern great tower II 9",
+    "North curtain wall 22",
+    "West curtain wall 6",
+    "East curtain wall 6",
+    "South-west curtain wall 4",
+    "South-east curtain wall 4",
+  ]
+  expect epithets.any(it => name_in_pattern(:forebuilding) == "{it} forebuilding")
+}
+
+fn seat_of(rows: Str) -> Form? {
+  castle = Castle.of(drawn(rows))
+  castle.parts.first_where(part => castle_name(castle) == "{place_name(part)} Castle")?.form
+}
+
+test "a Castle is named for its keep, or else its great gatehouse, great tower or curtain wall" {
+  wall = "########### ########### ##......... ##......... . "
+  towers = wall + "###.### ####### ###.### . "
+  expect seat_of(wall) == Form.curtain_wall and seat_of(towers) == Form.great_tower
+  expect seat_of(towers + "###.### ".repeat(3)) == Form.great_gatehouse
+  expect seat_of(towers + "###.### ".repeat(3) + ". " + "..#### ".repeat(3)) == Form.keep
 }

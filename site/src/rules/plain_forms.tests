@@ -86,7 +86,7 @@ fn is_cross(places: [Place], stem: Int) -> Bool {
   }))
 }
 
-data Gate { towers: List<Place>, opening: List<Place> }
+data Gate { form: Form, towers: List<Place>, opening: List<Place> }
 
 data Island {
   stones: Places,
@@ -115,7 +115,20 @@ fn Island.of(blocks: [Place]) -> Island {
       south = (rectangle(x, y + 2, 2, gap), rectangle(x, y + 2 + gap, 2, 2))
       for (opening, twin) in [east, south] {
         if towers.has(twin) and not opening.any(it => stones.has(it)) {
-          gates.push(Gate { towers: tower + twin, opening })
+          gates.push(Gate { form: :gatehouse, towers: tower + twin, opening })
+        }
+      }
+    }
+  }
+
+  for core in cores.filter(it => is_square_core(it)) {
+    ((x, y), size) = (core[0], if core.size == 9 { 3 } else { 4 })
+    for gap in 1..=3 {
+      east = (rectangle(x + size, y, gap, size), rectangle(x + size + gap, y, size, size))
+      south = (rectangle(x, y + size, size, gap), rectangle(x, y + size + gap, size, size))
+      for (opening, twin) in [east, south] {
+        if cores.has(twin.sorted()) and not opening.any(it => stones.has(it)) {
+          gates.push(Gate { form: :great_gatehouse, towers: core + twin, opening })
         }
       }
     }
@@ -144,7 +157,11 @@ fn Island.name_thick(self, group: [Place], building: [Place], edit forms: Map<Pl
   cores = @cores.filter(it => group.has(it[0]))
   for core in cores {
     has_peer = @cores.any(it => it != core and building.has(it[0]) and it.size >= core.size)
-    if is_square_core(core) and has_peer { name(core, :great_tower, edit forms) }
+    if @gates.any(gate => gate.towers.has(core[0])) {
+      name(core, :great_gatehouse, edit forms)
+    } else if is_square_core(core) and has_peer {
+      name(core, :great_tower, edit forms)
+    }
   }
 
   if 1 <= shut_in(group).size <= 36 and not group.any(it => forms.has(it)) {
@@ -157,13 +174,14 @@ fn Island.name_thick(self, group: [Place], building: [Place], edit forms: Map<Pl
   }
 
   for piece in joined_groups(group.filter(it => not forms.has(it))) {
-    against = piece.flat_map(it => sides.filter_map(way => forms.get(moved(it, way))))
+    beside = piece.flat_map(it => sides.map(way => moved(it, way)))
+    against = beside.filter(it => @stones.has(it)).filter_map(it => forms.get(it))
     name(piece, @piece_form(piece, against, building), edit forms)
   }
 }
 
 fn Island.piece_form(self, piece: [Place], against: [Form], building: [Place]) -> Form {
-  if against.has(Form.great_tower) { return :curtain_wall }
+  if against.any(it => it is :great_tower | :great_gatehouse) { return :curtain_wall }
   if against.any(it => it is :keep | :palace) and piece.size <= 4 { return :forebuilding }
   if is_rectangle(piece, 2, 2) {
     stands_alone = building.size == 4
@@ -242,7 +260,7 @@ fn name(places: [Place], form: Form, edit forms: Map<Place, Form>) {
 fn plain_forms(blocks: [Place]) -> Map<Place, Form> {
   island = Island.of(blocks)
   var forms = Map<Place, Form>()
-  for gate in island.gates { name(gate.opening, :gatehouse, edit forms) }
+  for gate in island.gates { name(gate.opening, gate.form, edit forms) }
   for place in blocks {
     if not forms.has(place) { island.name_blocks(island.building_at(place), edit forms) }
   }

@@ -70,7 +70,7 @@ pub fn with_rivals(squares: [Area], cores: CellSet, stones: CellSet) -> List<Are
 }
 
 // The blocks of each joined group of thick blocks that rings a few squares, built on or not, and
-// has none of a great tower's.
+// has none of a great tower's or a great gatehouse's.
 pub fn cloister_blocks(thick: CellSet, great: CellSet) -> CellSet {
   CellSet.of(
     groups(thick, :sides)
@@ -91,13 +91,13 @@ pub fn oblong_length(mass: [Cell]) -> Int? {
   max(area.width, area.depth)
 }
 
-// An opening between two towers. The road through it runs north, or else east.
+// An opening between two towers, or two square cores. The road through it runs north, or else east.
 pub data Gate { opening: Area, runs_north: Bool, towers: (Area, Area) }
 
+pub fn Gate.is_great(self) -> Bool { @towers.0.width > 2 }
+
 pub fn gates_between(towers: [Area], stones: CellSet) -> List<Gate> {
-  proved require every tower in towers {
-    tower.is_on_island() and tower.width == 2 and tower.depth == 2
-  }
+  proved require every tower in towers { tower.is_on_island() and tower.width == tower.depth }
 
   claim never panics
   claim every gate in result { gate.opening.is_on_island() }
@@ -128,7 +128,7 @@ pub spec fn spans(gate: Gate, firsts: [Area], seconds: [Area], stones: CellSet) 
 
 fn gate_between(first: Area, second: Area, stones: CellSet) -> Gate? {
   proved require first.is_on_island() and second.is_on_island()
-  proved require first.width == 2 and first.depth == 2
+  proved require first.width == first.depth
 
   claim never panics
   claim every gate: Gate {
@@ -140,14 +140,25 @@ fn gate_between(first: Area, second: Area, stones: CellSet) -> Gate? {
   if gap.opening.cells().any(cell => stones.has(cell)) { none } else { gap }
 }
 
-// The second tower has to be level with the first, and one or two cells to its east or south.
+// The second tower has to be like the first, level with it, and a little to its east or south.
 fn gap_between(first: Area, second: Area) -> Gate? {
   towers = (first, second)
+  size = first.width
+  if second.width != size { return none }
+  widest = if size == 2 { 2 } else { 3 }
   (dx, dy) = (second.x - first.x, second.y - first.y)
-  if dy == 0 and 3 <= dx <= 4 {
-    Gate { opening: Area { ..first, x: first.x + 2, width: dx - 2 }, runs_north: true, towers }
-  } else if dx == 0 and 3 <= dy <= 4 {
-    Gate { opening: Area { ..first, y: first.y + 2, depth: dy - 2 }, runs_north: false, towers }
+  if dy == 0 and 1 <= dx - size <= widest {
+    Gate {
+      opening: Area { ..first, x: first.x + size, width: dx - size },
+      runs_north: true,
+      towers,
+    }
+  } else if dx == 0 and 1 <= dy - size <= widest {
+    Gate {
+      opening: Area { ..first, y: first.y + size, depth: dy - size },
+      runs_north: false,
+      towers,
+    }
   } else {
     none
   }

@@ -4,9 +4,9 @@ import ./forms { Core, Form, Lone, Mass, Reading, Run, Yard, best_form }
 import ./grid { Cell, CellSet, beside, cell_count, column, is_on_shore, row, side, touching }
 import ./groups { Area, are_joined, cells_of, groups, is_group, splits_cleanly }
 import ./meanings {
-  is_alone, is_barred, is_gate, is_gateway, is_in_core, is_in_gate_tower, is_in_square_core,
-  is_in_tower, is_inside, is_shut_in, is_square, is_square_core, is_thick, is_thin, is_tower,
-  leads_out,
+  is_alone, is_barred, is_gate, is_gateway, is_great_gateway, is_small_gateway, is_in_core,
+  is_in_gate_core, is_in_gate_tower, is_in_square_core, is_in_tower, is_inside, is_shut_in,
+  is_square, is_square_core, is_thick, is_thin, is_tower, leads_out,
 }
 import ./proofs/walks
 import ./shapes { Gate }
@@ -26,16 +26,21 @@ type Layout {
   thick: CellSet,
   cores: CellSet,
   remainder: CellSet,  // These are the thick blocks that are in no core.
+  gate_cores: CellSet,
   rivaled: CellSet,
+  great: CellSet,  // These are the blocks of either of those.
   cloisters: CellSet,
   gates: List<Gate>,
   gateways: CellSet,
+  great_gateways: CellSet,
   enclosed: CellSet,
   inside: CellSet,  // This is the ground that would be enclosed if every gate were shut.
 }
   claim every gate in @gates { gate.opening.is_on_island() }
   claim every gate: Gate { @gates.has(gate) == is_gate(@stones, gate) }
   claim every cell: Cell { @gateways.has(cell) == is_gateway(@stones, cell) }
+  claim every cell: Cell { @great_gateways.has(cell) == is_great_gateway(@stones, cell) }
+  claim every cell: Cell { @gate_cores.has(cell) == is_in_gate_core(@stones, cell) }
   claim every cell: Cell { @inside.has(cell) == is_inside(@stones, cell) }
   claim every cell: Cell {
     @thick.has(cell) == is_thick(@stones, column(cell), row(cell))
@@ -73,6 +78,7 @@ pub fn survey(stones: CellSet) -> Survey {
       return (blocks.get(cell) else panic("a block was missed")).reading()
     }
 
+    if layout.great_gateways.has(cell) { return Reading.great_gateway }
     if layout.gateways.has(cell) { return Reading.gateway }
     if not layout.inside.has(cell) { return Reading.open_country }
     Reading.yard(yards.get(cell) else panic("a yard was missed"))
@@ -87,7 +93,8 @@ pub spec fn is_faithful(reading: Reading, stones: CellSet, cell: Cell, is_enclos
   match reading {
     :core(_) | :thick(_) | :thin(_) | :lone(_) =>
       stones.has(cell) and describes_block(reading, stones, cell)
-    :gateway => is_gateway(stones, cell)
+    :gateway => is_small_gateway(stones, cell) and not is_great_gateway(stones, cell)
+    :great_gateway => is_great_gateway(stones, cell)
     :yard(yard) => is_bare
       and is_inside(stones, cell)
       and yard.is_walled != leads_out(stones, cell)
@@ -107,7 +114,9 @@ pub spec fn describes_block(reading: Reading, stones: CellSet, cell: Cell) -> Bo
 }
 
 pub spec fn describes_core(core: Core, stones: CellSet, cell: Cell) -> Bool {
-  not is_in_tower(stones, cell) and (is_in_square_core(stones, cell) or not core.has_rival)
+  not is_in_tower(stones, cell)
+    and core.flanks_gate == is_in_gate_core(stones, cell)
+    and (is_in_square_core(stones, cell) or not core.has_rival)
 }
 
 pub spec fn describes_mass(mass: Mass, stones: CellSet, cell: Cell) -> Bool {
@@ -133,9 +142,14 @@ fn Layout.of(stones: CellSet) -> Layout {
   cores = shapes.core_blocks(stones)
   remainder = CellSet.matching(cell => thick.has(cell) and not cores.has(cell))
   squares = shapes.square_cores(cores, stones)
+  gates = shapes.gates_between(towers_among(thick, stones) + squares, stones)
+  great_gates = gates.filter(gate => gate.is_great())
+  gate_cores =
+    cells_of(great_gates.map(gate => gate.towers.0) + great_gates.map(gate => gate.towers.1))
   rivaled = cells_of(shapes.with_rivals(squares, cores, stones))
-  cloisters = shapes.cloister_blocks(thick, great: rivaled)
-  gates = shapes.gates_between(towers_among(thick, stones), stones)
+  great = CellSet.matching(cell => gate_cores.has(cell) or rivaled.has(cell))
+  cloisters = shapes.cloister_blocks(thick, great)
+  great_gateways = gateways_of(great_gates)
   gateways = gateways_of(gates)
   shut = CellSet.matching(cell => stones.has(cell) or gateways.has(cell))
   enclosed = enclosed_by(stones)
@@ -143,7 +157,21 @@ fn Layout.of(stones: CellSet) -> Layout {
   proof walks.what_is_not_enclosed_leads_out(stones, enclosed)
   inside = enclosed_by(shut)
   proof shut_gates_are_walls(stones, shut, inside)
-  Layout { stones, thick, cores, remainder, rivaled, cloisters, gates, gateways, enclosed, inside }
+  Layout {
+    stones,
+    thick,
+    cores,
+    remainder,
+    gate_cores,
+    rivaled,
+    great,
+    cloisters,
+    gates,
+    gateways,
+    great_gateways,
+    enclosed,
+    inside,
+  }
 }
 
 fn gateways_of(gates: [Gate]) -> CellSet {
@@ -230,6 +258,7 @@ fn Layout.add_building(self, building: [Cell], edit blocks: Map<Cell, Block>) {
     proof one_block_is_alone(building, @stones, cell)
     blocks[cell] = if @cores.has(cell) {
       :core(Core {
+        flanks_gate: @gate_cores.has(cell),
         has_rival: @rivaled.has(cell),
         is_in_cloister: @cloisters.has(cell),
         is_sheltered,
@@ -300,7 +329,7 @@ fn Layout.mass(self, cells: [Cell], stands_free: Bool, is_sheltered: Bool) -> Ma
     oblong_length: shapes.oblong_length(cells),
     is_in_cloister: @cloisters.has(cells[0]),
     abuts_core: abuts(cells, @cores),
-    abuts_great_tower: abuts(cells, @rivaled),
+    abuts_great_core: abuts(cells, @great),
     flanks_gate: @gates.any(gate => gate.towers.0 == area or gate.towers.1 == area),
     stands_free,
     is_sheltered,

@@ -44,6 +44,13 @@ test "a cloister beats whatever its pieces would be by themselves" {
   expect_win(:cloister, :curtain_wall, cloistered(["......."]), 0, 0)
 }
 
+test "a great gatehouse beats a great tower, a keep and a palace" {
+  rows: List<Text> = ["###.###", "###.###", "###.###"]
+  expect_win(:great_gatehouse, :great_tower, rows + ["#.....#", "#######"], 0, 0)
+  expect_win(:great_gatehouse, :keep, rows, 0, 0)
+  expect_win(:great_gatehouse, :palace, sheltered(rows), 2, 2)
+}
+
 test "a great tower beats a keep and a palace" {
   rows: List<Text> = ["###.###", "#######", "###.###"]
   expect_win(:great_tower, :keep, rows, 0, 0)

@@ -18,7 +18,8 @@ pub fn draw_piece(edit sketch: Sketch, piece: Piece, castle: Castle) {
     :turret => defenses.turret(edit sketch)
     :bastion => defenses.bastion(edit sketch, piece, castle)
     :curtain_wall => defenses.curtain_wall(edit sketch, piece, castle)
-    :gatehouse if piece.is_wing => defenses.gate_arch(edit sketch, piece, castle)
+    :gatehouse | :great_gatehouse if piece.is_wing => defenses.gate_arch(edit sketch, piece, castle)
+    :great_gatehouse => defenses.great_gate_tower(edit sketch, piece)
     :gatehouse => defenses.gate_tower(edit sketch)
     :great_tower => towers.great_tower(edit sketch, piece)
     :tower => towers.tower(edit sketch, piece, castle)

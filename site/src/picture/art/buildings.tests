@@ -21,24 +21,25 @@ fn drawn_height(form: Form) -> Int {
 
 // A form that was given another's drawing, or lost its spire or its merlons, would fail this.
 test drawn_height {
-  :great_tower   => 600
-  :gatehouse     => 345
-  :wizards_tower => 600
-  :lighthouse    => 435
-  :tower         => 450
-  :cloister      => 163
-  :palace        => 570
-  :keep          => 480
-  :curtain_wall  => 192
-  :forebuilding  => 185
-  :great_hall    => 315
-  :stables       => 195
-  :bastion       => 152
-  :chapel        => 440
-  :windmill      => 315
-  :turret        => 275
-  :rampart       => 117
-  :stone_circle  => 135
-  :well          => 130
-  :waystone      => 80
+  :great_gatehouse => 500
+  :great_tower     => 600
+  :gatehouse       => 345
+  :wizards_tower   => 600
+  :lighthouse      => 435
+  :tower           => 450
+  :cloister        => 163
+  :palace          => 570
+  :keep            => 480
+  :curtain_wall    => 192
+  :forebuilding    => 185
+  :great_hall      => 315
+  :stables         => 195
+  :bastion         => 152
+  :chapel          => 440
+  :windmill        => 315
+  :turret          => 275
+  :rampart         => 117
+  :stone_circle    => 135
+  :well            => 130
+  :waystone        => 80
 }

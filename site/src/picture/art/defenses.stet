@@ -13,6 +13,8 @@ pub const turret_peak = 2.75
 pub const bastion_height = 1.3
 pub const curtain_height = 1.7
 pub const gate_height = 2.2
+pub const great_gate_height = 3.2
+pub const great_gate_peak = 5.0
 
 pub fn rampart(edit sketch: Sketch, piece: Piece, castle: Castle) {
   joins = piece.joins(castle)
@@ -127,7 +129,7 @@ pub fn curtain_wall(edit sketch: Sketch, piece: Piece, castle: Castle) {
   for i, from in outline {
     to = outline[(i + 1) % 4]
     if piece.form_toward(from + to, castle)
-        is not some(:curtain_wall | :great_tower | :keep | :palace) {
+        is not some(:curtain_wall | :great_gatehouse | :great_tower | :keep | :palace) {
       sketch.merlons(from, to, curtain_height)
     }
   }
@@ -155,35 +157,54 @@ pub fn gate_tower(edit sketch: Sketch) {
   sketch.spire(square(1.25), gate_height + 0.3, gate_height + 1.25, tile)
 }
 
+pub fn great_gate_tower(edit sketch: Sketch, piece: Piece) {
+  size = piece.length()
+  for wall in sketch.masonry(square(size), 0.0, great_gate_height - 0.2) {
+    footing(edit sketch, wall)
+    corbels(edit sketch, wall)
+    sketch.banner(wall, 0.5, 2.4, crimson)
+    for along in [0.2, 0.8] {
+      for bottom in [0.7, 1.85] { sketch.window(wall, along, bottom, size: point(0.11, 0.45)) }
+    }
+  }
+
+  sketch.battlements(square(size + 0.1), great_gate_height)
+  sketch.walls(square(size - 1.3), great_gate_height, great_gate_height + 0.45, stone)
+  sketch.spire(square(size - 1.0), great_gate_height + 0.4, great_gate_peak, tile)
+}
+
 // The arch spans the sketch's x axis, with the portcullis half raised.
 pub fn gate_arch(edit sketch: Sketch, piece: Piece, castle: Castle) {
   runs_north = castle.gates.any(gate => gate.opening == piece.area and gate.runs_north)
   if not runs_north { sketch.turn_to(point(0.0, 1.0)) }
-  outline = oblong(F64(if runs_north { piece.area.width } else { piece.area.depth }), 1.7)
-  fronts = [0, 2].map(i => Wall { from: outline[i], to: outline[i + 1], bottom: 0.0, top: 1.85 })
-  for wall in fronts { portcullis(edit sketch, wall) }
+  size = if runs_north { piece.size() } else { point(piece.size().y, piece.size().x) }
+  outline = oblong(size.x, size.y - 0.3)
+  scale = if piece.form == :great_gatehouse { 1.5 } else { 1.0 }
+  fronts =
+    [0, 2].map(i => Wall { from: outline[i], to: outline[i + 1], bottom: 0.0, top: 1.85 * scale })
+  for wall in fronts { portcullis(edit sketch, wall, scale) }
   for wall in fronts {
     curve = [
       (0.0, 0.7), (0.08, 1.0), (0.25, 1.2), (0.5, 1.3), (0.75, 1.2), (0.92, 1.0), (1.0, 0.7),
       (1.0, 1.85), (0.0, 1.85),
     ]
-    if sketch.face(curve.map(((along, z)) => wall.at(along, z)), stone) {
-      sketch.window(wall, 0.5, 1.42, size: point(0.18, 0.28))
+    if sketch.face(curve.map(((along, z)) => wall.at(along, z * scale)), stone) {
+      sketch.window(wall, 0.5, 1.42 * scale, size: point(0.18, 0.28) * scale)
     }
   }
 
-  sketch.face(outline.map(it => it.at(1.85)), paving)
+  sketch.face(outline.map(it => it.at(1.85 * scale)), paving)
   sketch.go_up()
   for wall in fronts { sketch.merlons(wall.from, wall.to, wall.top) }
 }
 
-fn portcullis(edit sketch: Sketch, wall: Wall) {
-  sketch.panel(wall, 0.0, 1.0, 0.0, 1.35, gloom.faded(0.5))
+fn portcullis(edit sketch: Sketch, wall: Wall, scale: F64) {
+  sketch.panel(wall, 0.0, 1.0, 0.0, 1.35 * scale, gloom.faded(0.5))
   for along in spaced(wall.length() * 6.0) {
-    sketch.line([wall.at(along, 0.72), wall.at(along, 1.35)], gloom, 0.035)
+    sketch.line([wall.at(along, 0.72 * scale), wall.at(along, 1.35 * scale)], gloom, 0.035)
   }
 
-  for z in [0.86, 1.06] {
+  for z in [0.86 * scale, 1.06 * scale] {
     sketch.line([wall.at(0.03, z), wall.at(0.97, z)], gloom, 0.035)
   }
 }

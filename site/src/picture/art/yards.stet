@@ -46,7 +46,7 @@ pub fn ornament(piece: Piece, castle: Castle) -> Ornament? {
 
 fn floor_color(form: Form) -> Color? {
   match form {
-    :courtyard | :market | :gatehouse => hex(0xcbb28c)
+    :courtyard | :market | :gatehouse | :great_gatehouse => hex(0xcbb28c)
     :tiltyard | :herb_garden => hex(0xe3c98f)
     :orchard | :secret_garden => hex(0x6fae5c)
     :bailey => hex(0xb3b468)

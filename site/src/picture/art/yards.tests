@@ -20,7 +20,8 @@ test "each yard in the guidebook has the ornaments that fit it, and no others" {
   castle = Castle.of(example(form))
   found = pieces_of(castle).filter(it => it.form == form).filter_map(it => ornament(it, castle))
   expect (form, Set.of(found)) == (form, Set.of(fitting(form)))
-  expect (floor_color(form) is not none) == (form.is_yard() or form == :gatehouse)
+  expect (floor_color(form) is not none)
+    == (form.is_yard() or form is :gatehouse | :great_gatehouse)
 }
 
 test "no yard is bare on a doodled island, however small it is" {

@@ -11,7 +11,7 @@ import ../art/stones
 import ../art/towers
 import ../art/yards { ornament }
 import ../camera { Spot, heading, middle, point }
-import ../pieces { Piece, cell_center }
+import ../pieces { Piece, cell_center, cut }
 import ./actor { Actor, Figure }
 
 const longest_route = 6
@@ -45,6 +45,7 @@ fn stations(piece: Piece) -> List<(Figure, F64, F64)> {
       (:flag, towers.great_tower_peak, 0.0),
     ]
     :tower => [(:person(:archer), towers.gallery_height, 0.66), (:flag, towers.tower_peak, 0.0)]
+    :great_gatehouse => [(:flag, defenses.great_gate_peak, 0.0)]
     :gatehouse => [(:flag, defenses.gate_height + 1.25, 0.0)]
     :wizards_tower => [(:person(:wizard), towers.balcony_height, 0.78), (:sparks, 4.4, 0.0)]
     :lighthouse => [(:person(:keeper), towers.balcony_height, 0.66), (:beam, 3.4, 0.0)]
@@ -72,6 +73,7 @@ fn household(form: Form) -> List<Figure> {
   match form {
     :great_tower | :tower | :wizards_tower | :lighthouse => []
     :rampart | :gatehouse | :keep => [:person(:sentry)]
+    :great_gatehouse => [:person(:porter), :person(:sentry)]
     :turret => [:dove]
     :curtain_wall => [:person(:watchman)]
     :bastion => [:person(:gunner)]
@@ -126,6 +128,10 @@ fn on_the_roof(part: Part, castle: Castle) -> List<Actor> {
   last_block = cell_center(part.cells[part.cells.size - 1])
   (place, forward) = match part.form {
     :keep | :palace => return []  // The king or the queen is always there.
+    :great_gatehouse => {
+      tower = cut(part, castle)[0]
+      (tower.center().at(defenses.great_gate_height), tower.length() / 2.0 - 0.15)
+    }
     :gatehouse => (crest.at(defenses.gate_height), 0.85)
     :forebuilding => {
       slope = houses.lean_to(part.cells[0], castle)

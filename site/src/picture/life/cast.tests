@@ -37,34 +37,35 @@ test "a courtyard's people leave when its wall is opened" {
 
 // What moves in the guidebook's pattern for each form. The first is the one who lives there.
 table expected(form: Form) -> List<Figure> {
-  :great_tower   => [:person(:constable), :flag]
-  :gatehouse     => [:person(:sentry), :flag]
-  :wizards_tower => [:person(:wizard), :sparks]
-  :lighthouse    => [:person(:keeper), :beam]
-  :tower         => [:person(:archer), :flag]
-  :cloister      => [:person(:monk)]
-  :palace        => [:person(:queen), :flag]
-  :keep          => [:person(:king), :person(:sentry), :flag]
-  :curtain_wall  => [:person(:watchman)]
-  :forebuilding  => [:person(:steward)]
-  :great_hall    => [:person(:cook), :person(:page), :smoke]
-  :stables       => [:horse]
-  :bastion       => [:person(:gunner)]
-  :chapel        => [:person(:monk)]
-  :windmill      => [:person(:farmhand), :sails]
-  :turret        => [:dove]
-  :rampart       => [:person(:sentry)]
-  :stone_circle  => [:person(:druid)]
-  :well          => [:person(:farmhand)]
-  :waystone      => [:person(:mason)]
-  :moat          => [:swan]
-  :secret_garden => [:person(:lady), :person(:page), :spray]
-  :herb_garden   => [:person(:monk)]
-  :tiltyard      => [:knight, :person(:page)]
-  :orchard       => [:person(:farmhand), :hen]
-  :courtyard     => [:person(:lady), :person(:page), :spray]
-  :market        => [:person(:merchant), :person(:farmhand), :person(:lady), :hen]
-  :bailey        => [:hen, :person(:farmhand)]
+  :great_gatehouse => [:person(:porter), :person(:sentry), :flag]
+  :great_tower     => [:person(:constable), :flag]
+  :gatehouse       => [:person(:sentry), :flag]
+  :wizards_tower   => [:person(:wizard), :sparks]
+  :lighthouse      => [:person(:keeper), :beam]
+  :tower           => [:person(:archer), :flag]
+  :cloister        => [:person(:monk)]
+  :palace          => [:person(:queen), :flag]
+  :keep            => [:person(:king), :person(:sentry), :flag]
+  :curtain_wall    => [:person(:watchman)]
+  :forebuilding    => [:person(:steward)]
+  :great_hall      => [:person(:cook), :person(:page), :smoke]
+  :stables         => [:horse]
+  :bastion         => [:person(:gunner)]
+  :chapel          => [:person(:monk)]
+  :windmill        => [:person(:farmhand), :sails]
+  :turret          => [:dove]
+  :rampart         => [:person(:sentry)]
+  :stone_circle    => [:person(:druid)]
+  :well            => [:person(:farmhand)]
+  :waystone        => [:person(:mason)]
+  :moat            => [:swan]
+  :secret_garden   => [:person(:lady), :person(:page), :spray]
+  :herb_garden     => [:person(:monk)]
+  :tiltyard        => [:knight, :person(:page)]
+  :orchard         => [:person(:farmhand), :hen]
+  :courtyard       => [:person(:lady), :person(:page), :spray]
+  :market          => [:person(:merchant), :person(:farmhand), :person(:lady), :hen]
+  :bailey          => [:hen, :person(:farmhand)]
 }
 
 fn cast_of_part(part: Part, castle: Castle) -> List<Actor> {
@@ -88,8 +89,10 @@ fn is_at_home(actor: Actor, home: [Cell]) -> Bool {
 // A horse can't climb, so a stables with no ground beside it has its farmhand on the roof.
 fn has_no_paddock(part: Part, castle: Castle) -> Bool {
   part.form == :stables
-    and part.cells.flat_map(beside)
-      .all(cell => castle.stones.has(cell) or castle.form_at(cell) is some(:moat | :gatehouse))
+    and part.cells.flat_map(beside).all(
+      cell => castle.stones.has(cell)
+        or castle.form_at(cell) is some(:moat | :gatehouse | :great_gatehouse)
+    )
 }
 
 test "someone lives in or beside each part of a doodled island, however cramped it is" {

@@ -24,6 +24,7 @@ pub table Calling | coat: Int | hat: Hat | tool: Tool {
   steward         | 0x2c7f7a  | :hair    | :staff
   watchman        | 0x3a72c0  | :helmet  | :bow
   constable       | 0x3b3542  | :helmet  | :staff
+  porter          | 0xd9a520  | :helmet  | :spear
 }
 
 pub fn person(edit puppet: Puppet, calling: Calling) {
