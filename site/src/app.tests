@@ -5,7 +5,7 @@ import ./helpers {
 
 import ./rules/code
 import ./rules/grid { CellSet, column, row }
-import ./rules/islands { drawn, two_courtyards }
+import ./rules/islands { drawn, thick_walls, two_courtyards }
 
 with test_tabs
 
@@ -30,6 +30,23 @@ test "two courtyards lose their names as soon as a gate joins them, and Undo giv
   tab.click("Undo")
   expect key_of(tab).ends_with("Courtyard: 31 squares")
   expect tab.texts(css(".key small")).last() == "Lantern courtyard, Harvest courtyard"
+}
+
+test "a castle with thick walls has a bailey just while its great gate is clear and its wall whole" {
+  tab = open_page("/?castle={code.encode(drawn(thick_walls))}")
+  gated = "Great gatehouse: 18 blocks, Great tower: 36 blocks, Curtain wall:"
+  expect key_of(tab) == "{gated} 42 blocks, Bailey: 33 squares"
+  expect tab.texts(css(".title h2"))[0].ends_with(" Castle")
+  expect tab.texts(css(".label"))
+    == ["1", "2", "2", "2", "2", "3 Curtain wall", "3", "3", "3", "3", "4 Bailey"]
+  click_plan(tab, 13, 12)
+  expect key_of(tab)
+    == "Great tower: 54 blocks, Curtain wall: 42 blocks, Rampart: 1 block, Courtyard: 34 squares"
+  tab.pointer_down()
+  expect key_of(tab) == "{gated} 42 blocks, Bailey: 33 squares"
+  tab.pointer_up()
+  drag_on_plan(tab, [(13, 6), (13, 7)])
+  expect key_of(tab) == "{gated} 40 blocks"
 }
 
 test "the plan draws and labels each part where it stands" {

@@ -1,5 +1,8 @@
 import test_tabs { css }
 import ../helpers { click_plan, drag_on_plan, open_page, point_on_plan }
+import ../rules/code
+import ../rules/guide
+import ../rules/islands { drawn }
 
 with test_tabs
 
@@ -21,6 +24,29 @@ test "a drag discovers only what it leaves standing, and a visit discovers nothi
   drag_on_plan(tab, [(1, 1), (4, 1)])
   tab.click("Forms found: 1 of 29")
   expect tab.texts(css(".found h3")) == ["Rampart"]
+}
+
+const first_25 = "waystone courtyard rampart tower gatehouse turret keep bailey well stables "
+  + "great_hall bastion windmill chapel stone_circle cloister herb_garden lighthouse moat "
+  + "wizards_tower tiltyard market orchard secret_garden palace"
+
+test "someone who had found all 25 forms keeps them, and is shown the hint for a new one" {
+  tab = open_page()
+  names = first_25.words().list().map(name => "\"{name}\"").join(",")
+  tab.store(:local, "discoveries", "\{\"names\":[{names}]}")
+  tab.reload()
+  expect tab.texts(css(".hint")) == [guide.hint(:forebuilding)]
+  tab.click("Forms found: 25 of 29")
+  expect tab.count(css(".found")) == 25 and tab.count(css(".undiscovered")) == 4
+}
+
+test "laying its last block discovers the great tower, and opening a link to it doesn't" {
+  tab = open_page("/?castle={code.encode(drawn("###..### ######## ###..###"))}")
+  expect helpers.key_of(tab).starts_with("Great tower") and tab.is_visible("Forms found: 0 of 29")
+  tab.store(:local, "stones", "\"{code.encode(drawn("###..### ######## ###..##."))}\"")
+  click_plan(tab, 12, 7)
+  tab.click("Forms found: 1 of 29")
+  expect tab.texts(css(".found h3")) == ["Great tower"]
 }
 
 test "a hint shows its pattern when asked, and the next hint is hidden again" {

@@ -3,7 +3,7 @@ import ../helpers { click_plan, open_page, tally }
 import ../rules/castle { Castle }
 import ../rules/code
 import ../rules/grid { Cell, CellSet, column, row }
-import ../rules/islands { doodle, drawn, wards }
+import ../rules/islands { big_towers, citadel, doodle, drawn, thick_walls, wards }
 import ../rules/samples { Sample }
 
 with test_tabs
@@ -115,7 +115,8 @@ test "every pale label lies on its own part's stone or on a plate, and no plate 
   tab = open_page()
   tab.resize(width, 800)
   doodles = List.filled_by(8, i => if i % 2 == 0 { doodle(u32(i)) } else { wards(u32(i)) })
-  for stones in [many_gates] + Sample.all.map(it => it.stones()) + doodles {
+  citadels = [drawn(big_towers), drawn(thick_walls)] + List.filled_by(6, i => citadel(u32(i)))
+  for stones in [many_gates] + Sample.all.map(it => it.stones()) + doodles + citadels {
     tab.store(:local, "stones", "\"{code.encode(stones)}\"")
     castle = Castle.of(stones)
     (paper, labels, plates) = (tab.bounding_box(plan), letter_boxes(tab), boxes(tab, ".plate"))

@@ -1,4 +1,5 @@
 import ../rules/chance
+import ../rules/islands
 
 fn rubble(seed: Int) -> Castle {
   Castle.of(CellSet.matching(cell => chance.scramble(cell, seed) % 100 < 40 + 4 * seed))
@@ -6,6 +7,12 @@ fn rubble(seed: Int) -> Castle {
 
 test "the pieces cover each part's cells once" {
   castle = rubble(each(0..12))
+  covered = pieces_of(castle).flat_map(piece => piece.area.cells())
+  expect covered.sorted() == castle.parts.flat_map(part => part.cells).sorted()
+}
+
+test "the pieces of a citadel cover each part's cells once" {
+  castle = Castle.of(islands.citadel(u32(each(0..40))))
   covered = pieces_of(castle).flat_map(piece => piece.area.cells())
   expect covered.sorted() == castle.parts.flat_map(part => part.cells).sorted()
 }

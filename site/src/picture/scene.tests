@@ -1,4 +1,4 @@
-import ../rules/islands { doodle }
+import ../rules/islands { citadel, doodle }
 import ../rules/samples { Sample }
 import ./life/cast { cast_of, wildlife }
 import ./pieces { pieces_of }
@@ -28,8 +28,9 @@ fn is_near(mark: sketch.Mark) -> Bool {
 }
 
 test "every building and resident of a doodled island is drawn" {
-  seed = each(0..30)
-  (castle, camera) = (Castle.of(doodle(u32(seed))), Camera(yaw: 0.45 + 1.57 * F64(seed)))
+  seed = each(0..45)
+  stones = if seed < 30 { doodle(u32(seed)) } else { citadel(u32(seed)) }
+  (castle, camera) = (Castle.of(stones), Camera(yaw: 0.45 + 1.57 * F64(seed)))
   pieces = pieces_of(castle)
   for layer in Scene.of(castle, pieces, camera, growth.Growth().ages).layers {
     expect layer.piece?.form.is_yard() == true or not layer.drawing.marks.is_empty()

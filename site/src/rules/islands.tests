@@ -83,6 +83,36 @@ pub fn wards(seed: u32) -> CellSet {
   stones
 }
 
+// Nor does it often have cores that are square, level or joined. So this stands towers of every
+// size on a lattice, and joins them with thin walls, thick walls and gaps.
+pub fn citadel(seed: u32) -> CellSet {
+  var rng = random.new(seed)
+  var stones = CellSet()
+  (usual, start) = (3 + rng.below(2), rng.below(3))
+  spacing = usual + 1 + rng.below(6)
+  for y in start..side by spacing {
+    for x in start..side by spacing {
+      size = [usual, usual, usual, 0, 2, 3, 4, 5][rng.below(8)]
+      lay_oblong(edit stones, x, y, size + Int(rng.below(12) == 0), size)
+      lay_oblong(edit stones, x, y + rng.below(2), spacing, rng.below(3))
+      lay_oblong(edit stones, x + rng.below(2), y, rng.below(3), spacing)
+    }
+  }
+
+  for _ in 0..rng.below(8) {
+    cell = rng.below(side * side)
+    stones.set(cell, not stones.has(cell))
+  }
+
+  stones
+}
+
+fn lay_oblong(edit stones: CellSet, left: Int, top: Int, width: Int, depth: Int) {
+  for y in top..top + depth {
+    for x in left..left + width { lay(edit stones, x, y) }
+  }
+}
+
 fn put(edit stones: CellSet, along: Int, across: Int, runs_east: Bool, is_stone: Bool) {
   place = if runs_east { cell_at(along, across) } else { cell_at(across, along) }
   if place is some(cell) { stones.set(cell, is_stone) }

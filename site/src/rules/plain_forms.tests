@@ -5,7 +5,7 @@ import ./chance
 import ./forms { Form }
 import ./grid { CellSet, side }
 import ./guide { example }
-import ./islands { doodle, wards }
+import ./islands { citadel, doodle, wards }
 import ./samples { Sample }
 
 type Place = (Int, Int)
@@ -336,6 +336,30 @@ test "those wards often have gates that lead to another yard, and gates that ope
   }
 
   expect joined >= 50 and closed >= 50
+}
+
+const citadel_count = 500
+
+test "citadels have their plain forms" {
+  set_time_limit(120s)
+  for seed in 0..citadel_count { expect_plain_forms(citadel(u32(seed))) }
+}
+
+test "those citadels often have each form of thick stone, and yards beside a great gate" {
+  set_time_limit(120s)
+  castles = List.filled_by(citadel_count, seed => Castle.of(citadel(u32(seed))))
+  wanted: List<Form> = [
+    :great_gatehouse, :great_tower, :curtain_wall, :forebuilding, :cloister, :keep, :great_hall,
+    :stables, :bastion,
+  ]
+  rare = wanted.filter(form => castles.count(it => it.parts.any(part => part.form == form)) < 10)
+  expect rare == []
+  gated = castles.count(castle => castle.gates.any(gate => {
+    border = gate.opening.cells().flat_map(grid.beside)
+    gate.is_great() and border.any(cell => castle.form_at(cell) is some(:bailey | :market))
+  }))
+
+  expect gated >= 50
 }
 
 test "rubble has its plain forms, however thickly it lies" {

@@ -1,6 +1,6 @@
 import ../../rules/grid { touching }
 import ../../rules/guide { example }
-import ../../rules/islands { doodle }
+import ../../rules/islands { citadel, doodle }
 import ../../rules/samples { Sample }
 import ../camera { Camera }
 import ../growth { Growth }
@@ -82,6 +82,11 @@ test "each form has its own residents, and no others" {
   expect (form, Set.of(figures)) == (form, Set.of(expected(form)))
 }
 
+// 200 doodles, and then 50 citadels.
+fn island(seed: Int) -> CellSet {
+  if seed < 200 { doodle(u32(seed)) } else { citadel(u32(seed)) }
+}
+
 fn is_at_home(actor: Actor, home: [Cell]) -> Bool {
   actor.route.all(place => cell_of(place.ground()) is some(cell) and home.has(cell))
 }
@@ -96,8 +101,8 @@ fn has_no_paddock(part: Part, castle: Castle) -> Bool {
 }
 
 test "someone lives in or beside each part of a doodled island, however cramped it is" {
-  for seed in 0..200 {
-    castle = Castle.of(doodle(u32(seed)))
+  for seed in 0..250 {
+    castle = Castle.of(island(seed))
     cast = cast_of(castle, pieces_of(castle))
     for part in castle.parts {
       home = part.cells + if part.form.is_yard() { [] } else { part.cells.flat_map(beside) }
@@ -114,8 +119,8 @@ test "someone lives in or beside each part of a doodled island, however cramped 
 }
 
 test "on a doodled island, everyone stands on something, and only swans are in the moat" {
-  for seed in 0..200 {
-    castle = Castle.of(doodle(u32(seed)))
+  for seed in 0..250 {
+    castle = Castle.of(island(seed))
     for actor in cast_of(castle, pieces_of(castle)).filter(it => it.figure != :spray) {
       for i, place in actor.route {
         cell = cell_of(place.ground()) else panic("a resident is at sea")
@@ -175,8 +180,24 @@ fn expect_all_lived_in(stones: CellSet) {
 
 test "every part has a living resident of its own, even with a moat right up to its walls" {
   for form in Form.all { expect_all_lived_in(moated(example(form))) }
-  for seed in 0..200 {
-    expect_all_lived_in(doodle(u32(seed)))
-    expect_all_lived_in(moated(doodle(u32(seed))))
+  for seed in 0..250 {
+    expect_all_lived_in(island(seed))
+    expect_all_lived_in(moated(island(seed)))
   }
+}
+
+test "a great gatehouse or a forebuilding with a moat all round it has its own on the roof" {
+  (form, figure, place) = each(
+    (Form.great_gatehouse, Figure.person(:porter), point(8.5, 9.5).at(3.2)),
+    (Form.forebuilding, Figure.person(:steward), point(8.5, 10.5).at(1.625)),
+  )
+
+  // Ground beside a gate is never a moat, so this gate is walled up at both ends.
+  walled_up = "..###.. ###.### ###.### ###.### ..###.."
+  pattern = if form == :forebuilding { "### ### ### .##" } else { walled_up }
+  stones = CellSet.drawn(pattern.words().list().map(it => "{it}"), left: 7, top: 7)
+  castle = Castle.of(moated(stones))
+  part = castle.parts.first_where(it => it.form == form) else panic("the moat changed it")
+  people = cast_of_part(part, castle).filter(it => it.figure != :flag)
+  expect people.map(it => (it.figure, it.route)) == [(figure, [place])]
 }
