@@ -6,10 +6,11 @@ import ./grid {
 }
 import ./groups { Joint, are_joined, groups, is_group, is_one_piece }
 import ./meanings {
-  is_alone, is_barred, is_gate, is_gateway, is_great_gateway, is_small_gateway, is_in_core,
-  is_in_gate_core, is_in_gate_tower, is_in_square_core, is_in_tower, is_inside, is_thick, is_thin,
+  is_alone, is_barred, is_gate, is_gateway, is_great_gateway, is_in_core, is_in_gate_core,
+  is_in_gate_tower, is_in_square_core, is_in_tower, is_inside, is_small_gateway, is_thick, is_thin,
   leads_out,
 }
+import ./proofs/cores { a_gate_core_is_core, no_gateway_is_both }
 import ./shapes { Gate }
 import ./survey { survey }
 
@@ -152,6 +153,18 @@ pub fn Castle.of(stones: CellSet) -> Castle {
   // Ground that stone encloses is always some yard, unless it's between a gate's towers.
   claim every cell: Cell {
     if enclosed_by(stones).has(cell) { is_inside(stones, cell) or is_gateway(stones, cell) }
+  }
+
+  prove every cell: Cell {
+    if is_in_gate_core(stones, cell) { is_in_core(stones, cell) }
+  } by {
+    a_gate_core_is_core(stones, cell)
+  }
+
+  prove every cell: Cell {
+    not (is_small_gateway(stones, cell) and is_great_gateway(stones, cell))
+  } by {
+    no_gateway_is_both(stones, cell)
   }
 
   found = survey(stones)

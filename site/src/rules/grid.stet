@@ -48,7 +48,11 @@ pub fn touching(cell: Cell) -> List<Cell> {
   found
 }
 
-pub fn beside(cell: Cell) -> List<Cell> { touching(cell).filter(other => shares_side(cell, other)) }
+pub fn beside(cell: Cell) -> List<Cell> {
+  claim every other: Cell { result.has(other) == shares_side(cell, other) }
+
+  touching(cell).filter(other => shares_side(cell, other))
+}
 
 // Each cell of a line shares a side with the one before, so a wall along it has no gaps.
 pub fn line(from: Cell, to: Cell) -> List<Cell> {

@@ -27,6 +27,8 @@ pub spec fn is_solid(stones: CellSet, area: Area) -> Bool {
 
 // The block lies in some three-by-three square of stone.
 pub spec fn is_in_core(stones: CellSet, cell: Cell) -> Bool {
+  opaque
+
   any area: Area {
     area.width == 3 and area.depth == 3 and is_solid(stones, area) and area.has(cell)
   }

@@ -1,8 +1,8 @@
 // Finds the shapes that forms are made of: squares, gates, corners, crosses and circles.
-import ./grid { Cell, CellSet, beside, column, directions, row, side }
+import ./grid { Cell, CellSet, beside, cell_count, column, directions, row, shares_side, side }
 import ./enclosure { enclosed_by }
 import ./groups { Area, cells_of, groups, square_from }
-import ./meanings { is_clear, is_flanked, is_in_core, is_square_core, is_thick }
+import ./meanings { is_clear, is_flanked, is_in_core, is_solid, is_square_core, is_thick }
 
 const most_cloistered = 36
 
@@ -32,30 +32,66 @@ pub fn core_blocks(stones: CellSet) -> CellSet {
   claim never panics
   claim every cell: Cell { result.has(cell) == is_in_core(stones, cell) }
 
-  squares = stones.cells().map(cell => square_from(cell, 3)).filter(it => it.is_within(stones))
-  cells_of(squares)
+  cells_of(solid_squares(stones, 3))
+}
+
+fn solid_squares(stones: CellSet, size: Int) -> List<Area> {
+  proved require 3 <= size <= 4
+
+  claim never panics
+  claim result.size <= cell_count
+  claim every area in result { area.is_on_island() }
+  claim every area: Area {
+    result.has(area) == (area.width == size and area.depth == size and is_solid(stones, area))
+  }
+
+  var found = List<Area>()
+  for corner in 0..cell_count {
+    invariant found.size <= corner
+    invariant every area: Area {
+      found.has(area)
+        == (area.width == size
+          and area.depth == size
+          and is_solid(stones, area)
+          and area.y * side + area.x < corner)
+    }
+
+    square = square_from(corner, size)
+    if square.is_within(stones) { found.push(square) }
+  }
+
+  found
 }
 
 pub fn square_cores(cores: CellSet, stones: CellSet) -> List<Area> {
   proved require every cell: Cell { cores.has(cell) == is_in_core(stones, cell) }
 
   claim never panics
+  claim result.size <= 2 * cell_count
+  claim every area in result { area.is_on_island() }
   claim every area: Area { result.has(area) == is_square_core(stones, area) }
 
-  corners = cores.cells()
-  squares = corners.map(cell => square_from(cell, 3)) + corners.map(cell => square_from(cell, 4))
-  squares.filter(square => square.is_within(stones) and stands_apart(square, cores))
+  (solid_squares(stones, 3) + solid_squares(stones, 4)).filter(it => stands_apart(it, cores))
 }
 
 // None of these blocks is against the area's sides.
 fn stands_apart(area: Area, blocks: CellSet) -> Bool {
+  proved require area.is_on_island()
+
+  claim never panics
+  claim result == every cell: Cell {
+    every other: Cell {
+      if area.has(cell) and shares_side(cell, other) and blocks.has(other) { area.has(other) }
+    }
+  }
+
   own = area.cells()
   own.all(cell => beside(cell).all(other => own.has(other) or not blocks.has(other)))
 }
 
 // The square cores that are joined, through any stone, to another core with as many blocks or more.
 pub fn with_rivals(squares: [Area], cores: CellSet, stones: CellSet) -> List<Area> {
-  proved require every square in squares { is_square_core(stones, square) }
+  proved require every square in squares { square.is_on_island() }
 
   claim never panics
   claim every square in result { squares.has(square) }
@@ -64,9 +100,16 @@ pub fn with_rivals(squares: [Area], cores: CellSet, stones: CellSet) -> List<Are
   (buildings, rivals) = (groups(stones, :sides), groups(cores, :sides))
   squares.filter(square => {
     own = square.cells()
-    others = rivals.filter(core => core.size >= own.size and not own.has(core[0]))
-    buildings.any(cells => cells.has(own[0]) and others.any(core => cells.has(core[0])))
+    buildings.any(
+      building => own.all(cell => building.has(cell)) and has_rival(own, building, rivals)
+    )
   })
+}
+
+fn has_rival(own: [Cell], building: [Cell], cores: [List<Cell>]) -> Bool {
+  cores.any(
+    core => core.size >= own.size and core.all(cell => building.has(cell) and not own.has(cell))
+  )
 }
 
 // The blocks of each joined group of thick blocks that rings a few squares, built on or not, and

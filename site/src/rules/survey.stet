@@ -1,13 +1,16 @@
 // Studies the stones, and reports what it finds at each cell. It sees nothing but the stones.
 import ./enclosure { enclosed_by, is_sealed }
 import ./forms { Core, Form, Lone, Mass, Reading, Run, Yard, best_form }
-import ./grid { Cell, CellSet, beside, cell_count, column, is_on_shore, row, side, touching }
+import ./grid {
+  Cell, CellSet, beside, cell_count, column, is_on_shore, row, shares_side, side, touching,
+}
 import ./groups { Area, are_joined, cells_of, groups, is_group, splits_cleanly }
 import ./meanings {
-  is_alone, is_barred, is_gate, is_gateway, is_great_gateway, is_small_gateway, is_in_core,
-  is_in_gate_core, is_in_gate_tower, is_in_square_core, is_in_tower, is_inside, is_shut_in,
+  is_alone, is_barred, is_gate, is_gateway, is_great_gateway, is_in_core, is_in_gate_core,
+  is_in_gate_tower, is_in_square_core, is_in_tower, is_inside, is_shut_in, is_small_gateway,
   is_square, is_square_core, is_thick, is_thin, is_tower, leads_out,
 }
+import ./proofs/cores { a_core_is_thick_and_no_tower, gates_are_of_two_kinds }
 import ./proofs/walks
 import ./shapes { Gate }
 
@@ -143,13 +146,10 @@ fn Layout.of(stones: CellSet) -> Layout {
   remainder = CellSet.matching(cell => thick.has(cell) and not cores.has(cell))
   squares = shapes.square_cores(cores, stones)
   gates = shapes.gates_between(towers_among(thick, stones) + squares, stones)
-  great_gates = gates.filter(gate => gate.is_great())
-  gate_cores =
-    cells_of(great_gates.map(gate => gate.towers.0) + great_gates.map(gate => gate.towers.1))
+  (gate_cores, great_gateways) = great_gates_among(gates, stones)
   rivaled = cells_of(shapes.with_rivals(squares, cores, stones))
   great = CellSet.matching(cell => gate_cores.has(cell) or rivaled.has(cell))
   cloisters = shapes.cloister_blocks(thick, great)
-  great_gateways = gateways_of(great_gates)
   gateways = gateways_of(gates)
   shut = CellSet.matching(cell => stones.has(cell) or gateways.has(cell))
   enclosed = enclosed_by(stones)
@@ -183,6 +183,29 @@ fn gateways_of(gates: [Gate]) -> CellSet {
   }
 
   CellSet.of(gates.flat_map(gate => gate.opening.cells()))
+}
+
+// The cores of the great gates, and their openings.
+fn great_gates_among(gates: [Gate], stones: CellSet) -> (CellSet, CellSet) {
+  proved require every gate: Gate { gates.has(gate) == is_gate(stones, gate) }
+  proved require every gate in gates {
+    gate.opening.is_on_island() and gate.towers.0.is_on_island() and gate.towers.1.is_on_island()
+  }
+
+  claim never panics
+  claim every cell: Cell { result.0.has(cell) == is_in_gate_core(stones, cell) }
+  claim every cell: Cell { result.1.has(cell) == is_great_gateway(stones, cell) }
+
+  great = gates.filter(gate => gate.is_great())
+  prove every gate: Gate {
+    great.has(gate) == (is_gate(stones, gate) and is_square_core(stones, gate.towers.0))
+  } by {
+    if is_gate(stones, gate) { gates_are_of_two_kinds(stones, gate) }
+  }
+
+  (firsts, seconds) =
+    (cells_of(great.map(gate => gate.towers.0)), cells_of(great.map(gate => gate.towers.1)))
+  (CellSet.matching(cell => firsts.has(cell) or seconds.has(cell)), gateways_of(great))
 }
 
 fn towers_among(thick: CellSet, stones: CellSet) -> List<Area> {
@@ -255,6 +278,7 @@ fn Layout.add_building(self, building: [Cell], edit blocks: Map<Cell, Block>) {
     invariant @describes(blocks)
 
     if @remainder.has(cell) { continue }
+    proof a_core_is_thick_and_no_tower(@stones, cell)
     proof one_block_is_alone(building, @stones, cell)
     blocks[cell] = if @cores.has(cell) {
       :core(Core {
@@ -321,16 +345,30 @@ fn Layout.mass(self, cells: [Cell], stands_free: Bool, is_sheltered: Bool) -> Ma
   claim never panics
   claim every cell in cells { describes_mass(result, @stones, cell) }
 
-  proof towers_are_the_masses_of_four(cells, @thick, @stones)
+  abuts_core = abuts(cells, @cores)
+  proof only_a_mass_clear_of_cores_is_a_tower(self, cells, abuts_core)
   area = Area.around(cells)
+  oblong_length = shapes.oblong_length(cells)
+  prove (oblong_length == 2) == (cells.size == 4 and area.width == 2 and area.depth == 2)
+  prove every cell in cells {
+    (oblong_length == 2 and not abuts_core) == is_in_tower(@stones, cell)
+  }
+
+  flanks_gate = @gates.any(gate => gate.towers.0 == area or gate.towers.1 == area)
+  prove every cell in cells {
+    (is_in_tower(@stones, cell) and flanks_gate) == is_in_gate_tower(@stones, cell)
+  } by {
+    only_its_own_tower_flanks_a_gate(@stones, @gates, area, cell)
+  }
+
   Mass {
     size: cells.size,
     span: max(area.width, area.depth),
-    oblong_length: shapes.oblong_length(cells),
+    oblong_length,
     is_in_cloister: @cloisters.has(cells[0]),
-    abuts_core: abuts(cells, @cores),
+    abuts_core,
     abuts_great_core: abuts(cells, @great),
-    flanks_gate: @gates.any(gate => gate.towers.0 == area or gate.towers.1 == area),
+    flanks_gate,
     stands_free,
     is_sheltered,
     is_on_shore: cells.any(is_on_shore),
@@ -338,6 +376,10 @@ fn Layout.mass(self, cells: [Cell], stands_free: Bool, is_sheltered: Bool) -> Ma
 }
 
 fn abuts(cells: [Cell], blocks: CellSet) -> Bool {
+  claim result == any cell in cells {
+    any other: Cell { shares_side(cell, other) and blocks.has(other) }
+  }
+
   cells.any(cell => beside(cell).any(other => blocks.has(other)))
 }
 

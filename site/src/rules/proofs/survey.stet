@@ -193,3 +193,78 @@ proof fn shut_gates_are_walls(stones: CellSet, shut: CellSet, inside: CellSet) {
 
   claim every cell: Cell { inside.has(cell) == is_inside(stones, cell) }
 }
+
+// A mass that's against no core is a whole group of thick blocks. One that is against a core has no
+// block of a tower, since nothing thick is against a tower.
+proof fn only_a_mass_clear_of_cores_is_a_tower(layout: Layout, mass: [Cell], abuts_core: Bool) {
+  require is_group(mass, layout.remainder, :sides)
+  require abuts_core == any cell in mass {
+    any other: Cell { shares_side(cell, other) and layout.cores.has(other) }
+  }
+
+  spec area = Area.around(mass)
+  claim if mass.size == 4 and not abuts_core {
+    is_tower(layout.stones, area) and area.width == 2 and area.depth == 2
+  }
+
+  claim every cell in mass {
+    every tower: Area {
+      if is_tower(layout.stones, tower) and tower.has(cell) {
+        not abuts_core and mass.size == 4 and area == tower
+      }
+    }
+  } by {
+    a_tower_abuts_no_core(layout, mass, tower, cell)
+  }
+
+  if not abuts_core {
+    prove is_group(mass, layout.thick, :sides)
+    towers_are_the_masses_of_four(mass, layout.thick, layout.stones)
+  }
+}
+
+proof fn a_tower_abuts_no_core(layout: Layout, mass: [Cell], tower: Area, cell: Cell) {
+  require is_group(mass, layout.remainder, :sides)
+  require is_tower(layout.stones, tower) and tower.has(cell) and mass.has(cell)
+
+  claim every own in mass {
+    every other: Cell {
+      if shares_side(own, other) { not layout.cores.has(other) }
+    }
+  } by {
+    prove tower.has(own)
+    nothing_thick_adjoins(layout.stones, tower, own, other)
+    a_core_is_thick_and_no_tower(layout.stones, other)
+  }
+
+  half = CellSet.matching(other => tower.has(other))
+  prove every a in mass {
+    every b in mass {
+      if are_joined(a, b, :sides) and tower.has(a) { tower.has(b) }
+    }
+  } by {
+    nothing_thick_adjoins(layout.stones, tower, a, b)
+  }
+
+  prove splits_cleanly(mass, half, :sides)
+  prove every other in mass { half.has(other) }
+}
+
+proof fn only_its_own_tower_flanks_a_gate(stones: CellSet, gates: [Gate], area: Area, cell: Cell) {
+  require every gate: Gate { gates.has(gate) == is_gate(stones, gate) }
+  require every tower: Area {
+    if is_tower(stones, tower) and tower.has(cell) { tower == area }
+  }
+
+  claim is_in_gate_tower(stones, cell)
+    == (is_in_tower(stones, cell)
+      and any gate in gates { gate.towers.0 == area or gate.towers.1 == area })
+
+  prove every gate: Gate {
+    if is_gate(stones, gate) {
+      is_tower(stones, gate.towers.0) == is_tower(stones, gate.towers.1)
+    }
+  } by {
+    gates_are_of_two_kinds(stones, gate)
+  }
+}
