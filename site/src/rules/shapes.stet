@@ -47,7 +47,6 @@ fn solid_squares(stones: CellSet, size: Int) -> List<Area> {
 
   var found = List<Area>()
   for corner in 0..cell_count {
-    invariant found.size <= corner
     invariant every area: Area {
       found.has(area)
         == (area.width == size

@@ -10,7 +10,7 @@ import ./meanings {
   is_in_gate_tower, is_in_square_core, is_in_tower, is_inside, is_shut_in, is_small_gateway,
   is_square, is_square_core, is_thick, is_thin, is_tower, leads_out,
 }
-import ./proofs/cores { a_core_is_thick_and_no_tower, gates_are_of_two_kinds }
+import ./proofs/cores { a_core_is_thick_and_no_tower }
 import ./proofs/walks
 import ./shapes { Gate }
 
@@ -30,8 +30,8 @@ type Layout {
   cores: CellSet,
   remainder: CellSet,  // These are the thick blocks that are in no core.
   gate_cores: CellSet,
-  rivaled: CellSet,
-  great: CellSet,  // These are the blocks of either of those.
+  rivaled: CellSet,  // These are the square cores that are joined to one that's at least as large.
+  great: CellSet,    // These are the blocks of the great gatehouses and the great towers.
   cloisters: CellSet,
   gates: List<Gate>,
   gateways: CellSet,
@@ -199,8 +199,6 @@ fn great_gates_among(gates: [Gate], stones: CellSet) -> (CellSet, CellSet) {
   great = gates.filter(gate => gate.is_great())
   prove every gate: Gate {
     great.has(gate) == (is_gate(stones, gate) and is_square_core(stones, gate.towers.0))
-  } by {
-    if is_gate(stones, gate) { gates_are_of_two_kinds(stones, gate) }
   }
 
   (firsts, seconds) =
@@ -348,12 +346,6 @@ fn Layout.mass(self, cells: [Cell], stands_free: Bool, is_sheltered: Bool) -> Ma
   abuts_core = abuts(cells, @cores)
   proof only_a_mass_clear_of_cores_is_a_tower(self, cells, abuts_core)
   area = Area.around(cells)
-  oblong_length = shapes.oblong_length(cells)
-  prove (oblong_length == 2) == (cells.size == 4 and area.width == 2 and area.depth == 2)
-  prove every cell in cells {
-    (oblong_length == 2 and not abuts_core) == is_in_tower(@stones, cell)
-  }
-
   flanks_gate = @gates.any(gate => gate.towers.0 == area or gate.towers.1 == area)
   prove every cell in cells {
     (is_in_tower(@stones, cell) and flanks_gate) == is_in_gate_tower(@stones, cell)
@@ -364,7 +356,7 @@ fn Layout.mass(self, cells: [Cell], stands_free: Bool, is_sheltered: Bool) -> Ma
   Mass {
     size: cells.size,
     span: max(area.width, area.depth),
-    oblong_length,
+    oblong_length: shapes.oblong_length(cells),
     is_in_cloister: @cloisters.has(cells[0]),
     abuts_core,
     abuts_great_core: abuts(cells, @great),

@@ -126,7 +126,6 @@ proof fn a_mass_has_the_whole_square(
   d: Cell = a + side + 1
 
   prove thick.has(a) and thick.has(b) and thick.has(c) and thick.has(d)
-  prove mass.has(a) and mass.has(b) and mass.has(c) and mass.has(d)
 
   // Those four are different, so a mass of four has room for no more.
   pigeonhole([a, b, c, d], it => it, mass)
@@ -218,7 +217,6 @@ proof fn only_a_mass_clear_of_cores_is_a_tower(layout: Layout, mass: [Cell], abu
   }
 
   if not abuts_core {
-    prove is_group(mass, layout.thick, :sides)
     towers_are_the_masses_of_four(mass, layout.thick, layout.stones)
   }
 }
@@ -231,21 +229,9 @@ proof fn a_tower_abuts_no_core(layout: Layout, mass: [Cell], tower: Area, cell: 
     every other: Cell {
       if shares_side(own, other) { not layout.cores.has(other) }
     }
-  } by {
-    prove tower.has(own)
-    nothing_thick_adjoins(layout.stones, tower, own, other)
-    a_core_is_thick_and_no_tower(layout.stones, other)
   }
 
   half = CellSet.matching(other => tower.has(other))
-  prove every a in mass {
-    every b in mass {
-      if are_joined(a, b, :sides) and tower.has(a) { tower.has(b) }
-    }
-  } by {
-    nothing_thick_adjoins(layout.stones, tower, a, b)
-  }
-
   prove splits_cleanly(mass, half, :sides)
   prove every other in mass { half.has(other) }
 }
@@ -259,12 +245,4 @@ proof fn only_its_own_tower_flanks_a_gate(stones: CellSet, gates: [Gate], area: 
   claim is_in_gate_tower(stones, cell)
     == (is_in_tower(stones, cell)
       and any gate in gates { gate.towers.0 == area or gate.towers.1 == area })
-
-  prove every gate: Gate {
-    if is_gate(stones, gate) {
-      is_tower(stones, gate.towers.0) == is_tower(stones, gate.towers.1)
-    }
-  } by {
-    gates_are_of_two_kinds(stones, gate)
-  }
 }
