@@ -72,3 +72,9 @@ test "a great tower's base, gallery and roof each pick the block beneath them" {
   beneath = cell_of(point(aim.x, min(aim.y, 13.9)))
   expect picked(great_towers, 0.45, aim) == beneath
 }
+
+test "a great gatehouse's walk picks the block beneath it, and its arch picks the opening" {
+  rows: List<Text> = List.filled(3, "###.###")
+  expect picked(rows, 0.45, spot(11.1, 12.8, 3.2)) == cell_at(11, 12)
+  expect picked(rows, 0.45, spot(13.5, 12.85, 1.0)) == cell_at(13, 12)
+}
