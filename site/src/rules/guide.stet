@@ -39,7 +39,7 @@ pub table hint(form: Form) -> Str {
   :palace          => "Stand a keep in a yard, clear of every wall."
   :forebuilding    => "Add a porch to a keep: two blocks, side by side against its wall."
   :great_tower     => "Join two squares of stone, each three blocks by three, with a wall."
-  :curtain_wall    => "Build out two blocks thick from a great tower, or for eleven squares and a bend."
+  :curtain_wall    => "Run a wall two blocks thick from a great tower, or bend one that’s eleven long."
   :great_gatehouse => "Stand two three-by-three squares level, one to three squares apart."
 }
 
