@@ -35,7 +35,8 @@ four. *Joined* and *against* mean by a side. For a thick block, the first of the
 3. A whole joined group of thick blocks is one **cloister**, cores and all, if it rings from 1 to 36
    squares in all, built on or not, and has no block of 1 or 2. Only ground that a cloister rings can be a
    herb garden.
-4. Any other core is a **keep**, or a **palace** if all the stone that's joined to it stands within yards.
+4. Any other core is a **keep**, or a **palace** if no stone that's joined to it can be reached from
+   the open country.
 
 The remaining thick blocks fall into joined pieces, and each piece is read by itself:
 
@@ -78,7 +79,8 @@ are. Saved castles and links hold only stones, so they're read by these rules ho
 
 These are proved for every arrangement of blocks. So is that working out the parts always finishes and
 never panics, given enough memory. [meanings.stet](site/src/rules/meanings.stet) says what *thin*,
-*thick*, *tower*, *gate* and *walk* mean, from nothing but where the stones are.
+*thick*, *core*, *tower*, *gate* and *walk* mean, from nothing but where the stones are. A gate is the
+opening of a gatehouse or of a great gatehouse.
 
 1. **The same blocks make the same castle.** They give identical parts and the same names, whatever
    order they're listed in. That naming never panics, and that the picture comes out the same too, is
@@ -88,25 +90,31 @@ never panics, given enough memory. [meanings.stet](site/src/rules/meanings.stet)
    neither a more specific kind of that form does, nor one that `wins_tie` in forms.stet puts first.
 3. **A courtyard loses its name when its wall is opened.** A yard from which you can walk to the shore or
    to another yard is never a courtyard of any kind, and every other yard is one. No ground that can be
-   reached from the shore is a courtyard. All other empty ground is in some yard, except for the two or
-   four squares between a gatehouse's towers. That the page shows the change at once, even in the middle
-   of a drag, is only tested.
+   reached from the shore is a courtyard. All other empty ground is in some yard, except for a gate's
+   own squares. That the page shows the change at once, even in the middle of a drag, is only tested.
 
 Rule 2 relies on the survey to measure shapes. It's proved that each shape below has that form or a kind
-of it, and that no other shape does. A gate's opening counts only in the gatehouse's row.
+of it, and that no other shape does. A gate's opening counts only in the row of its own gatehouse.
 
 | Shape | Form | Its kinds that are only tested |
 |-|-|-|
 | A thin run of blocks | Rampart | Turret, windmill, chapel |
 | A block with none beside it | Waystone | Well, stone circle |
-| Thick stone | Bastion | Stables, great hall, keep, palace, cloister |
+| Thick stone | Bastion | Stables, great hall, keep, palace, cloister, great tower, curtain wall, forebuilding |
 | A square of four with no thick stone beside it | Tower | Lighthouse, wizard's tower |
 | Two level towers, one or two squares apart, with no stone between | Gatehouse | |
+| Two level square cores of one size, one to three squares apart, with no stone between | Great gatehouse | |
 | A yard with no way to the shore or to another yard | Courtyard | Moat, the gardens, tiltyard, orchard |
 | Any other yard | Bailey | Market |
 
-[plain_forms.tests](site/src/rules/plain_forms.tests) has a separate, plain statement of all 25 forms,
-and compares every cell and part of 1,800 drawn islands with it. That's also what checks the few helpers
+It's also proved that **no keep, palace, great tower or great gatehouse swallows the stone beside it:**
+each of its blocks lies in a three-by-three square of stone. Every block that does lie in one belongs to
+one of those four or to a cloister, and a great tower is always on a square core. Which of them a core is,
+unless it's a great gatehouse, is only tested. So is which ground is a herb garden, and that a castle with
+no core and no curtain wall keeps the parts and names that it had with 25 forms.
+
+[plain_forms.tests](site/src/rules/plain_forms.tests) has a separate, plain statement of all 29 forms,
+and compares every cell and part of 2,300 drawn islands with it. That's also what checks the few helpers
 that the claims share with the code, such as which cells touch and where the shore is.
 
 | Also proved | Where the proof stops, and tests take over |
