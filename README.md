@@ -2,7 +2,7 @@
 
 Lay plain stone blocks on an island, and watch them rise into ramparts, towers, gatehouses, cloisters
 and courtyards as the page recognizes their shapes. Each part gets a name and residents, and a
-guidebook beside the island keeps a labeled plan and hints at the 29 forms there are to find.
+guidebook beside the island keeps a labeled plan and hints at the 30 forms there are to find.
 
     stet run --watch    # serves it at http://127.0.0.1:8080
     stet test           # needs Node 22.15 or later, and Chromium
@@ -52,14 +52,37 @@ side becomes part of the keep. To stay a hall, it has to meet the keep end on.
 Great gatehouses and curtain walls are named by the compass, and great towers and forebuildings as towers
 are. Saved castles and links hold only stones, so they're read by these rules however old they are.
 
+## Posterns
+
+A **postern** is an empty square in a straight wall, as in `##.##`. It has two blocks in line on each of
+two opposite sides, and no stone in the other six squares round it. The wall may run either way, and
+needn't ring anything.
+
+- **Its door is locked, so it counts as wall and not as a gate.** The ground behind it is still a yard,
+  and what stands there is still sheltered. Cutting one in the wall of a bailey or a market leaves that
+  yard its form and all its squares.
+- **A courtyard still loses its name when a postern opens its wall,** as the brief requires. It keeps its
+  squares, as a bailey. That goes for every kind of courtyard, and for the yards on both sides of the door.
+  A postern that leads only back into the same yard opens nothing.
+- **It doesn't help to make a market.** A yard that only a postern leads out of is a bailey, however many
+  gatehouses stand in it.
+- **It isn't a block.** It joins no stone, so the ramparts on its two sides are separate parts, and a click
+  on it lays a block there.
+- It's a part of one square, and gives the castle no rank. It's named by the compass, for its place in
+  the walls that it stands between.
+
+A castle with no postern has the parts and names that it had before there were any. The gap in the first
+visit's castle is a postern, so that castle begins with a bailey, and the first click makes it a courtyard.
+
 ## Where the brief was silent
 
-- **A gate is an opening, wherever it leads.** A *yard* is ground that's shut in once the gates are. If
-  you can walk from it to the shore or to another yard, through gates but over no stone, it's a *bailey*,
-  or a *market* if it has two gates or more. That goes for the yards on both sides of a gate, so a ring
-  within a ring has an inner and an outer bailey. A gatehouse that leads only back into the same yard,
-  or up against stone, opens nothing.
-- **A plain gap between two courtyards leaves one courtyard,** since its ring is still closed.
+- **A gate is an opening, wherever it leads.** A *yard* is ground that's shut in once the gates and
+  posterns are. If you can walk from it to the shore or to another yard, through those but over no stone,
+  it's a *bailey*, or a *market* if it has two gates or more and the walk needs no postern. That goes for
+  the yards on both sides of a gate, so a ring within a ring has an inner and an outer bailey. A gatehouse
+  that leads only back into the same yard, or up against stone, opens nothing.
+- **A plain gap between two courtyards leaves one courtyard,** since its ring is still closed. A gap is
+  plain if it's neither a gate nor a postern.
 - **Blocks that only meet at a corner leave a gap,** which a walk can slip through, and the sea
   isn't a wall.
 - **A moat, a tiltyard, an orchard and the gardens are kinds of courtyard,** and take its place where
