@@ -71,8 +71,7 @@ needn't ring anything.
 - It's a part of one square, and gives the castle no rank. It's named by the compass, for its place in
   the walls that it stands between.
 
-A castle with no postern has the parts and names that it had before there were any. The gap in the first
-visit's castle is a postern, so that castle begins with a bailey, and the first click makes it a courtyard.
+A castle with no postern has the parts and names that it had before there were any.
 
 ## Where the brief was silent
 

@@ -11,12 +11,13 @@ with test_tabs
 
 test "closing the wall makes a courtyard, which is gone as soon as a block is pressed" {
   tab = open_page()
-  expect key_of(tab) == starter_key and tally(tab) == "33 blocks · 9 named parts"
+  expect key_of(tab) == starter_key and tally(tab) == "35 blocks · 9 named parts"
   click_plan(tab, 10, 13)
-  expect key_of(tab) == closed_key and tally(tab) == "34 blocks · 9 named parts"
-  point_on_plan(tab, 10, 7)
+  expect key_of(tab) == closed_key and tally(tab) == "36 blocks · 9 named parts"
+  (x, opened) = each((7, starter_key), (10, "{starter_key}, Postern: 1 square, Bailey: 35 squares"))
+  point_on_plan(tab, x, 7)
   tab.pointer_down()
-  expect key_of(tab) == starter_key
+  expect key_of(tab) == opened
 }
 
 test "two courtyards lose their names as soon as a gate joins them, and Undo gives those back" {
@@ -77,7 +78,7 @@ test "a drag that leaves the plan stops at the shore" {
   tab = open_page()
   drag_on_plan(tab, [(3, 20), (-4, 20)])
   point_on_plan(tab, 8, 20)
-  expect tally(tab) == "37 blocks · 10 named parts"
+  expect tally(tab) == "39 blocks · 10 named parts"
 }
 
 test "nightfall darkens the sea, and morning brings it back" {

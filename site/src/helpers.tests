@@ -30,7 +30,7 @@ pub fn key_of(tab: BrowserTab) -> Text {
 
 pub fn tally(tab: BrowserTab) -> Text { tab.texts(css(".title p")).join("") }
 
-pub const starter_key = "Tower: 8 blocks, Turret: 2 blocks, Rampart: 23 blocks"
+pub const starter_key = "Tower: 8 blocks, Turret: 2 blocks, Rampart: 25 blocks"
 
 pub const closed_key =
-  "Tower: 8 blocks, Turret: 2 blocks, Rampart: 24 blocks, Courtyard: 35 squares"
+  "Tower: 8 blocks, Turret: 2 blocks, Rampart: 26 blocks, Courtyard: 35 squares"

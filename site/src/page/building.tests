@@ -12,7 +12,7 @@ test "a whole drag is one step to undo and redo" {
   tab.click("Undo")
   expect key_of(tab) == starter_key and tab.is_disabled("Undo")
   tab.press("ctrl+shift+z")
-  expect tally(tab) == "40 blocks · 10 named parts" and tab.is_disabled("Redo")
+  expect tally(tab) == "42 blocks · 10 named parts" and tab.is_disabled("Redo")
 }
 
 test "Escape or Undo in the middle of a drag takes back only that drag" {
@@ -41,7 +41,7 @@ test "another tab's work shows, and neither a drag nor Undo erases it" {
   tab.pointer_down()
   drag_on_plan(other, [(1, 1), (3, 1)])
   tab.pointer_up()
-  expect tally(tab) == "37 blocks · 10 named parts" and tally(other) == tally(tab)
+  expect tally(tab) == "39 blocks · 10 named parts" and tally(other) == tally(tab)
   expect tab.is_disabled("Undo")
 }
 
@@ -68,7 +68,7 @@ test "a second finger on the plan can't begin, steer or end the first one's drag
   tab.finger_up(finger: 2)
   tab.finger_move(plan, 4.5, 1.5)
   tab.finger_up()
-  expect tally(tab) == "37 blocks · 10 named parts"
+  expect tally(tab) == "39 blocks · 10 named parts"
 }
 
 test "the right button lays no stone on the plan" {

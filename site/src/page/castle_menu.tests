@@ -57,7 +57,7 @@ fn open_archive(tab: BrowserTab) {
 
 fn bring_back_closed_starter(tab: BrowserTab) {
   open_archive(tab)
-  tab.click(css("[role=menuitem]", showing: "34 blocks"))
+  tab.click(css("[role=menuitem]", showing: "36 blocks"))
   agree_if_asked(tab)
 }
 

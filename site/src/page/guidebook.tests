@@ -13,8 +13,8 @@ test "a discovery is announced once, moves the hint on, and outlasts the stone a
   expect tab.count(css(".toast")) == 1 and tab.has_text(css(".toast"), "Waystone discovered!")
   tab.reload()
   expect tab.texts(css(".hint")) == ["Close a ring of wall, corners and all."]
-  tab.click("Forms found: 1 of 29")
-  expect tab.texts(css(".found h3")) == ["Waystone"] and tab.count(css(".undiscovered")) == 28
+  tab.click("Forms found: 1 of 30")
+  expect tab.texts(css(".found h3")) == ["Waystone"] and tab.count(css(".undiscovered")) == 29
 }
 
 test "a drag discovers only what it leaves standing, and a visit discovers nothing" {
@@ -22,7 +22,7 @@ test "a drag discovers only what it leaves standing, and a visit discovers nothi
   tab.click("Castles")
   tab.click("Visit an island abbey")
   drag_on_plan(tab, [(1, 1), (4, 1)])
-  tab.click("Forms found: 1 of 29")
+  tab.click("Forms found: 1 of 30")
   expect tab.texts(css(".found h3")) == ["Rampart"]
 }
 
@@ -36,16 +36,16 @@ test "someone who had found all 25 forms keeps them, and is shown the hint for a
   tab.store(:local, "discoveries", "\{\"names\":[{names}]}")
   tab.reload()
   expect tab.texts(css(".hint")) == [guide.hint(:forebuilding)]
-  tab.click("Forms found: 25 of 29")
-  expect tab.count(css(".found")) == 25 and tab.count(css(".undiscovered")) == 4
+  tab.click("Forms found: 25 of 30")
+  expect tab.count(css(".found")) == 25 and tab.count(css(".undiscovered")) == 5
 }
 
 test "laying its last block discovers the great tower, and opening a link to it doesn't" {
   tab = open_page("/?castle={code.encode(drawn("###..### ######## ###..###"))}")
-  expect helpers.key_of(tab).starts_with("Great tower") and tab.is_visible("Forms found: 0 of 29")
+  expect helpers.key_of(tab).starts_with("Great tower") and tab.is_visible("Forms found: 0 of 30")
   tab.store(:local, "stones", "\"{code.encode(drawn("###..### ######## ###..##."))}\"")
   click_plan(tab, 12, 7)
-  tab.click("Forms found: 1 of 29")
+  tab.click("Forms found: 1 of 30")
   expect tab.texts(css(".found h3")) == ["Great tower"]
 }
 
@@ -70,7 +70,7 @@ test "turning the page in the middle of a drag doesn't leave the drag stuck" {
   tab.pointer_down()
   tab.press_in("Plan", "right")
   tab.pointer_up()
-  expect helpers.tally(tab) == "33 blocks · 9 named parts"
+  expect helpers.tally(tab) == "35 blocks · 9 named parts"
 }
 
 test "pointing at a line of the key lights up just its parts" {

@@ -27,7 +27,7 @@ test "a click on the plan removes one block, though the guidebook is scrolled do
   tab.pointer_down()
   aim_at(tab, box, 6.6, 12.5)
   tab.pointer_up()
-  expect tally(tab).starts_with("33 blocks")
+  expect tally(tab).starts_with("35 blocks")
 }
 
 test "the plan stays put as the key empties and fills, in any window and however far it's scrolled" {
@@ -124,7 +124,7 @@ test "every pale label lies on its own part's stone or on a plate, and no plate 
     for i, part in castle.parts {
       // A yard's label is in dark italics, whose left side Chromium rounds out too.
       if part.form.is_yard() { continue }
-      tinted = part.cells.filter(cell => stones.has(cell))
+      tinted = part.cells.filter(cell => stones.has(cell) or part.form == :postern)
       beneath = CellSet.matching(cell => square_of(cell, paper).overlaps(labels[i])).cells()
       is_legible =
         beneath.all(cell => tinted.has(cell)) or plates.any(it => contains(it, labels[i]))

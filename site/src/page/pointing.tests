@@ -36,7 +36,7 @@ test "the yard is paved while its wall is closed, and is grass once it's opened"
   expect is_grass(tab, yard)
   click(tab, pixel(spot(10.4, 13.7, 0.0)))
   expect key_of(tab) == closed_key and not is_grass(tab, yard)
-  click(tab, pixel(spot(10.5, 7.5, 0.95)))
+  click(tab, pixel(spot(7.5, 7.5, 0.95)))
   expect key_of(tab) == starter_key and is_grass(tab, yard)
 }
 
@@ -50,7 +50,7 @@ test "a click on the top of the inviting ghost fills the gap" {
 test "a drag lays a wall, and a drag along its top takes it down" {
   tab = open_page()
   drag(tab, pixel(spot(5.5, 17.5, 0.0)), pixel(spot(11.5, 17.5, 0.0)))
-  expect tally(tab) == "40 blocks · 10 named parts"
+  expect tally(tab) == "42 blocks · 10 named parts"
   expect not is_grass(tab, pixel(spot(8.5, 17.5, 0.95)))
   drag(tab, pixel(spot(11.5, 17.5, 0.95)), pixel(spot(5.5, 17.5, 0.95)))
   expect key_of(tab) == starter_key

@@ -8,13 +8,13 @@ import ./groups { Joint, are_joined, groups, is_group, is_one_piece }
 import ./meanings {
   is_alone, is_barred, is_gate, is_gateway, is_great_gateway, is_in_core, is_in_gate_core,
   is_in_gate_tower, is_in_square_core, is_in_tower, is_inside, is_small_gateway, is_thick, is_thin,
-  leads_out,
+  is_postern, leads_out,
 }
 import ./proofs/cores { a_gate_core_is_core, no_gateway_is_both }
 import ./shapes { Gate }
 import ./survey { survey }
 
-// A yard's cells are empty ground, and a gatehouse has its opening as well as its blocks.
+// A yard's cells and a postern's are empty, and a gatehouse has its opening as well as its blocks.
 pub data Part { form: Form, cells: List<Cell> }
 
 pub type Castle {
@@ -81,7 +81,10 @@ pub type Castle {
       == (is_great_gateway(@stones, cell) or is_in_gate_core(@stones, cell))
   }
 
-  // The yards are just the ground that's shut in once the gates are.
+  // An empty square in a straight wall is a postern, and nothing else is.
+  claim every cell: Cell { (@forms[cell] == Form.postern) == is_postern(@stones, cell) }
+
+  // The yards are just the ground that's shut in once the gates and the posterns are.
   claim every cell: Cell {
     (@forms[cell] is some(form) and form.is_yard()) == is_inside(@stones, cell)
   }
@@ -137,7 +140,8 @@ pub fn Castle.of(stones: CellSet) -> Castle {
       == (is_inside(stones, cell) and leads_out(stones, cell))
   }
 
-  // So a yard that needs a gate to shut it off from the shore is a bailey, and never a courtyard.
+  // So a yard that needs a gate or a postern to shut it off from the shore is a bailey, and never a
+  // courtyard.
   claim every cell: Cell {
     if result.is_courtyard(cell) {
       enclosed_by(stones).has(cell) and not is_gateway(stones, cell)
@@ -150,9 +154,11 @@ pub fn Castle.of(stones: CellSet) -> Castle {
     }
   }
 
-  // Ground that stone encloses is always some yard, unless it's between a gate's towers.
+  // Ground that stone encloses is always some yard, unless it's a gate's opening or a postern.
   claim every cell: Cell {
-    if enclosed_by(stones).has(cell) { is_inside(stones, cell) or is_gateway(stones, cell) }
+    if enclosed_by(stones).has(cell) {
+      is_inside(stones, cell) or is_gateway(stones, cell) or is_postern(stones, cell)
+    }
   }
 
   prove every cell: Cell {
@@ -239,7 +245,8 @@ pub proof fn open_ground_is_no_courtyard(stones: CellSet, walk: [Cell]) {
   if walk.size > 1 { open_ground_is_no_courtyard(stones, walk[..walk.size - 1]) }
 }
 
-// Nor do they reach a bailey, or anything else that has a name, unless they go through a gate.
+// Nor do they reach a bailey, or anything else that has a name, unless they go through a gate or a
+// postern.
 pub proof fn the_only_way_in_is_a_gate(castle: Castle, walk: [Cell]) {
   require walk.size > 0 and is_on_shore(walk[0])
   require every cell in walk { not is_barred(castle.stones, cell) }

@@ -101,13 +101,15 @@ test "a market can have more than two gates" {
   expect read(rows).ends_with("market 35")
 }
 
-test "two baileys become one courtyard when the towers of the gate between them go" {
+test "two baileys become one courtyard when the gate between them is left a plain gap" {
   var rows: List<Text> = [
     "#########", "#.......#", "#.......#", "#.##.##.#", "####.####", "#.......#", "#########",
   ]
   expect read(rows).starts_with("gatehouse 10") and read(rows).ends_with("bailey 16, bailey 7")
   rows[3] = "#.......#"
-  expect read(rows).ends_with("courtyard 29")
+  expect read(rows).ends_with("postern 1, bailey 21, bailey 7")
+  rows[4] = "####..###"
+  expect read(rows).ends_with("courtyard 30")
 }
 
 // Lists each yard's form and its number of squares, from north to south.

@@ -21,6 +21,7 @@ pub table Form    | title: Str        | salt: Int {
   windmill        | "Windmill"        | 11
   turret          | "Turret"          | 12
   rampart         | "Rampart"         | 13
+  postern         | "Postern"         | 29
   stone_circle    | "Stone circle"    | 14
   well            | "Well"            | 15
   waystone        | "Waystone"        | 16
@@ -41,6 +42,7 @@ pub type Reading =
   | open_country
   | gateway
   | great_gateway
+  | postern
   | core(Core)
   | thick(Mass)
   | thin(Run)
@@ -93,6 +95,7 @@ pub fn Form.fits(self, reading: Reading) -> Bool {
     :open_country => false
     :gateway => self == :gatehouse
     :great_gateway => self == :great_gatehouse
+    :postern => self == :postern
     :core(core) => fits_core(self, core)
     :thick(mass) => fits_mass(self, mass)
     :thin(run) => fits_run(self, run)
@@ -168,7 +171,7 @@ pub fn Form.kind(self) -> Form? {
     :stone_circle | :well => :waystone
     :moat | :secret_garden | :herb_garden | :tiltyard | :orchard => :courtyard
     :market => :bailey
-    :bastion | :rampart | :waystone | :courtyard | :bailey => none
+    :bastion | :rampart | :postern | :waystone | :courtyard | :bailey => none
   }
 }
 

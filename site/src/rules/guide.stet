@@ -8,7 +8,7 @@ pub const chapters: List<Form> = [
   :waystone, :courtyard, :rampart, :tower, :gatehouse, :turret, :keep, :bailey, :well, :stables,
   :great_hall, :bastion, :windmill, :chapel, :stone_circle, :cloister, :herb_garden, :lighthouse,
   :moat, :wizards_tower, :tiltyard, :market, :orchard, :secret_garden, :palace, :forebuilding,
-  :great_tower, :curtain_wall, :great_gatehouse,
+  :great_tower, :curtain_wall, :great_gatehouse, :postern,
 ]
 
 pub table hint(form: Form) -> Str {
@@ -41,6 +41,7 @@ pub table hint(form: Form) -> Str {
   :great_tower     => "Join two squares of stone, each three blocks by three, with a wall."
   :curtain_wall    => "Run a wall two blocks thick from a great tower, or bend one that’s eleven long."
   :great_gatehouse => "Stand two three-by-three squares level, one to three squares apart."
+  :postern         => "Leave a gap of one square in a thin, straight wall, with two blocks each side."
 }
 
 pub table lore(form: Form) -> Str {
@@ -73,6 +74,7 @@ pub table lore(form: Form) -> Str {
   :great_tower     => "The constable has counted its stairs, and wishes there were fewer."
   :curtain_wall    => "Two watchmen can pass on its walk, and always stop to talk."
   :great_gatehouse => "Two portcullises, and a porter who has heard every story."
+  :postern         => "The turnkey keeps it locked, and can seldom find the key."
 }
 
 // A drawing that makes the form, with a space between its rows.
@@ -105,6 +107,7 @@ table pattern(form: Form) -> Str {
   :curtain_wall             => "###...### ######### #########"
   :great_tower              => "###..### ######## ###..###"
   :great_gatehouse          => "###..### ###..### ###..###"
+  :postern                  => "##.##"
 }
 
 pub fn example(form: Form) -> CellSet {

@@ -23,7 +23,7 @@ pub fn entries(castle: Castle, names: [Text]) -> List<Entry> {
     }
 
     if own_names.is_empty() { continue }
-    size = if form.is_yard() {
+    size = if form.is_yard() or form == :postern {
       squares.with_noun("square", "squares")
     } else {
       blocks.with_noun("block", "blocks")

@@ -1,6 +1,6 @@
 // What the brief's words mean, in terms of nothing but where the stones are. The claims are written
 // in these words, which never run and don't call the survey's code.
-import ./grid { Cell, CellSet, is_on_shore, shares_side, touches }
+import ./grid { Cell, CellSet, column, is_on_shore, row, shares_side, touches }
 import ./groups { Area }
 import ./shapes { Gate }
 
@@ -155,7 +155,26 @@ pub spec fn is_in_gate_core(stones: CellSet, cell: Cell) -> Bool {
   }
 }
 
-// Nobody can leave this ground without crossing stone or going through a gate.
+// An empty square in a straight wall, which runs east or south.
+pub spec fn is_postern(stones: CellSet, cell: Cell) -> Bool {
+  opaque
+
+  (x, y) = (column(cell), row(cell))
+  not stones.has(cell) and (is_in_wall(stones, x, y, 1, 0) or is_in_wall(stones, x, y, 0, 1))
+}
+
+// There are two blocks in line on each of two opposite sides, and none in the other six squares.
+pub spec fn is_in_wall(stones: CellSet, x: Int, y: Int, dx: Int, dy: Int) -> Bool {
+  stones.has_at(x + dx, y + dy)
+    and stones.has_at(x + 2 * dx, y + 2 * dy)
+    and stones.has_at(x - dx, y - dy)
+    and stones.has_at(x - 2 * dx, y - 2 * dy)
+    and not (stones.has_at(x + dy, y + dx) or stones.has_at(x - dy, y - dx))
+    and not (stones.has_at(x - 1, y - 1) or stones.has_at(x + 1, y - 1))
+    and not (stones.has_at(x - 1, y + 1) or stones.has_at(x + 1, y + 1))
+}
+
+// Nobody can leave this ground without crossing stone, or going through a gate or a postern.
 pub spec fn is_shut_in(stones: CellSet, ground: CellSet) -> Bool {
   every cell: Cell {
     if ground.has(cell) {
@@ -167,13 +186,14 @@ pub spec fn is_shut_in(stones: CellSet, ground: CellSet) -> Bool {
 }
 
 pub spec fn is_barred(stones: CellSet, cell: Cell) -> Bool {
-  stones.has(cell) or is_gateway(stones, cell)
+  stones.has(cell) or is_gateway(stones, cell) or is_postern(stones, cell)
 }
 
 pub spec fn is_inside(stones: CellSet, cell: Cell) -> Bool {
   any ground: CellSet { is_shut_in(stones, ground) and ground.has(cell) }
 }
 
+// Posterns are open or shut along with the gates.
 pub type Gates = open | shut
 
 pub spec fn is_passable(stones: CellSet, cell: Cell, gates: Gates) -> Bool {

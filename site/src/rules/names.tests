@@ -99,7 +99,7 @@ table plain_rank(form: Form) -> (Int, Str) {
   :windmill      => (13, "Grange")
   :stables       => (14, "Farm")
   :rampart       => (15, "Wall")
-  :turret or :stone_circle or :well or :waystone or :bailey or :forebuilding => (16, "Stones")
+  :turret or :postern or :stone_circle or :well or :waystone or :bailey or :forebuilding => (16, "Stones")
 }
 
 test "whichever two patterns stand side by side, the grandest part gives the rank" {
@@ -166,8 +166,8 @@ test "the first castle and the three to visit have these parts and names" {
     "North rampart 7",
     "West rampart 5",
     "East rampart 5",
-    "South-west rampart 3",
-    "South-east rampart 3",
+    "South-west rampart 4",
+    "South-east rampart 4",
   ]
   expect roll_of(Sample.stronghold.stones()) == [
     "South gatehouse 10",

@@ -86,6 +86,13 @@ fn is_cross(places: [Place], stem: Int) -> Bool {
   }))
 }
 
+fn is_postern(stones: Places, place: Place) -> Bool {
+  around = all_round.filter(way => stones.has(moved(place, way)))
+  not stones.has(place)
+    and around.size == 2
+    and sides.any(way => covers(stones, [-2, -1, 1, 2].map(far => moved(place, way, steps: far))))
+}
+
 data Gate { form: Form, towers: List<Place>, opening: List<Place> }
 
 data Island {
@@ -93,6 +100,7 @@ data Island {
   thick: Places,
   cores: List<List<Place>>,
   gates: List<Gate>,
+  posterns: List<Place>,
   inside: Places,  // This is the ground that's shut in once the gates are.
 }
 
@@ -134,8 +142,9 @@ fn Island.of(blocks: [Place]) -> Island {
     }
   }
 
-  inside = Set.of(shut_in(blocks + gates.flat_map(gate => gate.opening)))
-  Island { stones, thick, cores, gates, inside }
+  posterns = rectangle(0, 0, side, side).filter(it => is_postern(stones, it))
+  inside = Set.of(shut_in(blocks + posterns + gates.flat_map(gate => gate.opening)))
+  Island { stones, thick, cores, gates, posterns, inside }
 }
 
 fn Island.is_gateway(self, place: Place) -> Bool { @gates.any(gate => gate.opening.has(place)) }
@@ -148,7 +157,7 @@ fn Island.shelters(self, building: [Place]) -> Bool {
   building.all(
     place => all_round
       .map(way => moved(place, way))
-      .all(it => @stones.has(it) or @inside.has(it) or @is_gateway(it))
+      .all(it => @stones.has(it) or @posterns.has(it) or @inside.has(it) or @is_gateway(it))
   )
 }
 
@@ -260,6 +269,7 @@ fn name(places: [Place], form: Form, edit forms: Map<Place, Form>) {
 fn plain_forms(blocks: [Place]) -> Map<Place, Form> {
   island = Island.of(blocks)
   var forms = Map<Place, Form>()
+  name(island.posterns, :postern, edit forms)
   for gate in island.gates { name(gate.opening, gate.form, edit forms) }
   for place in blocks {
     if not forms.has(place) { island.name_blocks(island.building_at(place), edit forms) }

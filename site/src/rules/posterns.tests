@@ -1,8 +1,9 @@
 // What a postern changes, and what it has to leave alone.
 import ./castle { Castle }
 import ./chance
-import ./grid { Cell, CellSet, touching }
-import ./islands { citadel, wards }
+import ./forms { Form }
+import ./grid { Cell, CellSet, side, touching }
+import ./islands { citadel, drawn, wards }
 import ./names { castle_name, part_names }
 
 // With no block in it, this cell is a postern.
@@ -37,4 +38,72 @@ fn fingerprint(islands: [CellSet]) -> Int {
 test "castles with no postern keep the parts and names that they had before there were any" {
   expect fingerprint(List.filled_by(200, seed => walled_up(wards(u32(seed))))) == 735331243
   expect fingerprint(List.filled_by(200, seed => walled_up(citadel(u32(seed))))) == 996427913
+}
+
+// The number of cells in each part that has this form.
+fn sizes(stones: CellSet, form: Form) -> List<Int> {
+  Castle.of(stones).parts.filter(part => part.form == form).map(part => part.cells.size)
+}
+
+fn forms_in(rows: Str) -> Text {
+  Castle.of(drawn(rows)).parts.map(it => it.form.name).join(" ")
+}
+
+fn rank_of(stones: CellSet) -> Text { castle_name(Castle.of(stones)).cut(' ').1 else "" }
+
+test forms_in {
+  "##.##"       => "rampart rampart postern"
+  "# # . # #"   => "rampart rampart postern"
+  "##.##.##"    => "rampart rampart rampart postern postern"
+  "##..##"      => "rampart rampart"
+  "#.##"        => "rampart waystone"
+  "##.## .#..." => "rampart rampart"
+  "##.## ..#.." => "rampart rampart waystone"
+  "##.## ##.##" => "gatehouse"
+}
+
+test "a postern gives no rank" {
+  expect rank_of(drawn("##.##")) == "Wall" and rank_of(drawn("# # . # #")) == "Wall"
+}
+
+test "a wall along the shore can have a postern, but the sea is no block" {
+  expect sizes(CellSet.drawn(["##.##"]), :postern) == [1]
+  expect sizes(CellSet.drawn(["#.##"], left: each(0, side - 3), top: 5), :postern) == []
+}
+
+test "three posterns and a gate leave a bailey, and make no market" {
+  stones = drawn("###.### #.....# #.....# ....... #.....# #.....# ###.### .##.##.")
+  expect sizes(stones, :postern) == [1, 1, 1] and sizes(stones, :bailey) == [25]
+  expect sizes(stones, :market) == [] and rank_of(stones) == "Fort"
+}
+
+test "a postern and two gates leave a market" {
+  stones = drawn(".##.##. ###.### #.....# #.....# ......# #.....# #.....# ###.### .##.##.")
+  expect sizes(stones, :gatehouse).size == 2 and sizes(stones, :postern) == [1]
+  expect sizes(stones, :market) == [25] and rank_of(stones) == "Town"
+}
+
+test "a palace is still sheltered behind a postern" {
+  stones = drawn(
+    "####.#### #.......# #..###..# #..###..# #..###..# #.......# #.......# ####.#### ..##.##.."
+  )
+  expect sizes(stones, :postern) == [1] and sizes(stones, :gatehouse).size == 1
+  expect sizes(stones, :bailey) == [33] and sizes(stones, :palace) == [9]
+  expect rank_of(stones) == "Palace"
+}
+
+test "a postern parts two baileys" {
+  stones = drawn(".##.##. ###.### #.....# #.....# ###.### #.....# #.....# ###.### .##.##.")
+  expect sizes(stones, :postern) == [1] and sizes(stones, :bailey) == [10, 10]
+  expect sizes(stones, :market) == []
+}
+
+test "a courtyard that a postern opens is a bailey, and still shelters what stands in it" {
+  stones = drawn("###.### #.....# #.###.# #.###.# #.###.# #.....# #######")
+  expect sizes(stones, :bailey) == [16] and sizes(stones, :palace) == [9]
+}
+
+test "a postern that leads back into the same courtyard opens nothing" {
+  stones = drawn("######### #.......# #.......# #.##.##.# #.......# #########")
+  expect sizes(stones, :postern) == [1] and sizes(stones, :courtyard) == [23]
 }

@@ -2,7 +2,7 @@
 import ./grid { Cell, CellSet, side }
 
 // A first visit begins here. The south wall lacks one block, so the first click can make a
-// courtyard.
+// courtyard. The blocks in front of that gap keep it from being a postern.
 pub const starter = CellSet.drawn(
   [
     "##.......##",
@@ -13,6 +13,7 @@ pub const starter = CellSet.drawn(
     ".#.......#.",
     ".#.......#.",
     ".####.####.",
+    "....#.#....",
   ],
   left: 5,
   top: 6,

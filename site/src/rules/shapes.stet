@@ -1,8 +1,10 @@
-// Finds the shapes that forms are made of: squares, gates, corners, crosses and circles.
+// Finds the shapes that forms are made of: squares, gates, posterns, corners, crosses and circles.
 import ./grid { Cell, CellSet, beside, cell_count, column, directions, row, shares_side, side }
 import ./enclosure { enclosed_by }
 import ./groups { Area, cells_of, groups, square_from }
-import ./meanings { is_clear, is_flanked, is_in_core, is_solid, is_square_core, is_thick }
+import ./meanings {
+  is_clear, is_flanked, is_in_core, is_postern, is_solid, is_square_core, is_thick,
+}
 
 const most_cloistered = 36
 
@@ -204,6 +206,30 @@ fn gap_between(first: Area, second: Area) -> Gate? {
   } else {
     none
   }
+}
+
+pub fn posterns(stones: CellSet) -> CellSet {
+  claim never panics
+  claim every cell: Cell { result.has(cell) == is_postern(stones, cell) }
+
+  CellSet.matching(
+    cell => not stones.has(cell)
+      and (interrupts_wall(cell, stones, 1, 0) or interrupts_wall(cell, stones, 0, 1))
+  )
+}
+
+// Whether a wall runs on both ways from this cell, and has no other stone round it.
+fn interrupts_wall(cell: Cell, stones: CellSet, dx: Int, dy: Int) -> Bool {
+  meets_wall_end(cell, stones, dx, dy)
+    and meets_wall_end(cell, stones, -dx, -dy)
+    and not (stones.has_step(cell, dy, dx) or stones.has_step(cell, -dy, -dx))
+}
+
+// Two blocks lie in line this way, and the nearer has none on either hand.
+fn meets_wall_end(cell: Cell, stones: CellSet, dx: Int, dy: Int) -> Bool {
+  stones.has_step(cell, dx, dy)
+    and stones.has_step(cell, 2 * dx, 2 * dy)
+    and not (stones.has_step(cell, dx + dy, dy + dx) or stones.has_step(cell, dx - dy, dy - dx))
 }
 
 pub fn is_lone(cell: Cell, stones: CellSet) -> Bool {

@@ -7,8 +7,8 @@ import ./grid {
 import ./groups { Area, are_joined, cells_of, groups, is_group, splits_cleanly }
 import ./meanings {
   is_alone, is_barred, is_gate, is_gateway, is_great_gateway, is_in_core, is_in_gate_core,
-  is_in_gate_tower, is_in_square_core, is_in_tower, is_inside, is_shut_in, is_small_gateway,
-  is_square, is_square_core, is_thick, is_thin, is_tower, leads_out,
+  is_in_gate_tower, is_in_square_core, is_in_tower, is_inside, is_postern, is_shut_in,
+  is_small_gateway, is_square, is_square_core, is_thick, is_thin, is_tower, leads_out,
 }
 import ./proofs/cores { a_core_is_thick_and_no_tower }
 import ./proofs/walks
@@ -36,13 +36,15 @@ type Layout {
   gates: List<Gate>,
   gateways: CellSet,
   great_gateways: CellSet,
+  posterns: CellSet,
   enclosed: CellSet,
-  inside: CellSet,  // This is the ground that would be enclosed if every gate were shut.
+  inside: CellSet,  // This is the ground that's enclosed once every gate and postern is shut.
 }
   claim every gate in @gates { gate.opening.is_on_island() }
   claim every gate: Gate { @gates.has(gate) == is_gate(@stones, gate) }
   claim every cell: Cell { @gateways.has(cell) == is_gateway(@stones, cell) }
   claim every cell: Cell { @great_gateways.has(cell) == is_great_gateway(@stones, cell) }
+  claim every cell: Cell { @posterns.has(cell) == is_postern(@stones, cell) }
   claim every cell: Cell { @gate_cores.has(cell) == is_in_gate_core(@stones, cell) }
   claim every cell: Cell { @inside.has(cell) == is_inside(@stones, cell) }
   claim every cell: Cell {
@@ -56,7 +58,9 @@ type Layout {
     @remainder.has(cell) == (@thick.has(cell) and not @cores.has(cell))
   }
   claim every cell: Cell {
-    if @enclosed.has(cell) { @inside.has(cell) or @gateways.has(cell) }
+    if @enclosed.has(cell) {
+      @inside.has(cell) or @gateways.has(cell) or @posterns.has(cell)
+    }
   }
   claim is_sealed(@enclosed, @stones)
   claim every cell: Cell {
@@ -81,6 +85,7 @@ pub fn survey(stones: CellSet) -> Survey {
       return (blocks.get(cell) else panic("a block was missed")).reading()
     }
 
+    if layout.posterns.has(cell) { return Reading.postern }
     if layout.great_gateways.has(cell) { return Reading.great_gateway }
     if layout.gateways.has(cell) { return Reading.gateway }
     if not layout.inside.has(cell) { return Reading.open_country }
@@ -98,6 +103,7 @@ pub spec fn is_faithful(reading: Reading, stones: CellSet, cell: Cell, is_enclos
       stones.has(cell) and describes_block(reading, stones, cell)
     :gateway => is_small_gateway(stones, cell) and not is_great_gateway(stones, cell)
     :great_gateway => is_great_gateway(stones, cell)
+    :postern => is_postern(stones, cell)
     :yard(yard) => is_bare
       and is_inside(stones, cell)
       and yard.is_walled != leads_out(stones, cell)
@@ -151,7 +157,8 @@ fn Layout.of(stones: CellSet) -> Layout {
   great = CellSet.matching(cell => gate_cores.has(cell) or rivaled.has(cell))
   cloisters = shapes.cloister_blocks(thick, great)
   gateways = gateways_of(gates)
-  shut = CellSet.matching(cell => stones.has(cell) or gateways.has(cell))
+  posterns = shapes.posterns(stones)
+  shut = CellSet.matching(cell => stones.has(cell) or gateways.has(cell) or posterns.has(cell))
   enclosed = enclosed_by(stones)
   proof enclosure.more_walls_open_nothing(enclosed, stones, shut)
   proof walks.what_is_not_enclosed_leads_out(stones, enclosed)
@@ -169,6 +176,7 @@ fn Layout.of(stones: CellSet) -> Layout {
     gates,
     gateways,
     great_gateways,
+    posterns,
     enclosed,
     inside,
   }
@@ -332,8 +340,12 @@ fn Layout.masses_in(self, building: [Cell]) -> List<List<Cell>> {
 fn Layout.shelters(self, building: [Cell]) -> Bool {
   building.all(
     cell => not is_on_shore(cell)
-      and touching(cell)
-        .all(other => @stones.has(other) or @gateways.has(other) or @inside.has(other))
+      and touching(cell).all(
+        other => @stones.has(other)
+          or @gateways.has(other)
+          or @posterns.has(other)
+          or @inside.has(other)
+      )
   )
 }
 
@@ -417,8 +429,8 @@ fn Layout.yards(self, blocks: Map<Cell, Block>) -> Map<Cell, Yard> {
   yards
 }
 
-// An enclosure is all the ground that's joined within stone, through any gates. A yard is walled if
-// it has an enclosure to itself.
+// An enclosure is all the ground that's joined within stone, through any gates and posterns. A yard
+// is walled if it has an enclosure to itself.
 fn Layout.is_walled(self, yard: [Cell], enclosures: [List<Cell>]) -> Bool {
   proved require is_group(yard, @inside, :corners_too)
   proved require every cells in enclosures { is_group(cells, @enclosed, :corners_too) }

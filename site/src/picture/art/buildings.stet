@@ -16,6 +16,7 @@ pub fn draw_piece(edit sketch: Sketch, piece: Piece, castle: Castle) {
   match piece.form {
     :rampart => defenses.rampart(edit sketch, piece, castle)
     :turret => defenses.turret(edit sketch)
+    :postern => defenses.postern(edit sketch, piece, castle)
     :bastion => defenses.bastion(edit sketch, piece, castle)
     :curtain_wall => defenses.curtain_wall(edit sketch, piece, castle)
     :gatehouse | :great_gatehouse if piece.is_wing => defenses.gate_arch(edit sketch, piece, castle)

@@ -39,6 +39,7 @@ test drawn_height {
   :windmill        => 315
   :turret          => 275
   :rampart         => 117
+  :postern         => 130
   :stone_circle    => 135
   :well            => 130
   :waystone        => 80

@@ -1,14 +1,15 @@
-// Ramparts, turrets, bastions, curtain walls and gatehouses.
+// Ramparts, posterns, turrets, bastions, curtain walls and gatehouses.
 import ../../rules/castle { Castle }
 import ../../rules/chance { between }
 import ../../rules/grid { Cell, column, row }
 import ../camera { Point, point, spot }
-import ../color { crimson, gloom, paving, stone, tile, timber }
+import ../color { crimson, gloom, gold, paving, stone, tile, timber }
 import ../pieces { Piece }
-import ../sketch { Sketch, Wall, oblong, spaced, square }
+import ../sketch { House, Sketch, Wall, oblong, spaced, square }
 
 pub const rampart_height = 0.95
 pub const rampart_width = 0.64
+pub const postern_ridge = 1.3
 pub const turret_peak = 2.75
 pub const bastion_height = 1.3
 pub const curtain_height = 1.7
@@ -56,6 +57,32 @@ fn bent_rampart(edit sketch: Sketch, joins: [Point]) {
     sketch.move_to(corner)
     sketch.prism(square(0.18), rampart_height, rampart_height + 0.22, stone)
   }
+}
+
+// A low door shows on both faces of the wall, under a little roof that marks it from any side.
+pub fn postern(edit sketch: Sketch, piece: Piece, castle: Castle) {
+  sketch.turn_to(piece.joins(castle)[0])
+  porch = House {
+    length: 1.0,
+    width: rampart_width,
+    eaves: 1.08,
+    ridge: postern_ridge,
+    walls: stone,
+    roof: tile,
+  }
+
+  for wall in sketch.house_walls(porch) {
+    if wall.is_gable() { continue }
+    sketch.arch(wall, 0.5, 0.0, point(0.76, 0.92), stone.shaded(0.72))
+    sketch.arch(wall, 0.5, 0.0, point(0.52, 0.76), timber)
+    for z in [0.16, 0.44] {
+      sketch.line([wall.at(0.26, z), wall.at(0.74, z)], gloom, 0.035)
+    }
+
+    sketch.ball(wall.at(0.64, 0.3), 0.035, gold)
+  }
+
+  sketch.house_roof(porch)
 }
 
 // An octagon whose long sides are as wide as the ramparts that meet them.

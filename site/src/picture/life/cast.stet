@@ -75,6 +75,7 @@ fn household(form: Form) -> List<Figure> {
     :rampart | :gatehouse | :keep => [:person(:sentry)]
     :great_gatehouse => [:person(:porter), :person(:sentry)]
     :turret => [:dove]
+    :postern => [:person(:turnkey)]
     :curtain_wall => [:person(:watchman)]
     :bastion => [:person(:gunner)]
     :palace => [:person(:page), :person(:lady)]
@@ -142,6 +143,7 @@ fn on_the_roof(part: Part, castle: Castle) -> List<Actor> {
     :cloister => (crest.at(houses.cloister_ridge), 0.0)
     :chapel => (last_block.at(houses.chapel_ridge), 0.0)
     :windmill => (last_block.at(houses.shed_ridge), 0.0)
+    :postern => (last_block.at(defenses.postern_ridge), 0.0)
     :stone_circle => (last_block.at(stones.standing_height), 0.0)
     :well => (last_block.at(stones.well_ridge), 0.0)
     else => panic("this form always has somewhere to stand")

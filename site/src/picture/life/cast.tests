@@ -55,6 +55,7 @@ table expected(form: Form) -> List<Figure> {
   :windmill        => [:person(:farmhand), :sails]
   :turret          => [:dove]
   :rampart         => [:person(:sentry)]
+  :postern         => [:person(:turnkey)]
   :stone_circle    => [:person(:druid)]
   :well            => [:person(:farmhand)]
   :waystone        => [:person(:mason)]
@@ -124,7 +125,8 @@ test "on a doodled island, everyone stands on something, and only swans are in t
     for actor in cast_of(castle, pieces_of(castle)).filter(it => it.figure != :spray) {
       for i, place in actor.route {
         cell = cell_of(place.ground()) else panic("a resident is at sea")
-        expect castle.stones.has(cell) == (place.z > 0.0)
+        is_built_on = castle.stones.has(cell) or castle.form_at(cell) == Form.postern
+        expect is_built_on == (place.z > 0.0)
         expect (castle.form_at(cell) == Form.moat) == (actor.figure == :swan)
         expect i == 0 or (place - actor.route[i - 1]).ground().length() == 1.0
       }
@@ -200,4 +202,14 @@ test "a great gatehouse or a forebuilding with a moat all round it has its own o
   part = castle.parts.first_where(it => it.form == form) else panic("the moat changed it")
   people = cast_of_part(part, castle).filter(it => it.figure != :flag)
   expect people.map(it => (it.figure, it.route)) == [(figure, [place])]
+}
+
+test "a postern's turnkey stands by its door, or on its roof if there's a moat on both sides" {
+  (stones, places) = each(
+    (example(:postern), [point(9.5, 6.5).at(0.0), point(9.5, 8.5).at(0.0)][..]),
+    (moated(example(:postern)), [point(9.5, 7.5).at(1.3)][..]),
+  )
+  castle = Castle.of(stones)
+  turnkeys = cast_of(castle, pieces_of(castle)).filter(it => it.figure == :person(:turnkey))
+  expect turnkeys.size == 1 and turnkeys[0].route.all(it => places.has(it))
 }

@@ -2,7 +2,7 @@ import ../color { crimson, gloom, gold, hex, lamplight, plaster, steel, thatch, 
 import ./puppet { Puppet }
 
 pub type Hat = hair | helmet | hood | crown | pointed | straw | toque
-pub type Tool = nothing | spear | bow | staff | basket | hammer | lantern
+pub type Tool = nothing | spear | bow | staff | basket | hammer | lantern | key
 
 pub table Calling | coat: Int | hat: Hat | tool: Tool {
   sentry          | 0xc5352f  | :helmet  | :spear
@@ -25,6 +25,7 @@ pub table Calling | coat: Int | hat: Hat | tool: Tool {
   watchman        | 0x3a72c0  | :helmet  | :bow
   constable       | 0x3b3542  | :helmet  | :staff
   porter          | 0xd9a520  | :helmet  | :spear
+  turnkey         | 0x5d6b3a  | :hood    | :key
 }
 
 pub fn person(edit puppet: Puppet, calling: Calling) {
@@ -70,6 +71,10 @@ fn tool(edit puppet: Puppet, held: Tool) {
       lift = 32.0 + 10.0 * (puppet.time * 7.0).sin()
       puppet.line([(6.0, 27.0), (20.0, lift)], timber, 3)
       puppet.oval(21, lift, 4, 6, gloom)
+    }
+    :key => {
+      puppet.line([(16, 28), (16, 10), (22, 10)], gold, 3)
+      puppet.dot(16, 30, 5, gold)
     }
     :lantern => {
       if puppet.camera.is_night { puppet.dot(15, 20, 20, lamplight.faded(0.2)) }
