@@ -48,10 +48,17 @@ fn place_name(seat: Part) -> Text {
 // There's a name for each part, and a numeral tells apart any that would be the same.
 pub fn part_names(castle: Castle) -> List<Text> {
   buildings = groups(castle.stones, :sides)
+
+  // A postern is joined to no building, so it's placed within the walls on both its sides.
+  walls = groups(
+    CellSet.matching(cell => castle.stones.has(cell) or castle.form_at(cell) == Form.postern),
+    :sides,
+  )
   var counts = Map<Text, Int>()
   var names = List<Text>()
   for part in castle.parts {
-    name = "{epithet(part, buildings)} {part.form.title.lower_ascii()}"
+    first_word = epithet(part, if part.form == :postern { walls } else { buildings })
+    name = "{first_word} {part.form.title.lower_ascii()}"
     count = (counts.get(name) else 0) + 1
     counts[name] = count
     names.push(if count == 1 { name } else { "{name} {roman(count)}" })
@@ -61,7 +68,7 @@ pub fn part_names(castle: Castle) -> List<Text> {
 }
 
 fn epithet(part: Part, buildings: [List<Cell>]) -> Text {
-  if part.form is :rampart | :turret | :gatehouse | :great_gatehouse | :curtain_wall {
+  if part.form is :rampart | :postern | :turret | :gatehouse | :great_gatehouse | :curtain_wall {
     return bearing(Area.around(part.cells), surroundings(part, buildings))
   }
 

@@ -281,3 +281,20 @@ test "a Castle is named for its keep, or else its great gatehouse, great tower o
   expect seat_of(towers + "###.### ".repeat(3)) == Form.great_gatehouse
   expect seat_of(towers + "###.### ".repeat(3) + ". " + "..#### ".repeat(3)) == Form.keep
 }
+
+fn posterns_in(rows: Str) -> Text {
+  part_names(Castle.of(drawn(rows))).filter(name => name.contains(" postern")).join(", ")
+}
+
+test posterns_in {
+  "###.### #.....# #.....# #.....# ###.### .##.##." => "North postern"
+  "###.### #.....# #.....# ....... #.....# #.....# ###.### .##.##." => "North postern, West postern, East postern"
+  ".##.##. ###.### #.....# #.....# ......# #.....# #.....# ###.### .##.##." => "West postern"
+  "##.##"         => "Middle postern"
+  "##.##.##"      => "West postern, East postern"
+  "##.## . ##.##" => "Middle postern, Middle postern II"
+}
+
+test "a distant block doesn't change which postern is the north one" {
+  expect posterns_in("##.##..........# #...# #####") == "North postern"
+}
