@@ -81,7 +81,8 @@ pub data Run {
 pub data Lone { is_in_circle: Bool, is_sheltered: Bool }
 
 pub data Yard {
-  is_walled: Bool,  // Stone alone shuts it off from the shore, and from every other yard.
+  is_walled: Bool,     // Stone alone shuts it off from the shore, and from every other yard.
+  is_locked_in: Bool,  // Stone and posterns do that, so no gate leads out of it.
   is_cloistered: Bool,
   is_sheltered: Bool,
   is_channel: Bool,
@@ -101,7 +102,8 @@ pub fn Form.fits(self, reading: Reading) -> Bool {
     :thin(run) => fits_run(self, run)
     :lone(lone) => fits_lone(self, lone)
     :yard(yard) if yard.is_walled => fits_walled_yard(self, yard)
-    :yard(yard) => self == :bailey or (self == :market and yard.gate_count >= 2)
+    :yard(yard) =>
+      self == :bailey or (self == :market and yard.gate_count >= 2 and not yard.is_locked_in)
   }
 }
 

@@ -83,6 +83,12 @@ pub fn wards(seed: u32) -> CellSet {
   stones
 }
 
+// Takes out blocks that lie five apart along the rows and the columns. In a thin wall, most of
+// those leave posterns.
+pub fn breached(stones: CellSet, seed: Int) -> CellSet {
+  CellSet.matching(cell => stones.has(cell) and (column(cell) + row(cell) + seed) % 5 != 0)
+}
+
 // Nor does it often have cores that are square, level or joined. So this stands towers of every
 // size on a lattice, and joins them with thin walls, thick walls and gaps.
 pub fn citadel(seed: u32) -> CellSet {

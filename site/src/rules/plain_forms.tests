@@ -5,7 +5,7 @@ import ./chance
 import ./forms { Form }
 import ./grid { CellSet, side }
 import ./guide { example }
-import ./islands { citadel, doodle, wards }
+import ./islands { breached, citadel, doodle, wards }
 import ./samples { Sample }
 
 type Place = (Int, Int)
@@ -234,18 +234,21 @@ fn Island.name_blocks(self, building: [Place], edit forms: Map<Place, Form>) {
   }
 }
 
-// Whether someone can walk from this yard to the shore or to another yard.
-fn Island.leads_out(self, yard: [Place]) -> Bool {
+// Whether someone can walk from this yard to the shore or to another yard, past no locked door.
+fn Island.leads_out(self, yard: [Place], locked: [Place] = []) -> Bool {
   own = Set.of(yard)
-  reach(yard[0], all_round, it => 0 <= it.0 < side and 0 <= it.1 < side and not @stones.has(it))
-    .any(it => is_at_edge(it) or (@inside.has(it) and not own.has(it)))
+  reach(
+    yard[0],
+    all_round,
+    it => 0 <= it.0 < side and 0 <= it.1 < side and not @stones.has(it) and not locked.has(it),
+  ).any(it => is_at_edge(it) or (@inside.has(it) and not own.has(it)))
 }
 
 fn Island.yard_form(self, yard: [Place], forms: Map<Place, Form>) -> Form {
   border = yard.flat_map(place => all_round.map(way => moved(place, way)))
   gate_count = @gates.count(gate => gate.opening.any(it => border.has(it)))
   if @leads_out(yard) {
-    return if gate_count >= 2 { :market } else { :bailey }
+    return if gate_count >= 2 and @leads_out(yard, locked: @posterns) { :market } else { :bailey }
   }
 
   neighbors = border.filter_map(it => forms.get(it))
@@ -346,6 +349,11 @@ test "those wards often have gates that lead to another yard, and gates that ope
   }
 
   expect joined >= 50 and closed >= 50
+}
+
+test "wards with posterns all through their walls have their plain forms" {
+  set_time_limit(120s)
+  for seed in 0..200 { expect_plain_forms(breached(wards(u32(seed)), seed)) }
 }
 
 const citadel_count = 500

@@ -1,9 +1,9 @@
 // What a postern changes, and what it has to leave alone.
-import ./castle { Castle }
+import ./castle { Castle, Part }
 import ./chance
 import ./forms { Form }
 import ./grid { Cell, CellSet, side, touching }
-import ./islands { citadel, drawn, wards }
+import ./islands { citadel, doodle, drawn, wards }
 import ./names { castle_name, part_names }
 
 // With no block in it, this cell is a postern.
@@ -106,4 +106,52 @@ test "a courtyard that a postern opens is a bailey, and still shelters what stan
 test "a postern that leads back into the same courtyard opens nothing" {
   stones = drawn("######### #.......# #.......# #.##.##.# #.......# #########")
   expect sizes(stones, :postern) == [1] and sizes(stones, :courtyard) == [23]
+}
+
+test "a postern makes no market of a courtyard with two gatehouses that open nothing" {
+  var stones = drawn(
+    "############### #.............# #.##.##.......# #.##.##.......# #.......##.##.# "
+      + "#.......##.##.# #.............# ###############"
+  )
+  expect Castle.of(stones).gates.size == 2 and sizes(stones, :courtyard) == [58]
+  stones.set(5 * side + 12, false)
+  expect sizes(stones, :bailey) == [58] and rank_of(stones) == "Fort"
+}
+
+fn yards_of(stones: CellSet) -> List<Part> {
+  Castle.of(stones).parts.filter(part => part.form.is_yard())
+}
+
+// Cuts posterns one after another, and returns the forms of the yards that they were cut beside.
+fn cut_posterns(whole: CellSet, seed: Int) -> List<Form> {
+  var stones = copy whole, yards = yards_of(whole), beside_cuts = List<Form>()
+  for cell in whole.cells().sorted_by(it => chance.scramble(it, seed)) {
+    if not is_in_straight_wall(stones, cell) or beside_cuts.size >= 8 { continue }
+    stones.set(cell, false)
+    after = yards_of(stones)
+    expect after.size == yards.size
+    for yard in yards {
+      form = (after.first_where(it => it.cells == yard.cells) else panic("a yard was lost")).form
+      expect form == yard.form or (yard.form.is_courtyard() and form == :bailey)
+      if touching(cell).any(it => yard.cells.has(it)) { beside_cuts.push(yard.form) }
+    }
+
+    yards = after
+  }
+
+  beside_cuts
+}
+
+test "cutting a postern leaves each yard its squares, and each bailey and market its form" {
+  set_time_limit(120s)
+  var met = List<Form>()
+  for seed in 0..250 {
+    for stones in [doodle(u32(seed)), wards(u32(seed)), citadel(u32(seed))] {
+      met += cut_posterns(stones, seed)
+    }
+  }
+
+  for form in [Form.courtyard, Form.bailey, Form.market] {
+    expect (form, met.count(it => it == form) >= 50) == (form, true)
+  }
 }

@@ -398,6 +398,8 @@ fn Layout.yards(self, blocks: Map<Cell, Block>) -> Map<Cell, Yard> {
   }
 
   enclosures = groups(@enclosed, :corners_too)
+  locked = CellSet.matching(cell => @stones.has(cell) or @posterns.has(cell))
+  locked_enclosures = groups(enclosed_by(locked), :corners_too)
   cloistered = enclosed_by(@cloisters)
   sheltered =
     CellSet.of(groups(@stones, :sides).filter(cells => @shelters(cells)).flat_map(cells => cells))
@@ -413,6 +415,7 @@ fn Layout.yards(self, blocks: Map<Cell, Block>) -> Map<Cell, Yard> {
     neighbors = walls.filter_map(cell => best_form((try blocks.get(cell)).reading()))
     yard = Yard {
       is_walled: @is_walled(cells, enclosures),
+      is_locked_in: @has_own_enclosure(cells, locked_enclosures),
       is_cloistered: cloistered.has(cells[0]),
       is_sheltered: walls.all(cell => sheltered.has(cell)),
       is_channel: cells.size >= shortest_moat
@@ -444,8 +447,21 @@ fn Layout.is_walled(self, yard: [Cell], enclosures: [List<Cell>]) -> Bool {
   claim every cell in yard { result != leads_out(@stones, cell) }
 
   proof walks.a_yard_is_enclosed_or_not(@stones, @inside, @enclosed, yard)
+  prove every ground in enclosures {
+    every cell in yard {
+      if ground.has(yard[0]) {
+        leads_out(@stones, cell) == any end in ground { @inside.has(end) and not yard.has(end) }
+      }
+    }
+  } by {
+    walks.an_enclosure_leads_only_to_its_yards(@stones, @inside, @enclosed, yard, ground)
+  }
+
+  @has_own_enclosure(yard, enclosures)
+}
+
+fn Layout.has_own_enclosure(self, yard: [Cell], enclosures: [List<Cell>]) -> Bool {
   ground = enclosures.first_where(cells => cells.has(yard[0])) else return false
-  proof walks.an_enclosure_leads_only_to_its_yards(@stones, @inside, @enclosed, yard, ground)
   own = CellSet.of(yard)
   ground.all(cell => own.has(cell) or not @inside.has(cell))
 }
