@@ -50,6 +50,31 @@ test "a castle with thick walls has a bailey just while its great gate is clear 
   expect key_of(tab) == "{gated} 40 blocks"
 }
 
+test "a back door leaves the bailey standing, until it's clicked shut or made wider" {
+  tab = open_page(
+    "/?castle={code.encode(drawn("####### #.....# #.....# #.....# ###.### .##.##."))}"
+  )
+  whole = "Gatehouse: 8 blocks, Turret: 4 blocks, Rampart: 11 blocks, Bailey: 15 squares"
+  with_door = whole.replace("11 blocks", "10 blocks, Postern: 1 square")
+  names = tab.texts(css(".key small"))
+  expect key_of(tab) == whole
+  click_plan(tab, 8, 5)
+  expect key_of(tab) == with_door and tab.texts(css(".key small"))[3] == "North postern"
+  expect tab.has_text(css(".toast"), "Postern discovered!")
+  expect tab.attribute(css(".postern .fill"), "d") == "M8 5h1v1h-1z"
+  expect tab.texts(css(".label.postern")) == ["4"]
+  for x in [6, 9] {
+    expect tab.count(css(`.rampart .fill[d="` + "M{x} 5h1v1h-1zM{x + 1} 5h1v1h-1z" + `"]`)) == 1
+  }
+
+  click_plan(tab, 8, 5)
+  expect key_of(tab) == whole and tab.texts(css(".key small")) == names
+  tab.click("Undo")
+  expect key_of(tab) == with_door
+  click_plan(tab, 7, 5)
+  expect key_of(tab) == "Gatehouse: 8 blocks, Turret: 3 blocks, Rampart: 10 blocks"
+}
+
 test "the plan draws and labels each part where it stands" {
   tab = open_page()
   click_plan(tab, 10, 13)

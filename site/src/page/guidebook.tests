@@ -2,7 +2,7 @@ import test_tabs { css }
 import ../helpers { click_plan, drag_on_plan, open_page, point_on_plan }
 import ../rules/code
 import ../rules/guide
-import ../rules/islands { drawn }
+import ../rules/islands { drawn, three_posterns }
 
 with test_tabs
 
@@ -38,6 +38,27 @@ test "someone who had found all 25 forms keeps them, and is shown the hint for a
   expect tab.texts(css(".hint")) == [guide.hint(:forebuilding)]
   tab.click("Forms found: 25 of 30")
   expect tab.count(css(".found")) == 25 and tab.count(css(".undiscovered")) == 5
+}
+
+test "someone who had found all 29 forms keeps them, and is shown the postern's hint and pattern" {
+  tab = open_page()
+  first_29 = first_25 + " forebuilding great_tower curtain_wall great_gatehouse"
+  names = first_29.words().list().map(name => "\"{name}\"").join(",")
+  tab.store(:local, "discoveries", "\{\"names\":[{names}]}")
+  tab.reload()
+  expect tab.texts(css(".hint")) == [guide.hint(:postern)]
+  tab.click(css(".clue"))
+  expect tab.attribute(css(".clue path"), "d")
+    == "M7 7h1v1h-1zM8 7h1v1h-1zM10 7h1v1h-1zM11 7h1v1h-1z"
+  tab.click("Forms found: 29 of 30")
+  expect tab.count(css(".found")) == 29 and tab.texts(css(".hint")).last() == guide.hint(:postern)
+}
+
+test "opening a link to a castle with posterns discovers nothing" {
+  tab = open_page("/?castle={code.encode(drawn(three_posterns))}")
+  expect helpers.key_of(tab).ends_with("Postern: 3 squares, Bailey: 25 squares")
+  expect tab.texts(css(".key small"))[3] == "North postern, West postern, East postern"
+  expect tab.is_visible("Forms found: 0 of 30")
 }
 
 test "laying its last block discovers the great tower, and opening a link to it doesn't" {

@@ -20,6 +20,7 @@ text { text-anchor: middle; font-size: 0.8px; text-rendering: geometricPrecision
 .forebuilding, .great_hall, .stables, .windmill { --tint: #946421 }
 .chapel, .cloister, .stone_circle { --tint: #6c4d7d }
 .curtain_wall { --tint: #4d5c53 }
+.postern { --tint: #e0a458; --lettering: var(--ink) }
 .bailey, .orchard, .herb_garden, .secret_garden { --tint: #cbdca6 }
 .moat { --tint: #b3d8de }
 

@@ -40,6 +40,19 @@ test "the yard is paved while its wall is closed, and is grass once it's opened"
   expect key_of(tab) == starter_key and is_grass(tab, yard)
 }
 
+test "a postern shows a wooden door, and a click on that lays a block" {
+  tab = open_page()
+  helpers.click_plan(tab, 10, 13)
+  click(tab, pixel(spot(10.5, 7.5, 0.95)))
+  expect key_of(tab).ends_with("Postern: 1 square, Bailey: 35 squares")
+  wait(2s)
+  door = pixel(spot(10.45, 7.82, 0.3))
+  color = tab.color_at(css("#scene"), door.x, door.y)
+  expect color.r < 140 and color.r > color.g + 20 and color.g > color.b
+  click(tab, door)
+  expect key_of(tab) == closed_key
+}
+
 test "a click on the top of the inviting ghost fills the gap" {
   tab = open_page()
   wait(2s)

@@ -78,3 +78,13 @@ test "a great gatehouse's walk picks the block beneath it, and its arch picks th
   expect picked(rows, 0.45, spot(11.1, 12.8, 3.2)) == cell_at(11, 12)
   expect picked(rows, 0.45, spot(13.5, 12.85, 1.0)) == cell_at(13, 12)
 }
+
+test "a postern's door and its roof pick its own square, whichever way it runs and is seen" {
+  (yaw, runs_east) = (each(0.45, 2.0, 3.6, 5.2), each(true, false))
+  rows: List<Text> = if runs_east { ["", "", "##.##"] } else { ["..#", "..#", "", "..#", "..#"] }
+  nearer = Camera(yaw: yaw).nearer()
+  outward = if runs_east { point(0.0, nearer.y.sign()) } else { point(nearer.x.sign(), 0.0) }
+  for aim in [(point(12.5, 12.5) + outward * 0.32).at(0.4), spot(12.5, 12.5, 1.29)] {
+    expect picked(rows, yaw, aim) == cell_at(12, 12)
+  }
+}

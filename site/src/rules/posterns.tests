@@ -3,7 +3,7 @@ import ./castle { Castle, Part }
 import ./chance
 import ./forms { Form }
 import ./grid { Cell, CellSet, side, touching }
-import ./islands { citadel, doodle, drawn, wards }
+import ./islands { citadel, doodle, drawn, three_posterns, wards }
 import ./names { castle_name, part_names }
 
 // With no block in it, this cell is a postern.
@@ -72,7 +72,7 @@ test "a wall along the shore can have a postern, but the sea is no block" {
 }
 
 test "three posterns and a gate leave a bailey, and make no market" {
-  stones = drawn("###.### #.....# #.....# ....... #.....# #.....# ###.### .##.##.")
+  stones = drawn(three_posterns)
   expect sizes(stones, :postern) == [1, 1, 1] and sizes(stones, :bailey) == [25]
   expect sizes(stones, :market) == [] and rank_of(stones) == "Fort"
 }
