@@ -50,10 +50,13 @@ pub fn part_names(castle: Castle) -> List<Text> {
   buildings = groups(castle.stones, :sides)
 
   // A postern is joined to no building, so it's placed within the walls on both its sides.
-  walls = groups(
-    CellSet.matching(cell => castle.stones.has(cell) or castle.form_at(cell) == Form.postern),
-    :sides,
-  )
+  posterns = castle.parts.filter(part => part.form == :postern).flat_map(part => part.cells)
+  walls: read List<List<Cell>> = if posterns.is_empty() {
+    buildings
+  } else {
+    groups(CellSet.of(castle.stones.cells() + posterns), :sides)
+  }
+
   var counts = Map<Text, Int>()
   var names = List<Text>()
   for part in castle.parts {

@@ -399,7 +399,12 @@ fn Layout.yards(self, blocks: Map<Cell, Block>) -> Map<Cell, Yard> {
 
   enclosures = groups(@enclosed, :corners_too)
   locked = CellSet.matching(cell => @stones.has(cell) or @posterns.has(cell))
-  locked_enclosures = groups(enclosed_by(locked), :corners_too)
+  locked_enclosures: read List<List<Cell>> = if @posterns.is_empty() {
+    enclosures
+  } else {
+    groups(enclosed_by(locked), :corners_too)
+  }
+
   cloistered = enclosed_by(@cloisters)
   sheltered =
     CellSet.of(groups(@stones, :sides).filter(cells => @shelters(cells)).flat_map(cells => cells))
