@@ -11,6 +11,9 @@ import ./meanings {
   is_postern, leads_out,
 }
 import ./proofs/cores { a_gate_core_is_core, no_gateway_is_both }
+import ./proofs/posterns {
+  a_piece_of_posterns_is_one_square, is_cut, no_postern_is_a_gateway, yards_stay,
+}
 import ./shapes { Gate }
 import ./survey { survey }
 
@@ -173,6 +176,10 @@ pub fn Castle.of(stones: CellSet) -> Castle {
     no_gateway_is_both(stones, cell)
   }
 
+  prove every cell: Cell { not (is_postern(stones, cell) and is_gateway(stones, cell)) } by {
+    no_postern_is_a_gateway(stones, cell)
+  }
+
   found = survey(stones)
   forms = found.readings.map(best_form)
   Castle { stones, parts: parts_of(forms), gates: found.gates, forms }
@@ -256,4 +263,33 @@ pub proof fn the_only_way_in_is_a_gate(castle: Castle, walk: [Cell]) {
   claim castle.form_at(walk[walk.size - 1]) is none
 
   if walk.size > 1 { the_only_way_in_is_a_gate(castle, walk[..walk.size - 1]) }
+}
+
+pub proof fn a_postern_is_one_square(castle: Castle, part: Part) {
+  require castle.parts.has(part) and part.form == :postern
+
+  claim every cell in part.cells { cell == part.cells[0] }
+
+  a_piece_of_posterns_is_one_square(castle.stones, part.cells)
+}
+
+// Taking out a block for a postern costs no yard a square, and gives it none. What was a bailey or
+// a market is still one of those.
+pub proof fn cutting_a_postern_keeps_the_yards(whole: CellSet, cut: CellSet, door: Cell) {
+  require is_cut(whole, cut, door)
+
+  spec before = Castle.of(whole)
+  spec after = Castle.of(cut)
+  claim every cell: Cell {
+    (before.form_at(cell) is some(form) and form.is_yard())
+      == (after.form_at(cell) is some(form) and form.is_yard())
+  }
+
+  claim every cell: Cell {
+    if before.form_at(cell) is some(:bailey | :market) {
+      after.form_at(cell) is some(:bailey | :market)
+    }
+  }
+
+  yards_stay(whole, cut, door)
 }
