@@ -125,12 +125,16 @@ test "the page and its toolbar fit a phone" {
   expect tools.x + tools.width <= 360.0 and not tab.overflows_horizontally(css("html"))
 }
 
-test "an island that's full, or checkered with lone blocks, can still be built on" {
+test "an island that's full of stone, of lone blocks or of posterns can still be built on" {
   (stones, left) = each(
     (CellSet.matching(_ => true), "483 blocks · 1 named part"),
     (
       CellSet.matching(cell => column(cell) % 2 == 0 and row(cell) % 2 == 0),
       "120 blocks · 120 named parts",
+    ),
+    (
+      CellSet.matching(cell => column(cell) % 3 != 2 and row(cell) % 2 == 0),
+      "164 blocks · 153 named parts",
     ),
   )
   tab = open_page("/?castle={code.encode(stones)}")
