@@ -71,7 +71,8 @@ needn't ring anything.
 - It's a part of one square, and gives the castle no rank. It's named by the compass, for its place in
   the walls that it stands between.
 
-A castle with no postern has the parts and names that it had before there were any.
+A castle with no postern has the parts and names that it had before there were any. Two blocks flank
+the gap in the first visit's castle, so that it's a plain gap and not a postern.
 
 ## Where the brief was silent
 
@@ -101,8 +102,8 @@ A castle with no postern has the parts and names that it had before there were a
 
 These are proved for every arrangement of blocks. So is that working out the parts always finishes and
 never panics, given enough memory. [meanings.stet](site/src/rules/meanings.stet) says what *thin*,
-*thick*, *core*, *tower*, *gate* and *walk* mean, from nothing but where the stones are. A gate is the
-opening of a gatehouse or of a great gatehouse.
+*thick*, *core*, *tower*, *gate*, *postern* and *walk* mean, from nothing but where the stones are. A gate
+is the opening of a gatehouse or of a great gatehouse. A walk can go through gates and posterns.
 
 1. **The same blocks make the same castle.** They give identical parts and the same names, whatever
    order they're listed in. That naming never panics, and that the picture comes out the same too, is
@@ -112,8 +113,9 @@ opening of a gatehouse or of a great gatehouse.
    neither a more specific kind of that form does, nor one that `wins_tie` in forms.stet puts first.
 3. **A courtyard loses its name when its wall is opened.** A yard from which you can walk to the shore or
    to another yard is never a courtyard of any kind, and every other yard is one. No ground that can be
-   reached from the shore is a courtyard. All other empty ground is in some yard, except for a gate's
-   own squares. That the page shows the change at once, even in the middle of a drag, is only tested.
+   reached from the shore is a courtyard. All other empty ground is in some yard, except for posterns and
+   a gate's own squares. That the page shows the change at once, even in the middle of a drag, is only
+   tested.
 
 Rule 2 relies on the survey to measure shapes. It's proved that each shape below has that form or a kind
 of it, and that no other shape does. A gate's opening counts only in the row of its own gatehouse.
@@ -126,6 +128,7 @@ of it, and that no other shape does. A gate's opening counts only in the row of 
 | A square of four with no thick stone beside it | Tower | Lighthouse, wizard's tower |
 | Two level towers, one or two squares apart, with no stone between | Gatehouse | |
 | Two level square cores of one size, one to three squares apart, with no stone between | Great gatehouse | |
+| An empty square in a straight wall | Postern | |
 | A yard with no way to the shore or to another yard | Courtyard | Moat, the gardens, tiltyard, orchard |
 | Any other yard | Bailey | Market |
 
@@ -135,8 +138,13 @@ one of those four or to a cloister, and a great tower is always on a square core
 unless it's a great gatehouse, is only tested. So is which ground is a herb garden, and that a castle with
 no core and no curtain wall keeps the parts and names that it had with 25 forms.
 
-[plain_forms.tests](site/src/rules/plain_forms.tests) has a separate, plain statement of all 29 forms,
-and compares every cell and part of 2,300 drawn islands with it. That's also what checks the few helpers
+Each postern is proved to be a part of one square. **Cutting a postern changes no yard's squares,** and
+what was a bailey or a market is still one of the two. That it stays the same one is only tested. So are
+the shelter behind a postern, that it makes no market, and that a castle with no postern keeps the parts
+and names that it had with 29 forms.
+
+[plain_forms.tests](site/src/rules/plain_forms.tests) has a separate, plain statement of all 30 forms,
+and compares every cell and part of 2,500 drawn islands with it. That's also what checks the few helpers
 that the claims share with the code, such as which cells touch and where the shore is.
 
 | Also proved | Where the proof stops, and tests take over |
