@@ -138,10 +138,10 @@ one of those four or to a cloister, and a great tower is always on a square core
 unless it's a great gatehouse, is only tested. So is which ground is a herb garden, and that a castle with
 no core and no curtain wall keeps the parts and names that it had with 25 forms.
 
-Each postern is proved to be a part of one square. **Cutting a postern changes no yard's squares,** and
-what was a bailey or a market is still one of the two. That it stays the same one is only tested. So are
-the shelter behind a postern, that it makes no market, and that a castle with no postern keeps the parts
-and names that it had with 29 forms.
+Each postern is proved to be a part of one square. **Cutting a postern leaves just the same squares in
+yards,** and each square of a bailey or a market is still in one of those two. That it's the same one is
+only tested. So are the shelter behind a postern, that it makes no market, and that a castle with no
+postern keeps the parts and names that it had with 29 forms.
 
 [plain_forms.tests](site/src/rules/plain_forms.tests) has a separate, plain statement of all 30 forms,
 and compares every cell and part of 2,500 drawn islands with it. That's also what checks the few helpers
