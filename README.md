@@ -105,20 +105,21 @@ never panics, given enough memory. [meanings.stet](site/src/rules/meanings.stet)
 *thick*, *core*, *tower*, *gate*, *postern* and *walk* mean, from nothing but where the stones are. A gate
 is the opening of a gatehouse or of a great gatehouse. A walk can go through gates and posterns.
 
-1. **The same blocks make the same castle.** They give identical parts and the same names, whatever
-   order they're listed in. That naming never panics, and that the picture comes out the same too, is
-   only tested.
-2. **Each block belongs to exactly one part, and the most specific form wins.** A part is one connected
-   piece, with all of its form that's joined to it. Its form fits what the survey found there, and
-   neither a more specific kind of that form does, nor one that `wins_tie` in forms.stet puts first.
-3. **A courtyard loses its name when its wall is opened.** A yard from which you can walk to the shore or
-   to another yard is never a courtyard of any kind, and every other yard is one. No ground that can be
-   reached from the shore is a courtyard. All other empty ground is in some yard, except for posterns and
-   a gate's own squares. That the page shows the change at once, even in the middle of a drag, is only
-   tested.
+1. **The same blocks make the same castle.** They give the same parts and the same names, whatever order
+   they were laid in. That the picture is the same too is only tested. Nothing else is proved about names,
+   such as that a "North rampart" is in the north, or that naming never panics.
+2. **Each block belongs to exactly one part, and the most specific form wins.** A part is one whole,
+   connected piece. Of the forms that are found to fit it, a special kind beats its general form, as a
+   turret beats a rampart, and unrelated forms win in a fixed order. Finding which forms fit is proved
+   only as far as the table below says.
+3. **A courtyard loses its name when its wall is opened** to the outside, or by a gate or a postern to
+   another yard. A plain gap between two courtyards just makes one larger courtyard. A yard is some kind
+   of courtyard exactly when you can't walk from it to the shore or to another yard. All ground that's shut
+   in by stone belongs to a yard, except for posterns and gates' openings. That the page shows the change
+   at once, even in the middle of a drag, is only tested.
 
-Rule 2 relies on the survey to measure shapes. It's proved that each shape below has that form or a kind
-of it, and that no other shape does. A gate's opening counts only in the row of its own gatehouse.
+It's proved that each shape below gets that form or a kind of it, and that no other shape does. A gate's
+opening is part of its gatehouse, though it isn't stone.
 
 | Shape | Form | Its kinds that are only tested |
 |-|-|-|
@@ -132,26 +133,27 @@ of it, and that no other shape does. A gate's opening counts only in the row of 
 | A yard with no way to the shore or to another yard | Courtyard | Moat, the gardens, tiltyard, orchard |
 | Any other yard | Bailey | Market |
 
-It's also proved that **no keep, palace, great tower or great gatehouse swallows the stone beside it:**
-each of its blocks lies in a three-by-three square of stone. Every block that does lie in one belongs to
-one of those four or to a cloister, and a great tower is always on a square core. Which of them a core is,
-unless it's a great gatehouse, is only tested. So is which ground is a herb garden, and that a castle with
-no core and no curtain wall keeps the parts and names that it had with 25 forms.
+Two more things are proved:
 
-Each postern is proved to be a part of one square. **Cutting a postern leaves just the same squares in
-yards,** and each square of a bailey or a market is still in one of those two. That it's the same one is
-only tested. So are the shelter behind a postern, that it makes no market, and that a castle with no
-postern keeps the parts and names that it had with 29 forms.
+- **A keep, a palace, a great tower or a great gatehouse takes only blocks that lie in a three-by-three
+  square of stone.** Every such block goes to one of those four or to a cloister, even if it was laid as
+  a hall along a keep's side. A great tower always stands on a square core.
+- **Cutting a postern takes no square from the yards, and adds none.** A bailey or a market is still one
+  of those two afterward, and each postern is a part of one square. It's only tested that a bailey stays
+  a bailey and a market a market, that a postern makes no market, and that it shelters what's behind it.
+
+That newer forms leave saved castles alone is only tested: posterns change no castle that has none, and
+the forms of thick stone change none that has no core and no curtain wall.
 
 [plain_forms.tests](site/src/rules/plain_forms.tests) has a separate, plain statement of all 30 forms,
 and compares every cell and part of 2,500 drawn islands with it. That's also what checks the few helpers
 that the claims share with the code, such as which cells touch and where the shore is.
 
-| Also proved | Where the proof stops, and tests take over |
+| Also proved | What that leaves unproved |
 |-|-|
-| A click changes one cell and no other. | Finding the cell under the pointer, and telling a click from a drag |
+| A click changes one cell and no other. | Finding the cell under the pointer, and telling a click from a drag. A press that slips can count as a drag |
 | A drag lays or clears a shortest line from each of its cells to the next, with no gap even at a corner, and changes nothing else. | Finding those cells, how straight the line is, and which pointer is dragging |
-| A castle's code reads back as the same stones. A code is accepted if it's 121 hex digits, and not otherwise. | Putting the code in storage or a link, and getting it out again |
+| A castle's code reads back as the same stones. A code is accepted if it's 121 hex digits, and not otherwise. | Saving the code or putting it in a link, and getting it out again. A browser that crashes, or has no room, can lose work |
 | The square at a yard's heart has an ornament. | Finding that square, and which ornament it has |
 
 Each form's residents are only tested, as are the castle's rank, the plan and its key, discoveries, undo,
