@@ -70,3 +70,78 @@ I saw each of these, and didn't count it as a bug.
 - Two tabs, with one building while the other asked to take the castle down, and then Bring back.
 - Links that were cut short, in capitals, empty or followed by other text, and 31 castles under Bring
   back, on a desktop and a phone.
+
+## 2027-01-08, of 907a199 (a second look)
+
+The code is the same as above, so both of those bugs still stand. I drove the built page in headless
+Chromium, and looked where that review didn't: castles with two gates, other screens, and what the browser
+does to a page. Touch was emulated. Drawings and squares are written as above.
+
+### Bugs, worst first
+
+**1. On a phone that's held sideways, a swipe to scroll the guidebook takes down walls.**
+
+- Input: case 1's castle, `####### #.....# #.....# #.....# ###.### .##.##.`, on an 844 by 390 phone. The plan
+  fills most of the guidebook, and the key is out of sight below it. Swipe up the plan, from (5, 9) to (5, 1).
+- Right answer: the guidebook scrolls, and no stone changes. README.md says of the plan that "on a phone an
+  up-and-down drag there scrolls", and it does when the same phone is upright.
+- What it did: nothing scrolled. It removed the five blocks from (5, 5) to (5, 9), the bailey vanished, and
+  that was saved. A swipe from the grass at (8, 18) to (8, 2) laid 16 blocks through the castle. A 915 by 412
+  phone lost the same wall, while a 667 by 375 one scrolled. Undo brings the wall back.
+
+**2. In a castle with two gates, a postern can be named for the wrong side.**
+
+- Input, with its first character at column 1, row 5:
+
+      .......##.##.......
+      #####.###.###.#####
+      #.................#
+      #.................#
+      #.................#
+      #########.#########
+      .......##.##.......
+
+- Right answer: the postern at (6, 6) is in the west half of the north wall, so it's a North or a North-west
+  postern, and the one at (14, 6) is a North or a North-east one. The ticket says that each is "named by the
+  compass". The gatehouse between them is the North gatehouse.
+- What it did: the western one is the "North-east postern", and the eastern one the "North-west postern".
+  The gatehouse is the "Middle gatehouse". With (14, 6) filled in, the western one is still "North-east". The
+  first review's bug 1 is about ramparts, and in its castle the posterns themselves were named rightly.
+
+**3. After the browser's graphics restart, the island and the castle are gone from the picture.**
+
+- Input: open case 1's castle in a Chromium whose canvases are accelerated, let it finish rising, and restart
+  the graphics process, as a driver's reset would. I used `--enable-gpu --use-gl=angle --use-angle=swiftshader
+  --enable-unsafe-swiftshader --ignore-gpu-blocklist --enable-gpu-rasterization`, and DevTools'
+  `Browser.crashGpuProcess`. The browser gave both canvases back.
+- Right answer: the same picture as before, since the page is still running and the stones haven't changed.
+- What it did: 15 seconds later, the sentries, flags and sheep were on open sea, with no island or castle
+  under them. Nightfall brought the picture back, and no stone was lost.
+
+### For the owner to decide
+
+I saw each of these, and didn't count it as a bug.
+
+- **A north wall can be the "South rampart" with no postern at all.** In `..##.##...##.##.. ####.#######.####
+  #...............# #...............# #...............# #################`, that's the name of the wall between
+  the two north gates, and the real south wall is "South rampart II". The ticket says that a castle with no
+  postern keeps today's names, so mending this needs your word.
+- **A pinch on the plan removes stone.** On a 390 by 844 phone, spreading two fingers from (9, 5) and (13, 5)
+  zoomed nothing, and took five blocks from case 1's north wall. On the island, a pinch changes no stone.
+- **On a phone, some names can't be read.** The key lists just three once a form has more than four parts. The
+  caption shows only while a finger is down, and by then that finger has laid or removed a block.
+- **Bring back can list different castles under one label.** The first castle with a block added at (1, 1),
+  and with one at (3, 1), are both "Ashford Watch, 36 blocks".
+- **Turning the island in the middle of a drag lays a wall.** I pressed on (16, 16), hit E, and moved six pixels.
+  That laid 12 blocks.
+- On a screen that's 320 pixels wide, the Castles button is partly cut off, though it still works.
+
+### Tried, and found sound
+
+- Shortcuts on a fresh page, after a click on the plan and under the dialog, and the arrow keys to all four corners.
+- Back and Forward across a link, a reload while the dialog asks, and a click outside the menu or the dialog.
+- A damaged castle, list of discoveries or Bring back in storage, and a browser that refuses storage.
+- Each "Show me" pattern, copied to column 5, row 5, makes its form, except the lighthouse, whose hint says
+  that it needs the shore. All 30 portraits are drawn.
+- Seven islands that were packed with stone, gates, posterns or yards, with up to 459 parts. Each was turned
+  and seen by night, a click took under a second, and nothing panicked. Bring back opened with 300 castles.
