@@ -3,7 +3,7 @@ import ./castle { Castle, Part }
 import ./chance
 import ./forms { Form }
 import ./grid { Cell, CellSet, side, touching }
-import ./islands { citadel, doodle, drawn, three_posterns, wards }
+import ./islands { breached, citadel, doodle, drawn, three_posterns, wards }
 import ./names { castle_name, part_names }
 
 // With no block in it, this cell is a postern.
@@ -17,16 +17,27 @@ fn walled_up(stones: CellSet) -> CellSet {
   CellSet.matching(cell => stones.has(cell) or is_in_straight_wall(stones, cell))
 }
 
-// A number that depends on each castle's name, and on the name and the cells of each of its parts.
+// Gates and posterns join walls together, and so bear on the names that go by the compass.
+fn lasting_names(castle: Castle) -> List<Text> {
+  has_way_in = not castle.gates.is_empty() or castle.parts.any(part => part.form == :postern)
+  part_names(castle).map(name => {
+    is_bearing = ["North", "South", "East", "West", "Middle"].any(word => name.starts_with(word))
+    if has_way_in and is_bearing { "" } else { name }
+  })
+}
+
+// A number that depends on each castle's name, and on the form, the cells and the lasting name of
+// each of its parts.
 fn fingerprint(islands: [CellSet]) -> Int {
   var sum = 0
   for stones in islands {
     castle = Castle.of(stones)
-    for byte in "{castle_name(castle)} {part_names(castle).join(", ")}".bytes {
+    for byte in "{castle_name(castle)} {lasting_names(castle).join(", ")}".bytes {
       sum = chance.scramble(sum, byte)
     }
 
     for i, part in castle.parts {
+      sum = chance.scramble(sum, part.form.salt)
       for cell in part.cells { sum = chance.scramble(sum + i, cell) }
     }
   }
@@ -34,10 +45,15 @@ fn fingerprint(islands: [CellSet]) -> Int {
   sum
 }
 
-// These numbers came from the program as it was with 29 forms.
-test "castles with no postern keep the parts and names that they had before there were any" {
-  expect fingerprint(List.filled_by(200, seed => walled_up(wards(u32(seed))))) == 735331243
-  expect fingerprint(List.filled_by(200, seed => walled_up(citadel(u32(seed))))) == 996427913
+// People have saved castles like these. Over half have no gate, and so keep every name.
+test "castles with no postern keep the parts that they had before there were any, and their names" {
+  expect fingerprint(List.filled_by(200, seed => walled_up(wards(u32(seed))))) == 878461636
+  expect fingerprint(List.filled_by(200, seed => walled_up(citadel(u32(seed))))) == 1087815314
+}
+
+test "castles with posterns keep their parts, and every name that isn't by the compass" {
+  expect fingerprint(List.filled_by(200, seed => breached(wards(u32(seed)), seed))) == 4228803975
+  expect fingerprint(List.filled_by(200, seed => doodle(u32(seed)))) == 3087055233
 }
 
 // The number of cells in each part that has this form.
