@@ -13,6 +13,8 @@ pub fn drawn(rows: Str) -> CellSet {
 pub const two_courtyards =
   "######### #.......# #.......# #.##.##.# ######### #.......# #.......# #########"
 
+pub const fort = "####### #.....# #.....# #.....# ###.### .##.##."
+
 pub const three_posterns = "###.### #.....# #.....# ....... #.....# #.....# ###.### .##.##."
 
 pub const big_towers = "###...........### ################# ###...........### .#.............#. "

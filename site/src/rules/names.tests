@@ -245,7 +245,7 @@ test "the first castle and the three to visit have these parts and names" {
     "South rampart II 5",
     "South-west rampart II 1",
     "South rampart III 7",
-    "South rampart IV 1",
+    "South-east rampart II 1",
     "Bramble secret garden 6",
     "Griffin tiltyard 35",
     "Harvest courtyard 101",
