@@ -49,8 +49,8 @@ The remaining thick blocks fall into joined pieces, and each piece is read by it
 These rules have a limit. Stone that's three thick is always core, so a hall that's laid along a keep's
 side becomes part of the keep. To stay a hall, it has to meet the keep end on.
 
-Great gatehouses and curtain walls are named by the compass, and great towers and forebuildings as towers
-are. Saved castles and links hold only stones, so they're read by these rules however old they are.
+Great towers and forebuildings are named as towers are. Saved castles and links hold only stones, so
+they're read by these rules however old they are.
 
 ## Posterns
 
@@ -68,11 +68,23 @@ needn't ring anything.
   gatehouses stand in it.
 - **It isn't a block.** It joins no stone, so the ramparts on its two sides are separate parts, and a click
   on it lays a block there.
-- It's a part of one square, and gives the castle no rank. It's named by the compass, for its place in
-  the walls that it stands between.
+- It's a part of one square, and gives the castle no rank.
 
-A castle with no postern has the parts and names that it had before there were any. Two blocks flank
-the gap in the first visit's castle, so that it's a plain gap and not a postern.
+Two blocks flank the gap in the first visit's castle, so that it's a plain gap and not a postern.
+
+## Compass names
+
+Ramparts, turrets, posterns, curtain walls and both kinds of gatehouse are named by the compass. A part's
+*walls* are the part and all that's joined to it by sides, through stone, posterns and gates' openings.
+It's named for where the middle of the rectangle round it lies, from the middle of the rectangle round
+its walls. If its walls are just itself, the whole castle takes their place.
+
+A part is *North* if it's over twice as far north as it is east or west, and so for *South*, *East* and
+*West*. It's *Middle* if the two middles meet, and otherwise *North-east* or the like. A numeral tells
+apart names that would be the same.
+
+This rule has a limit. A plain gap parts walls, so where plain gaps cut a ring into pieces, each piece is
+named within itself, and a "South rampart" can stand on the castle's north side.
 
 ## Where the brief was silent
 

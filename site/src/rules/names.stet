@@ -47,21 +47,11 @@ fn place_name(seat: Part) -> Text {
 
 // There's a name for each part, and a numeral tells apart any that would be the same.
 pub fn part_names(castle: Castle) -> List<Text> {
-  buildings = groups(castle.stones, :sides)
-
-  // A postern is joined to no building, so it's placed within the walls on both its sides.
-  posterns = castle.parts.filter(part => part.form == :postern).flat_map(part => part.cells)
-  walls: read List<List<Cell>> = if posterns.is_empty() {
-    buildings
-  } else {
-    groups(CellSet.of(castle.stones.cells() + posterns), :sides)
-  }
-
+  walls = groups(wall_cells(castle), :sides)
   var counts = Map<Text, Int>()
   var names = List<Text>()
   for part in castle.parts {
-    first_word = epithet(part, if part.form == :postern { walls } else { buildings })
-    name = "{first_word} {part.form.title.lower_ascii()}"
+    name = "{epithet(part, walls)} {part.form.title.lower_ascii()}"
     count = (counts.get(name) else 0) + 1
     counts[name] = count
     names.push(if count == 1 { name } else { "{name} {roman(count)}" })
@@ -70,20 +60,24 @@ pub fn part_names(castle: Castle) -> List<Text> {
   names
 }
 
-fn epithet(part: Part, buildings: [List<Cell>]) -> Text {
+// Walls run on through posterns and gates' openings, as they do through stone.
+fn wall_cells(castle: Castle) -> CellSet {
+  CellSet.matching(cell => castle.form_at(cell) is some(form) and not form.is_yard())
+}
+
+fn epithet(part: Part, walls: [List<Cell>]) -> Text {
   if part.form is :rampart | :postern | :turret | :gatehouse | :great_gatehouse | :curtain_wall {
-    return bearing(Area.around(part.cells), surroundings(part, buildings))
+    return bearing(Area.around(part.cells), surroundings(part, walls))
   }
 
   one_of(epithets, part.cells[0], part.form.salt)
 }
 
-// A wall is placed within the building that it's joined to, or if it stands alone, the whole
-// castle.
-fn surroundings(part: Part, buildings: [List<Cell>]) -> Area {
+// A part is placed within the walls that it's joined to, or if it stands alone, the whole castle.
+fn surroundings(part: Part, walls: [List<Cell>]) -> Area {
   own = CellSet.of(part.cells)
-  joined = buildings.filter(cells => cells.any(cell => own.has(cell))).flat_map(cells => cells)
-  if joined.all(cell => own.has(cell)) { return Area.around(buildings.flat_map(cells => cells)) }
+  joined = walls.filter(cells => cells.any(cell => own.has(cell))).flat_map(cells => cells)
+  if joined.all(cell => own.has(cell)) { return Area.around(walls.flat_map(cells => cells)) }
   Area.around(joined)
 }
 
