@@ -1,4 +1,6 @@
 import test_tabs { BrowserTab, css, open_blank_tab, role }
+import ./rules/code
+import ./rules/islands { drawn, fort }
 
 // A low frame rate keeps the tests quick, since every frame has to be painted.
 pub fn open_page(address: Str = "/") -> BrowserTab {
@@ -8,6 +10,19 @@ pub fn open_page(address: Str = "/") -> BrowserTab {
   tab.visit(address)
   tab
 }
+
+// Opens the page with Hartcombe Fort saved in it, and so with nothing to undo.
+pub fn open_fort(width: Int = 1280, height: Int = 800, has_touch: Bool = false) -> BrowserTab {
+  tab = open_blank_tab()
+  if has_touch { tab.add_touch_screen() }
+  tab.resize(width, height)
+  tab.set_frame_rate(5)
+  tab.store(:local, "stones", "\"{code.encode(drawn(fort))}\"")
+  tab.visit("/")
+  tab
+}
+
+pub const fort_key = "Gatehouse: 8 blocks, Turret: 4 blocks, Rampart: 11 blocks, Bailey: 15 squares"
 
 pub fn point_on_plan(tab: BrowserTab, x: Int, y: Int) {
   tab.point_at(role(:img, "Ground plan"), F64(x) + 0.5, F64(y) + 0.5)
