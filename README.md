@@ -13,8 +13,9 @@ It's written in Stet, whose pages are experimental. It has only been tried in Ch
 ## Using it
 
 - **Click** grass to lay a block, or a block to remove it. **Drag** to do the same to many. That works
-  on the plan too, except that on a phone an up-and-down drag there scrolls. With the keyboard, use the
-  arrows and Enter.
+  on the plan too. With the keyboard, use the arrows and Enter.
+- A finger that sets off up or down the plan scrolls, on a screen of any size, and changes no stone. A
+  second finger, anywhere on the page, gives up what the first was drawing.
 - Scroll, pinch or press + and − to zoom. Drag the sea to move, or let the view follow the arrow keys.
   The toolbar undoes, turns the island, looks from above and brings on the night.
 - **Castles** copies a link to yours, opens three finished ones, and clears the island. Whatever

@@ -1,4 +1,5 @@
 // The page: the island on one side, and its guidebook on the other.
+import browser
 import widgets/dialog
 import widgets/toasts
 import widgets/tooltips
@@ -11,7 +12,11 @@ import ./rules/guide { lore }
 import ./rules/names { castle_name }
 
 view Page() {
-  <main class="light" on.keydown={commands.hear(event)}>
+  <main
+    class="light"
+    on.keydown={commands.hear(event)}
+    on.pointerdown={if is_second_finger(event) { building.cancel_stroke() }}
+  >
     <section class="island">
       <Stage/>
       <Title/>
@@ -23,6 +28,11 @@ view Page() {
     <toasts.ToastList/>
     <dialog.ConfirmDialog/>
   </main>
+}
+
+// Two fingers are a pinch, even if only one of them is on the plan or the island.
+fn is_second_finger(event: PointerEvent) -> Bool {
+  event.touch and browser.event_of(event.handle)?.as<browser.PointerEvent>()?.is_primary == false
 }
 
 // Says what's under the cursor.

@@ -59,15 +59,16 @@ test "building goes on when the browser has no room to save" {
   expect key_of(tab) == closed_key
 }
 
-test "a second finger on the plan can't begin, steer or end the first one's drag" {
+test "a finger on the plan can't begin, steer or end the mouse's drag" {
   tab = open_page()
   plan = role(:img, "Ground plan")
-  tab.finger_down(plan, 1.5, 1.5)
-  tab.finger_down(plan, 20.5, 1.5, finger: 2)
-  tab.finger_move(plan, 20.5, 3.5, finger: 2)
-  tab.finger_up(finger: 2)
-  tab.finger_move(plan, 4.5, 1.5)
+  point_on_plan(tab, 1, 1)
+  tab.pointer_down()
+  tab.finger_down(plan, 20.5, 3.5)
+  tab.finger_move(plan, 17.5, 3.5)
   tab.finger_up()
+  point_on_plan(tab, 4, 1)
+  tab.pointer_up()
   expect tally(tab) == "39 blocks · 10 named parts"
 }
 

@@ -68,7 +68,7 @@ fn touch(tab: BrowserTab, spot: Spot, finger: Int, is_moving: Bool = false) {
   (target, x, y) = match spot {
     :plan => (plan, 6.5 + along, 4.5 + F64(finger))
     :island => (css("#life"), 300.0 + 30.0 * along, 500.0 + 30.0 * F64(finger))
-    :elsewhere => (css(".under-plan"), 120.0 + 30.0 * along, 20.0 * F64(finger))
+    :elsewhere => (css(".guidebook"), 10.0 + 30.0 * along, 600.0 + 20.0 * F64(finger))
   }
 
   if is_moving {
