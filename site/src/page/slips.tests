@@ -1,0 +1,46 @@
+// A hand that presses one square of the plan seldom keeps quite still.
+import test_tabs { BrowserTab, css, role }
+import ../helpers { fort_key, key_of, open_fort, tally }
+
+with test_tabs
+
+const plan = role(:img, "Ground plan")
+
+const postern_key =
+  "Gatehouse: 8 blocks, Turret: 4 blocks, Rampart: 10 blocks, Postern: 1 square, Bailey: 15 squares"
+
+type Hand = mouse | finger
+
+fn open_for(hand: Hand) -> BrowserTab {
+  if hand == :mouse { open_fort() } else { open_fort(width: 390, height: 844, has_touch: true) }
+}
+
+// One pixel, in the plan's squares.
+fn pixel(tab: BrowserTab) -> F64 { 22.0 / tab.bounding_box(plan).width }
+
+fn slide(tab: BrowserTab, hand: Hand, x: F64, y: F64, dx: F64, dy: F64) {
+  if hand == :mouse {
+    tab.point_at(plan, x, y)
+    tab.pointer_down()
+    tab.point_at(plan, x + dx, y + dy)
+    tab.pointer_up()
+  } else {
+    tab.finger_down(plan, x, y)
+    tab.finger_move(plan, x + dx, y + dy)
+    tab.finger_up()
+  }
+}
+
+test "a press at a square's edge that slips into the next cuts a postern, and a drag takes both" {
+  set_time_limit(120s)
+  hand = Hand.all[each(0..2)]
+  tab = open_for(hand)
+  for slip in [1.0, 3.0] {
+    slide(tab, hand, 9.0 - 0.6 * pixel(tab), 5.5, slip * pixel(tab), 0.0)
+    expect key_of(tab) == postern_key and tally(tab).starts_with("22 blocks")
+    tab.click("Undo")
+  }
+
+  slide(tab, hand, 8.5, 5.5, 1.0, 0.0)
+  expect tally(tab).starts_with("21 blocks")
+}
