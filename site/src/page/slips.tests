@@ -44,3 +44,23 @@ test "a press at a square's edge that slips into the next cuts a postern, and a 
   slide(tab, hand, 8.5, 5.5, 1.0, 0.0)
   expect tally(tab).starts_with("21 blocks")
 }
+
+// The island forgives four pixels of a mouse, and ten of a finger.
+test "a slip over any edge or corner changes just the square that was pressed, until it's a drag" {
+  set_time_limit(120s)
+  (hand, forgiven) = each((Hand.mouse, 4.0), (Hand.finger, 10.0))
+  tab = open_for(hand)
+  (inset, slip) = (0.5 - pixel(tab), (forgiven - 0.5) * pixel(tab))
+  for way in 0..9 {
+    (dx, dy) = (F64(way % 3 - 1), F64(way / 3 - 1))
+    along = slip / max((dx * dx + dy * dy).sqrt(), 1.0)
+    slide(tab, hand, 16.5 + dx * inset, 12.5 + dy * inset, dx * along, dy * along)
+    expect (way, key_of(tab).contains("Waystone: 1 block")) == (way, true)
+    expect tab.attribute(css(".waystone .fill"), "d") == "M16 12h1v1h-1z"
+    tab.press("ctrl+z")
+    expect key_of(tab) == fort_key
+  }
+
+  slide(tab, hand, 16.5 + inset, 12.5, (forgiven + 1.0) * pixel(tab), 0.0)
+  expect tally(tab).starts_with("25 blocks")
+}
