@@ -13,7 +13,8 @@ It's written in Stet, whose pages are experimental. It has only been tried in Ch
 ## Using it
 
 - **Click** grass to lay a block, or a block to remove it. **Drag** to do the same to many. That works
-  on the plan too. With the keyboard, use the arrows and Enter.
+  on the plan too. In both places, a press that slips by up to four pixels, or ten for a finger, is still
+  a click. With the keyboard, use the arrows and Enter.
 - A finger that sets off up or down the plan scrolls, on a screen of any size, and changes no stone. A
   second finger, anywhere on the page, gives up what the first was drawing.
 - Scroll, pinch or press + and − to zoom. Drag the sea to move, or let the view follow the arrow keys.
@@ -164,7 +165,7 @@ that the claims share with the code, such as which cells touch and where the sho
 
 | Also proved | What that leaves unproved |
 |-|-|
-| A click changes one cell and no other. | Finding the cell under the pointer, and telling a click from a drag. A press that slips can count as a drag |
+| A click changes one cell and no other. | Finding the cell under the pointer, and telling a click from a drag |
 | A drag lays or clears a shortest line from each of its cells to the next, with no gap even at a corner, and changes nothing else. | Finding those cells, how straight the line is, and which pointer is dragging |
 | A castle's code reads back as the same stones. A code is accepted if it's 121 hex digits, and not otherwise. | Saving the code or putting it in a link, and getting it out again. A browser that crashes, or has no room, can lose work |
 | The square at a yard's heart has an ornament. | Finding that square, and which ornament it has |

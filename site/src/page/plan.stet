@@ -1,4 +1,5 @@
 // The guidebook's plan and its key. Stone can be laid on the plan too.
+import extra/gestures
 import ../rules/castle { Part }
 import ../rules/forms { Form }
 import ../rules/grid { Cell, column, nearest_cell, row, side }
@@ -20,15 +21,39 @@ fn cell_under(event: PointerEvent) -> Cell {
 }
 
 pub view Plan() {
+  var pointers = gestures.Pointers.new()
+
+  fn press(event: PointerEvent) {
+    if event.button != 0 { return }
+    @pointers.press(event)
+    building.begin_stroke(event.id, cell_under(event))
+  }
+
+  // As on the island, a press that only slips gives no motion, and so is still a click.
+  fn move(event: PointerEvent) {
+    building.point_at(cell_under(event))
+    if @pointers.move(event) is not none { building.extend_stroke(event.id, cell_under(event)) }
+  }
+
+  fn lift(event: PointerEvent) {
+    @pointers.lift(event)
+    building.finish_stroke(event.id)
+  }
+
+  fn cancel(event: PointerEvent) {
+    @pointers.cancel(event)
+    building.cancel_stroke()
+  }
+
   <figure class="plan">
     <svg
       viewBox="0 0 {side} {side}"
       role="img"
       aria-label="Ground plan"
-      on.pointerdown={if event.button == 0 { building.begin_stroke(event.id, cell_under(event)) }}
-      on.pointermove={building.extend_stroke(event.id, cell_under(event))}
-      on.pointerup={building.finish_stroke(event.id)}
-      on.pointercancel={building.cancel_stroke()}
+      on.pointerdown={press(event)}
+      on.pointermove={move(event)}
+      on.pointerup={lift(event)}
+      on.pointercancel={cancel(event)}
       on.pointerleave={building.point_at(none)}
     >
       <Paper/>
