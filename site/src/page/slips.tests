@@ -64,3 +64,13 @@ test "a slip over any edge or corner changes just the square that was pressed, u
   slide(tab, hand, 16.5 + inset, 12.5, (forgiven + 1.0) * pixel(tab), 0.0)
   expect tally(tab).starts_with("25 blocks")
 }
+
+// Chromium starts to scroll at about 15 pixels, and leaves a shorter swipe to the page.
+test "a finger that goes further than a slip up or down the plan changes no stone, however short" {
+  set_time_limit(120s)
+  tab = open_for(:finger)
+  for pixels in [-11.0, 11.0, -14.0, 14.0, -17.0, 17.0] {
+    slide(tab, :finger, 5.5, 7.5, 3.0 * pixel(tab), pixels * pixel(tab))
+    expect (pixels, key_of(tab)) == (pixels, fort_key) and tab.is_disabled("Undo")
+  }
+}
