@@ -22,17 +22,28 @@ fn cell_under(event: PointerEvent) -> Cell {
 
 pub view Plan() {
   var pointers = gestures.Pointers.new()
+  var has_set_off = false
 
   fn press(event: PointerEvent) {
     if event.button != 0 { return }
     @pointers.press(event)
+    @has_set_off = false
     building.begin_stroke(event.id, cell_under(event))
   }
 
-  // As on the island, a press that only slips gives no motion, and so is still a click.
   fn move(event: PointerEvent) {
     building.point_at(cell_under(event))
-    if @pointers.move(event) is not none { building.extend_stroke(event.id, cell_under(event)) }
+
+    // As on the island, a press that only slips gives no motion, and so is still a click.
+    motion = @pointers.move(event) else return
+
+    // This finger means to scroll, even if it stops before the browser takes over.
+    if event.touch and not @has_set_off and motion.dy.abs() >= motion.dx.abs() {
+      building.cancel_stroke()
+    }
+
+    @has_set_off = true
+    building.extend_stroke(event.id, cell_under(event))
   }
 
   fn lift(event: PointerEvent) {
