@@ -40,3 +40,70 @@ test "with storage full, the castle stands until its owner agrees to lose it" {
   tab.reload()
   expect tab.is_visible("An Empty Island")
 }
+
+type Way = clear | visit | link | bring_back
+type Room = plenty | none_left | too_little | refused
+
+// Another castle is under Bring back already.
+fn open_with(room: Room) -> BrowserTab {
+  tab = open_fort()
+  tab.store(:local, "archive", json.encode(Archive { codes: [code.encode(drawn("###"))] }))
+  match room {
+    :plenty => {}
+    :none_left => fill_storage(tab)
+    :too_little => fill_storage(tab, room: 123)
+    :refused => tab.set_storage_full(true)
+  }
+
+  tab
+}
+
+fn take_down(tab: BrowserTab, way: Way) {
+  if way == :link {
+    tab.visit("/?castle={code.encode(drawn("##.##"))}")
+  } else {
+    tab.click("Castles")
+  }
+
+  match way {
+    :clear => tab.click("Clear the island")
+    :visit => tab.click("Visit an island abbey")
+    :link => {}
+    :bring_back => {
+      tab.click("Bring back")
+      tab.click(css("[role=menuitem]", showing: ", 3 blocks"))
+    }
+  }
+
+  tab.click("Take it down")
+}
+
+// The sizes of the castles that Bring back offers, as in "23 blocks, 3 blocks".
+fn offered(tab: BrowserTab) -> Text {
+  tab.click("Castles")
+  if tab.is_visible("Bring back") { tab.click("Bring back") }
+  labels = tab.texts(css("[role=menuitem]", showing: "block"))
+  while tab.is_visible("Clear the island") { tab.press("escape") }
+  labels.map(label => (label.cut(',').1 else "").trim()).join(", ")
+}
+
+test "however a castle is taken down, it can be brought back after a reload, or its owner is asked" {
+  set_time_limit(240s)
+  (way, room) = (Way.all[each(0..4)], Room.all[each(0..4)])
+  tab = open_with(room)
+  take_down(tab, way)
+  if room == :plenty {
+    expect tab.count(css("dialog")) == 0 and key_of(tab) != fort_key
+    tab.reload()
+    expect offered(tab) == "23 blocks, 3 blocks"
+    return
+  }
+
+  expect key_of(tab) == fort_key and tab.is_visible(for_good)
+  tab.click("Keep it")
+  expect key_of(tab) == fort_key and tab.is_disabled("Undo")
+  take_down(tab, way)
+  expect key_of(tab) == fort_key
+  tab.click(for_good)
+  expect key_of(tab) != fort_key and offered(tab) == "3 blocks"
+}
