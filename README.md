@@ -21,6 +21,8 @@ It's written in Stet, whose pages are experimental. It has only been tried in Ch
   The toolbar undoes, turns the island, looks from above and brings on the night.
 - **Castles** copies a link to yours, opens three finished ones, and clears the island. Whatever
   one of those or a link takes down is kept there under **Bring back**, even once Undo has forgotten it.
+  If the browser can't save that copy, your castle stays standing, and the page says why and asks whether
+  to take it down for good.
 - Your castle and your discoveries are kept in the browser. A form counts as discovered when your own
   click or drag makes it, and not when you visit it.
 

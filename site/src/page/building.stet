@@ -63,11 +63,13 @@ fn build(next: CellSet) {
 
 pub fn cancel_stroke() { @stroke = none }
 
-// Takes down the whole castle, and puts another in its place.
-pub fn replace_stones(next: CellSet) {
+// Takes down the whole castle, and puts another in its place. If no copy can be kept, this leaves
+// it standing and returns false, unless it's the very castle that its owner has `given_up`.
+pub fn replace_stones(next: CellSet, given_up: CellSet?) -> Bool {
   cancel_stroke()
-  archive.keep(@settled)
+  if not archive.keep(@settled) and given_up != @settled { return false }
   save(next)
+  true
 }
 
 // This is one step for Undo.

@@ -79,5 +79,20 @@ action move_in(stones: CellSet) {
     }
   }
 
-  building.replace_stones(stones)
+  // Another tab may change the castle while the question is open, and then it's asked again.
+  var given_up: CellSet? = none
+  while not building.replace_stones(stones, given_up) {
+    given_up = building.stones
+    if not await agrees_to_lose_castle() { return }
+  }
+}
+
+fn agrees_to_lose_castle() -> Bool {
+  await dialog.confirm(
+    "Take down {castle_name(building.castle)} for good?",
+    detail: "This browser’s storage is full or turned off, so the page can’t keep a copy to bring back.",
+    accept: "Take it down for good",
+    decline: "Keep it",
+    is_destructive: true,
+  )
 }
