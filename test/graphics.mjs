@@ -10,6 +10,10 @@ import { tmpdir } from "node:os";
 import { extname, join } from "node:path";
 
 const fort = "8f300028000802000280008b3000c6".padStart(58, "0").padEnd(121, "0");
+const forms = `waystone courtyard rampart tower gatehouse turret keep bailey well stables great_hall
+  bastion windmill chapel stone_circle cloister herb_garden lighthouse moat wizards_tower tiltyard
+  market orchard secret_garden palace forebuilding great_tower curtain_wall great_gatehouse postern`
+  .split(/\s+/);
 
 const types = { ".html": "text/html", ".js": "text/javascript", ".css": "text/css" };
 const server = createServer((request, response) => {
@@ -99,7 +103,7 @@ async function restartGraphics() {
 
 async function expectPicturesBack(count) {
   const before = await pictures();
-  assert.equal(before.length, count);
+  assert.equal(new Set(before.map(it => it.image)).size, count);
   await restartGraphics();
   const after = await pictures();
   const lost = before.filter((it, i) => it.image !== after[i].image).map(it => it.name);
@@ -108,10 +112,23 @@ async function expectPicturesBack(count) {
 
 try {
   await load();
-  await inPage(code => localStorage.setItem("stones", JSON.stringify(code)), fort);
+  await inPage(
+    (code, names) => {
+      localStorage.setItem("stones", JSON.stringify(code));
+      localStorage.setItem("discoveries", JSON.stringify({ names }));
+    },
+    fort,
+    forms,
+  );
   await load();
   assert.equal(await inPage(() => document.querySelector("h2").textContent), "Hartcombe Fort");
-  await expectPicturesBack(2);
+
+  // Whatever canvases there are, on each of the guidebook's pages, come back time after time.
+  for (const [section, count] of [[1, 2 + forms.length], [2, 2], [0, 2]]) {
+    await inPage(i => document.querySelectorAll("[role=tab]")[i].click(), section);
+    await expectPicturesBack(count);
+    await expectPicturesBack(count);
+  }
 } finally {
   chromium.kill();
   await closed;
