@@ -25,6 +25,7 @@ It's written in Stet, whose pages are experimental. It has only been tried in Ch
   to take it down for good.
 - Your castle and your discoveries are kept in the browser. A form counts as discovered when your own
   click or drag makes it, and not when you visit it.
+- If the browser's graphics restart, every picture comes back by itself.
 
 ## Thick stone
 

@@ -32,6 +32,9 @@ pub fn refresh(pen: Pen, ages: [F64]) {
   }
 }
 
+// After its graphics restart, the browser gives the canvas back blank.
+pub fn forget_picture() { @shown_placement = none }
+
 fn sketch_anew(ages: [F64]) {
   @scene = Scene.of(building.castle, @pieces, viewpoint.camera, ages)
   @masks = @scene.layers.map(layer => Mask.of(layer))

@@ -32,7 +32,7 @@ view Found(form: Form) {
     <canvas
       role="img"
       aria-label="{form.title}, as it looks"
-      on.mount={paint_portrait(element, form)}
+      on.mount={keep_painted(element, form)}
     ></canvas>
     <div>
       <h3>{form.title}</h3>
@@ -68,6 +68,12 @@ view Pattern(form: Form) {
   <svg viewBox="{area.x - 1} {area.y - 1} {area.width + 2} {area.depth + 2}" aria-hidden="true">
     <path d={squares_path(cells)}/>
   </svg>
+}
+
+// After its graphics restart, the browser gives the canvas back blank.
+fn keep_painted(canvas: HTMLCanvasElement, form: Form) {
+  paint_portrait(canvas, form)
+  canvas.on_contextrestored(_ => paint_portrait(canvas, form))
 }
 
 fn paint_portrait(canvas: HTMLCanvasElement, form: Form) {

@@ -77,7 +77,11 @@ fn paint_invitation(pen: Pen) {
 }
 
 pub view Stage() {
-  <canvas id="scene" aria-hidden="true"></canvas>
+  <canvas
+    id="scene"
+    aria-hidden="true"
+    on.mount={element.on_contextrestored(_ => backdrop.forget_picture())}
+  ></canvas>
   <canvas
     id="life"
     role="application"
