@@ -5,7 +5,7 @@ and courtyards as the page recognizes their shapes. Each part gets a name and re
 guidebook beside the island keeps a labeled plan and hints at the 30 forms there are to find.
 
     stet run --watch    # serves it at http://127.0.0.1:8080
-    stet test           # needs Node 22.15 or later, and Chromium
+    stet test --scripts # needs Node 22.15 or later, and Chromium
     stet prove
 
 It's written in Stet, whose pages are experimental. It has only been tried in Chromium.
@@ -123,8 +123,8 @@ never panics, given enough memory. [meanings.stet](site/src/rules/meanings.stet)
 is the opening of a gatehouse or of a great gatehouse. A walk can go through gates and posterns.
 
 1. **The same blocks make the same castle.** They give the same parts and the same names, whatever order
-   they were laid in. That the picture is the same too is only tested. Nothing else is proved about names,
-   such as that a "North rampart" is in the north, or that naming never panics.
+   they were laid in. That the picture is the same too is only tested. It isn't proved that naming never
+   panics.
 2. **Each block belongs to exactly one part, and the most specific form wins.** A part is one whole,
    connected piece. Of the forms that are found to fit it, a special kind beats its general form, as a
    turret beats a rampart, and unrelated forms win in a fixed order. Finding which forms fit is proved
@@ -150,7 +150,7 @@ opening is part of its gatehouse, though it isn't stone.
 | A yard with no way to the shore or to another yard | Courtyard | Moat, the gardens, tiltyard, orchard |
 | Any other yard | Bailey | Market |
 
-Two more things are proved:
+Three more things are proved:
 
 - **A keep, a palace, a great tower or a great gatehouse takes only blocks that lie in a three-by-three
   square of stone.** Every such block goes to one of those four or to a cloister, even if it was laid as
@@ -158,9 +158,14 @@ Two more things are proved:
 - **Cutting a postern takes no square from the yards, and adds none.** A bailey or a market is still one
   of those two afterward, and each postern is a part of one square. It's only tested that a bailey stays
   a bailey and a market a market, that a postern makes no market, and that it shelters what's behind it.
+- **A compass name never points the wrong way.** A part that's named for the north has its middle north
+  of the middle of its walls, or of the whole castle if it stands alone, and so for the other directions.
+  A "Middle" part is in the very middle. Cutting a postern changes the compass word of no part that keeps
+  its form and squares, though its numeral may change. Where "North" gives way to "North-east" is only
+  tested, as are the numerals.
 
-That newer forms leave saved castles alone is only tested: posterns change no castle that has none, and
-the forms of thick stone change none that has no core and no curtain wall.
+That newer forms leave saved castles alone is only tested: posterns change the parts of no castle that
+has none, and the forms of thick stone change none that has no core and no curtain wall.
 
 [plain_forms.tests](site/src/rules/plain_forms.tests) has a separate, plain statement of all 30 forms,
 and compares every cell and part of 2,500 drawn islands with it. That's also what checks the few helpers
@@ -168,15 +173,17 @@ that the claims share with the code, such as which cells touch and where the sho
 
 | Also proved | What that leaves unproved |
 |-|-|
-| A click changes one cell and no other. | Finding the cell under the pointer, and telling a click from a drag |
+| A click changes one cell and no other. | Finding the cell under the pointer, and telling a click from a drag, a swipe or a pinch |
 | A drag lays or clears a shortest line from each of its cells to the next, with no gap even at a corner, and changes nothing else. | Finding those cells, how straight the line is, and which pointer is dragging |
 | A castle's code reads back as the same stones. A code is accepted if it's 121 hex digits, and not otherwise. | Saving the code or putting it in a link, and getting it out again. A browser that crashes, or has no room, can lose work |
 | The square at a yard's heart has an ornament. | Finding that square, and which ornament it has |
 
 Each form's residents are only tested, as are the castle's rank, the plan and its key, discoveries, undo,
-bringing a castle back and the view. The drawings are tested for their order, their place, their height
-and a few pixels, and the plan's pale labels for what lies behind them. They were otherwise checked by
-eye. Outside what's proved, indexes and arithmetic are checked as the page runs.
+the view, and that a castle is taken down only if it can be brought back or its owner agrees to lose it.
+The drawings are tested for their order, their place, their height and a few pixels, and the plan's pale
+labels for what lies behind them. They were otherwise checked by eye. [graphics.mjs](test/graphics.mjs)
+wipes the built page's canvases, and checks that each picture comes back. Outside what's proved, indexes
+and arithmetic are checked as the page runs.
 
 ## The code
 

@@ -3,7 +3,11 @@ import ./castle { Castle, Part }
 import ./chance { one_of }
 import ./forms { Form }
 import ./grid { Cell, CellSet }
-import ./groups { Area, groups }
+import ./groups { Area, groups, is_group }
+import ./meanings { is_barred }
+import ./proofs/posterns { bars_stay, is_cut }
+
+part proofs/names
 
 const epithets: List<Text> = [
   "Magpie", "Heron", "Raven", "Falcon", "Badger", "Otter", "Lantern", "Ivy", "Bramble", "Amber",
@@ -47,11 +51,14 @@ fn place_name(seat: Part) -> Text {
 
 // There's a name for each part, and a numeral tells apart any that would be the same.
 pub fn part_names(castle: Castle) -> List<Text> {
-  walls = groups(wall_cells(castle), :sides)
+  claim result.size == castle.parts.size
+  claim every i, part in castle.parts { result[i].starts_with("{first_word(castle, part)} ") }
+
+  (walls, whole) = (groups(wall_cells(castle), :sides), Area.around(castle.stones.cells()))
   var counts = Map<Text, Int>()
   var names = List<Text>()
   for part in castle.parts {
-    name = "{epithet(part, walls)} {part.form.title.lower_ascii()}"
+    name = "{epithet(part, walls, whole)} {part.form.title.lower_ascii()}"
     count = (counts.get(name) else 0) + 1
     counts[name] = count
     names.push(if count == 1 { name } else { "{name} {roman(count)}" })
@@ -62,26 +69,28 @@ pub fn part_names(castle: Castle) -> List<Text> {
 
 // Walls run on through posterns and gates' openings, as they do through stone.
 fn wall_cells(castle: Castle) -> CellSet {
+  claim every cell: Cell { result.has(cell) == is_barred(castle.stones, cell) }
+
   CellSet.matching(cell => castle.form_at(cell) is some(form) and not form.is_yard())
 }
 
-fn epithet(part: Part, walls: [List<Cell>]) -> Text {
+fn epithet(part: Part, walls: [List<Cell>], whole: Area) -> Text {
   if part.form is :rampart | :postern | :turret | :gatehouse | :great_gatehouse | :curtain_wall {
-    return bearing(Area.around(part.cells), surroundings(part, walls))
+    return bearing(Area.around(part.cells), surroundings(part, walls, whole))
   }
 
   one_of(epithets, part.cells[0], part.form.salt)
 }
 
 // A part is placed within the walls that it's joined to, or if it stands alone, the whole castle.
-fn surroundings(part: Part, walls: [List<Cell>]) -> Area {
-  own = CellSet.of(part.cells)
-  joined = walls.filter(cells => cells.any(cell => own.has(cell))).flat_map(cells => cells)
-  if joined.all(cell => own.has(cell)) { return Area.around(walls.flat_map(cells => cells)) }
-  Area.around(joined)
+fn surroundings(part: Part, walls: [List<Cell>], whole: Area) -> Area {
+  joined = walls.first_where(cells => cells.has(part.cells[0])) else panic("a part has no walls")
+  if joined.all(cell => part.cells.has(cell)) { whole } else { Area.around(joined) }
 }
 
 fn bearing(part: Area, whole: Area) -> Text {
+  claim points_true(result, part, whole)
+
   east = 2 * (part.x - whole.x) + part.width - whole.width
   south = 2 * (part.y - whole.y) + part.depth - whole.depth
   if east == 0 and south == 0 { return "Middle" }

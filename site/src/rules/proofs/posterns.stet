@@ -61,7 +61,7 @@ proof fn gates_stay(whole: CellSet, cut: CellSet, door: Cell, gate: Gate) {
   no_postern_is_a_gateway(cut, door)
 }
 
-proof fn bars_stay(whole: CellSet, cut: CellSet, door: Cell, cell: Cell) {
+pub proof fn bars_stay(whole: CellSet, cut: CellSet, door: Cell, cell: Cell) {
   require is_cut(whole, cut, door)
 
   claim is_barred(whole, cell) == is_barred(cut, cell)
