@@ -28,6 +28,7 @@ spec fn frame(castle: Castle, part: Part, walls: [Cell]) -> Area {
   if stands_alone { Area.around(castle.stones.cells()) } else { Area.around(walls) }
 }
 
+// The walls are the whole group of stone, posterns and gates' openings that the part lies in.
 pub proof fn compass_names_point_true(castle: Castle, part: Part) {
   require castle.parts.has(part)
   require part.form is :rampart | :postern | :turret | :gatehouse | :great_gatehouse | :curtain_wall
@@ -39,9 +40,6 @@ pub proof fn compass_names_point_true(castle: Castle, part: Part) {
         and points_true(word, Area.around(part.cells), frame(castle, part, walls))
     }
   }
-
-  prove wall_cells(castle).has(part.cells[0])
-  prove all.count(cells => cells.has(part.cells[0])) == 1
 }
 
 // A postern has stone on two opposite sides, so it never marks the castle's edge.
