@@ -158,11 +158,11 @@ Three more things are proved:
 - **Cutting a postern takes no square from the yards, and adds none.** A bailey or a market is still one
   of those two afterward, and each postern is a part of one square. It's only tested that a bailey stays
   a bailey and a market a market, that a postern makes no market, and that it shelters what's behind it.
-- **A compass name never points the wrong way.** A part that's named for the north has its middle north
-  of the middle of its walls, or of the whole castle if it stands alone, and so for the other directions.
-  A "Middle" part is in the very middle. Cutting a postern changes the compass word of no part that keeps
-  its form and squares, though its numeral may change. Where "North" gives way to "North-east" is only
-  tested, as are the numerals.
+- **A compass name is true within the part's walls.** A part that's named for the north has its middle
+  north of the middle of its walls, or of the whole castle if it stands alone, and so for the other
+  directions. A "Middle" part is in the very middle. Cutting a postern changes the compass word of no part
+  that keeps its form and squares, though its numeral may change. Where "North" gives way to "North-east"
+  is only tested, as are the numerals.
 
 That newer forms leave saved castles alone is only tested: posterns change the parts of no castle that
 has none, and the forms of thick stone change none that has no core and no curtain wall.
