@@ -1,4 +1,4 @@
-import test_tabs { css, open_blank_tab, wait }
+import test_tabs { BrowserTab, css, open_blank_tab, wait }
 import ./helpers {
   click_plan, closed_key, drag_on_plan, key_of, open_page, point_on_plan, starter_key, tally,
 }
@@ -8,6 +8,22 @@ import ./rules/grid { CellSet, column, row }
 import ./rules/islands { drawn, thick_walls, two_courtyards }
 
 with test_tabs
+
+// The castle's name, and then each line of names in the key.
+fn names_on(tab: BrowserTab) -> List<Text> { tab.texts(css(".title h2, .key small")) }
+
+// README.md walks a newcomer through these clicks.
+test "a first visit's watch becomes a court, and is a watch again once a postern is cut" {
+  tab = open_page()
+  expect names_on(tab)[0] == "Ashford Watch"
+  click_plan(tab, 10, 13)
+  expect names_on(tab)[0] == "Thornwick Court" and names_on(tab).last() == "Pilgrim courtyard"
+  click_plan(tab, 10, 7)
+  expect names_on(tab)[0] == "Ashford Watch"
+  expect names_on(tab)[4..] == ["North postern", "Raven bailey"]
+  tab.click("Undo")
+  expect names_on(tab)[0] == "Thornwick Court"
+}
 
 test "closing the wall makes a courtyard, which is gone as soon as a block is pressed" {
   tab = open_page()
@@ -73,6 +89,35 @@ test "a back door leaves the bailey standing, until it's clicked shut or made wi
   expect key_of(tab) == with_door
   click_plan(tab, 7, 5)
   expect key_of(tab) == "Gatehouse: 8 blocks, Turret: 3 blocks, Rampart: 10 blocks"
+}
+
+// The caption's name for the part on this square.
+fn name_at(tab: BrowserTab, x: Int, y: Int) -> Text {
+  point_on_plan(tab, x, y)
+  tab.texts(css(".caption strong")).join("")
+}
+
+test "a postern between the royal seat's tiltyard and its market changes only the tiltyard" {
+  tab = open_page()
+  tab.click("Castles")
+  tab.click("Visit a royal seat")
+  whole = key_of(tab)
+  expect whole.contains("Tiltyard: 35 squares")
+  click_plan(tab, 11, 16)
+  expect name_at(tab, 11, 16) == "South postern" and names_on(tab)[0] == "Fernmarch Palace"
+  expect key_of(tab).ends_with(
+    "Postern: 1 square, Secret garden: 6 squares, Courtyard: 101 squares, "
+      + "Market: 30 squares, Bailey: 35 squares"
+  )
+  tab.click("Undo")
+  expect key_of(tab) == whole
+}
+
+test "the key lists three of eleven posterns, and the caption gives the others their numerals" {
+  tab = open_page("/?castle={code.encode(drawn("##.## . ".repeat(11), top: 0))}")
+  expect names_on(tab).last() == "Middle postern, Middle postern II, Middle postern III and 8 more"
+  expect [16, 18, 20].map(y => name_at(tab, 7, y))
+    == ["Middle postern IX", "Middle postern X", "Middle postern XI"]
 }
 
 test "the plan draws and labels each part where it stands" {

@@ -42,6 +42,18 @@ test "with storage full, the castle stands until its owner agrees to lose it" {
   expect tab.is_visible("An Empty Island")
 }
 
+test "Undo brings back a castle that was taken down for good, and Redo doesn't ask again" {
+  set_time_limit(120s)
+  tab = open_fort()
+  fill_storage(tab)
+  clear(tab)
+  tab.click(for_good)
+  tab.click("Undo")
+  expect key_of(tab) == fort_key and tally(tab).starts_with("23 blocks")
+  tab.click("Redo")
+  expect tab.is_visible("An Empty Island") and tab.count(css("dialog")) == 0
+}
+
 type Way = clear | visit | link | bring_back
 type Room = plenty | none_left | too_little | refused
 

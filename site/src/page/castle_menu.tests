@@ -1,5 +1,8 @@
 import test_tabs { BrowserTab, css, open_tab }
-import ../helpers { click_plan, closed_key, key_of, open_page, starter_key, tally }
+import ../helpers {
+  click_plan, closed_key, fort_key, key_of, open_fort, open_page, starter_key, tally,
+}
+import ../rules/islands { drawn, fort }
 
 with test_tabs
 
@@ -21,6 +24,14 @@ test "a link asks before it replaces someone's work" {
   tab.visit("/?castle={code.encode(CellSet.of([0]))}")
   tab.click("Keep it")
   expect key_of(tab) == closed_key
+}
+
+test "a link to the castle that's standing asks nothing, and leaves nothing to undo or bring back" {
+  tab = open_fort()
+  tab.visit("/?castle={code.encode(drawn(fort))}")
+  expect key_of(tab) == fort_key and tab.count(css("dialog")) == 0 and tab.is_disabled("Undo")
+  tab.click("Castles")
+  expect tab.is_visible("Clear the island") and not tab.is_visible("Bring back")
 }
 
 test "a damaged link changes nothing" {

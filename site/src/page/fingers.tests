@@ -32,6 +32,20 @@ test "a finger that sets off sideways draws, and can then turn a corner" {
   expect tally(tab).starts_with(left)
 }
 
+test "a slanting finger draws if it goes more across than down, and otherwise changes no stone" {
+  set_time_limit(120s)
+  tab = open_fort(width: 390, height: 844, has_touch: true)
+  tab.finger_down(plan, 14.5, 8.5)
+  tab.finger_move(plan, 18.5, 11.5)
+  tab.finger_up()
+  expect tally(tab).starts_with("31 blocks")
+  tab.click("Undo")
+  tab.finger_down(plan, 14.5, 8.5)
+  tab.finger_move(plan, 17.5, 12.5)
+  tab.finger_up()
+  expect_untouched(tab)
+}
+
 test "a pinch on the plan changes no stone, whichever finger is lifted first" {
   set_time_limit(120s)
   (width, height) = each((390, 844), (844, 390))

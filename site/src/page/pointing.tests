@@ -106,6 +106,41 @@ test "the keyboard alone can close the wall" {
   expect key_of(tab) == closed_key
 }
 
+test "a space bar that's held down changes one block, however often it repeats" {
+  tab = open_page()
+  for key in ["down", "down", "down", "left"] { tab.press_in(island, key) }
+  tab.key_down("space")
+  expect tally(tab).starts_with("36 blocks")
+  for _ in 0..3 {
+    tab.key_repeat("space")
+    expect tally(tab).starts_with("36 blocks")
+  }
+
+  tab.key_up("space")
+  tab.press("space")
+  expect tally(tab).starts_with("35 blocks")
+}
+
+test "a finger on the island gives up the mouse's drag there" {
+  tab = open_page()
+  aim_at(tab, pixel(spot(16.5, 16.5, 0.0)))
+  tab.pointer_down()
+  expect key_of(tab) != starter_key
+  tab.finger_down(island, 400.0, 560.0)
+  tab.finger_up()
+  tab.pointer_up()
+  expect key_of(tab) == starter_key and tab.is_disabled("Undo")
+}
+
+test "a finger that sets off up or down the island draws, since there's nothing there to scroll" {
+  tab = open_page()
+  (from, to) = (pixel(spot(19.5, 14.5, 0.0)), pixel(spot(19.5, 19.5, 0.0)))
+  tab.finger_down(island, from.x, from.y)
+  tab.finger_move(island, to.x, to.y)
+  tab.finger_up()
+  expect tally(tab) == "41 blocks · 10 named parts"
+}
+
 test "a pinch zooms about its middle, and a click still lands where it's aimed" {
   tab = open_page()
   tab.finger_down(island, 398.0, 400.0)

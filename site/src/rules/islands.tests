@@ -5,9 +5,9 @@ import ./forms { Form }
 import ./grid { CellSet, cell_at, column, is_on_shore, row, side }
 import ./guide { example }
 
-// Reads a drawing that has a space between its rows, and puts it at column 5, row 5.
-pub fn drawn(rows: Str) -> CellSet {
-  CellSet.drawn(rows.words().list().map(it => "{it}"), left: 5, top: 5)
+// Reads a drawing that has a space between its rows, and puts its first character at (left, top).
+pub fn drawn(rows: Str, left: Int = 5, top: Int = 5) -> CellSet {
+  CellSet.drawn(rows.words().list().map(it => "{it}"), left: left, top: top)
 }
 
 pub const two_courtyards =

@@ -269,6 +269,17 @@ test "great gatehouses and curtain walls are named by the compass, and the other
   expect epithets.any(it => name_in_pattern(:forebuilding) == "{it} forebuilding")
 }
 
+test "the forms of thick stone have these names, and each makes a Castle" {
+  (rows, names) = each(
+    ("### ### ### .##", "Griffin keep, Raven forebuilding"),
+    ("###..### ######## ###..###", "Pilgrim great tower, Raven great tower, Middle rampart"),
+    ("###...### ######### #########", "Pilgrim great tower, Heron great tower, South curtain wall"),
+    ("###..### ###..### ###..###", "Middle great gatehouse"),
+  )
+  castle = Castle.of(drawn(rows, left: 7, top: 7))
+  expect part_names(castle).join(", ") == names and castle_name(castle) == "Saltbury Castle"
+}
+
 fn seat_of(rows: Str) -> Form? {
   castle = Castle.of(drawn(rows))
   castle.parts.first_where(part => castle_name(castle) == "{place_name(part)} Castle")?.form
