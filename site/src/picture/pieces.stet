@@ -78,17 +78,18 @@ fn main_areas(part: Part, stones: CellSet) -> List<Area> {
       CellSet.of(part.cells.filter(cell => stones.has(cell))),
       :sides,
     ).map(cells => Area.around(cells))
-    :keep | :palace => cores(part.cells)
+    :keep | :palace => broad_areas(part.cells)
     :chapel | :windmill =>
       part.cells.filter(cell => not arms(cell, stones).has(0)).map(cell => square_from(cell, 1))
     else => if part.form.is_yard() { [heart(part.cells)] } else { [] }
   }
 }
 
-fn cores(cells: [Cell]) -> List<Area> {
-  core = largest_area(cells, least_side: 3) else return []
-  covered = CellSet.of(core.cells())
-  cores(cells.filter(cell => not covered.has(cell))) + [core]
+// Cuts out rectangles that are at least three by three, each the largest that's left.
+fn broad_areas(cells: [Cell]) -> List<Area> {
+  area = largest_area(cells, least_side: 3) else return []
+  covered = CellSet.of(area.cells())
+  broad_areas(cells.filter(cell => not covered.has(cell))) + [area]
 }
 
 // The cell in the middle of a yard's roomiest stretch.

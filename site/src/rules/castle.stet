@@ -254,7 +254,7 @@ pub proof fn open_ground_is_no_courtyard(stones: CellSet, walk: [Cell]) {
 
 // Nor do they reach a bailey, or anything else that has a name, unless they go through a gate or a
 // postern.
-pub proof fn the_only_way_in_is_a_gate(castle: Castle, walk: [Cell]) {
+pub proof fn the_only_way_in_is_a_gate_or_a_postern(castle: Castle, walk: [Cell]) {
   require walk.size > 0 and is_on_shore(walk[0])
   require every cell in walk { not is_barred(castle.stones, cell) }
   require every i in 1..walk.size { touches(walk[i - 1], walk[i]) }
@@ -262,7 +262,7 @@ pub proof fn the_only_way_in_is_a_gate(castle: Castle, walk: [Cell]) {
   claim not is_inside(castle.stones, walk[walk.size - 1])
   claim castle.form_at(walk[walk.size - 1]) is none
 
-  if walk.size > 1 { the_only_way_in_is_a_gate(castle, walk[..walk.size - 1]) }
+  if walk.size > 1 { the_only_way_in_is_a_gate_or_a_postern(castle, walk[..walk.size - 1]) }
 }
 
 pub proof fn a_postern_is_one_square(castle: Castle, part: Part) {

@@ -193,32 +193,32 @@ pub spec fn is_inside(stones: CellSet, cell: Cell) -> Bool {
   any ground: CellSet { is_shut_in(stones, ground) and ground.has(cell) }
 }
 
-// Posterns are open or shut along with the gates.
-pub type Gates = open | shut
+// The doors are the gates and the posterns. For a walk, they're all open or all shut.
+pub type Doors = open | shut
 
-pub spec fn is_passable(stones: CellSet, cell: Cell, gates: Gates) -> Bool {
-  if gates == :open { not stones.has(cell) } else { not is_barred(stones, cell) }
+pub spec fn is_passable(stones: CellSet, cell: Cell, doors: Doors) -> Bool {
+  if doors == :open { not stones.has(cell) } else { not is_barred(stones, cell) }
 }
 
 // Unlike a List, this has no limit on its length.
 pub spec data Walk { cells: [Cell] }
 
 // A walk crosses no stone, but it can slip between two blocks that only meet at a corner.
-pub spec fn is_walk(stones: CellSet, cells: [Cell], from: Cell, to: Cell, gates: Gates) -> Bool {
+pub spec fn is_walk(stones: CellSet, cells: [Cell], from: Cell, to: Cell, doors: Doors) -> Bool {
   cells.first() == from
     and cells.last() == to
-    and (every cell in cells { is_passable(stones, cell, gates) })
+    and (every cell in cells { is_passable(stones, cell, doors) })
     and every i in 1..cells.size { touches(cells[i - 1], cells[i]) }
 }
 
-pub spec fn can_walk(stones: CellSet, from: Cell, to: Cell, gates: Gates) -> Bool {
+pub spec fn can_walk(stones: CellSet, from: Cell, to: Cell, doors: Doors) -> Bool {
   opaque
 
-  any walk: Walk { is_walk(stones, walk.cells, from, to, gates) }
+  any walk: Walk { is_walk(stones, walk.cells, from, to, doors) }
 }
 
 // Someone can walk from here to the shore, or to another yard, which is one that they couldn't
-// reach with the gates shut.
+// reach with the doors shut.
 pub spec fn leads_out(stones: CellSet, cell: Cell) -> Bool {
   opaque
 

@@ -58,7 +58,7 @@ pub fn part_names(castle: Castle) -> List<Text> {
   var counts = Map<Text, Int>()
   var names = List<Text>()
   for part in castle.parts {
-    name = "{epithet(part, walls, whole)} {part.form.title.lower_ascii()}"
+    name = "{choose_first_word(part, walls, whole)} {part.form.title.lower_ascii()}"
     count = (counts.get(name) else 0) + 1
     counts[name] = count
     names.push(if count == 1 { name } else { "{name} {roman(count)}" })
@@ -74,7 +74,8 @@ fn wall_cells(castle: Castle) -> CellSet {
   CellSet.matching(cell => castle.form_at(cell) is some(form) and not form.is_yard())
 }
 
-fn epithet(part: Part, walls: [List<Cell>], whole: Area) -> Text {
+// This is a compass word for the forms that walls are made of, and an epithet for the rest.
+fn choose_first_word(part: Part, walls: [List<Cell>], whole: Area) -> Text {
   if part.form is :rampart | :postern | :turret | :gatehouse | :great_gatehouse | :curtain_wall {
     return bearing(Area.around(part.cells), surroundings(part, walls, whole))
   }

@@ -101,7 +101,7 @@ data Island {
   cores: List<List<Place>>,
   gates: List<Gate>,
   posterns: List<Place>,
-  inside: Places,  // This is the ground that's shut in once the gates are.
+  inside: Places,  // This is the ground that's shut in once the gates and posterns are.
 }
 
 fn Island.of(blocks: [Place]) -> Island {

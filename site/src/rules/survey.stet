@@ -163,7 +163,7 @@ fn Layout.of(stones: CellSet) -> Layout {
   proof enclosure.more_walls_open_nothing(enclosed, stones, shut)
   proof walks.what_is_not_enclosed_leads_out(stones, enclosed)
   inside = enclosed_by(shut)
-  proof shut_gates_are_walls(stones, shut, inside)
+  proof shut_doors_are_walls(stones, shut, inside)
   Layout {
     stones,
     thick,

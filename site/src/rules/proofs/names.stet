@@ -1,7 +1,7 @@
 part of names
 
 spec fn first_word(castle: Castle, part: Part) -> Text {
-  epithet(part, groups(wall_cells(castle), :sides), Area.around(castle.stones.cells()))
+  choose_first_word(part, groups(wall_cells(castle), :sides), Area.around(castle.stones.cells()))
 }
 
 // The middle of `part` lies in each direction that the word gives, from the middle of `whole`.
@@ -34,7 +34,7 @@ pub proof fn compass_names_point_true(castle: Castle, part: Part) {
   require part.form is :rampart | :postern | :turret | :gatehouse | :great_gatehouse | :curtain_wall
 
   spec all = groups(wall_cells(castle), :sides)
-  claim if epithet(part, all, Area.around(castle.stones.cells())) returns word {
+  claim if choose_first_word(part, all, Area.around(castle.stones.cells())) returns word {
     word == first_word(castle, part) and any walls in all {
       walls.has(part.cells[0])
         and points_true(word, Area.around(part.cells), frame(castle, part, walls))

@@ -183,7 +183,7 @@ proof fn ends_at(
   }
 }
 
-proof fn shut_gates_are_walls(stones: CellSet, shut: CellSet, inside: CellSet) {
+proof fn shut_doors_are_walls(stones: CellSet, shut: CellSet, inside: CellSet) {
   require every cell: Cell { shut.has(cell) == is_barred(stones, cell) }
   require is_sealed(inside, shut)
   require every cell: Cell {
