@@ -1,4 +1,8 @@
-// Turns stones into named parts. The three rules of SPEC.md are claimed here.
+// Turns stones into named parts. The three rules of SPEC.md are claimed here, in this order:
+//
+// 1. The same blocks always make the same castle, whatever order they were placed in.
+// 2. Each block belongs to exactly one named part, with the most specific matching form winning.
+// 3. A courtyard loses its name as soon as its wall is opened.
 import ./enclosure { enclosed_by }
 import ./forms { Form, best_form }
 import ./grid {
@@ -11,11 +15,22 @@ import ./meanings {
   is_postern, leads_out,
 }
 import ./proofs/cores { a_gate_core_is_core, no_gateway_is_both }
-import ./proofs/posterns {
-  a_piece_of_posterns_is_one_square, is_cut, no_postern_is_a_gateway, yards_stay,
-}
+import ./proofs/posterns { no_postern_is_a_gateway }
+import ./proofs/walks
 import ./shapes { Gate }
 import ./survey { survey }
+
+part proofs/castle
+
+// Rule 1. names.stet claims the same of the names.
+pub proof fn order_does_not_matter(placed: [Cell], reordered: [Cell]) {
+  require every cell: Cell { placed.has(cell) == reordered.has(cell) }
+
+  claim identical(Castle.of(CellSet.of(placed)), Castle.of(CellSet.of(reordered)))
+
+  // The order is lost before the survey ever sees the stones.
+  same_cells_make_same_set(CellSet.of(placed), CellSet.of(reordered))
+}
 
 // A yard's cells and a postern's are empty, and a gatehouse has its opening as well as its blocks.
 pub data Part { form: Form, cells: List<Cell> }
@@ -28,14 +43,23 @@ pub type Castle {
 }
   claim @forms.size == cell_count
 
-  // Each block belongs to exactly one part, and so does each square of named ground.
+  // Rule 2. Each block belongs to exactly one part, and so does each square of named ground.
   claim every cell: Cell {
     if @stones.has(cell) or @forms[cell] is not none {
       @parts.count(part => part.cells.has(cell)) == 1
     }
   }
 
-  // A block is never mistaken for a yard.
+  // A part has the form that won at every one of its cells.
+  claim every part in @parts {
+    every cell in part.cells { @forms[cell] == part.form }
+  }
+
+  // A part is one connected piece, and has all of its form that's joined to it.
+  claim every part in @parts { is_whole(part, @forms) }
+
+  // The rest of this type's claims say which shape gets which form. To begin with, a block is never
+  // mistaken for a yard.
   claim every cell: Cell {
     if @stones.has(cell) { @forms[cell] is some(form) and not form.is_yard() }
   }
@@ -97,42 +121,18 @@ pub type Castle {
     if @forms[cell] is not none { is_barred(@stones, cell) or is_inside(@stones, cell) }
   }
 
-  // A part has the form that won at every one of its cells.
-  claim every part in @parts {
-    every cell in part.cells { @forms[cell] == part.form }
-  }
-
-  // A part is one connected piece, and has all of its form that's joined to it.
-  claim every part in @parts { is_whole(part, @forms) }
-
-spec fn is_whole(part: Part, forms: [Form?]) -> Bool {
-  part.cells.size > 0
-    and is_one_piece(part.cells, joint_of(part.form))
-    and every cell in part.cells {
-      every other: Cell {
-        if other < forms.size
-            and forms[other] == part.form
-            and are_joined(cell, other, joint_of(part.form)) {
-          part.cells.has(other)
-        }
-      }
-    }
-}
-
-fn joint_of(form: Form) -> Joint {
-  if form.is_yard() or form == :stone_circle { :corners_too } else { :sides }
-}
-
 pub fn Castle.of(stones: CellSet) -> Castle {
   claim never panics
   claim terminates
   claim result.stones == stones
+
+  // Rule 2, again. Each cell has its best form, which forms.stet claims is the most specific.
   claim every cell: Cell {
     result.form_at(cell) == best_form(survey(stones).readings[cell])
   }
 
-  // A yard that leads to the shore or to another yard is no courtyard of any kind, and every other
-  // yard is one.
+  // Rule 3. A yard that leads to the shore or to another yard is no courtyard of any kind, and
+  // every other yard is one.
   claim every cell: Cell {
     result.is_courtyard(cell) == (is_inside(stones, cell) and not leads_out(stones, cell))
   }
@@ -143,20 +143,6 @@ pub fn Castle.of(stones: CellSet) -> Castle {
       == (is_inside(stones, cell) and leads_out(stones, cell))
   }
 
-  // So a yard that needs a gate or a postern to shut it off from the shore is a bailey, and never a
-  // courtyard.
-  claim every cell: Cell {
-    if result.is_courtyard(cell) {
-      enclosed_by(stones).has(cell) and not is_gateway(stones, cell)
-    }
-  }
-
-  claim every cell: Cell {
-    if is_inside(stones, cell) and not enclosed_by(stones).has(cell) {
-      result.form_at(cell) is some(form) and form.is_a(:bailey)
-    }
-  }
-
   // Ground that stone encloses is always some yard, unless it's a gate's opening or a postern.
   claim every cell: Cell {
     if enclosed_by(stones).has(cell) {
@@ -164,25 +150,39 @@ pub fn Castle.of(stones: CellSet) -> Castle {
     }
   }
 
-  prove every cell: Cell {
-    if is_in_gate_core(stones, cell) { is_in_core(stones, cell) }
-  } by {
-    a_gate_core_is_core(stones, cell)
-  }
-
-  prove every cell: Cell {
-    not (is_small_gateway(stones, cell) and is_great_gateway(stones, cell))
-  } by {
-    no_gateway_is_both(stones, cell)
-  }
-
-  prove every cell: Cell { not (is_postern(stones, cell) and is_gateway(stones, cell)) } by {
-    no_postern_is_a_gateway(stones, cell)
-  }
-
+  proof the_shapes_agree(stones)
   found = survey(stones)
   forms = found.readings.map(best_form)
   Castle { stones, parts: parts_of(forms), gates: found.gates, forms }
+}
+
+// Rule 3, again. Someone who walks in from the shore, and crosses no stone, never reaches a
+// courtyard.
+pub proof fn open_ground_is_no_courtyard(stones: CellSet, walk: [Cell]) {
+  require walk.size > 0 and is_on_shore(walk[0])
+  require every cell in walk { not stones.has(cell) }
+  require every i in 1..walk.size { touches(walk[i - 1], walk[i]) }
+
+  claim not enclosed_by(stones).has(walk[walk.size - 1])
+  claim if Castle.of(stones) returns castle { not castle.is_courtyard(walk[walk.size - 1]) }
+
+  no_courtyard_needs_a_door(stones, walk[walk.size - 1])
+  if walk.size > 1 { open_ground_is_no_courtyard(stones, walk[..walk.size - 1]) }
+}
+
+// Nor do they reach a bailey, or anything else that has a name, unless they go through a gate or a
+// postern.
+pub proof fn the_only_way_in_is_a_gate_or_a_postern(castle: Castle, walk: [Cell]) {
+  require walk.size > 0 and is_on_shore(walk[0])
+  require every cell in walk { not is_barred(castle.stones, cell) }
+  require every i in 1..walk.size { touches(walk[i - 1], walk[i]) }
+
+  claim not is_inside(castle.stones, walk[walk.size - 1])
+  claim castle.form_at(walk[walk.size - 1]) is none
+
+  if walk.size > 1 {
+    the_only_way_in_is_a_gate_or_a_postern(castle, walk[..walk.size - 1])
+  }
 }
 
 pub fn Castle.form_at(self, cell: Cell) -> Form? { @forms[cell] }
@@ -231,65 +231,20 @@ fn parts_with(form: Form, cells: CellSet) -> List<Part> {
   groups(cells, joint_of(form)).map(group => Part { form, cells: group })
 }
 
-pub proof fn order_does_not_matter(placed: [Cell], reordered: [Cell]) {
-  require every cell: Cell { placed.has(cell) == reordered.has(cell) }
-
-  claim identical(Castle.of(CellSet.of(placed)), Castle.of(CellSet.of(reordered)))
-
-  // The order is lost before the survey ever sees the stones.
-  same_cells_make_same_set(CellSet.of(placed), CellSet.of(reordered))
-}
-
-// If someone can walk in from the shore without crossing stone, they never reach a courtyard.
-pub proof fn open_ground_is_no_courtyard(stones: CellSet, walk: [Cell]) {
-  require walk.size > 0 and is_on_shore(walk[0])
-  require every cell in walk { not stones.has(cell) }
-  require every i in 1..walk.size { touches(walk[i - 1], walk[i]) }
-
-  claim not enclosed_by(stones).has(walk[walk.size - 1])
-  claim if Castle.of(stones) returns castle { not castle.is_courtyard(walk[walk.size - 1]) }
-
-  if walk.size > 1 { open_ground_is_no_courtyard(stones, walk[..walk.size - 1]) }
-}
-
-// Nor do they reach a bailey, or anything else that has a name, unless they go through a gate or a
-// postern.
-pub proof fn the_only_way_in_is_a_gate_or_a_postern(castle: Castle, walk: [Cell]) {
-  require walk.size > 0 and is_on_shore(walk[0])
-  require every cell in walk { not is_barred(castle.stones, cell) }
-  require every i in 1..walk.size { touches(walk[i - 1], walk[i]) }
-
-  claim not is_inside(castle.stones, walk[walk.size - 1])
-  claim castle.form_at(walk[walk.size - 1]) is none
-
-  if walk.size > 1 { the_only_way_in_is_a_gate_or_a_postern(castle, walk[..walk.size - 1]) }
-}
-
-pub proof fn a_postern_is_one_square(castle: Castle, part: Part) {
-  require castle.parts.has(part) and part.form == :postern
-
-  claim every cell in part.cells { cell == part.cells[0] }
-
-  a_piece_of_posterns_is_one_square(castle.stones, part.cells)
-}
-
-// Taking out a block for a postern costs no yard a square, and gives it none. What was a bailey or
-// a market is still one of those.
-pub proof fn cutting_a_postern_keeps_the_yards(whole: CellSet, cut: CellSet, door: Cell) {
-  require is_cut(whole, cut, door)
-
-  spec before = Castle.of(whole)
-  spec after = Castle.of(cut)
-  claim every cell: Cell {
-    (before.form_at(cell) is some(form) and form.is_yard())
-      == (after.form_at(cell) is some(form) and form.is_yard())
-  }
-
-  claim every cell: Cell {
-    if before.form_at(cell) is some(:bailey | :market) {
-      after.form_at(cell) is some(:bailey | :market)
+spec fn is_whole(part: Part, forms: [Form?]) -> Bool {
+  part.cells.size > 0
+    and is_one_piece(part.cells, joint_of(part.form))
+    and every cell in part.cells {
+      every other: Cell {
+        if other < forms.size
+            and forms[other] == part.form
+            and are_joined(cell, other, joint_of(part.form)) {
+          part.cells.has(other)
+        }
+      }
     }
-  }
+}
 
-  yards_stay(whole, cut, door)
+fn joint_of(form: Form) -> Joint {
+  if form.is_yard() or form == :stone_circle { :corners_too } else { :sides }
 }

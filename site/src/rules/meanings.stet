@@ -185,10 +185,12 @@ pub spec fn is_shut_in(stones: CellSet, ground: CellSet) -> Bool {
   }
 }
 
+// A block bars the way, and so does a gate or a postern that's shut.
 pub spec fn is_barred(stones: CellSet, cell: Cell) -> Bool {
   stones.has(cell) or is_gateway(stones, cell) or is_postern(stones, cell)
 }
 
+// The square is in a yard.
 pub spec fn is_inside(stones: CellSet, cell: Cell) -> Bool {
   any ground: CellSet { is_shut_in(stones, ground) and ground.has(cell) }
 }

@@ -1,5 +1,6 @@
 // What follows from the meaning of a postern: that it stands apart from gates and other posterns,
-// and that cutting one bars just the squares that were barred before.
+// and that cutting one leaves the yards as they were.
+import ../castle { Castle, Part }
 import ../grid { Cell, CellSet, column, row, shares_side }
 import ../groups { Area, is_one_piece, splits_cleanly }
 import ../meanings {
@@ -11,6 +12,35 @@ import ../shapes { Gate }
 // `cut` is `whole` with one block taken out, which has left a postern.
 pub spec fn is_cut(whole: CellSet, cut: CellSet, door: Cell) -> Bool {
   is_postern(cut, door) and every cell: Cell { whole.has(cell) == (cut.has(cell) or cell == door) }
+}
+
+pub proof fn a_postern_is_one_square(castle: Castle, part: Part) {
+  require castle.parts.has(part) and part.form == :postern
+
+  claim every cell in part.cells { cell == part.cells[0] }
+
+  a_piece_of_posterns_is_one_square(castle.stones, part.cells)
+}
+
+// Taking out a block for a postern costs no yard a square, and gives it none. What was a bailey or
+// a market is still one of those.
+pub proof fn cutting_a_postern_keeps_the_yards(whole: CellSet, cut: CellSet, door: Cell) {
+  require is_cut(whole, cut, door)
+
+  spec before = Castle.of(whole)
+  spec after = Castle.of(cut)
+  claim every cell: Cell {
+    (before.form_at(cell) is some(form) and form.is_yard())
+      == (after.form_at(cell) is some(form) and form.is_yard())
+  }
+
+  claim every cell: Cell {
+    if before.form_at(cell) is some(:bailey | :market) {
+      after.form_at(cell) is some(:bailey | :market)
+    }
+  }
+
+  yards_stay(whole, cut, door)
 }
 
 // If a square of an opening has stone on two opposite sides, it has stone at a corner too.
@@ -71,7 +101,7 @@ pub proof fn bars_stay(whole: CellSet, cut: CellSet, door: Cell, cell: Cell) {
   }
 }
 
-pub proof fn yards_stay(whole: CellSet, cut: CellSet, door: Cell) {
+proof fn yards_stay(whole: CellSet, cut: CellSet, door: Cell) {
   require is_cut(whole, cut, door)
 
   claim every cell: Cell { is_inside(whole, cell) == is_inside(cut, cell) }
@@ -90,7 +120,7 @@ pub proof fn yards_stay(whole: CellSet, cut: CellSet, door: Cell) {
   }
 }
 
-pub proof fn a_piece_of_posterns_is_one_square(stones: CellSet, piece: [Cell]) {
+proof fn a_piece_of_posterns_is_one_square(stones: CellSet, piece: [Cell]) {
   require is_one_piece(piece, :sides) and piece.size > 0
   require every cell in piece { is_postern(stones, cell) }
 
