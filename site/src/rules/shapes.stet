@@ -3,7 +3,7 @@ import ./grid { Cell, CellSet, beside, cell_count, column, directions, row, shar
 import ./enclosure { enclosed_by }
 import ./groups { Area, cells_of, groups, square_from }
 import ./meanings {
-  is_clear, is_flanked, is_in_core, is_postern, is_solid, is_square_core, is_thick,
+  is_clear, is_flanked, is_gate, is_in_core, is_postern, is_solid, is_square_core, is_thick,
 }
 
 const most_cloistered = 36
@@ -139,6 +139,17 @@ pub fn oblong_length(mass: [Cell]) -> Int? {
 pub data Gate { opening: Area, runs_north: Bool, towers: (Area, Area) }
 
 pub fn Gate.is_great(self) -> Bool { @towers.0.width > 2 }
+
+pub fn great_gates(gates: [Gate], stones: CellSet) -> List<Gate> {
+  proved require every gate in gates { is_gate(stones, gate) }
+
+  claim never panics
+  claim every gate: Gate {
+    result.has(gate) == (gates.has(gate) and is_square_core(stones, gate.towers.0))
+  }
+
+  gates.filter(gate => gate.is_great())
+}
 
 pub fn gates_between(towers: [Area], stones: CellSet) -> List<Gate> {
   proved require every tower in towers { tower.is_on_island() and tower.width == tower.depth }
