@@ -116,6 +116,29 @@ fn take_group(edit left: CellSet, start: Cell, joint: Joint) -> List<Cell> {
   sorted
 }
 
+// Gives what was found of each group to every cell of it.
+pub fn spread<T: Copy>(all: [List<Cell>], findings: [T]) -> Map<Cell, T> {
+  proved require findings.size == all.size
+
+  claim never panics
+  claim every group in all {
+    every cell in group { result.has(cell) }
+  }
+
+  claim every cell: Cell {
+    if result.get(cell) is some(found) {
+      any i in 0..all.size { all[i].has(cell) and identical(found, findings[i]) }
+    }
+  }
+
+  var by_cell = Map<Cell, T>()
+  for i, group in all {
+    for cell in group { by_cell[cell] = findings[i] }
+  }
+
+  by_cell
+}
+
 pub data Area { x: Int, y: Int, width: Int, depth: Int }
 
 pub spec fn Area.is_on_island(self) -> Bool {

@@ -27,6 +27,11 @@ test "the groups are those of a plain model" {
   for group in groups(cells, joint) { expect group.all(cell => labels.get(cell) == group[0]) }
 }
 
+test "each cell is given what was found of its own group" {
+  by_cell = spread([[0, 1], [3]], [10, 20])
+  expect [0, 1, 2, 3].map(cell => by_cell.get(cell)) == [some(10), some(10), none, some(20)]
+}
+
 test "an area that hangs over the shore isn't within anything" {
   everything = CellSet.matching(_ => true)
   expect square_from(side - 2, 2).is_within(everything)

@@ -3,7 +3,7 @@ import ./grid { Cell, CellSet, beside, cell_count, column, directions, row, shar
 import ./enclosure { enclosed_by }
 import ./groups { Area, cells_of, groups, square_from }
 import ./meanings {
-  is_clear, is_flanked, is_gate, is_in_core, is_postern, is_solid, is_square_core, is_thick,
+  is_alone, is_clear, is_flanked, is_gate, is_in_core, is_postern, is_solid, is_square_core, is_thick,
 }
 
 const most_cloistered = 36
@@ -244,6 +244,8 @@ fn meets_wall_end(cell: Cell, stones: CellSet, dx: Int, dy: Int) -> Bool {
 }
 
 pub fn is_lone(cell: Cell, stones: CellSet) -> Bool {
+  claim result == is_alone(stones, column(cell), row(cell))
+
   stones.has(cell) and not beside(cell).any(other => stones.has(other))
 }
 

@@ -1,25 +1,20 @@
 // Studies the stones, and reports what it finds at each cell. It sees nothing but the stones.
+import ./blocks { Block, describes_block, read_blocks }
 import ./enclosure { enclosed_by }
-import ./forms { Core, Form, Lone, Mass, Reading, Run, Yard, best_form }
-import ./grid { Cell, CellSet, cell_count, column, row, side, touching }
+import ./forms { Form, Reading, Yard, best_form }
+import ./grid { Cell, CellSet, cell_count, touching }
 import ./ground { Ground }
-import ./groups { are_joined, groups, is_group, splits_cleanly }
+import ./groups { groups, is_group }
 import ./meanings {
-  is_alone, is_barred, is_gate, is_great_gateway, is_in_core, is_inside, is_postern,
-  is_small_gateway, is_thick, is_thin, leads_out,
+  is_barred, is_gate, is_great_gateway, is_inside, is_postern, is_small_gateway, leads_out,
 }
 import ./proofs/walks
 import ./shapes { Gate }
-import ./thick_stone { ThickStone, describes_core, describes_mass }
-
-part proofs/survey
+import ./thick_stone { ThickStone }
 
 const shortest_moat = 6
 
 pub data Survey { readings: List<Reading>, gates: List<Gate> }
-
-// A block can only be read in these ways, so it can never be mistaken for ground.
-type Block = core(Core) | thick(Mass) | thin(Run) | lone(Lone)
 
 pub fn survey(stones: CellSet) -> Survey {
   claim never panics
@@ -37,7 +32,7 @@ pub fn survey(stones: CellSet) -> Survey {
   yards = read_yards(ground, blocks, thick.cloisters)
   readings = List.filled_by(cell_count, cell => {
     if stones.has(cell) {
-      return (blocks.get(cell) else panic("a block was missed")).reading()
+      return (blocks.get(cell) else panic("a block was missed")).reading
     }
 
     if ground.posterns.has(cell) { return Reading.postern }
@@ -67,114 +62,6 @@ pub spec fn is_faithful(reading: Reading, stones: CellSet, cell: Cell, is_enclos
   }
 }
 
-pub spec fn describes_block(reading: Reading, stones: CellSet, cell: Cell) -> Bool {
-  (reading is :core(_)) == is_in_core(stones, cell) and match reading {
-    :core(core) => is_thick(stones, column(cell), row(cell)) and describes_core(core, stones, cell)
-    :thick(mass) => is_thick(stones, column(cell), row(cell)) and describes_mass(mass, stones, cell)
-    :thin(_) => is_thin(stones, column(cell), row(cell))
-    :lone(_) => is_alone(stones, column(cell), row(cell))
-    else => false
-  }
-}
-
-fn Block.reading(self) -> Reading {
-  match self {
-    :core(core) => :core(core)
-    :thick(mass) => :thick(mass)
-    :thin(run) => :thin(run)
-    :lone(lone) => :lone(lone)
-  }
-}
-
-// A building is all the blocks that are joined by their sides.
-fn read_blocks(thick: ThickStone, ground: Ground) -> Map<Cell, Block> {
-  claim never panics
-  claim every cell: Cell {
-    if thick.stones.has(cell) { result.has(cell) }
-  }
-
-  claim describes(thick.stones, result)
-
-  var blocks = Map<Cell, Block>()
-  buildings = groups(thick.stones, :sides)
-  for done, building in buildings {
-    invariant every earlier in buildings[..done] {
-      every cell in earlier { blocks.has(cell) }
-    }
-
-    add_building(thick, ground, building, edit blocks)
-  }
-
-  blocks
-}
-
-spec fn describes(stones: CellSet, blocks: Map<Cell, Block>) -> Bool {
-  every cell: Cell {
-    if blocks.get(cell) is some(block) { describes_block(block.reading(), stones, cell) }
-  }
-}
-
-fn add_building(thick: ThickStone, ground: Ground, building: [Cell], edit blocks: Map<Cell, Block>) {
-  proved require is_group(building, thick.stones, :sides) and describes(thick.stones, blocks)
-
-  claim never panics
-  claim describes(thick.stones, blocks)
-  claim every cell: Cell {
-    if building.has(cell) or (old blocks).has(cell) { blocks.has(cell) }
-  }
-
-  is_sheltered = ground.shelters(building)
-  cross_stem = shapes.cross_stem(building, thick.stones)
-  for cell in building {
-    invariant describes(thick.stones, blocks)
-
-    if thick.remainder.has(cell) { continue }
-    proof one_block_is_alone(building, thick.stones, cell)
-    blocks[cell] = if thick.cores.has(cell) {
-      :core(thick.core(cell, is_sheltered))
-    } else if building.size == 1 {
-      :lone(Lone { is_in_circle: shapes.is_in_circle(cell, thick.stones), is_sheltered })
-    } else {
-      :thin(Run { is_corner: shapes.is_corner(cell, thick.stones), cross_stem })
-    }
-  }
-
-  masses = masses_in(thick, building)
-  for done, cells in masses {
-    invariant describes(thick.stones, blocks)
-    invariant every other: Cell {
-      if (old blocks).has(other) { blocks.has(other) }
-    }
-
-    invariant every other in building { thick.remainder.has(other) or blocks.has(other) }
-    invariant every earlier in masses[..done] {
-      every cell in earlier { blocks.has(cell) }
-    }
-
-    mass = thick.mass(cells, stands_free: cells.size == building.size, is_sheltered: is_sheltered)
-    for cell in cells { blocks[cell] = :thick(mass) }
-  }
-}
-
-fn masses_in(thick: ThickStone, building: [Cell]) -> List<List<Cell>> {
-  proved require is_group(building, thick.stones, :sides)
-
-  claim never panics
-  claim every mass in result { is_group(mass, thick.remainder, :sides) }
-  claim every cell in building {
-    if thick.remainder.has(cell) {
-      any mass in result { mass.has(cell) }
-    }
-  }
-
-  own = CellSet.of(building.filter(cell => thick.remainder.has(cell)))
-  prove every cell: Cell {
-    own.has(cell) == (building.has(cell) and thick.remainder.has(cell))
-  }
-
-  groups(own, :sides)
-}
-
 fn read_yards(ground: Ground, blocks: Map<Cell, Block>, cloisters: CellSet) -> Map<Cell, Yard> {
   claim never panics
   claim every cell: Cell {
@@ -195,8 +82,6 @@ fn read_yards(ground: Ground, blocks: Map<Cell, Block>, cloisters: CellSet) -> M
   }
 
   cloistered = enclosed_by(cloisters)
-  sheltered =
-    CellSet.of(groups(ground.stones, :sides).filter(cells => ground.shelters(cells)).flat_map(cells => cells))
   var yards = Map<Cell, Yard>()
   grounds = groups(ground.yards, :corners_too)
   for done, cells in grounds {
@@ -205,13 +90,13 @@ fn read_yards(ground: Ground, blocks: Map<Cell, Block>, cloisters: CellSet) -> M
     }
 
     border = CellSet.of(cells.flat_map(touching))
-    walls = border.cells().filter(cell => ground.stones.has(cell))
-    neighbors = walls.filter_map(cell => best_form((try blocks.get(cell)).reading()))
+    walls = border.cells().filter_map(cell => blocks.get(cell))
+    neighbors = walls.filter_map(block => best_form(block.reading))
     yard = Yard {
       is_walled: is_walled(ground, enclosed, cells, enclosures),
       is_locked_in: has_own_enclosure(ground, cells, locked_enclosures),
       is_cloistered: cloistered.has(cells[0]),
-      is_sheltered: walls.all(cell => sheltered.has(cell)),
+      is_sheltered: walls.all(block => block.building.is_sheltered),
       is_channel: cells.size >= shortest_moat
         and not neighbors.has(Form.well)
         and shapes.thick_blocks(CellSet.of(cells)).is_empty(),
