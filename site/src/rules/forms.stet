@@ -80,9 +80,14 @@ pub data Run {
 
 pub data Lone { is_in_circle: Bool, is_sheltered: Bool }
 
+// How someone could walk from a yard to the shore, or to another yard.
+pub type WayOut =
+  | nowhere
+  | only_posterns  // Every such walk goes through a postern.
+  | gate
+
 pub data Yard {
-  is_walled: Bool,     // Stone alone shuts it off from the shore, and from every other yard.
-  is_locked_in: Bool,  // Stone and posterns do that, so no gate leads out of it.
+  way_out: WayOut,
   is_cloistered: Bool,
   is_sheltered: Bool,
   is_channel: Bool,
@@ -101,9 +106,8 @@ pub fn Form.fits(self, reading: Reading) -> Bool {
     :thick(mass) => fits_mass(self, mass)
     :thin(run) => fits_run(self, run)
     :lone(lone) => fits_lone(self, lone)
-    :yard(yard) if yard.is_walled => fits_walled_yard(self, yard)
-    :yard(yard) =>
-      self == :bailey or (self == :market and yard.gate_count >= 2 and not yard.is_locked_in)
+    :yard(yard) if yard.way_out is :nowhere => fits_closed_yard(self, yard)
+    :yard(yard) => fits_open_yard(self, yard)
   }
 }
 
@@ -151,7 +155,7 @@ fn fits_lone(form: Form, lone: Lone) -> Bool {
   }
 }
 
-fn fits_walled_yard(form: Form, yard: Yard) -> Bool {
+fn fits_closed_yard(form: Form, yard: Yard) -> Bool {
   match form {
     :moat => yard.is_channel and yard.gate_count == 0
     :secret_garden => yard.is_sheltered and yard.gate_count == 0
@@ -159,6 +163,13 @@ fn fits_walled_yard(form: Form, yard: Yard) -> Bool {
     :tiltyard => yard.has_stables
     :orchard => yard.has_chapel
     else => form == :courtyard
+  }
+}
+
+fn fits_open_yard(form: Form, yard: Yard) -> Bool {
+  match form {
+    :market => yard.way_out is :gate and yard.gate_count >= 2
+    else => form == :bailey
   }
 }
 
@@ -223,7 +234,7 @@ pub fn best_form(reading: Reading) -> Form? {
   }
 
   claim (result is some(best) and best.is_courtyard())
-    == (reading is :yard(yard) and yard.is_walled)
+    == (reading is :yard(yard) and yard.way_out is :nowhere)
 
   Form.all.first_where(form => form.fits(reading))
 }
