@@ -24,14 +24,23 @@ pub fn read_blocks(thick: ThickStone, ground: Ground) -> Map<Cell, Block> {
 
   buildings = buildings_on(ground)
   masses = masses_in(thick, buildings)
-  Map.of(thick.stones.cells(), cell => {
+  var blocks = Map<Cell, Block>()
+  for cell in thick.stones.cells() {
     building = building_at(cell, buildings)
-    (cell, Block { reading: read_block(cell, thick, building, masses.get(cell)), building })
-  })
+    blocks[cell] = Block { reading: read_block(cell, thick, building, masses.get(cell)), building }
+  }
+
+  blocks
 }
 
 // The block has a mass if it's thick, and in no core.
 fn read_block(cell: Cell, thick: ThickStone, building: Building, mass: Mass?) -> Reading {
+  proved require thick.stones.has(cell) and (mass is not none) == thick.remainder.has(cell)
+  proved require if mass is some(own) { describes_mass(own, thick.stones, cell) }
+
+  claim never panics
+  claim describes_block(result, thick.stones, cell)
+
   if thick.cores.has(cell) { return :core(thick.core(cell, building.is_sheltered)) }
   if mass is some(own) { return :thick(own) }
   if shapes.is_lone(cell, thick.stones) {

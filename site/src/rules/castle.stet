@@ -3,7 +3,7 @@
 // 1. The same blocks always make the same castle, whatever order they were placed in.
 // 2. Each block belongs to exactly one named part, with the most specific matching form winning.
 // 3. A courtyard loses its name as soon as its wall is opened.
-import ./enclosure { enclosed_by }
+import ./enclosure { is_open_country, is_sealed }
 import ./forms { Form, best_form }
 import ./grid {
   Cell, CellSet, cell_count, column, is_on_shore, row, same_cells_make_same_set, touches,
@@ -12,7 +12,7 @@ import ./groups { Joint, are_joined, groups, is_group, is_one_piece }
 import ./meanings {
   is_alone, is_barred, is_gate, is_gateway, is_great_gateway, is_in_core, is_in_gate_core,
   is_in_gate_tower, is_in_square_core, is_in_tower, is_inside, is_small_gateway, is_thick, is_thin,
-  is_postern, leads_out,
+  is_postern, is_shut_in, leads_out,
 }
 import ./proofs/cores { a_gate_core_is_core, no_gateway_is_both }
 import ./proofs/posterns { no_postern_is_a_gateway }
@@ -143,13 +143,6 @@ pub fn Castle.of(stones: CellSet) -> Castle {
       == (is_inside(stones, cell) and leads_out(stones, cell))
   }
 
-  // Ground that stone encloses is always some yard, unless it's a gate's opening or a postern.
-  claim every cell: Cell {
-    if enclosed_by(stones).has(cell) {
-      is_inside(stones, cell) or is_gateway(stones, cell) or is_postern(stones, cell)
-    }
-  }
-
   proof the_shapes_agree(stones)
   found = survey(stones)
   forms = found.readings.map(best_form)
@@ -163,7 +156,7 @@ pub proof fn open_ground_is_no_courtyard(stones: CellSet, walk: [Cell]) {
   require every cell in walk { not stones.has(cell) }
   require every i in 1..walk.size { touches(walk[i - 1], walk[i]) }
 
-  claim not enclosed_by(stones).has(walk[walk.size - 1])
+  claim is_open_country(walk[walk.size - 1], stones)
   claim if Castle.of(stones) returns castle { not castle.is_courtyard(walk[walk.size - 1]) }
 
   no_courtyard_needs_a_door(stones, walk[walk.size - 1])
@@ -183,6 +176,15 @@ pub proof fn the_only_way_in_is_a_gate_or_a_postern(castle: Castle, walk: [Cell]
   if walk.size > 1 {
     the_only_way_in_is_a_gate_or_a_postern(castle, walk[..walk.size - 1])
   }
+}
+
+// Ground that stone seals off is always some yard, unless it's a gate's opening or a postern.
+pub proof fn sealed_ground_is_a_yard(stones: CellSet, ground: CellSet, cell: Cell) {
+  require is_sealed(ground, stones) and ground.has(cell)
+
+  claim is_inside(stones, cell) or is_gateway(stones, cell) or is_postern(stones, cell)
+
+  prove is_shut_in(stones, CellSet.matching(it => ground.has(it) and not is_barred(stones, it)))
 }
 
 pub fn Castle.form_at(self, cell: Cell) -> Form? { @forms[cell] }

@@ -55,21 +55,6 @@ pub fn enclosed_by(walls: CellSet) -> CellSet {
   dry
 }
 
-// Ground that's sealed stays shut in when there are more walls, unless one of them stands on it.
-pub proof fn more_walls_open_nothing(ground: CellSet, walls: CellSet, more: CellSet) {
-  require is_sealed(ground, walls)
-  require every cell: Cell {
-    if walls.has(cell) { more.has(cell) }
-  }
-
-  claim every cell: Cell {
-    if ground.has(cell) { not is_open_country(cell, more) }
-  }
-
-  rest = CellSet.matching(cell => ground.has(cell) and not more.has(cell))
-  prove is_sealed(rest, more)
-}
-
 // The flood covers the shore, and has reached nothing but open country.
 spec fn is_flood(dry: CellSet, front: [Cell], walls: CellSet) -> Bool {
   (every cell in front { is_open_country(cell, walls) }) and every cell: Cell {

@@ -10,7 +10,7 @@ pub type Ground {
   pub readonly gateways: CellSet,
   pub readonly great_gateways: CellSet,
   pub readonly posterns: CellSet,
-  pub readonly yards: CellSet,         // These squares are shut in once the gates and the posterns are.
+  pub readonly yards: CellSet,  // These squares are shut in once the gates and the posterns are.
   pub readonly open_country: CellSet,  // These are the rest.
 }
   claim every gate in @gates { gate.opening.is_on_island() }

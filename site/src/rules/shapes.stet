@@ -3,7 +3,8 @@ import ./grid { Cell, CellSet, beside, cell_count, column, directions, row, shar
 import ./enclosure { enclosed_by }
 import ./groups { Area, cells_of, groups, square_from }
 import ./meanings {
-  is_alone, is_clear, is_flanked, is_gate, is_in_core, is_postern, is_solid, is_square_core, is_thick,
+  is_alone, is_clear, is_flanked, is_gate, is_in_core, is_postern, is_solid, is_square_core,
+  is_thick,
 }
 
 const most_cloistered = 36

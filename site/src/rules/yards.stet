@@ -1,6 +1,6 @@
 // Reads each yard: how it can be left, what stands round it, and its shape.
 import ./blocks { Block }
-import ./enclosure { enclosed_by }
+import ./enclosure { enclosed_by, is_open_country, is_sealed }
 import ./forms { Form, WayOut, Yard, best_form }
 import ./grid { Cell, CellSet, touching }
 import ./ground { Ground }
@@ -8,6 +8,8 @@ import ./groups { groups, is_group, spread }
 import ./meanings { leads_out }
 import ./proofs/walks
 import ./shapes
+
+part proofs/yards
 
 const shortest_moat = 6
 
@@ -22,7 +24,10 @@ pub fn read_yards(ground: Ground, blocks: Map<Cell, Block>, cloisters: CellSet) 
 
   yards = groups(ground.yards, :corners_too)
   (ways, cloistered) = (ways_out(yards, ground), enclosed_by(cloisters))
-  spread(yards, List.filled_by(yards.size, i => read_yard(yards[i], ways[i], ground, blocks, cloistered)))
+  spread(
+    yards,
+    List.filled_by(yards.size, i => read_yard(yards[i], ways[i], ground, blocks, cloistered)),
+  )
 }
 
 fn read_yard(
@@ -55,34 +60,52 @@ fn is_channel(cells: [Cell], neighbors: [Form]) -> Bool {
     and shapes.thick_blocks(CellSet.of(cells)).is_empty()
 }
 
-// An enclosure is all the ground that's joined within some walls. A yard that has one to itself
-// can't be left, except through those walls.
+// An enclosure is all the ground that's joined within some walls. A yard that has one to itself can
+// only be left through those walls, so this tries the stones alone, and then with the posterns.
 fn ways_out(yards: [List<Cell>], ground: Ground) -> List<WayOut> {
   proved require every yard in yards { is_group(yard, ground.yards, :corners_too) }
 
   claim never panics
   claim result.size == yards.size
   claim every i, yard in yards {
-    every cell in yard { (result[i] is not :nowhere) == leads_out(ground.stones, cell) }
+    every cell in yard {
+      (result[i] is not :nowhere) == leads_out(ground.stones, cell)
+    }
   }
 
-  within_stone = enclosures(ground.stones)
-  within_posterns = if ground.posterns.is_empty() {
-    []
-  } else {
-    enclosures(CellSet.matching(cell => ground.stones.has(cell) or ground.posterns.has(cell)))
+  enclosed = enclosed_by(ground.stones)
+  within_stone = groups(enclosed, :corners_too)
+  within_posterns = enclosures_with_posterns(ground)
+  var ways = List<WayOut>()
+  for yard in yards {
+    proof a_shared_enclosure_leads_out(yard, within_stone, enclosed, ground)
+    ways.push(
+      if has_one_to_itself(yard, within_stone, ground) {
+        :nowhere
+      } else if has_one_to_itself(yard, within_posterns, ground) {
+        :only_posterns
+      } else {
+        :gate
+      }
+    )
   }
 
-  yards.map(yard => {
-    if has_one_to_itself(yard, within_stone, ground) { return WayOut.nowhere }
-    if has_one_to_itself(yard, within_posterns, ground) { WayOut.only_posterns } else { WayOut.gate }
-  })
+  ways
 }
 
-fn enclosures(walls: CellSet) -> List<List<Cell>> { groups(enclosed_by(walls), :corners_too) }
+// With no posterns, these would only be the stones' own enclosures again.
+fn enclosures_with_posterns(ground: Ground) -> List<List<Cell>> {
+  if ground.posterns.is_empty() { return [] }
+  walls = CellSet.matching(cell => ground.stones.has(cell) or ground.posterns.has(cell))
+  groups(enclosed_by(walls), :corners_too)
+}
 
-fn has_one_to_itself(yard: [Cell], all: [List<Cell>], ground: Ground) -> Bool {
-  enclosure = all.first_where(cells => cells.has(yard[0])) else return false
+fn has_one_to_itself(yard: [Cell], enclosures: [List<Cell>], ground: Ground) -> Bool {
+  proved require yard.size > 0
+
+  claim never panics
+
+  enclosure = enclosures.first_where(cells => cells.has(yard[0])) else return false
   own = CellSet.of(yard)
   enclosure.all(cell => own.has(cell) or not ground.yards.has(cell))
 }

@@ -24,12 +24,15 @@ proof fn the_shapes_agree(stones: CellSet) {
 proof fn no_courtyard_needs_a_door(stones: CellSet, cell: Cell) {
   spec castle = Castle.of(stones)
   claim if castle.is_courtyard(cell) {
-    enclosed_by(stones).has(cell) and not is_gateway(stones, cell)
+    not is_open_country(cell, stones) and not is_gateway(stones, cell)
   }
 
-  claim if is_inside(stones, cell) and not enclosed_by(stones).has(cell) {
+  claim if is_inside(stones, cell) and is_open_country(cell, stones) {
     castle.form_at(cell) is some(form) and form.is_a(:bailey)
   }
 
-  walks.what_is_not_enclosed_leads_out(stones, enclosed_by(stones))
+  walks.what_is_not_enclosed_leads_out(
+    stones,
+    CellSet.matching(it => not is_open_country(it, stones)),
+  )
 }
