@@ -1,11 +1,11 @@
 // The page: the island on one side, and its guidebook on the other.
-import browser
 import widgets/dialog
 import widgets/toasts
 import widgets/tooltips
 import ./page/building
 import ./page/commands
 import ./page/guidebook { Guidebook }
+import ./page/presses
 import ./page/stage { Stage }
 import ./page/toolbar { Toolbar }
 import ./rules/guide { lore }
@@ -15,7 +15,7 @@ view Page() {
   <main
     class="light"
     on.keydown={commands.hear(event)}
-    on.pointerdown={if is_second_finger(event) { building.cancel_stroke() }}
+    on.pointerdown={presses.notice_second_finger(event)}
   >
     <section class="island">
       <Stage/>
@@ -28,11 +28,6 @@ view Page() {
     <toasts.ToastList/>
     <dialog.ConfirmDialog/>
   </main>
-}
-
-// Two fingers are a pinch, even if only one of them is on the plan or the island.
-fn is_second_finger(event: PointerEvent) -> Bool {
-  event.touch and browser.event_of(event.handle)?.as<browser.PointerEvent>()?.is_primary == false
 }
 
 // Says what's under the cursor.

@@ -17,9 +17,6 @@ live settled = code.decode(@saved.value) else samples.starter
 var history = undo.History<CellSet>.new()
 var stroke: Stroke? = none
 
-// Only the pointer that began the stroke can go on with it.
-var drawer = 0
-
 // The cell that the pointer or the keyboard is on, in either the picture or the plan.
 pub var cursor: Cell? = none
 
@@ -37,21 +34,16 @@ pub fn toggle(cell: Cell) {
   if not @is_drawing { build(Stroke(@settled, cell).stones) }
 }
 
-pub fn begin_stroke(pointer: Int, cell: Cell) {
-  if @is_drawing { return }
+pub fn begin_stroke(cell: Cell) {
   @stroke = Stroke(@settled, cell)
-  @drawer = pointer
   @cursor = cell
 }
 
-pub fn extend_stroke(pointer: Int, cell: Cell) {
-  @cursor = cell
-  if pointer != @drawer { return }
+pub fn extend_stroke(cell: Cell) {
   if edit @stroke is some(drawn) { drawn.extend(cell) }
 }
 
-pub fn finish_stroke(pointer: Int) {
-  if pointer != @drawer { return }
+pub fn finish_stroke() {
   drawn = @stroke.take() else return
   build(drawn.stones)
 }

@@ -1,10 +1,9 @@
 .plan { margin: 0; padding: 3px; border: 3px double var(--ink); background: #fbf5e4 }
-svg { display: block; width: 100%; height: auto; cursor: crosshair; user-select: none }
-svg * { pointer-events: none }
-text { text-anchor: middle; font-size: 0.8px; text-rendering: geometricPrecision }
 
 /* The plan can fill the guidebook, so a finger has to be able to scroll past it. */
-svg { touch-action: pan-y }
+svg { display: block; width: 100%; height: auto; cursor: crosshair; user-select: none; touch-action: pan-y }
+svg * { pointer-events: none }
+text { text-anchor: middle; font-size: 0.8px; text-rendering: geometricPrecision }
 
 .squares { stroke: #e6d9ba; stroke-width: 0.04 }
 .compass { fill: #b5a17a }

@@ -1,11 +1,11 @@
 // The guidebook's plan and its key. Stone can be laid on the plan too.
-import extra/gestures
 import ../rules/castle { Part }
 import ../rules/forms { Form }
 import ../rules/grid { Cell, column, nearest_cell, row, side }
 import ../rules/groups { largest_area }
 import ../rules/legend { Entry, outline_path, squares_path }
 import ./building
+import ./presses
 
 // About this many letters of a label fit across one cell.
 const letters_per_cell = 2.3
@@ -20,51 +20,23 @@ fn cell_under(event: PointerEvent) -> Cell {
   nearest_cell(event.x / event.width * F64(side), event.y / event.height * F64(side))
 }
 
+fn move(event: PointerEvent) {
+  cell = cell_under(event)
+  building.point_at(cell)
+  presses.move(:plan, event, cell)
+}
+
 pub view Plan() {
-  var pointers = gestures.Pointers.new()
-  var has_set_off = false
-
-  fn press(event: PointerEvent) {
-    if event.button != 0 { return }
-    @pointers.press(event)
-    @has_set_off = false
-    building.begin_stroke(event.id, cell_under(event))
-  }
-
-  fn move(event: PointerEvent) {
-    building.point_at(cell_under(event))
-
-    // As on the island, a press that only slips gives no motion, and so is still a click.
-    motion = @pointers.move(event) else return
-
-    // This finger means to scroll, even if it stops before the browser takes over.
-    if event.touch and not @has_set_off and motion.dy.abs() >= motion.dx.abs() {
-      building.cancel_stroke()
-    }
-
-    @has_set_off = true
-    building.extend_stroke(event.id, cell_under(event))
-  }
-
-  fn lift(event: PointerEvent) {
-    @pointers.lift(event)
-    building.finish_stroke(event.id)
-  }
-
-  fn cancel(event: PointerEvent) {
-    @pointers.cancel(event)
-    building.cancel_stroke()
-  }
-
   <figure class="plan">
     <svg
       viewBox="0 0 {side} {side}"
       role="img"
       aria-label="Ground plan"
-      on.pointerdown={press(event)}
+      on.mount={presses.start_afresh(:plan)}
+      on.pointerdown={presses.press(:plan, event, () => cell_under(event))}
       on.pointermove={move(event)}
-      on.pointerup={lift(event)}
-      on.pointercancel={cancel(event)}
+      on.pointerup={presses.lift(:plan, event)}
+      on.pointercancel={presses.cancel(:plan, event)}
       on.pointerleave={building.point_at(none)}
     >
       <Paper/>

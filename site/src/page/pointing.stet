@@ -1,4 +1,5 @@
-// Turns the pointer and the keys on the island's canvas into strokes and changes of view.
+// Finds the cell that the pointer or the keys are on in the island's picture, and moves the view.
+// presses.stet decides what a press does there.
 import extra/gestures
 import ../picture/art/cursor { cursor }
 import ../picture/camera { Point, point }
@@ -8,9 +9,8 @@ import ../rules/grid { Cell, nearest_cell }
 import ../rules/samples { starter, starter_gap }
 import ./backdrop
 import ./building
+import ./presses
 import ./viewpoint
-
-var pointers = gestures.Pointers.new()
 
 // A press on a wall is above its cell. This leads from the ground behind the pointer to that cell,
 // so that a drag along the top of the wall follows the wall.
@@ -27,7 +27,7 @@ live pointed_cell = if @aim is :pointer(it) { cell_under(it) } else { none }
 // follows the pointer, and the view follows the keys.
 pub fn keep_up() {
   match @aim {
-    :pointer(_) if @pointers.count() == 0 => building.point_at(@pointed_cell)
+    :pointer(_) if not presses.is_pressed(:island) => building.point_at(@pointed_cell)
     :keys(cell) if building.cursor == cell => viewpoint.bring_into_view(cell_center(cell))
     else => return
   }
@@ -35,42 +35,24 @@ pub fn keep_up() {
 
 pub fn press(event: PointerEvent) {
   @aim = :pointer(point(event.x, event.y))
-  @pointers.press(event)
+  presses.press(:island, event, () => take_hold(ground_under(event)))
+}
 
-  // A second finger means that the first was the start of a pinch.
-  if @pointers.count() > 1 { return building.cancel_stroke() }
-  if event.button != 0 { return }
-  cell = @pointed_cell else return
-  ground = ground_under(event)
-  @grip = if cell_of(ground) == cell and not building.stones.has(cell) {
-    Point {}
-  } else {
-    cell_center(cell) - ground
-  }
-
-  building.begin_stroke(event.id, cell)
+// Returns the cell that's pointed at, and sets the grip to lead there from this place.
+fn take_hold(ground: Point) -> Cell? {
+  cell = try @pointed_cell
+  is_on_ground = cell_of(ground) == cell and not building.stones.has(cell)
+  @grip = if is_on_ground { Point {} } else { cell_center(cell) - ground }
+  cell
 }
 
 pub fn move(event: PointerEvent) {
   @aim = :pointer(point(event.x, event.y))
   keep_up()
-  motion = @pointers.move(event) else return
-  if building.is_drawing {
-    place = ground_under(event) + @grip
-    building.extend_stroke(event.id, nearest_cell(place.x, place.y))
-  } else {
+  place = ground_under(event) + @grip
+  if presses.move(:island, event, nearest_cell(place.x, place.y)) is some(motion) {
     viewpoint.follow(motion)
   }
-}
-
-pub fn lift(event: PointerEvent) {
-  @pointers.lift(event)
-  building.finish_stroke(event.id)
-}
-
-pub fn cancel(event: PointerEvent) {
-  @pointers.cancel(event)
-  building.cancel_stroke()
 }
 
 pub fn leave() {

@@ -74,3 +74,14 @@ test "a finger that goes further than a slip up or down the plan changes no ston
     expect (pixels, key_of(tab)) == (pixels, fort_key) and tab.is_disabled("Undo")
   }
 }
+
+test "a finger that was down when the guidebook's page turned doesn't make a drag of the next slip" {
+  set_time_limit(120s)
+  tab = open_for(:finger)
+  tab.finger_down(plan, 1.5, 1.5)
+  tab.press_in("Plan", "right")
+  tab.finger_up()
+  tab.click("Plan")
+  slide(tab, :finger, 9.0 - 0.6 * pixel(tab), 5.5, 3.0 * pixel(tab), 0.0)
+  expect key_of(tab) == postern_key
+}

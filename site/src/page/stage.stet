@@ -13,6 +13,7 @@ import ./building
 import ./paint { Pen, paint_marks, paint_ribbon, start_picture }
 import ./paint_life { paint_actors }
 import ./pointing
+import ./presses
 import ./viewpoint
 
 var growth = Growth()
@@ -90,8 +91,8 @@ pub view Stage() {
     on.mount={await animate(element)}
     on.pointerdown={pointing.press(event)}
     on.pointermove={pointing.move(event)}
-    on.pointerup={pointing.lift(event)}
-    on.pointercancel={pointing.cancel(event)}
+    on.pointerup={presses.lift(:island, event)}
+    on.pointercancel={presses.cancel(:island, event)}
     on.pointerleave={pointing.leave()}
     on.contextmenu.prevent={}
     on.wheel.prevent={viewpoint.follow(gestures.wheel(event, always_zooms: true))}
