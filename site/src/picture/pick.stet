@@ -1,9 +1,6 @@
 // Finds the cell that's shown at a point of the picture, going by what was really drawn.
-import ../rules/forms { Form }
 import ../rules/grid { Cell, cell_at }
-import ./art/defenses
-import ./art/keeps
-import ./art/towers
+import ./art/heights { height_at, roof_height }
 import ./camera { Camera, Point }
 import ./pieces { Piece, cell_center }
 import ./scene { Scene }
@@ -32,21 +29,11 @@ fn cell_within(piece: Piece, camera: Camera, drawn: Point) -> Cell? {
   for i in reverse 0..=20 {
     z = roof * F64(i) / 20.0
     place = camera.place_under(drawn, z)
-    if piece.form == :keep and z > keeps.height_at(piece, place) { continue }
-    if piece.form == :great_tower and z > towers.height_at(piece, place) { continue }
+    if z > height_at(piece, place) { continue }
     if cell_of(place) is some(cell) and cells.has(cell) { return cell }
   }
 
   cells.min_by(cell => (cell_center(cell) - camera.place_under(drawn, roof)).length())
-}
-
-table roof_height(form: Form) -> F64 {
-  :great_gatehouse => defenses.great_gate_height
-  :great_tower     => towers.great_tower_peak
-  :keep            => keeps.lookout_height
-  :palace          => keeps.palace_height
-  :stables         => 1.5
-  else             => 2.3
 }
 
 // A point is inside a polygon if a line from it to the right crosses an odd number of sides.

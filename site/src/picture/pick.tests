@@ -1,4 +1,5 @@
 import ../rules/castle { Castle }
+import ../rules/forms { Form }
 import ../rules/grid { CellSet, column, row }
 import ./camera { Spot, point, spot }
 import ./growth { Growth }

@@ -9,18 +9,23 @@ import ../sketch { House, Sketch, Wall, round, spaced, square }
 
 pub const chimney_height = 3.15
 pub const axle_height = 2.45
+pub const hall_eaves = 1.55
 pub const hall_ridge = 2.7
+pub const stables_eaves = 1.1
 pub const stables_ridge = 1.95
 pub const chapel_ridge = 1.9
 pub const shed_ridge = 0.95
 pub const cloister_ridge = 1.625
+
+// This is about halfway up the thatch.
+pub const stables_mid_roof = stables_eaves + 0.4
 
 pub fn great_hall(edit sketch: Sketch, piece: Piece) {
   sketch.turn_to(piece.long_way())
   house = House {
     length: piece.length(),
     width: 2.0,
-    eaves: 1.55,
+    eaves: hall_eaves,
     ridge: hall_ridge,
     walls: stone,
     roof: tile,
@@ -45,7 +50,7 @@ pub fn stables(edit sketch: Sketch, piece: Piece) {
   house = House {
     length: 3.0,
     width: 2.0,
-    eaves: 1.1,
+    eaves: stables_eaves,
     ridge: stables_ridge,
     walls: plaster,
     roof: thatch,

@@ -11,6 +11,14 @@ pub const palace_peak = 5.7
 
 const keep_height = 2.9
 
+// An inset is measured in from the outer walls.
+const lookout_inset = 0.8  // This is to the lookout's parapet.
+const turret_inset = 0.2   // This is to a corner turret's middle.
+const turret_radius = 0.42
+
+// A turret has flat sides, so it reaches a little less far than its radius.
+const turret_reach = turret_inset + turret_radius - 0.02
+
 pub fn keep(edit sketch: Sketch, piece: Piece) {
   size = piece.size()
   for wall in sketch.masonry(oblong(size.x, size.y), 0.0, keep_height) {
@@ -26,28 +34,32 @@ pub fn keep(edit sketch: Sketch, piece: Piece) {
     sketch.windows(wall, keep_height + 0.35)
   }
 
-  sketch.prism(oblong(size.x - 1.6, size.y - 1.6), lookout_height - 0.2, lookout_height, stone)
+  parapet = inset_outline(size, lookout_inset)
+  sketch.prism(parapet, lookout_height - 0.2, lookout_height, stone)
   sketch.floor(oblong(size.x - 1.9, size.y - 1.9), color.paving, z: lookout_height)
   sketch.go_up()
-  outline = oblong(size.x - 1.6, size.y - 1.6)
-  for i, from in outline { sketch.merlons(from, outline[(i + 1) % 4], lookout_height) }
+  for i, from in parapet { sketch.merlons(from, parapet[(i + 1) % 4], lookout_height) }
 }
 
 // A keep's lookout and its turrets stand above the walk that runs between them.
-pub fn height_at(piece: Piece, place: Point) -> F64 {
+pub fn keep_height_at(piece: Piece, place: Point) -> F64 {
   (offset, half) = (place - piece.center(), piece.size() / 2.0)
   insets = [half.x - offset.x.abs(), half.y - offset.y.abs()]
-  if insets.all(it => it > 0.8) or insets.all(it => it < 0.6) {
+  if insets.all(it => it > lookout_inset) or insets.all(it => it < turret_reach) {
     lookout_height
   } else {
     keep_height
   }
 }
 
+fn inset_outline(size: Point, inset: F64) -> List<Point> {
+  oblong(size.x - 2.0 * inset, size.y - 2.0 * inset)
+}
+
 fn corner_turrets(edit sketch: Sketch, size: Point, roof: F64, walls: Color, cap: Color) {
-  for corner in oblong(size.x - 0.4, size.y - 0.4) {
+  for corner in inset_outline(size, turret_inset) {
     sketch.move_to(corner + corner * (0.05 / corner.length()))
-    sketch.shaft(round(0.42, sides: 9), roof - 0.15, roof + 0.85, paint: walls)
+    sketch.shaft(round(turret_radius, sides: 9), roof - 0.15, roof + 0.85, paint: walls)
     sketch.spire(round(0.54, sides: 9), roof + 0.82, roof + 1.9, cap)
     sketch.ball(spot(0.0, 0.0, roof + 1.9), 0.055, gold)
   }

@@ -16,6 +16,12 @@ pub const balcony_height = 3.0
 
 const radius = 0.92
 
+// These measure a great tower's top. An inset is in from the sides of its base.
+const gallery_overhang = 0.05
+const great_shaft_inset = 0.6
+const great_eaves_inset = 0.4
+const great_eaves_height = 4.25
+
 pub fn tower(edit sketch: Sketch, piece: Piece, castle: Castle) {
   for cell in piece.area.cells() {
     for other in beside(cell) {
@@ -69,18 +75,27 @@ pub fn great_tower(edit sketch: Sketch, piece: Piece) {
     corbels(edit sketch, wall)
   }
 
-  sketch.battlements(round(half + 0.05, sides: 16), great_gallery_height)
-  sketch.shaft(round(half - 0.6, sides: 16), great_gallery_height, 4.3)
+  sketch.battlements(round(half + gallery_overhang, sides: 16), great_gallery_height)
+  sketch.shaft(round(half - great_shaft_inset, sides: 16), great_gallery_height, 4.3)
   sketch.go_up()
-  sketch.spire(round(half - 0.4, sides: 16), 4.25, great_tower_peak, tile)
+  sketch.spire(
+    round(half - great_eaves_inset, sides: 16),
+    great_eaves_height,
+    great_tower_peak,
+    tile,
+  )
 }
 
 // How high a great tower stands over this place: its base, its gallery or its roof.
-pub fn height_at(piece: Piece, place: Point) -> F64 {
-  inset = piece.length() / 2.0 - (place - piece.center()).length()
-  if inset < -0.05 { return curtain_height }
-  if inset < 0.5 { return great_gallery_height }
-  4.25 + (great_tower_peak - 4.25) * (inset - 0.5) / (piece.length() / 2.0 - 0.5)
+pub fn great_tower_height_at(piece: Piece, place: Point) -> F64 {
+  half = piece.length() / 2.0
+  inset = half - (place - piece.center()).length()
+  if inset < -gallery_overhang { return curtain_height }
+
+  // The roof is taken for a plain cone, which begins between the eaves and the shaft beneath them.
+  rim = (great_eaves_inset + great_shaft_inset) / 2.0
+  if inset < rim { return great_gallery_height }
+  great_eaves_height + (great_tower_peak - great_eaves_height) * (inset - rim) / (half - rim)
 }
 
 pub fn wizards_tower(edit sketch: Sketch) {
