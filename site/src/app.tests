@@ -1,16 +1,13 @@
 import test_tabs { BrowserTab, css, open_blank_tab, wait }
 import ./helpers {
-  click_plan, closed_key, drag_on_plan, key_of, open_page, point_on_plan, starter_key, tally,
+  click_plan, closed_key, drag_on_plan, fort_key, fort_with_postern_key, key_of, link_to, names_on,
+  open_fort, open_page, point_on_plan, starter_key, tally,
 }
 
-import ./rules/code
 import ./rules/grid { CellSet, column, row }
 import ./rules/islands { drawn, thick_walls, two_courtyards }
 
 with test_tabs
-
-// The castle's name, and then each line of names in the key.
-fn names_on(tab: BrowserTab) -> List<Text> { tab.texts(css(".title h2, .key small")) }
 
 // README.md walks a newcomer through these clicks.
 test "a first visit's watch becomes a court, and is a watch again once a postern is cut" {
@@ -37,7 +34,7 @@ test "closing the wall makes a courtyard, which is gone as soon as a block is pr
 }
 
 test "two courtyards lose their names as soon as a gate joins them, and Undo gives those back" {
-  tab = open_page("/?castle={code.encode(drawn(two_courtyards))}")
+  tab = open_page(link_to(drawn(two_courtyards)))
   point_on_plan(tab, 9, 9)
   tab.pointer_down()
   expect key_of(tab).starts_with("Gatehouse: 8 blocks") and not key_of(tab).contains("Courtyard")
@@ -50,7 +47,7 @@ test "two courtyards lose their names as soon as a gate joins them, and Undo giv
 }
 
 test "a castle with thick walls has a bailey just while its great gate is clear and its wall whole" {
-  tab = open_page("/?castle={code.encode(drawn(thick_walls))}")
+  tab = open_page(link_to(drawn(thick_walls)))
   gated = "Great gatehouse: 18 blocks, Great tower: 36 blocks, Curtain wall:"
   expect key_of(tab) == "{gated} 42 blocks, Bailey: 33 squares"
   expect tab.texts(css(".title h2"))[0].ends_with(" Castle")
@@ -67,15 +64,11 @@ test "a castle with thick walls has a bailey just while its great gate is clear 
 }
 
 test "a back door leaves the bailey standing, until it's clicked shut or made wider" {
-  tab = open_page(
-    "/?castle={code.encode(drawn("####### #.....# #.....# #.....# ###.### .##.##."))}"
-  )
-  whole = "Gatehouse: 8 blocks, Turret: 4 blocks, Rampart: 11 blocks, Bailey: 15 squares"
-  with_door = whole.replace("11 blocks", "10 blocks, Postern: 1 square")
+  tab = open_fort()
   names = tab.texts(css(".key small"))
-  expect key_of(tab) == whole
+  expect key_of(tab) == fort_key
   click_plan(tab, 8, 5)
-  expect key_of(tab) == with_door and tab.texts(css(".key small"))[3] == "North postern"
+  expect key_of(tab) == fort_with_postern_key and tab.texts(css(".key small"))[3] == "North postern"
   expect tab.has_text(css(".toast"), "Postern discovered!")
   expect tab.attribute(css(".postern .fill"), "d") == "M8 5h1v1h-1z"
   expect tab.texts(css(".label.postern")) == ["4"]
@@ -84,9 +77,9 @@ test "a back door leaves the bailey standing, until it's clicked shut or made wi
   }
 
   click_plan(tab, 8, 5)
-  expect key_of(tab) == whole and tab.texts(css(".key small")) == names
+  expect key_of(tab) == fort_key and tab.texts(css(".key small")) == names
   tab.click("Undo")
-  expect key_of(tab) == with_door
+  expect key_of(tab) == fort_with_postern_key
   click_plan(tab, 7, 5)
   expect key_of(tab) == "Gatehouse: 8 blocks, Turret: 3 blocks, Rampart: 10 blocks"
 }
@@ -114,7 +107,7 @@ test "a postern between the royal seat's tiltyard and its market changes only th
 }
 
 test "the key lists three of eleven posterns, and the caption gives the others their numerals" {
-  tab = open_page("/?castle={code.encode(drawn("##.## . ".repeat(11), top: 0))}")
+  tab = open_page(link_to(drawn("##.## . ".repeat(11), top: 0)))
   expect names_on(tab).last() == "Middle postern, Middle postern II, Middle postern III and 8 more"
   expect [16, 18, 20].map(y => name_at(tab, 7, y))
     == ["Middle postern IX", "Middle postern X", "Middle postern XI"]
@@ -182,7 +175,7 @@ test "an island that's full of stone, of lone blocks or of posterns can still be
       "164 blocks · 153 named parts",
     ),
   )
-  tab = open_page("/?castle={code.encode(stones)}")
+  tab = open_page(link_to(stones))
   wait(1s)
   click_plan(tab, 0, 0)
   wait(1s)

@@ -1,6 +1,6 @@
 // Taking down a castle when the browser has no room for its copy.
-import test_tabs { BrowserTab, css, role }
-import ../helpers { click_plan, fort_key, key_of, open_fort, open_page, tally }
+import test_tabs { BrowserTab, css }
+import ../helpers { click_plan, fort_key, key_of, link_to, open_fort, open_page, tally }
 import ../rules/islands { drawn, fort }
 
 with test_tabs
@@ -76,11 +76,7 @@ fn open_with(room: Room) -> BrowserTab {
 }
 
 fn take_down(tab: BrowserTab, way: Way) {
-  if way == :link {
-    tab.visit("/?castle={code.encode(drawn("##.##"))}")
-  } else {
-    tab.click("Castles")
-  }
+  if way == :link { tab.visit(link_to(drawn("##.##"))) } else { tab.click("Castles") }
 
   match way {
     :clear => tab.click("Clear the island")

@@ -1,5 +1,5 @@
 import test_tabs { BrowserTab, TestColor, css, wait }
-import ../helpers { click_plan, drag_on_plan, open_page }
+import ../helpers { click_plan, drag_on_plan, names_on, open_page }
 
 with test_tabs
 
@@ -18,7 +18,7 @@ test "the same blocks give the same picture and names, in whatever order they're
   before = colors(tab)
   click_plan(tab, 10, 13)
   drag_on_plan(tab, [(9, 17), (10, 17), (10, 18), (9, 18)])
-  (picture, names) = (colors(tab), tab.texts(css(".title h2, .key small")))
+  (picture, names) = (colors(tab), names_on(tab))
   expect picture != before
 
   for _ in 0..2 { tab.click("Undo") }
@@ -27,5 +27,5 @@ test "the same blocks give the same picture and names, in whatever order they're
     wait(1s)
   }
 
-  expect colors(tab) == picture and tab.texts(css(".title h2, .key small")) == names
+  expect colors(tab) == picture and names_on(tab) == names
 }

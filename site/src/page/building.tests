@@ -1,6 +1,6 @@
-import test_tabs { role, wait }
+import test_tabs
 import ../helpers {
-  click_plan, closed_key, drag_on_plan, key_of, open_page, point_on_plan, starter_key, tally,
+  click_plan, closed_key, drag_on_plan, key_of, open_page, plan, point_on_plan, starter_key, tally,
 }
 
 with test_tabs
@@ -61,7 +61,6 @@ test "building goes on when the browser has no room to save" {
 
 test "a finger on the plan can't begin, steer or end the mouse's drag" {
   tab = open_page()
-  plan = role(:img, "Ground plan")
   point_on_plan(tab, 1, 1)
   tab.pointer_down()
   tab.finger_down(plan, 20.5, 3.5)
@@ -74,7 +73,7 @@ test "a finger on the plan can't begin, steer or end the mouse's drag" {
 
 test "the right button lays no stone on the plan" {
   tab = open_page()
-  tab.right_click(role(:img, "Ground plan"))
+  tab.right_click(plan)
   expect key_of(tab) == starter_key
 }
 

@@ -1,6 +1,7 @@
 import test_tabs { BrowserTab, css, open_tab }
 import ../helpers {
-  click_plan, closed_key, fort_key, key_of, open_fort, open_page, starter_key, tally,
+  click_plan, closed_key, fort_key, key_of, link_to, names_on, open_fort, open_page, starter_key,
+  store_castle, tally,
 }
 import ../rules/islands { drawn, fort }
 
@@ -14,21 +15,21 @@ test "a link shows the same castle, with the same names, in a friend's browser" 
   link = tab.copied() else ""
   friend = open_tab("/?{link.cut('?').1 else ""}", browser: "friend")
   expect key_of(friend) == closed_key
-  expect friend.texts(css(".title h2, .key small")) == tab.texts(css(".title h2, .key small"))
+  expect names_on(friend) == names_on(tab)
   expect not friend.address().contains("castle")
 }
 
 test "a link asks before it replaces someone's work" {
   tab = open_page()
   click_plan(tab, 10, 13)
-  tab.visit("/?castle={code.encode(CellSet.of([0]))}")
+  tab.visit(link_to(CellSet.of([0])))
   tab.click("Keep it")
   expect key_of(tab) == closed_key
 }
 
 test "a link to the castle that's standing asks nothing, and leaves nothing to undo or bring back" {
   tab = open_fort()
-  tab.visit("/?castle={code.encode(drawn(fort))}")
+  tab.visit(link_to(drawn(fort)))
   expect key_of(tab) == fort_key and tab.count(css("dialog")) == 0 and tab.is_disabled("Undo")
   tab.click("Castles")
   expect tab.is_visible("Clear the island") and not tab.is_visible("Bring back")
@@ -80,7 +81,7 @@ test "a castle that's taken down for a link in a new tab outlasts a click in the
   set_time_limit(120s)
   tab = open_page()
   click_plan(tab, 10, 13)
-  other = open_page("/?castle={code.encode(CellSet.of([0]))}")
+  other = open_page(link_to(CellSet.of([0])))
   other.click("Take it down")
   click_plan(tab, 2, 2)
   bring_back_closed_starter(tab)
@@ -91,7 +92,7 @@ type TakeDown = clear | visit | link
 type Sequel = reload | other_tab | more_links
 
 fn open_link_to(tab: BrowserTab, stones: CellSet) {
-  tab.visit("/?castle={code.encode(stones)}")
+  tab.visit(link_to(stones))
   agree_if_asked(tab)
 }
 
@@ -110,7 +111,7 @@ test "a castle can be got back, however it was taken down and whatever happened 
 
   match sequel {
     :reload => tab.reload()
-    :other_tab => tab.store(:local, "stones", "\"{code.encode(CellSet.of([1]))}\"")
+    :other_tab => store_castle(tab, CellSet.of([1]))
     :more_links => for count in 2..5 { open_link_to(tab, CellSet.matching(cell => cell < count)) }
   }
 

@@ -1,10 +1,8 @@
 // Which fingers draw, and which only look.
-import test_tabs { BrowserTab, css, role }
-import ../helpers { drag_on_plan, fort_key, key_of, open_fort, tally }
+import test_tabs { BrowserTab, css }
+import ../helpers { drag_on_plan, fort_key, island, key_of, open_fort, plan, tally }
 
 with test_tabs
-
-const plan = role(:img, "Ground plan")
 
 fn expect_untouched(tab: BrowserTab) { expect key_of(tab) == fort_key and tab.is_disabled("Undo") }
 
@@ -81,7 +79,7 @@ fn touch(tab: BrowserTab, spot: Spot, finger: Int, is_moving: Bool = false) {
   along = F64(finger - 1) + if is_moving { 3.0 } else { 0.0 }
   (target, x, y) = match spot {
     :plan => (plan, 6.5 + along, 4.5 + F64(finger))
-    :island => (css("#life"), 300.0 + 30.0 * along, 500.0 + 30.0 * F64(finger))
+    :island => (island, 300.0 + 30.0 * along, 500.0 + 30.0 * F64(finger))
     :elsewhere => (css(".guidebook"), 10.0 + 30.0 * along, 600.0 + 20.0 * F64(finger))
   }
 

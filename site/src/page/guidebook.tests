@@ -1,6 +1,7 @@
 import test_tabs { css }
-import ../helpers { click_plan, drag_on_plan, open_page, point_on_plan }
-import ../rules/code
+import ../helpers {
+  click_plan, drag_on_plan, key_of, link_to, open_page, point_on_plan, store_castle, tally,
+}
 import ../rules/guide
 import ../rules/islands { drawn, three_posterns }
 
@@ -55,16 +56,16 @@ test "someone who had found all 29 forms keeps them, and is shown the postern's 
 }
 
 test "opening a link to a castle with posterns discovers nothing" {
-  tab = open_page("/?castle={code.encode(drawn(three_posterns))}")
-  expect helpers.key_of(tab).ends_with("Postern: 3 squares, Bailey: 25 squares")
+  tab = open_page(link_to(drawn(three_posterns)))
+  expect key_of(tab).ends_with("Postern: 3 squares, Bailey: 25 squares")
   expect tab.texts(css(".key small"))[3] == "North postern, West postern, East postern"
   expect tab.is_visible("Forms found: 0 of 30")
 }
 
 test "laying its last block discovers the great tower, and opening a link to it doesn't" {
-  tab = open_page("/?castle={code.encode(drawn("###..### ######## ###..###"))}")
-  expect helpers.key_of(tab).starts_with("Great tower") and tab.is_visible("Forms found: 0 of 30")
-  tab.store(:local, "stones", "\"{code.encode(drawn("###..### ######## ###..##."))}\"")
+  tab = open_page(link_to(drawn("###..### ######## ###..###")))
+  expect key_of(tab).starts_with("Great tower") and tab.is_visible("Forms found: 0 of 30")
+  store_castle(tab, drawn("###..### ######## ###..##."))
   click_plan(tab, 12, 7)
   tab.click("Forms found: 1 of 30")
   expect tab.texts(css(".found h3")) == ["Great tower"]
@@ -91,7 +92,7 @@ test "turning the page in the middle of a drag doesn't leave the drag stuck" {
   tab.pointer_down()
   tab.press_in("Plan", "right")
   tab.pointer_up()
-  expect helpers.tally(tab) == "35 blocks · 9 named parts"
+  expect tally(tab) == "35 blocks · 9 named parts"
 }
 
 test "pointing at a line of the key lights up just its parts" {

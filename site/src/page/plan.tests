@@ -1,14 +1,11 @@
 import test_tabs { BoundingBox, BrowserTab, css, role }
-import ../helpers { click_plan, open_page, tally }
+import ../helpers { click_plan, link_to, open_page, plan, store_castle, tally }
 import ../rules/castle { Castle }
-import ../rules/code
 import ../rules/grid { Cell, CellSet, column, row }
 import ../rules/islands { big_towers, citadel, doodle, drawn, thick_walls, wards }
 import ../rules/samples { Sample }
 
 with test_tabs
-
-const plan = role(:img, "Ground plan")
 
 // Points where a cell was when the plan had this box. Pointing at the plan itself would follow it,
 // and would scroll it into view.
@@ -34,7 +31,7 @@ test "the plan stays put as the key empties and fills, in any window and however
   set_time_limit(120s)
   (width, height) = each((1280, 800), (1280, 600), (390, 700))
   rows_hidden = each(2.0, 19.0)
-  tab = open_page("/?castle={code.encode(CellSet.drawn(["#.##.###.##", "..##.###"], top: 20))}")
+  tab = open_page(link_to(CellSet.drawn(["#.##.###.##", "..##.###"], top: 20)))
   tab.resize(width, height)
   unscrolled = tab.bounding_box(plan)
   tab.scroll_by(role(:tab, "Help"), 0.0, unscrolled.y + unscrolled.height * rows_hidden / 22.0)
@@ -78,7 +75,7 @@ fn letter_boxes(tab: BrowserTab) -> List<BoundingBox> {
 }
 
 test "the gatehouse's label has a plate under it, and the opening shows above and below" {
-  tab = open_page("/?castle={code.encode(drawn("##.## ##.##"))}")
+  tab = open_page(link_to(drawn("##.## ##.##")))
   (label, opening) = (letter_boxes(tab)[0], tab.bounding_box(css(".opening")))
   expect tab.texts(css(".label")) == ["1 Gatehouse"] and label.overlaps(opening)
   expect tab.count(css(".opening ~ .plate.gatehouse")) == 1
@@ -117,7 +114,7 @@ test "every pale label lies on its own part's stone or on a plate, and no plate 
   doodles = List.filled_by(8, i => if i % 2 == 0 { doodle(u32(i)) } else { wards(u32(i)) })
   citadels = [drawn(big_towers), drawn(thick_walls)] + List.filled_by(6, i => citadel(u32(i)))
   for stones in [many_gates] + Sample.all.map(it => it.stones()) + doodles + citadels {
-    tab.store(:local, "stones", "\"{code.encode(stones)}\"")
+    store_castle(tab, stones)
     castle = Castle.of(stones)
     (paper, labels, plates) = (tab.bounding_box(plan), letter_boxes(tab), boxes(tab, ".plate"))
     expect labels.size == castle.parts.size

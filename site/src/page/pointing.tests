@@ -1,17 +1,13 @@
 import test_tabs { BrowserTab, css, wait }
-import ../helpers { closed_key, key_of, open_page, starter_key, tally }
-import ../picture/camera { Camera, Spot, point, spot }
+import ../helpers {
+  canvas_middle, click_plan, closed_key, drag_on_plan, island, key_of, open_page, pixel_of,
+  starter_key, tally,
+}
+import ../picture/camera { Camera, point, spot }
 import ../rules/code
 import ../rules/grid { CellSet, cell_at }
 
 with test_tabs
-
-const island = css("#life")
-
-// Where a spot is on the canvas, which is 896 by 800 pixels in these tests.
-fn pixel(aim: Spot, seen_by: Camera = Camera()) -> Point {
-  point(448.0, 400.0) + seen_by.project(aim) * (896.0 / 29.5)
-}
 
 fn aim_at(tab: BrowserTab, it: Point) { tab.point_at(island, it.x, it.y) }
 
@@ -32,21 +28,21 @@ fn is_grass(tab: BrowserTab, it: Point) -> Bool {
 
 test "the yard is paved while its wall is closed, and is grass once it's opened" {
   tab = open_page()
-  yard = pixel(spot(9.25, 9.25, 0.0))
+  yard = pixel_of(spot(9.25, 9.25, 0.0))
   expect is_grass(tab, yard)
-  click(tab, pixel(spot(10.4, 13.7, 0.0)))
+  click(tab, pixel_of(spot(10.4, 13.7, 0.0)))
   expect key_of(tab) == closed_key and not is_grass(tab, yard)
-  click(tab, pixel(spot(7.5, 7.5, 0.95)))
+  click(tab, pixel_of(spot(7.5, 7.5, 0.95)))
   expect key_of(tab) == starter_key and is_grass(tab, yard)
 }
 
 test "a postern shows a wooden door, and a click on that lays a block" {
   tab = open_page()
-  helpers.click_plan(tab, 10, 13)
-  click(tab, pixel(spot(10.5, 7.5, 0.95)))
+  click_plan(tab, 10, 13)
+  click(tab, pixel_of(spot(10.5, 7.5, 0.95)))
   expect key_of(tab).ends_with("Postern: 1 square, Bailey: 35 squares")
   wait(2s)
-  door = pixel(spot(10.45, 7.82, 0.3))
+  door = pixel_of(spot(10.45, 7.82, 0.3))
   color = tab.color_at(css("#scene"), door.x, door.y)
   expect color.r < 140 and color.r > color.g + 20 and color.g > color.b
   click(tab, door)
@@ -56,24 +52,24 @@ test "a postern shows a wooden door, and a click on that lays a block" {
 test "a click on the top of the inviting ghost fills the gap" {
   tab = open_page()
   wait(2s)
-  click(tab, pixel(spot(10.2, 13.2, 0.6)))
+  click(tab, pixel_of(spot(10.2, 13.2, 0.6)))
   expect key_of(tab) == closed_key
 }
 
 test "a drag lays a wall, and a drag along its top takes it down" {
   tab = open_page()
-  drag(tab, pixel(spot(5.5, 17.5, 0.0)), pixel(spot(11.5, 17.5, 0.0)))
+  drag(tab, pixel_of(spot(5.5, 17.5, 0.0)), pixel_of(spot(11.5, 17.5, 0.0)))
   expect tally(tab) == "42 blocks · 10 named parts"
-  expect not is_grass(tab, pixel(spot(8.5, 17.5, 0.95)))
-  drag(tab, pixel(spot(11.5, 17.5, 0.95)), pixel(spot(5.5, 17.5, 0.95)))
+  expect not is_grass(tab, pixel_of(spot(8.5, 17.5, 0.95)))
+  drag(tab, pixel_of(spot(11.5, 17.5, 0.95)), pixel_of(spot(5.5, 17.5, 0.95)))
   expect key_of(tab) == starter_key
 }
 
 test "a second click in the same place takes the block away again" {
   tab = open_page()
-  click(tab, pixel(spot(16.5, 16.5, 0.0)))
+  click(tab, pixel_of(spot(16.5, 16.5, 0.0)))
   expect tab.attribute(css(".waystone .fill"), "d") == "M16 16h1v1h-1z"
-  click(tab, pixel(spot(16.5, 16.5, 0.0)))
+  click(tab, pixel_of(spot(16.5, 16.5, 0.0)))
   expect key_of(tab) == starter_key
 }
 
@@ -82,7 +78,7 @@ test "a click lands where it's aimed after the view has turned and moved" {
   tab.click("Turn right")
   wait(2s)
   drag(tab, point(800.0, 80.0), point(760.0, 110.0))
-  click(tab, pixel(spot(16.5, 16.5, 0.0), seen_by: Camera(yaw: 2.02)) + point(-40.0, 30.0))
+  click(tab, pixel_of(spot(16.5, 16.5, 0.0), seen_by: Camera(yaw: 2.02)) + point(-40.0, 30.0))
   expect tab.attribute(css(".waystone .fill"), "d") == "M16 16h1v1h-1z"
 }
 
@@ -123,7 +119,7 @@ test "a space bar that's held down changes one block, however often it repeats" 
 
 test "a finger on the island gives up the mouse's drag there" {
   tab = open_page()
-  aim_at(tab, pixel(spot(16.5, 16.5, 0.0)))
+  aim_at(tab, pixel_of(spot(16.5, 16.5, 0.0)))
   tab.pointer_down()
   expect key_of(tab) != starter_key
   tab.finger_down(island, 400.0, 560.0)
@@ -134,7 +130,7 @@ test "a finger on the island gives up the mouse's drag there" {
 
 test "a finger that sets off up or down the island draws, since there's nothing there to scroll" {
   tab = open_page()
-  (from, to) = (pixel(spot(19.5, 14.5, 0.0)), pixel(spot(19.5, 19.5, 0.0)))
+  (from, to) = (pixel_of(spot(19.5, 14.5, 0.0)), pixel_of(spot(19.5, 19.5, 0.0)))
   tab.finger_down(island, from.x, from.y)
   tab.finger_move(island, to.x, to.y)
   tab.finger_up()
@@ -149,7 +145,7 @@ test "a pinch zooms about its middle, and a click still lands where it's aimed" 
   tab.finger_move(island, 548.0, 400.0, finger: 2)
   tab.finger_up(finger: 2)
   tab.finger_up()
-  click(tab, pixel(spot(14.5, 16.5, 0.0)) * 2.0 - point(448.0, 400.0))
+  click(tab, pixel_of(spot(14.5, 16.5, 0.0)) * 2.0 - canvas_middle)
   expect tab.attribute(css(".waystone .fill"), "d") == "M14 16h1v1h-1z"
 }
 
@@ -169,8 +165,8 @@ test "a click lands where it's aimed after each of the toolbar's changes of view
   tab = open_page()
   tab.click(button)
   wait(2s)
-  middle = point(448.0, 400.0)
-  click(tab, middle + (pixel(spot(16.5, 16.5, 0.0), seen_by: seen_by) - middle) * zoom)
+  unzoomed = pixel_of(spot(16.5, 16.5, 0.0), seen_by: seen_by)
+  click(tab, canvas_middle + (unzoomed - canvas_middle) * zoom)
   expect tab.attribute(css(".waystone .fill"), "d") == "M16 16h1v1h-1z"
 }
 
@@ -179,7 +175,7 @@ test "Show all brings back the first view" {
   drag(tab, point(800.0, 80.0), point(700.0, 160.0))
   tab.click("Zoom in")
   tab.click("Show all")
-  click(tab, pixel(spot(16.5, 16.5, 0.0)))
+  click(tab, pixel_of(spot(16.5, 16.5, 0.0)))
   expect tab.attribute(css(".waystone .fill"), "d") == "M16 16h1v1h-1z"
 }
 
@@ -208,7 +204,7 @@ fn expect_click_on_ghost(tab: BrowserTab) {
 test "after a click on top of a wall, the ghost shows where a second click would go" {
   tab = open_page()
   wait(2s)
-  click(tab, pixel(spot(10.5, 7.5, 0.95)))
+  click(tab, pixel_of(spot(10.5, 7.5, 0.95)))
   expect_click_on_ghost(tab)
 }
 
@@ -216,9 +212,9 @@ test "a click goes where the ghost is, whatever has changed under the resting po
   set_time_limit(120s)
   key = each("q", "e", "t", "ctrl+z")
   tab = open_page()
-  helpers.drag_on_plan(tab, [(16, 15), (17, 15), (17, 16), (16, 16)])
+  drag_on_plan(tab, [(16, 15), (17, 15), (17, 16), (16, 16)])
   wait(2s)
-  aim_at(tab, pixel(spot(17.0, 16.0, 3.5)))
+  aim_at(tab, pixel_of(spot(17.0, 16.0, 3.5)))
   tab.press(key)
   expect_click_on_ghost(tab)
   expect_click_on_ghost(tab)
@@ -226,10 +222,10 @@ test "a click goes where the ghost is, whatever has changed under the resting po
 
 test "the arrow keys take the cursor from a resting pointer, until that moves again" {
   tab = open_page()
-  aim_at(tab, pixel(spot(16.5, 16.5, 0.0)))
+  aim_at(tab, pixel_of(spot(16.5, 16.5, 0.0)))
   tab.press_in(island, "right")
   wait(1s)
   expect ghost_cell(tab) == cell_at(17, 16)
-  aim_at(tab, pixel(spot(16.6, 16.5, 0.0)))
+  aim_at(tab, pixel_of(spot(16.6, 16.5, 0.0)))
   expect ghost_cell(tab) == cell_at(16, 16)
 }

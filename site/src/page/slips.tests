@@ -1,13 +1,8 @@
 // A hand that presses one square of the plan seldom keeps quite still.
-import test_tabs { BrowserTab, css, role }
-import ../helpers { fort_key, key_of, open_fort, tally }
+import test_tabs { BrowserTab, css }
+import ../helpers { fort_key, fort_with_postern_key, key_of, open_fort, plan, tally }
 
 with test_tabs
-
-const plan = role(:img, "Ground plan")
-
-const postern_key =
-  "Gatehouse: 8 blocks, Turret: 4 blocks, Rampart: 10 blocks, Postern: 1 square, Bailey: 15 squares"
 
 type Hand = mouse | finger
 
@@ -37,7 +32,7 @@ test "a press at a square's edge that slips into the next cuts a postern, and a 
   tab = open_for(hand)
   for slip in [1.0, 3.0] {
     slide(tab, hand, 9.0 - 0.6 * pixel(tab), 5.5, slip * pixel(tab), 0.0)
-    expect key_of(tab) == postern_key and tally(tab).starts_with("22 blocks")
+    expect key_of(tab) == fort_with_postern_key and tally(tab).starts_with("22 blocks")
     tab.click("Undo")
   }
 
@@ -83,5 +78,5 @@ test "a finger that was down when the guidebook's page turned doesn't make a dra
   tab.finger_up()
   tab.click("Plan")
   slide(tab, :finger, 9.0 - 0.6 * pixel(tab), 5.5, 3.0 * pixel(tab), 0.0)
-  expect key_of(tab) == postern_key
+  expect key_of(tab) == fort_with_postern_key
 }

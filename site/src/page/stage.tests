@@ -1,5 +1,5 @@
 import test_tabs { BrowserTab, TestColor, css, wait }
-import ../helpers { drag_on_plan, open_page }
+import ../helpers { drag_on_plan, island, open_page, pixel_of, pixels_per_cell }
 import ../picture/camera { Camera, point, spot }
 
 with test_tabs
@@ -7,9 +7,9 @@ with test_tabs
 // Whether the upper canvas shows the coat of the archer on the starter's west tower.
 fn shows_archer(tab: BrowserTab) -> Bool {
   wait(4s)
-  feet = Camera().project(spot(6.0, 7.0, 2.45) + (Camera().nearer() * 0.66).at(0.0))
-  coat = point(448.0, 400.0) + (feet - point(0.0, 0.2)) * (896.0 / 29.5)
-  color = tab.color_at(css("#life"), coat.x, coat.y)
+  feet = pixel_of(spot(6.0, 7.0, 2.45) + (Camera().nearer() * 0.66).at(0.0))
+  coat = feet - point(0.0, 0.2) * pixels_per_cell
+  color = tab.color_at(island, coat.x, coat.y)
   (color.r, color.g, color.b) == (0x2f, 0x7a, 0x48)
 }
 
@@ -28,8 +28,8 @@ test "a resident is hidden by a building in front of them, and leaves with their
 // A column of pixels through the flag of the starter's west tower.
 fn flag_colors(tab: BrowserTab) -> List<TestColor> {
   wait(2s)
-  pole = point(448.0, 400.0) + Camera().project(spot(6.0, 7.0, 4.5)) * (896.0 / 29.5)
-  List.filled_by(8, i => tab.color_at(css("#life"), pole.x + 11.0, pole.y - 10.0 - F64(i)))
+  pole = pixel_of(spot(6.0, 7.0, 4.5))
+  List.filled_by(8, i => tab.color_at(island, pole.x + 11.0, pole.y - 10.0 - F64(i)))
 }
 
 test "flags wave, unless the person has asked for less motion" {
@@ -44,7 +44,7 @@ test "a tower takes a moment to rise, unless the person has asked for less motio
   is_calm = each(false, true)
   tab = open_page()
   tab.set_reduced_motion(is_calm)
-  roof = point(448.0, 400.0) + Camera().project(spot(18.0, 19.0, 3.6)) * (896.0 / 29.5)
+  roof = pixel_of(spot(18.0, 19.0, 3.6))
   drag_on_plan(tab, [(17, 18), (18, 18), (18, 19), (17, 19)])
   wait(250ms)
   at_first = tab.color_at(css("#scene"), roof.x, roof.y)

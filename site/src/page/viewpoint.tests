@@ -1,13 +1,10 @@
 import test_tabs { BrowserTab, css, wait }
-import ../helpers { open_page }
-import ../rules/code
+import ../helpers { island, link_to, open_page }
 import ../rules/grid { CellSet }
 
 with test_tabs
 
-const island = css("#life")
-
-fn open_empty_island() -> BrowserTab { open_page("/?castle={code.encode(CellSet())}") }
+fn open_empty_island() -> BrowserTab { open_page(link_to(CellSet())) }
 
 fn press_each(tab: BrowserTab, keys: [Str], times: Int = 1) {
   for key in keys {
