@@ -4,6 +4,7 @@ import ./helpers {
   open_fort, open_page, point_on_plan, starter_key, tally,
 }
 
+import ./page/menu_helpers { choose }
 import ./rules/grid { CellSet, column, row }
 import ./rules/islands { drawn, thick_walls, two_courtyards }
 
@@ -92,8 +93,7 @@ fn name_at(tab: BrowserTab, x: Int, y: Int) -> Text {
 
 test "a postern between the royal seat's tiltyard and its market changes only the tiltyard" {
   tab = open_page()
-  tab.click("Castles")
-  tab.click("Visit a royal seat")
+  choose(tab, "Visit a royal seat")
   whole = key_of(tab)
   expect whole.contains("Tiltyard: 35 squares")
   click_plan(tab, 11, 16)

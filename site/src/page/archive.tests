@@ -1,11 +1,14 @@
 // Taking down a castle when the browser has no room for its copy.
 import test_tabs { BrowserTab, css }
-import ../helpers { click_plan, fort_key, key_of, link_to, open_fort, open_page, tally }
+import ../helpers { click_plan, fort_key, key_of, open_fort, open_page, tally }
 import ../rules/islands { drawn, fort }
+import ./menu_helpers { Way, begin_taking_down, offered, take_down }
 
 with test_tabs
 
 const for_good = "Take it down for good"
+const fort_label = "Hartcombe Fort, 23 blocks"
+const wall_label = "Thornmarch Wall, 3 blocks"
 
 // This is all that Chromium lets a site keep, counting the keys.
 const quota = 5 * 1024 * 1024
@@ -18,24 +21,18 @@ fn fill_storage(tab: BrowserTab, room: Int = 0) {
   tab.store(:local, "filler", "x".repeat(quota - used - room))
 }
 
-fn clear(tab: BrowserTab) {
-  tab.click("Castles")
-  tab.click("Clear the island")
-  tab.click("Take it down")
-}
-
 test "with storage full, the castle stands until its owner agrees to lose it" {
   set_time_limit(120s)
   tab = open_fort()
   fill_storage(tab)
-  clear(tab)
+  take_down(tab, :clear)
   expect key_of(tab) == fort_key
   expect tab.has_text(css("dialog"), "Take down Hartcombe Fort for good?")
   expect tab.has_text(css("dialog"), "can’t keep a copy")
   tab.click("Keep it")
   tab.reload()
   expect key_of(tab) == fort_key
-  clear(tab)
+  take_down(tab, :clear)
   tab.click(for_good)
   expect tab.is_visible("An Empty Island")
   tab.reload()
@@ -46,7 +43,7 @@ test "Undo brings back a castle that was taken down for good, and Redo doesn't a
   set_time_limit(120s)
   tab = open_fort()
   fill_storage(tab)
-  clear(tab)
+  take_down(tab, :clear)
   tab.click(for_good)
   tab.click("Undo")
   expect key_of(tab) == fort_key and tally(tab).starts_with("23 blocks")
@@ -54,7 +51,6 @@ test "Undo brings back a castle that was taken down for good, and Redo doesn't a
   expect tab.is_visible("An Empty Island") and tab.count(css("dialog")) == 0
 }
 
-type Way = clear | visit | link | bring_back
 type Room = plenty | none_left | too_little | refused
 
 fn store_copy(tab: BrowserTab, rows: Str) {
@@ -75,31 +71,6 @@ fn open_with(room: Room) -> BrowserTab {
   tab
 }
 
-fn take_down(tab: BrowserTab, way: Way) {
-  if way == :link { tab.visit(link_to(drawn("##.##"))) } else { tab.click("Castles") }
-
-  match way {
-    :clear => tab.click("Clear the island")
-    :visit => tab.click("Visit an island abbey")
-    :link => {}
-    :bring_back => {
-      tab.click("Bring back")
-      tab.click(css("[role=menuitem]", showing: ", 3 blocks"))
-    }
-  }
-
-  tab.click("Take it down")
-}
-
-// The sizes of the castles that Bring back offers, as in "23 blocks, 3 blocks".
-fn offered(tab: BrowserTab) -> Text {
-  tab.click("Castles")
-  if tab.is_visible("Bring back") { tab.click("Bring back") }
-  labels = tab.texts(css("[role=menuitem]", showing: "block"))
-  while tab.is_visible("Clear the island") { tab.press("escape") }
-  labels.map(label => (label.cut(',').1 else "").trim()).join(", ")
-}
-
 test "however a castle is taken down, it can be brought back after a reload, or its owner is asked" {
   set_time_limit(240s)
   (way, room) = (Way.all[each(0..4)], Room.all[each(0..4)])
@@ -108,7 +79,7 @@ test "however a castle is taken down, it can be brought back after a reload, or 
   if room == :plenty {
     expect tab.count(css("dialog")) == 0 and key_of(tab) != fort_key
     tab.reload()
-    expect offered(tab) == "23 blocks, 3 blocks"
+    expect offered(tab) == [fort_label, wall_label]
     return
   }
 
@@ -118,14 +89,14 @@ test "however a castle is taken down, it can be brought back after a reload, or 
   take_down(tab, way)
   expect key_of(tab) == fort_key
   tab.click(for_good)
-  expect key_of(tab) != fort_key and offered(tab) == "3 blocks"
+  expect key_of(tab) != fort_key and offered(tab) == [wall_label]
 }
 
 test "agreeing to lose a castle doesn't give up what another tab has built meanwhile" {
   set_time_limit(120s)
   tab = open_with(:none_left)
   other = open_page()
-  clear(tab)
+  take_down(tab, :clear)
   click_plan(other, 1, 1)
   tab.click(for_good)
   expect tally(tab).starts_with("24 blocks")
@@ -136,8 +107,7 @@ test "agreeing to lose a castle doesn't give up what another tab has built meanw
 test "a double click on the first question, or Enter twice, doesn't answer the second" {
   set_time_limit(120s)
   tab = open_with(:none_left)
-  tab.click("Castles")
-  tab.click("Clear the island")
+  begin_taking_down(tab, :clear)
   if each(true, false) {
     tab.double_click("Take it down")
   } else {
@@ -153,23 +123,24 @@ test "a castle that's under Bring back already is taken down with one question, 
   tab = open_fort()
   store_copy(tab, fort)
   fill_storage(tab)
-  clear(tab)
+  take_down(tab, :clear)
   tab.reload()
-  expect tab.is_visible("An Empty Island") and offered(tab) == "23 blocks"
+  expect tab.is_visible("An Empty Island") and offered(tab) == [fort_label]
 }
 
 test "once there's room again there's one question, and other tabs' copies are kept too" {
   set_time_limit(120s)
   tab = open_fort()
   fill_storage(tab)
-  clear(tab)
+  take_down(tab, :clear)
   tab.click("Keep it")
-  expect offered(tab) == ""
+  expect offered(tab) == []
   tab.store(:local, "filler", none)
   store_copy(tab, "###")
-  clear(tab)
+  take_down(tab, :clear)
   tab.reload()
-  expect offered(tab) == "23 blocks, 3 blocks" and tab.stored_keys(:local) == ["archive", "stones"]
+  expect offered(tab) == [fort_label, wall_label]
+    and tab.stored_keys(:local) == ["archive", "stones"]
 }
 
 test "a damaged Bring back with no room to set it aside doesn't pass for a copy" {
@@ -177,7 +148,7 @@ test "a damaged Bring back with no room to set it aside doesn't pass for a copy"
   tab = open_fort()
   tab.store(:local, "archive", "?".repeat(1000))
   fill_storage(tab, room: 200)
-  clear(tab)
+  take_down(tab, :clear)
   expect tab.is_visible(for_good)
   tab.reload()
   expect key_of(tab) == fort_key

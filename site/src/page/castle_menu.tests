@@ -4,14 +4,14 @@ import ../helpers {
   store_castle, tally,
 }
 import ../rules/islands { drawn, fort }
+import ./menu_helpers { Way, begin_taking_down, choose, choose_to_bring_back, offered, take_down }
 
 with test_tabs
 
 test "a link shows the same castle, with the same names, in a friend's browser" {
   tab = open_page()
   click_plan(tab, 10, 13)
-  tab.click("Castles")
-  tab.click("Copy a link to this castle")
+  choose(tab, "Copy a link to this castle")
   link = tab.copied() else ""
   friend = open_tab("/?{link.cut('?').1 else ""}", browser: "friend")
   expect key_of(friend) == closed_key
@@ -22,7 +22,7 @@ test "a link shows the same castle, with the same names, in a friend's browser" 
 test "a link asks before it replaces someone's work" {
   tab = open_page()
   click_plan(tab, 10, 13)
-  tab.visit(link_to(CellSet.of([0])))
+  begin_taking_down(tab, :link)
   tab.click("Keep it")
   expect key_of(tab) == closed_key
 }
@@ -44,9 +44,7 @@ test "a damaged link changes nothing" {
 test "a cleared island can be brought back" {
   tab = open_page()
   click_plan(tab, 10, 13)
-  tab.click("Castles")
-  tab.click("Clear the island")
-  tab.click("Take it down")
+  take_down(tab, :clear)
   expect tab.is_visible("An Empty Island") and tally(tab) == "0 blocks · 0 named parts"
   tab.click("Undo")
   expect key_of(tab) == closed_key
@@ -54,22 +52,15 @@ test "a cleared island can be brought back" {
 
 test "the abbey's key lists all that stands there" {
   tab = open_page()
-  tab.click("Castles")
-  tab.click("Visit an island abbey")
+  choose(tab, "Visit an island abbey")
   expect key_of(tab)
     == "Lighthouse: 4 blocks, Cloister: 48 blocks, Great hall: 10 blocks, "
       + "Chapel: 7 blocks, Windmill: 5 blocks, Turret: 3 blocks, Rampart: 24 blocks, "
       + "Stone circle: 4 blocks, Herb garden: 16 squares, Orchard: 49 squares"
 }
 
-fn open_archive(tab: BrowserTab) {
-  tab.click("Castles")
-  tab.click("Bring back")
-}
-
 fn bring_back_closed_starter(tab: BrowserTab) {
-  open_archive(tab)
-  tab.click(css("[role=menuitem]", showing: "36 blocks"))
+  choose_to_bring_back(tab, 36)
   agree_if_asked(tab)
 }
 
@@ -88,7 +79,6 @@ test "a castle that's taken down for a link in a new tab outlasts a click in the
   expect key_of(tab) == closed_key and key_of(other) == closed_key
 }
 
-type TakeDown = clear | visit | link
 type Sequel = reload | other_tab | more_links
 
 fn open_link_to(tab: BrowserTab, stones: CellSet) {
@@ -98,17 +88,10 @@ fn open_link_to(tab: BrowserTab, stones: CellSet) {
 
 test "a castle can be got back, however it was taken down and whatever happened next" {
   set_time_limit(120s)
-  (way, sequel) = (TakeDown.all[each(0..3)], Sequel.all[each(0..3)])
+  (way, sequel) = (each(Way.clear, Way.visit, Way.link), Sequel.all[each(0..3)])
   tab = open_page()
   click_plan(tab, 10, 13)
-  if way == :link {
-    open_link_to(tab, CellSet.of([0]))
-  } else {
-    tab.click("Castles")
-    tab.click(if way == :clear { "Clear the island" } else { "Visit an island abbey" })
-    tab.click("Take it down")
-  }
-
+  take_down(tab, way)
   match sequel {
     :reload => tab.reload()
     :other_tab => store_castle(tab, CellSet.of([1]))
@@ -124,7 +107,5 @@ test "each castle that was taken down is listed once, latest first, but no ready
   tab = open_page()
   (one, two) = (CellSet.of([0]), CellSet.of([0, 1]))
   for stones in [two, one, two, Sample.abbey.stones(), CellSet()] { open_link_to(tab, stones) }
-  open_archive(tab)
-  expect tab.texts(css("[role=menuitem]", showing: "block"))
-    == ["Ashcliff Wall, 2 blocks", "Ashcliff Stones, 1 block"]
+  expect offered(tab) == ["Ashcliff Wall, 2 blocks", "Ashcliff Stones, 1 block"]
 }

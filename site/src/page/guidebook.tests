@@ -1,9 +1,10 @@
-import test_tabs { css }
+import test_tabs { BrowserTab, css }
 import ../helpers {
   click_plan, drag_on_plan, key_of, link_to, open_page, point_on_plan, store_castle, tally,
 }
 import ../rules/guide
 import ../rules/islands { drawn, three_posterns }
+import ./menu_helpers { choose }
 
 with test_tabs
 
@@ -20,33 +21,36 @@ test "a discovery is announced once, moves the hint on, and outlasts the stone a
 
 test "a drag discovers only what it leaves standing, and a visit discovers nothing" {
   tab = open_page()
-  tab.click("Castles")
-  tab.click("Visit an island abbey")
+  choose(tab, "Visit an island abbey")
   drag_on_plan(tab, [(1, 1), (4, 1)])
   tab.click("Forms found: 1 of 30")
   expect tab.texts(css(".found h3")) == ["Rampart"]
 }
 
-const first_25 = "waystone courtyard rampart tower gatehouse turret keep bailey well stables "
+// The forms as people's browsers have saved them, in the guidebook's order. These are written out
+// so that renaming a form, which would lose that discovery, fails a test.
+const saved_names = "waystone courtyard rampart tower gatehouse turret keep bailey well stables "
   + "great_hall bastion windmill chapel stone_circle cloister herb_garden lighthouse moat "
-  + "wizards_tower tiltyard market orchard secret_garden palace"
+  + "wizards_tower tiltyard market orchard secret_garden palace forebuilding great_tower "
+  + "curtain_wall great_gatehouse"
 
-test "someone who had found all 25 forms keeps them, and is shown the hint for a new one" {
+fn open_having_found(count: Int) -> BrowserTab {
   tab = open_page()
-  names = first_25.words().list().map(name => "\"{name}\"").join(",")
+  names = saved_names.words().list()[..count].map(name => "\"{name}\"").join(",")
   tab.store(:local, "discoveries", "\{\"names\":[{names}]}")
   tab.reload()
+  tab
+}
+
+test "saved discoveries are kept, and the hint is for the first form that's still to find" {
+  tab = open_having_found(25)
   expect tab.texts(css(".hint")) == [guide.hint(:forebuilding)]
   tab.click("Forms found: 25 of 30")
   expect tab.count(css(".found")) == 25 and tab.count(css(".undiscovered")) == 5
 }
 
-test "someone who had found all 29 forms keeps them, and is shown the postern's hint and pattern" {
-  tab = open_page()
-  first_29 = first_25 + " forebuilding great_tower curtain_wall great_gatehouse"
-  names = first_29.words().list().map(name => "\"{name}\"").join(",")
-  tab.store(:local, "discoveries", "\{\"names\":[{names}]}")
-  tab.reload()
+test "someone who has found every form but the postern is shown its hint and its pattern" {
+  tab = open_having_found(29)
   expect tab.texts(css(".hint")) == [guide.hint(:postern)]
   tab.click(css(".clue"))
   expect tab.attribute(css(".clue path"), "d")
