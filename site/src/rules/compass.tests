@@ -3,14 +3,9 @@ import ./castle { Castle, Part }
 import ./chance
 import ./grid { Cell, CellSet, beside, column, row, side }
 import ./islands { breached, citadel, doodle, drawn, fort, three_posterns, wards }
+import ./listings { names_at }
 import ./names { part_names }
 import ./samples { Sample }
-
-fn names_at(stones: CellSet, squares: [(Int, Int)]) -> Text {
-  castle = Castle.of(stones)
-  names = part_names(castle)
-  squares.map(((x, y)) => names[castle.part_at(y * side + x) else panic("no part")]).join(", ")
-}
 
 test "a postern leaves the turrets and the other ramparts their names" {
   var stones = drawn(fort)

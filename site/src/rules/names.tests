@@ -1,12 +1,11 @@
 import ./grid { column, row }
 import ./guide
 import ./islands { drawn, thick_walls }
+import ./listings { name_of, names_in, rank_of }
 import ./samples { Sample }
 
-fn built(rows: [Text]) -> Castle { Castle.of(CellSet.drawn(rows, left: 2, top: 2)) }
-
 test "walls and turrets are named by the compass" {
-  names = part_names(built(["####", "#..#", "#..#", "####"]))
+  names = part_names(Castle.of(drawn("#### #..# #..# ####")))
   expect names[..4].join(", ")
     == "North-west turret, North-east turret, South-west turret, South-east turret"
   expect names[4..8].join(", ") == "North rampart, West rampart, East rampart, South rampart"
@@ -14,7 +13,7 @@ test "walls and turrets are named by the compass" {
 }
 
 test "a distant block doesn't change which wall is the north one" {
-  names = part_names(built(["####..........#", "#..#", "#..#", "####"]))
+  names = part_names(Castle.of(drawn("####..........# #..# #..# ####")))
   expect names[4..8].join(", ") == "North rampart, West rampart, East rampart, South rampart"
 }
 
@@ -24,21 +23,19 @@ test "no two parts share a name, however many there are" {
 }
 
 test "a castle takes its rank from its grandest part" {
-  expect castle_name(built([])) == "An Empty Island"
-  expect castle_name(built(["#"])).ends_with(" Stones")
-  expect castle_name(built(["###"])).ends_with(" Wall")
-  expect castle_name(built(["###...##", "########", "###"])).ends_with(" Castle")
+  expect name_of(drawn("")) == "An Empty Island"
+  expect rank_of(drawn("#")) == "Stones"
+  expect rank_of(drawn("###")) == "Wall"
+  expect rank_of(drawn("###...## ######## ###")) == "Castle"
 }
 
 test "a lesser part doesn't rename the castle" {
-  expect castle_name(built(["###", "###", "###"])) == castle_name(built(["###..#", "###", "###"]))
+  expect name_of(drawn("### ### ###")) == name_of(drawn("###..# ### ###"))
 }
 
-fn rank_of(form: Form) -> Text {
-  castle_name(Castle.of(guide.example(form))).cut(' ').1 else ""
-}
+fn rank_of_pattern(form: Form) -> Text { rank_of(guide.example(form)) }
 
-test rank_of {
+test rank_of_pattern {
   :palace          => "Palace"
   :keep            => "Castle"
   :great_gatehouse => "Castle"
@@ -62,23 +59,21 @@ test rank_of {
   :turret          => "Wall"
 }
 
-fn name_of(rows: Str) -> Text { castle_name(Castle.of(drawn(rows))) }
-
 test "a wizard's tower is a Spire, in a moat or in a courtyard" {
-  expect name_of("###### #....# #.##.# #.##.# #....# ######").ends_with(" Spire")
-  expect name_of("######## #......# #......# #..##..# #..##..# #......# #......# ########")
-    .ends_with(" Spire")
+  expect rank_of(drawn("###### #....# #.##.# #.##.# #....# ######")) == "Spire"
+  expect rank_of(drawn("######## #......# #......# #..##..# #..##..# #......# #......# ########"))
+    == "Spire"
 }
 
 test "a moat is a Court, and adding stables to a Court leaves its name as it was" {
-  expect name_of("### #.# #.# #.# #.# #.# #.# ###").ends_with(" Court")
-  expect name_of(".###### .#....# .#....# .#....# .#....# .######") == "Elderford Court"
-  expect name_of(".###### .#....# ##....# ##....# ##....# .######") == "Elderford Court"
+  expect rank_of(drawn("### #.# #.# #.# #.# #.# #.# ###")) == "Court"
+  expect name_of(drawn(".###### .#....# .#....# .#....# .#....# .######")) == "Elderford Court"
+  expect name_of(drawn(".###### .#....# ##....# ##....# ##....# .######")) == "Elderford Court"
 }
 
 test "a Court is named for its plain courtyard, though a moat or a tiltyard lies north of that" {
-  expect name_of("######## #......# ######## #...#... #...#... #####...") == "Hartdale Court"
-  expect name_of(".###### .#....# ##....# ##....# ##....# .###### .#....# .#....# .######")
+  expect name_of(drawn("######## #......# ######## #...#... #...#... #####...")) == "Hartdale Court"
+  expect name_of(drawn(".###### .#....# ##....# ##....# ##....# .###### .#....# .#....# .######"))
     == "Ashbury Court"
 }
 
@@ -149,16 +144,9 @@ test name_in_pattern {
   :bailey        => "Lantern bailey"
 }
 
-// Each part's name, and its number of cells.
-fn roll_of(stones: CellSet) -> List<Text> {
-  castle = Castle.of(stones)
-  names = part_names(castle)
-  List.filled_by(names.size, i => "{names[i]} {castle.parts[i].cells.size}")
-}
-
 test "the first castle and the three to visit have these parts and names" {
-  expect castle_name(Castle.of(samples.starter)) == "Ashford Watch"
-  expect roll_of(samples.starter) == [
+  expect name_of(samples.starter) == "Ashford Watch"
+  expect names_in(samples.starter) == [
     "Otter tower 4",
     "Amber tower 4",
     "South-west turret 1",
@@ -169,8 +157,8 @@ test "the first castle and the three to visit have these parts and names" {
     "South-west rampart 4",
     "South-east rampart 4",
   ]
-  expect roll_of(Sample.stronghold.stones()) == [
-    "South gatehouse 10",
+  expect names_in(Sample.stronghold.stones()) == [
+    "South gatehouse 8+2",
     "Harvest tower 4",
     "Wyvern tower 4",
     "Thistle tower 4",
@@ -197,7 +185,7 @@ test "the first castle and the three to visit have these parts and names" {
     "Whistling courtyard 24",
     "Falcon bailey 101",
   ]
-  expect roll_of(Sample.abbey.stones()) == [
+  expect names_in(Sample.abbey.stones()) == [
     "Bramble lighthouse 4",
     "Bramble cloister 48",
     "Pilgrim great hall 10",
@@ -214,9 +202,9 @@ test "the first castle and the three to visit have these parts and names" {
     "Pilgrim herb garden 16",
     "Wyvern orchard 49",
   ]
-  expect roll_of(Sample.royal_seat.stones()) == [
-    "South-east gatehouse 10",
-    "South gatehouse 10",
+  expect names_in(Sample.royal_seat.stones()) == [
+    "South-east gatehouse 8+2",
+    "South gatehouse 8+2",
     "Wyvern wizard’s tower 4",
     "Magpie tower 4",
     "Pilgrim tower 4",
@@ -254,8 +242,8 @@ test "the first castle and the three to visit have these parts and names" {
 }
 
 test "great gatehouses and curtain walls are named by the compass, and the others as towers are" {
-  expect roll_of(drawn(thick_walls))[..10] == [
-    "South great gatehouse 21",
+  expect names_in(drawn(thick_walls))[..10] == [
+    "South great gatehouse 18+3",
     "Bramble great tower 9",
     "Lantern great tower 9",
     "Juniper great tower 9",

@@ -4,6 +4,7 @@ import ./chance
 import ./forms { Form }
 import ./grid { Cell, CellSet, side, touching }
 import ./islands { breached, citadel, doodle, drawn, three_posterns, wards }
+import ./listings { parts_in, rank_of, yards_in, yards_of }
 import ./names { castle_name, part_names }
 
 // With no block in it, this cell is a postern.
@@ -56,26 +57,15 @@ test "castles with posterns keep their parts, and every name that isn't by the c
   expect fingerprint(List.filled_by(200, seed => doodle(u32(seed)))) == 3087055233
 }
 
-// The number of cells in each part that has this form.
-fn sizes(stones: CellSet, form: Form) -> List<Int> {
-  Castle.of(stones).parts.filter(part => part.form == form).map(part => part.cells.size)
-}
-
-fn forms_in(rows: Str) -> Text {
-  Castle.of(drawn(rows)).parts.map(it => it.form.name).join(" ")
-}
-
-fn rank_of(stones: CellSet) -> Text { castle_name(Castle.of(stones)).cut(' ').1 else "" }
-
-test forms_in {
-  "##.##"       => "rampart rampart postern"
-  "# # . # #"   => "rampart rampart postern"
-  "##.##.##"    => "rampart rampart rampart postern postern"
-  "##..##"      => "rampart rampart"
-  "#.##"        => "rampart waystone"
-  "##.## .#..." => "rampart rampart"
-  "##.## ..#.." => "rampart rampart waystone"
-  "##.## ##.##" => "gatehouse"
+test "only an empty square in a straight wall, with nothing else round it, is a postern" {
+  expect parts_in(drawn("##.##")) == "rampart 2, rampart 2, postern 1"
+  expect parts_in(drawn("# # . # #")) == "rampart 2, rampart 2, postern 1"
+  expect parts_in(drawn("##.##.##")) == "rampart 2, rampart 2, rampart 2, postern 1, postern 1"
+  expect parts_in(drawn("##..##")) == "rampart 2, rampart 2"
+  expect parts_in(drawn("#.##")) == "rampart 2, waystone 1"
+  expect parts_in(drawn("##.## .#...")) == "rampart 3, rampart 2"
+  expect parts_in(drawn("##.## ..#..")) == "rampart 2, rampart 2, waystone 1"
+  expect parts_in(drawn("##.## ##.##")) == "gatehouse 8+2"
 }
 
 test "a postern gives no rank" {
@@ -83,45 +73,51 @@ test "a postern gives no rank" {
 }
 
 test "a wall along the shore can have a postern, but the sea is no block" {
-  expect sizes(CellSet.drawn(["##.##"]), :postern) == [1]
-  expect sizes(CellSet.drawn(["#.##"], left: each(0, side - 3), top: 5), :postern) == []
+  expect parts_in(CellSet.drawn(["##.##"]), only: :postern) == "postern 1"
+  expect parts_in(CellSet.drawn(["#.##"], left: each(0, side - 3), top: 5), only: :postern) == ""
 }
 
 test "three posterns and a gate leave a bailey, and make no market" {
   stones = drawn(three_posterns)
-  expect sizes(stones, :postern) == [1, 1, 1] and sizes(stones, :bailey) == [25]
-  expect sizes(stones, :market) == [] and rank_of(stones) == "Fort"
+  expect parts_in(stones, only: :postern) == "postern 1, postern 1, postern 1"
+  expect yards_in(stones) == "bailey 25"
+  expect rank_of(stones) == "Fort"
 }
 
 test "a postern and two gates leave a market" {
   stones = drawn(".##.##. ###.### #.....# #.....# ......# #.....# #.....# ###.### .##.##.")
-  expect sizes(stones, :gatehouse).size == 2 and sizes(stones, :postern) == [1]
-  expect sizes(stones, :market) == [25] and rank_of(stones) == "Town"
+  expect parts_in(stones, only: :gatehouse) == "gatehouse 8+2, gatehouse 8+2"
+  expect parts_in(stones, only: :postern) == "postern 1"
+  expect yards_in(stones) == "market 25" and rank_of(stones) == "Town"
 }
 
 test "a palace is still sheltered behind a postern" {
   stones = drawn(
     "####.#### #.......# #..###..# #..###..# #..###..# #.......# #.......# ####.#### ..##.##.."
   )
-  expect sizes(stones, :postern) == [1] and sizes(stones, :gatehouse).size == 1
-  expect sizes(stones, :bailey) == [33] and sizes(stones, :palace) == [9]
+  expect parts_in(stones, only: :postern) == "postern 1"
+  expect parts_in(stones, only: :gatehouse) == "gatehouse 8+2"
+  expect yards_in(stones) == "bailey 33"
+  expect parts_in(stones, only: :palace) == "palace 9"
   expect rank_of(stones) == "Palace"
 }
 
 test "a postern parts two baileys" {
   stones = drawn(".##.##. ###.### #.....# #.....# ###.### #.....# #.....# ###.### .##.##.")
-  expect sizes(stones, :postern) == [1] and sizes(stones, :bailey) == [10, 10]
-  expect sizes(stones, :market) == []
+  expect parts_in(stones, only: :postern) == "postern 1"
+  expect yards_in(stones) == "bailey 10, bailey 10"
 }
 
 test "a courtyard that a postern opens is a bailey, and still shelters what stands in it" {
   stones = drawn("###.### #.....# #.###.# #.###.# #.###.# #.....# #######")
-  expect sizes(stones, :bailey) == [16] and sizes(stones, :palace) == [9]
+  expect yards_in(stones) == "bailey 16"
+  expect parts_in(stones, only: :palace) == "palace 9"
 }
 
 test "a postern that leads back into the same courtyard opens nothing" {
   stones = drawn("######### #.......# #.......# #.##.##.# #.......# #########")
-  expect sizes(stones, :postern) == [1] and sizes(stones, :courtyard) == [23]
+  expect parts_in(stones, only: :postern) == "postern 1"
+  expect yards_in(stones) == "courtyard 23"
 }
 
 test "a postern makes no market of a courtyard with two gatehouses that open nothing" {
@@ -129,13 +125,9 @@ test "a postern makes no market of a courtyard with two gatehouses that open not
     "############### #.............# #.##.##.......# #.##.##.......# #.......##.##.# "
       + "#.......##.##.# #.............# ###############"
   )
-  expect Castle.of(stones).gates.size == 2 and sizes(stones, :courtyard) == [58]
+  expect Castle.of(stones).gates.size == 2 and yards_in(stones) == "courtyard 58"
   stones.set(5 * side + 12, false)
-  expect sizes(stones, :bailey) == [58] and rank_of(stones) == "Fort"
-}
-
-fn yards_of(stones: CellSet) -> List<Part> {
-  Castle.of(stones).parts.filter(part => part.form.is_yard())
+  expect yards_in(stones) == "bailey 58" and rank_of(stones) == "Fort"
 }
 
 // Cuts posterns one after another, and returns the forms of the yards that they were cut beside.
