@@ -2,10 +2,55 @@
 import ./castle { Castle, Part }
 import ./chance
 import ./grid { Cell, CellSet, beside, column, row, side }
-import ./islands { breached, citadel, doodle, drawn, fort, three_posterns, wards }
-import ./listings { names_at }
+import ./islands { breached, citadel, doodle, drawn, fort, thick_walls, three_posterns, wards }
+import ./listings { names_at, names_in }
 import ./names { part_names }
 import ./samples { Sample }
+
+test "walls and turrets are named by the compass" {
+  names = part_names(Castle.of(drawn("#### #..# #..# ####")))
+  expect names[..4].join(", ")
+    == "North-west turret, North-east turret, South-west turret, South-east turret"
+  expect names[4..8].join(", ") == "North rampart, West rampart, East rampart, South rampart"
+  expect names[8].ends_with(" courtyard")
+}
+
+test "a distant block doesn't change which wall is the north one" {
+  names = part_names(Castle.of(drawn("####..........# #..# #..# ####")))
+  expect names[4..8].join(", ") == "North rampart, West rampart, East rampart, South rampart"
+}
+
+test "great gatehouses and curtain walls are named by the compass, and great towers aren't" {
+  expect names_in(drawn(thick_walls))[..10] == [
+    "South great gatehouse 18+3",
+    "Bramble great tower 9",
+    "Lantern great tower 9",
+    "Juniper great tower 9",
+    "Lantern great tower II 9",
+    "North curtain wall 22",
+    "West curtain wall 6",
+    "East curtain wall 6",
+    "South-west curtain wall 4",
+    "South-east curtain wall 4",
+  ]
+}
+
+fn posterns_in(rows: Str) -> Text {
+  part_names(Castle.of(drawn(rows))).filter(name => name.contains(" postern")).join(", ")
+}
+
+test posterns_in {
+  "###.### #.....# #.....# #.....# ###.### .##.##." => "North postern"
+  "###.### #.....# #.....# ....... #.....# #.....# ###.### .##.##." => "North postern, West postern, East postern"
+  ".##.##. ###.### #.....# #.....# ......# #.....# #.....# ###.### .##.##." => "West postern"
+  "##.##"         => "Middle postern"
+  "##.##.##"      => "West postern, East postern"
+  "##.## . ##.##" => "Middle postern, Middle postern II"
+}
+
+test "a distant block doesn't change which postern is the north one" {
+  expect posterns_in("##.##..........# #...# #####") == "North postern"
+}
 
 test "a postern leaves the turrets and the other ramparts their names" {
   var stones = drawn(fort)

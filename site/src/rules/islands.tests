@@ -2,7 +2,7 @@
 // as a person would, with shapes that overlap, nest and run off the shore.
 import random
 import ./forms { Form }
-import ./grid { CellSet, cell_at, column, is_on_shore, row, side }
+import ./grid { Cell, CellSet, cell_at, column, is_on_shore, row, side, touching }
 import ./guide { example }
 
 // Reads a drawing that has a space between its rows, and puts its first character at (left, top).
@@ -87,13 +87,25 @@ pub fn wards(seed: u32) -> CellSet {
   stones
 }
 
+// With no block in it, this cell is a postern.
+pub fn is_in_straight_wall(stones: CellSet, cell: Cell) -> Bool {
+  touching(cell).count(other => other != cell and stones.has(other)) == 2
+    and ([-2, -1, 1, 2].all(far => stones.has_step(cell, far, 0))
+      or [-2, -1, 1, 2].all(far => stones.has_step(cell, 0, far)))
+}
+
+// Fills in every postern.
+pub fn walled_up(stones: CellSet) -> CellSet {
+  CellSet.matching(cell => stones.has(cell) or is_in_straight_wall(stones, cell))
+}
+
 // Takes out blocks that lie five apart along the rows and the columns. In a thin wall, most of
 // those leave posterns.
 pub fn breached(stones: CellSet, seed: Int) -> CellSet {
   CellSet.matching(cell => stones.has(cell) and (column(cell) + row(cell) + seed) % 5 != 0)
 }
 
-// Nor does it often have cores that are square, level or joined. So this stands towers of every
+// A doodle seldom has cores that are square, level or joined. So this stands towers of every
 // size on a lattice, and joins them with thin walls, thick walls and gaps.
 pub fn citadel(seed: u32) -> CellSet {
   var rng = random.new(seed)

@@ -3,7 +3,7 @@ import ./castle { Castle, Part }
 import ./chance { one_of }
 import ./forms { Form }
 import ./grid { Cell, CellSet }
-import ./groups { Area, groups, is_group }
+import ./groups { Area, groups }
 import ./meanings { is_barred }
 import ./proofs/posterns { bars_stay, is_cut }
 

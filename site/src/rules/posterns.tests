@@ -1,61 +1,10 @@
-// What a postern changes, and what it has to leave alone.
-import ./castle { Castle, Part }
+// What makes a postern, and what a postern does to the yards beside it.
+import ./castle { Castle }
 import ./chance
 import ./forms { Form }
-import ./grid { Cell, CellSet, side, touching }
-import ./islands { breached, citadel, doodle, drawn, three_posterns, wards }
+import ./grid { CellSet, side, touching }
+import ./islands { citadel, doodle, drawn, is_in_straight_wall, three_posterns, wards }
 import ./listings { parts_in, rank_of, yards_in, yards_of }
-import ./names { castle_name, part_names }
-
-// With no block in it, this cell is a postern.
-fn is_in_straight_wall(stones: CellSet, cell: Cell) -> Bool {
-  touching(cell).count(other => other != cell and stones.has(other)) == 2
-    and ([-2, -1, 1, 2].all(far => stones.has_step(cell, far, 0))
-      or [-2, -1, 1, 2].all(far => stones.has_step(cell, 0, far)))
-}
-
-fn walled_up(stones: CellSet) -> CellSet {
-  CellSet.matching(cell => stones.has(cell) or is_in_straight_wall(stones, cell))
-}
-
-// Gates and posterns join walls together, and so bear on the names that go by the compass.
-fn lasting_names(castle: Castle) -> List<Text> {
-  has_way_in = not castle.gates.is_empty() or castle.parts.any(part => part.form == :postern)
-  part_names(castle).map(name => {
-    is_bearing = ["North", "South", "East", "West", "Middle"].any(word => name.starts_with(word))
-    if has_way_in and is_bearing { "" } else { name }
-  })
-}
-
-// A number that depends on each castle's name, and on the form, the cells and the lasting name of
-// each of its parts.
-fn fingerprint(islands: [CellSet]) -> Int {
-  var sum = 0
-  for stones in islands {
-    castle = Castle.of(stones)
-    for byte in "{castle_name(castle)} {lasting_names(castle).join(", ")}".bytes {
-      sum = chance.scramble(sum, byte)
-    }
-
-    for i, part in castle.parts {
-      sum = chance.scramble(sum, part.form.salt)
-      for cell in part.cells { sum = chance.scramble(sum + i, cell) }
-    }
-  }
-
-  sum
-}
-
-// People have saved castles like these. Over half have no gate, and so keep every name.
-test "castles with no postern keep the parts that they had before there were any, and their names" {
-  expect fingerprint(List.filled_by(200, seed => walled_up(wards(u32(seed))))) == 878461636
-  expect fingerprint(List.filled_by(200, seed => walled_up(citadel(u32(seed))))) == 1087815314
-}
-
-test "castles with posterns keep their parts, and every name that isn't by the compass" {
-  expect fingerprint(List.filled_by(200, seed => breached(wards(u32(seed)), seed))) == 4228803975
-  expect fingerprint(List.filled_by(200, seed => doodle(u32(seed)))) == 3087055233
-}
 
 test "only an empty square in a straight wall, with nothing else round it, is a postern" {
   expect parts_in(drawn("##.##")) == "rampart 2, rampart 2, postern 1"

@@ -1,7 +1,7 @@
 // Each drawing here fits two forms at once, and neither is a kind of the other.
 import ./castle { Castle }
 import ./forms { Form }
-import ./grid { CellSet, column, row, side }
+import ./grid { CellSet, side }
 import ./survey { survey }
 
 // The winner takes the cell at (x, y), though the loser fits there too.
