@@ -96,6 +96,7 @@ pub fn ThickStone.core(self, cell: Cell, is_sheltered: Bool) -> Core {
   claim never panics
   claim is_thick(@stones, column(cell), row(cell)) and describes_core(result, @stones, cell)
 
+  // This is why a core needn't be tested for being a tower.
   proof a_core_is_thick_and_no_tower(@stones, cell)
   Core {
     flanks_gate: @gate_cores.has(cell),

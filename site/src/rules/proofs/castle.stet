@@ -11,6 +11,7 @@ proof fn the_shapes_agree(stones: CellSet) {
   claim every cell: Cell {
     not (is_small_gateway(stones, cell) and is_great_gateway(stones, cell))
   } by {
+    // The survey reads an opening as one or the other.
     no_gateway_is_both(stones, cell)
   }
 

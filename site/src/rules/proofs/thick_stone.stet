@@ -190,7 +190,6 @@ proof fn only_a_mass_clear_of_cores_is_a_tower(thick: ThickStone, mass: [Cell], 
 
   if not abuts_core {
     blocks = CellSet.matching(cell => thick.remainder.has(cell) or thick.cores.has(cell))
-    prove are_thick(blocks, thick.stones)
     towers_are_the_masses_of_four(mass, blocks, thick.stones)
   }
 }
@@ -207,7 +206,6 @@ proof fn a_tower_abuts_no_core(thick: ThickStone, mass: [Cell], tower: Area, cel
 
   half = CellSet.matching(other => tower.has(other))
   prove splits_cleanly(mass, half, :sides)
-  prove every other in mass { half.has(other) }
 }
 
 proof fn only_its_own_tower_flanks_a_gate(stones: CellSet, gates: [Gate], area: Area, cell: Cell) {
